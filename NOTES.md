@@ -1,0 +1,30 @@
+# Notes
+
+## Open questions
+The brief leaves these open. Each has been decided for now, as it says here.
+
+- **How recent is "recently"?** A check-in counts through the 14th day after it was made. The number is in share/periods.stet.
+- **Does the date that an editor records count as a promise?** No. It counts once the reviewer has confirmed it, and an editor can't do that for them.
+- **Does a paper need another reviewer the moment after one is added?** No. A new reviewer has 7 days for their first check-in before the board asks for someone else. Authors get no date from them meanwhile.
+- **Whose midnight ends a day?** UTC's, so that everyone sees the same outlook.
+- **What if an editor is also an author?** On that paper they're only an author, so another editor has to handle it. They still see the journal's list of people, which doesn't say who reviews what.
+
+## Rules that always hold
+Anyone may make an account, and sees nothing until an editor puts them on a manuscript. One person can be an author of one paper and a reviewer of another.
+
+| Who | Sees | Does |
+|-|-|-|
+| An author | Their own papers: how many reviews are needed, in hand and promised, and the outlook | Nothing |
+| A reviewer | The titles that they review, and their own dates and notes. No authors, and no other reviewers | Confirms a date, moves it or withdraws, with a note if they like |
+| An editor | Every paper that they didn't write, with its reviewers and their notes | Records papers and reviewers, ticks off reviews, reminds or releases a reviewer, closes a paper and invites people |
+| An editor in chief | The same as an editor | The same, and gives out roles |
+
+1. Authors never see reviewers' names or notes, even if they're editors.
+2. If three more reviews are needed, the outlook is the third earliest live promise, and so on for any number. With too few live promises there's no date.
+3. A promise lapses once its date has passed, so the outlook is never in the past.
+4. A reviewer who has gone quiet, has withdrawn or has been released isn't counted.
+5. Only the reviewer can make or renew their promise. It can't be backdated, or be for a day that has passed.
+6. Only an editor who didn't write a paper can change it, add or release its reviewers, or tick off its reviews.
+7. Nobody reviews their own paper, and nobody counts twice on one paper.
+8. A closed paper's reviews don't change.
+9. Every change to a review is in its history, which is never rewritten.
