@@ -1,0 +1,19 @@
+// The first screen sends each person on to their own work.
+import router
+import ../../src/account
+import ./layout { Shell }
+
+view HomeScreen() at "/" in Shell {
+  live is_editor = await Server.account.is_editor()
+
+  task go_to_work {
+    if @is_editor { router.replace("/board") }
+  }
+
+  <main class="flow narrow">
+    <h1>"Welcome"</h1>
+    <p class="empty">
+      "There's nothing for you here yet. When an editor lists you as an author or a reviewer, the manuscript will appear."
+    </p>
+  </main>
+}
