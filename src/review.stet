@@ -1,0 +1,49 @@
+// One reviewer's work on one manuscript, and whether it can be counted on. A Review doesn't say who
+// the reviewer is, so nothing that's worked out from one can name them.
+import time { Date, days_between }
+import ../share/periods { first_check_in_days, fresh_days }
+
+// A reviewer withdraws by their own choice, and is released by an editor's.
+pub type Stage = awaited | received | withdrawn | released
+
+pub data Review {
+  due: Date,
+  agreed_on: Date,
+  confirmed_on: Date? = none,  // The last day on which the reviewer stood by `due`.
+  stage: Stage = :awaited,
+}
+
+// Where a review stands on a given day. Time alone changes this, so it's never saved.
+pub type Standing = received | promised | unconfirmed | quiet | lapsed | withdrawn | released
+
+pub fn Review.standing(self, today: Date) -> Standing {
+  claim (result is :promised) == is_live(self, today)
+  claim (result is :received) == (@stage is :received)
+
+  match @stage {
+    :received => :received
+    :withdrawn => :withdrawn
+    :released => :released
+    :awaited if @due < today => :lapsed
+    :awaited if @days_left(today) < 0 => :quiet
+    :awaited => if @confirmed_on is none { :unconfirmed } else { :promised }
+  }
+}
+
+// The days until the reviewer has to check in. It's 0 on the last day, and negative after that.
+pub fn Review.days_left(self, today: Date) -> Int {
+  days_until_quiet = match @confirmed_on {
+    some(confirmed_on) => fresh_days - days_between(confirmed_on, today)
+    none => first_check_in_days - days_between(@agreed_on, today)
+  }
+
+  min(days_until_quiet, days_between(today, @due))
+}
+
+// The brief's "live promise", written apart from the code so that claims can hold the code to it.
+pub spec fn is_live(review: Review, today: Date) -> Bool {
+  review.stage is :awaited
+    and review.due >= today
+    and review.confirmed_on is some(confirmed_on)
+    and days_between(confirmed_on, today) <= 14
+}
