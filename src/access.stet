@@ -17,6 +17,19 @@ fn State.find_handled(self, user: User, id: Str) -> Handled? {
   if saved.author_ids.has(user.id) { none } else { Handled { id, manuscript: saved } }
 }
 
+// Anyone can call an export with any id, whatever the page shows them.
+pub fn State.handled(self, user: User, id: Str) -> Handled {
+  claim succeeds
+    == (user.role >= Role.editor.rank()
+      and @manuscripts.get(id) is some(saved)
+      and not saved.author_ids.has(user.id))
+  claim if succeeds { result.id == id }
+
+  check_is_editor(user)
+  @find_handled(user, id)
+    else fail calls.not_found("That manuscript isn't on your board. It may be one of your own.")
+}
+
 pub fn State.all_handled(self, user: User, is_closed: Bool) -> List<Handled> {
   check_is_editor(user)
   ids = @manuscripts.all_with_key(it => it.is_closed, Int(is_closed)).keys()
@@ -26,6 +39,6 @@ pub fn State.all_handled(self, user: User, is_closed: Bool) -> List<Handled> {
 pub fn check_may_record(user: User, author_ids: [Text]) {
   check_is_editor(user)
   if author_ids.has(user.id) {
-    fail calls.forbidden("You can't handle your own paper. Ask another editor to record it.")
+    fail calls.forbidden("You can't handle your own paper. Another editor has to.")
   }
 }

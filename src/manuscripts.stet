@@ -1,6 +1,7 @@
 // What an editor records about a manuscript.
-import calls
+import calls { Edit }
 import server/backend { Tx, User }
+import ./account
 import ./manuscript { Manuscript, Reference, ReviewCount, Title }
 import ./state { State }
 
@@ -9,6 +10,19 @@ pub data Details {
   title: Title,
   reviews_needed: ReviewCount = 2,
   author_ids: List<Text> = [],
+}
+
+pub fn Details.new(saved: Manuscript) -> Details {
+  Manuscript { reference, title, reviews_needed, author_ids, .. } = saved
+  Details { reference, title, reviews_needed, author_ids }
+}
+
+pub data Record { id: Text, details: Details, authors: List<Text>, is_closed: Bool }
+
+export query one(user: User, db: State, id: Text) -> Record {
+  saved = db.handled(user, id).manuscript
+  authors = saved.author_ids.map(it => account.name_of(db, it))
+  Record { id, details: Details(saved), authors, is_closed: saved.is_closed }
 }
 
 pub data Listed { key id: Text, reference: Text, title: Text, reviews_needed: Int }
@@ -32,9 +46,32 @@ export mutation add(user: User, edit db: State, edit tx: Tx, details: Details) -
   id
 }
 
-fn check_authors(tx: Tx, author_ids: [Text]) {
+export mutation update(
+  user: User,
+  edit db: State,
+  edit tx: Tx,
+  id: Text,
+  change: Edit<Details>,
+) -> Details {
+  handled = db.handled(user, id)
+  saved = handled.manuscript
+  details = change.over(Details(saved))
+  Details { reference, title, reviews_needed, author_ids } = details
+  state.check_may_record(user, author_ids)
+  check_authors(tx, author_ids, listed_before: saved.author_ids)
+  db.put_manuscript(handled, Manuscript { ..saved, reference, title, reviews_needed, author_ids })
+  details
+}
+
+// A manuscript is closed once it has been decided or withdrawn.
+export mutation set_closed(user: User, edit db: State, id: Text, is_closed: Bool) {
+  handled = db.handled(user, id)
+  db.put_manuscript(handled, Manuscript { ..handled.manuscript, is_closed })
+}
+
+fn check_authors(tx: Tx, author_ids: [Text], listed_before: [Text] = []) {
   if Set.of(author_ids).size < author_ids.size { fail calls.invalid("An author is listed twice.") }
-  if author_ids.any(id => tx.members.get(id) is none) {
+  if author_ids.any(id => tx.members.get(id) is none and not listed_before.has(id)) {
     fail calls.invalid("One of those authors no longer has an account.")
   }
 }

@@ -1,4 +1,4 @@
-import test_tabs { css }
+import test_tabs { BrowserTab, css }
 import server/scenarios { TestClient, anonymous, kill, start }
 import ./account { joined, signed_in }
 import ./main { play }
@@ -16,7 +16,7 @@ test "the board lists the papers that an editor has recorded" with test_tabs {
   play(() => {
     editor = signed_in("admin")
     _ = (add_paper(editor, "Moths", 2), add_paper(editor, "Tides", 3))
-    expect editor.open_tab("/").texts(css("li")) == ["Moths needs 2", "Tides needs 3"]
+    expect editor.open_tab("/").texts(css("main li")) == ["Moths needs 2", "Tides needs 3"]
   })
 }
 
@@ -58,6 +58,76 @@ test "a paper is recorded once, even if it's sent again after the server is kill
     kill()
     start([])
     expect add_paper(same_call, "Moths", 2) == id
+    expect editor.send(Server.manuscripts.list()).size == 1
+  })
+}
+
+test "an editor can't change a paper that they wrote, or add themselves to another" {
+  play(() => {
+    (chief, (eve, eve_id)) = (signed_in("admin"), invited("eve", :editor))
+    (own, other) = (add_paper(chief, "Moths", 2, [eve_id]), add_paper(chief, "Tides", 2))
+    expect set_authors(eve, chief, own, []) fails e and e.kind is :not_found
+    expect eve.send(Server.manuscripts.set_closed(own, true)) fails e and e.kind is :not_found
+    expect set_authors(eve, chief, other, [eve_id]) fails e and e.kind is :forbidden
+  })
+}
+
+// `reader` supplies the details that the edit begins from, which `editor` may not be able to see.
+pub fn set_authors(editor: TestClient, reader: TestClient, id: Str, author_ids: [Text]) {
+  was = reader.send(Server.manuscripts.one(id)).details
+  _ = editor.send(Server.manuscripts.update(id, Edit.of(was, Details { ..was, author_ids })))
+}
+
+// ## Through the page
+
+pub fn pick(tab: BrowserTab, field: Str, name: Str) {
+  tab.type(field, name)
+  tab.click(css("[role=option]", text: "{name} ({name}@example.com)"))
+}
+
+test "an editor records a paper, with one author picked and one invited" with test_tabs {
+  play(() => {
+    (_, tab) = (invited("ann"), signed_in("admin").open_tab("/"))
+    tab.click("New manuscript")
+    tab.type("Title", "Moths")
+    tab.type("Reference", "MS-1")
+    tab.type("Reviews needed", "12")
+    pick(tab, "Authors", "ann")
+    tab.click("Invite someone new")
+    tab.type("Their name", "Bo Lund")
+    tab.type("Their email", "bo@example.com")
+    tab.click("Invite")
+    tab.click("Record manuscript")
+    expect tab.is_visible("Choose from 1 to 9 reviews.") and tab.value("Title") == "Moths"
+
+    tab.type("Reviews needed", "3")
+    tab.click("Record manuscript")
+    expect tab.texts(css("h1")) == ["Moths"] and tab.is_visible("MS-1 · ann and Bo Lund")
+  })
+}
+
+test "one editor's edit doesn't overwrite another's unasked" with test_tabs {
+  play(() => {
+    (chief, (eve, _)) = (signed_in("admin"), invited("eve", :editor))
+    address = "/manuscripts/{add_paper(chief, "Moths", 2)}/edit"
+    (first, second) = (chief.open_tab(address), eve.open_tab(address))
+    first.type("Title", "Night moths")
+    second.type("Title", "Day moths")
+    first.click("Save")
+    second.click("Save")
+    expect second.has_text(css("body"), "This changed to “Night moths” while you were editing")
+    expect first.texts(css("h1")) == ["Night moths"]
+  })
+}
+
+test "a closed paper leaves the board until it's reopened" with test_tabs {
+  play(() => {
+    editor = signed_in("admin")
+    tab = editor.open_tab("/manuscripts/{add_paper(editor, "Moths", 2)}")
+    tab.click("Close")
+    tab.click("Close manuscript")
+    expect editor.send(Server.manuscripts.list()).is_empty()
+    tab.click("Reopen")
     expect editor.send(Server.manuscripts.list()).size == 1
   })
 }

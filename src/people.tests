@@ -9,9 +9,9 @@ import ./roles { Role }
 // Returns someone whom the admin has invited, and their account's id.
 pub fn invited(name: Str, role: Role = :member) -> (TestClient, Text) {
   (admin, since) = (signed_in("admin"), checkpoint())
-  admin.send(Server.people.invite(name, "{name}@example.com", role))
+  id = admin.send(Server.people.invite(name, "{name}@example.com", role))
   anonymous().send(Server.reset.set_password(mailed_code(name, since), "a-password"))
-  (signed_in(name), id_of(admin, name))
+  (signed_in(name), id)
 }
 
 fn id_of(staff: TestClient, name: Str) -> Text {
@@ -56,5 +56,17 @@ test "an admin can disable another, even the first, but not themselves" with sce
     ann.send(Server.people.set_disabled(id_of(ann, "admin"), true))
     expect first.send(Server.people.list()) fails e and e.kind is :signed_out
     expect ann.send(Server.people.set_disabled(ann_id, true)) fails e and e.kind is :forbidden
+  })
+}
+
+test "a search finds people by name or address, and leaves out the disabled" with scenarios {
+  play(() => {
+    admin = signed_in("admin")
+    _ = admin.send(Server.people.invite("Zoë Marsh", "zm@uni.example", :member))
+    _ = admin.send(Server.people.invite("Al Zoeller", "al@lab.example", :member))
+    gone = admin.send(Server.people.invite("Zoe Gone", "gone@uni.example", :member))
+    admin.send(Server.people.set_disabled(gone, true))
+    expect admin.send(Server.people.search("zoe")).map(it => it.name) == ["Al Zoeller", "Zoë Marsh"]
+    expect admin.send(Server.people.search("@uni")).map(it => it.name) == ["Zoë Marsh"]
   })
 }

@@ -51,6 +51,11 @@ pub fn State.add_manuscript(edit self, id: Str, take added: Manuscript) {
   @manuscripts.insert(id, added)
 }
 
+pub fn State.put_manuscript(edit self, handled: Handled, take changed: Manuscript) {
+  @check_reference_is_free(handled.id, changed.reference)
+  @manuscripts.put(handled.id, changed)
+}
+
 fn State.check_reference_is_free(self, id: Str, reference: Str) {
   holder = @manuscripts.find(it => it.reference, unicode.name_key(reference))
   if holder is some((holder_id, _)) and holder_id != id {

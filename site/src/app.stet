@@ -6,6 +6,8 @@ import ./layout { Layout }
 import ./account_screen
 import ./board_screen
 import ./home_screen
+import ./manuscript_forms
+import ./manuscript_screen
 import ./people_screen
 import ./reset_screens
 import ./sign_in { SignInForm }

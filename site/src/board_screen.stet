@@ -6,7 +6,9 @@ view BoardScreen() at "/board" in Shell {
   live papers = await Server.manuscripts.list()
 
   <main class="flow">
-    <h1>"Board"</h1>
+    <header>
+      <h1>"Board"</h1><a class="button primary" href="/board/new">"New manuscript"</a>
+    </header>
     <ul class="list">
       for paper in @papers { <li>"{paper.title} needs {paper.reviews_needed}"</li> }
     </ul>

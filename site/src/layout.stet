@@ -35,7 +35,7 @@ pub view Shell(children: view()) in Layout {
       <a class="brand" href="/"><Icon name={icons.calendar_check}/>"Are the Reviews Coming"</a>
       <nav>
         if @is_editor {
-          <a href="/board" aria-current={current(["board"])}>
+          <a href="/board" aria-current={current(["board", "manuscripts"])}>
             <Icon name={icons.layout_list}/>
             "Board"
           </a>

@@ -1,0 +1,97 @@
+// The screens on which an editor records a manuscript, and edits one.
+import editing { Draft }
+import router
+import widgets/combobox { Option }
+import ../../src/manuscripts { Details }
+import ./layout { Field, Shell }
+import ./picking_people { InviteDialog, options_for }
+import ../../src/people
+
+view NewManuscriptScreen() at "/board/new" in Shell {
+  var draft = Draft<Details>.blank()
+  var is_inviting = false
+
+  <title>"New manuscript"</title>
+  <main class="flow narrow">
+    <h1>"New manuscript"</h1>
+    <form
+      class="card"
+      edits={edit @draft}
+      key={1}
+      on.submit={
+        id = await Server.manuscripts.add(form)
+        router.push("/manuscripts/{id}")
+      }
+    >
+      <DetailFields details={edit @draft} on.invite={@is_inviting = true}/>
+      <footer>
+        <button class="primary">"Record manuscript"</button>
+        <button type="button" on.click={router.push("/board")}>"Cancel"</button>
+      </footer>
+    </form>
+    if @is_inviting {
+      <InviteAuthor details={edit @draft} on.close={@is_inviting = false}/>
+    }
+  </main>
+}
+
+view EditManuscriptScreen(id: Text) at "/manuscripts/{id}/edit" in Shell {
+  live record = await Server.manuscripts.one(id)
+  var draft = Draft.of(@record.details)
+  var is_inviting = false
+
+  <title>"Edit {@record.details.reference}"</title>
+  <main class="flow narrow">
+    <h1>"Edit {@record.details.reference}"</h1>
+    <form
+      class="card"
+      edits={edit @draft}
+      key={id}
+      on.submit={
+        await Server.manuscripts.update(id, form)
+        router.push("/manuscripts/{id}")
+      }
+    >
+      <DetailFields details={edit @draft} on.invite={@is_inviting = true}/>
+      <footer>
+        <button class="primary">"Save"</button>
+        <button type="button" on.click={router.push("/manuscripts/{id}")}>"Cancel"</button>
+      </footer>
+    </form>
+    if @is_inviting {
+      <InviteAuthor details={edit @draft} on.close={@is_inviting = false}/>
+    }
+  </main>
+}
+
+view DetailFields(edit details: Draft<Details>, on.invite) {
+  var words = ""
+  live found = Server.people.search(@words)
+  live author_ids = @details.author_ids.value() else []
+  live authors = Server.people.names_of(@author_ids)
+
+  <Field label="Title" value={edit @details.title} required/>
+  <div class="columns">
+    <Field label="Reference" value={edit @details.reference} placeholder="2027-014" required/>
+    <Field label="Reviews needed" type="number" value={edit @details.reviews_needed} required/>
+  </div>
+  <div class="picker" form-part={edit @details.author_ids}>
+    <label for="authors">"Authors"</label>
+    <combobox.MultiSelect
+      id="authors"
+      placeholder="Search by name or email"
+      chosen={@author_ids.map(id => Option { value: id, label: @authors?.get(id) else "…" })}
+      options={@found.map(people => options_for(people))}
+      on.search={@words = value}
+      on.change={@details.author_ids.set(value.map(option => option.value))}
+    />
+    <small class="muted">
+      "They'll see the outlook, and never who is reviewing. "
+      <button type="button" class="link" on.click={on.invite()}>"Invite someone new"</button>
+    </small>
+  </div>
+}
+
+view InviteAuthor(edit details: Draft<Details>, on.close) {
+  <InviteDialog on.invite={@details.author_ids.add().set(value.value)} on.close={on.close()}/>
+}

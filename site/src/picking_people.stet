@@ -1,0 +1,39 @@
+// What the forms that pick an author or a reviewer share.
+import widgets/combobox { Option }
+import widgets/dialog
+import ../../src/account
+import ../../src/people { Person }
+import ./layout { Field }
+
+// People choose their own names, so an editor needs the address to be sure who it is.
+fn option_for(id: Str, name: Str, email: Str) -> Option {
+  Option { value: id, label: "{name} ({email})" }
+}
+
+pub fn options_for(found: [Person]) -> List<Option> {
+  found.map(person => option_for(person.id, person.name, person.email))
+}
+
+// Invites someone who has no account, so that they can be picked at once.
+pub view InviteDialog(on.invite: Option, on.close) {
+  action invite(name: account.UserName, email: Text) {
+    skip if running
+
+    id = await Server.people.invite(name, email, :member)
+    await on.invite(option_for(id, name, email))
+    await on.close()
+  }
+
+  <dialog.Dialog aria-label="Invite someone new" on.close={on.close()}>
+    <form on.submit={invite(form)}>
+      <h2>"Invite someone new"</h2>
+      <p class="muted">"They'll get an email with a link for choosing a password."</p>
+      <Field label="Their name" name="name" required autocomplete="off"/>
+      <Field label="Their email" name="email" type="email" required autocomplete="off"/>
+      <footer>
+        <button class="primary">"Invite"</button>
+        <button type="button" on.click={on.close()}>"Cancel"</button>
+      </footer>
+    </form>
+  </dialog.Dialog>
+}
