@@ -36,6 +36,15 @@ pub fn State.all_handled(self, user: User, is_closed: Bool) -> List<Handled> {
   ids.filter_map(id => @find_handled(user, id))
 }
 
+// Each reviewer's id, with their review.
+pub fn State.reviewers_of(self, handled: Handled) -> List<(Text, Review)> {
+  @reviews.all().under(handled.id).map(row => (row.key().1, row.value()))
+}
+
+pub fn State.review_of(self, handled: Handled, reviewer_id: Str) -> Review {
+  @reviews.get((handled.id, reviewer_id)) else fail calls.not_found()
+}
+
 pub fn check_may_record(user: User, author_ids: [Text]) {
   check_is_editor(user)
   if author_ids.has(user.id) {

@@ -11,7 +11,10 @@ pub data Review {
   agreed_on: Date,
   confirmed_on: Date? = none,  // The last day on which the reviewer stood by `due`.
   stage: Stage = :awaited,
+  revision: Int = 0,  // This goes up with each step, so that a screen that's behind is noticed.
 }
+  // Otherwise asking someone again would bring back a promise that they'd given up.
+  where stage is :awaited | :received or confirmed_on is none
 
 // Where a review stands on a given day. Time alone changes this, so it's never saved.
 pub type Standing = received | promised | unconfirmed | quiet | lapsed | withdrawn | released

@@ -27,8 +27,8 @@ test "a new reviewer has 7 days for their first check-in, unless they're due soo
 test "a review that's no longer awaited stands the same on any day" {
   (fresh, today) = (promise(10, confirmed_on: 1), march(each(1, 99)))
   expect Review { ..fresh, stage: :received }.standing(today) is :received
-  expect Review { ..fresh, stage: :withdrawn }.standing(today) is :withdrawn
-  expect Review { ..fresh, stage: :released }.standing(today) is :released
+  expect Review { ..fresh, stage: :withdrawn, confirmed_on: none }.standing(today) is :withdrawn
+  expect Review { ..fresh, stage: :released, confirmed_on: none }.standing(today) is :released
 }
 
 expect promise(30, confirmed_on: 2).days_left(march(10)) == 6

@@ -9,7 +9,7 @@ pub State is saved_state.Stored {
   staff_role = Role.editor.rank()  // The lowest rank for an export that takes `Staff`.
 
   fn rules(before: State, after: State, edit tx: saved_state.Tx) {
-    State { names, manuscripts } = after
+    State { names, manuscripts, reviews } = after
     is_editor = tx.role >= Role.editor.rank()
 
     only_own_name = names.all_changes(before.names, (member_id, _, _) => member_id == tx.user_id)
@@ -23,9 +23,45 @@ pub State is saved_state.Stored {
     kept_by_outside_editor =
       tx.keeps_rule("only an editor who didn't write a paper can change it", by_outside_editor)
     proved require kept_by_outside_editor
+
+    by_right_person = reviews.all_changes(before.reviews, ((manuscript_id, _), _, _) => {
+      is_editor and not before.is_author(tx.user_id, manuscript_id)
+    })
+
+    kept_by_right_person =
+      tx.keeps_rule("only an editor who didn't write a paper manages its reviews", by_right_person)
+    proved require kept_by_right_person
+
+    only_while_open = reviews.all_changes(before.reviews, ((manuscript_id, _), _, _) => {
+      before.manuscripts.get(manuscript_id)?.is_closed == false
+    })
+
+    kept_only_while_open = tx.keeps_rule("a closed paper's reviews don't change", only_while_open)
+    proved require kept_only_while_open
+  }
+
+  // A release also tests these on the rows that it starts with.
+  fn invariants(before: State, after: State, edit checks: saved_state.Checks) {
+    // This can be broken from either side, by adding a reviewer or by adding an author.
+    no_author_joins = after.reviews.all_changes(before.reviews, ((manuscript_id, id), _, _) => {
+      not (after.is_reviewing(id, manuscript_id) and after.is_author(id, manuscript_id))
+    })
+
+    no_reviewer_is_listed = after.manuscripts.all_changes(before.manuscripts, (id, _, changed) => {
+      saved = changed else return true
+      not saved.author_ids.any(author_id => after.is_reviewing(author_id, id))
+    })
+
+    kept_apart =
+      checks.keeps_rule("nobody reviews their own paper", no_author_joins and no_reviewer_is_listed)
+    proved require kept_apart
   }
 }
 
 fn State.is_author(self, person_id: Str, manuscript_id: Str) -> Bool {
   @manuscripts.get(manuscript_id) is some(saved) and saved.author_ids.has(person_id)
+}
+
+fn State.is_reviewing(self, person_id: Str, manuscript_id: Str) -> Bool {
+  @reviews.get((manuscript_id, person_id))?.stage is some(:awaited | :received)
 }

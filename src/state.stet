@@ -3,13 +3,16 @@
 part access, rules
 
 import calls
+import time
 import unicode
-import server/backend { User }
+import server/backend { Tx, User }
 import server/members
 import server/saved_state
 import server/store
 import ./manuscript { Manuscript }
+import ./review { Review }
 import ./roles { Role }
+import ./steps { Step }
 
 // A form shows the message that follows each `where`.
 pub type UserName = Text
@@ -20,6 +23,7 @@ pub type State {
   // By user id. Show these to others, and not email addresses.
   pub names: store.Table<Text, UserName> = store.Table(),
   manuscripts: store.Table<Text, Manuscript, store.InMemory, ManuscriptIndexes> = store.Table(),
+  reviews: store.Table<ReviewKey, Review, store.InMemory, ReviewIndexes> = store.Table(),
 }
 
 pub State is store.Tables
@@ -31,6 +35,15 @@ pub ManuscriptIndexes is store.Indexes<Text, Manuscript> {
     @reference.add_unique(unicode.name_key(saved.reference))
     @is_closed.add(Int(saved.is_closed))
   }
+}
+
+// The manuscript's id and then the reviewer's, so nobody can be on one manuscript twice.
+pub type ReviewKey = (Text, Text)
+
+pub data ReviewIndexes { reviewer: store.Index<Text> }
+
+pub ReviewIndexes is store.Indexes<ReviewKey, Review> {
+  fn add_keys(edit self, key: ReviewKey, _review: Review) { @reviewer.add(key.1) }
 }
 
 pub const database = saved_state.Database<State>.new()
@@ -48,17 +61,37 @@ pub const store_options: saved_state.Options = saved_state.Options {
 
 pub fn State.add_manuscript(edit self, id: Str, take added: Manuscript) {
   @check_reference_is_free(id, added.reference)
+  @check_none_is_reviewing(id, added.author_ids)
   @manuscripts.insert(id, added)
 }
 
 pub fn State.put_manuscript(edit self, handled: Handled, take changed: Manuscript) {
   @check_reference_is_free(handled.id, changed.reference)
+  @check_none_is_reviewing(handled.id, changed.author_ids)
   @manuscripts.put(handled.id, changed)
+}
+
+// Every change to a review is made here.
+pub fn State.take_step(edit self, edit tx: Tx, manuscript_id: Str, reviewer_id: Str, step: Step) {
+  saved = @manuscripts.get(manuscript_id) else fail calls.not_found()
+  if saved.is_closed { fail calls.invalid("This manuscript has been closed.") }
+  if saved.author_ids.has(reviewer_id) {
+    fail calls.invalid("They're an author of this paper, so can't review it.", field: "reviewer_id")
+  }
+
+  key: ReviewKey = (manuscript_id, reviewer_id)
+  @reviews.put(key, steps.apply(@reviews.get(key), step, time.date(tx.now)))
 }
 
 fn State.check_reference_is_free(self, id: Str, reference: Str) {
   holder = @manuscripts.find(it => it.reference, unicode.name_key(reference))
   if holder is some((holder_id, _)) and holder_id != id {
     fail calls.invalid("Another manuscript has that reference.", field: "reference")
+  }
+}
+
+fn State.check_none_is_reviewing(self, id: Str, author_ids: [Text]) {
+  if author_ids.any(author_id => @is_reviewing(author_id, id)) {
+    fail calls.invalid("One of those people is reviewing this paper, so can't be its author.")
   }
 }

@@ -1,25 +1,44 @@
 // These tests break each rule in rules.stet on purpose. The mutations never do, so nothing else
 // would notice if a rule were weakened or removed.
+import ./review { march, promise }
 
 fn paper_by(author_ids: [Text]) -> Manuscript {
   Manuscript { reference: "MS-1", title: "Moths", reviews_needed: 2, author_ids }
 }
 
-// Ed and Eve are editors. Ann and Eve wrote the paper.
+// Ed and Eve are editors. Ann and Eve wrote both papers, and Rae is reviewing them.
 fn sample_state() -> State {
   var sample = State {}
   sample.manuscripts.insert("moths", paper_by(["ann", "eve"]))
+  sample.manuscripts.insert("closed", Manuscript {
+    ..paper_by(["ann", "eve"]),
+    reference: "MS-2",
+    is_closed: true,
+  })
+
+  for id in ["moths", "closed"] {
+    sample.reviews.insert((id, "rae"), promise(20, confirmed_on: 1))
+  }
+
   sample
 }
 
 fn is_allowed(user_id: Str, make_edit: fn(edit State)) -> Bool {
   role = if user_id is "ed" | "eve" { Role.editor } else { Role.member }
   before = sample_state()
-  var after = copy before, tx = saved_state.fake_tx(user_id, Moment.epoch(), role.rank())
+  var after = copy before, tx = saved_state.fake_tx(user_id, march(5).start_of_day(), role.rank())
   make_edit(edit after)
   saved_state.run_rules(before, after, edit tx)
   tx.broken_rule is none
 }
+
+// Saves a review without any of take_step's checks.
+fn force(edit db: State, manuscript_id: Str, reviewer_id: Str, forced: Review) {
+  db.reviews.put((manuscript_id, reviewer_id), forced)
+}
+
+fn agreed() -> Review { Review { due: march(20), agreed_on: march(5) } }
+fn ticked_off() -> Review { Review { ..promise(20, confirmed_on: 1), stage: :received } }
 
 test "only an editor can set someone else's name" {
   expect is_allowed(each("ann", "ed"), db => db.names.put("ann", "Ann"))
@@ -30,4 +49,21 @@ test "only an editor who didn't write a paper can change it" {
   expect is_allowed("ed", db => db.manuscripts.put("moths", paper_by(["ann"])))
   expect not is_allowed(each("eve", "bo"), db => db.manuscripts.put("moths", paper_by(["ann"])))
   expect not is_allowed("ed", db => db.manuscripts.put("moths", paper_by(["ed"])))
+}
+
+test "only an editor who didn't write a paper manages its reviews" {
+  expect is_allowed("ed", db => force(edit db, "moths", "sam", agreed()))
+  expect is_allowed("ed", db => force(edit db, "moths", "rae", ticked_off()))
+  expect not is_allowed(each("eve", "sam"), db => force(edit db, "moths", "sam", agreed()))
+  expect not is_allowed(each("eve", "rae"), db => force(edit db, "moths", "rae", ticked_off()))
+}
+
+test "a closed paper's reviews don't change" {
+  expect not is_allowed("ed", db => force(edit db, "closed", "rae", ticked_off()))
+  expect not is_allowed("ed", db => force(edit db, each("closed", "missing"), "sam", agreed()))
+}
+
+test "nobody reviews their own paper" {
+  expect not is_allowed("ed", db => force(edit db, "moths", "ann", agreed()))
+  expect not is_allowed("ed", db => db.manuscripts.put("moths", paper_by(["ann", "rae"])))
 }

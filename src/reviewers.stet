@@ -1,0 +1,79 @@
+// What an editor sees of a manuscript's reviewers, and does about them.
+import calls { Seen }
+import time { Date }
+import server/backend { Now, Tx, User }
+import ./account
+import ./review { Standing }
+import ./state { Handled, State }
+import ./steps { Step }
+
+// A review as someone saw it when they decided about it. If it has changed since, they're told.
+pub data Version { manuscript_id: Text, reviewer_id: Text, revision: Int }
+
+pub data Reviewer {
+  version: Version,
+  name: Text,
+  standing: Standing,
+  due: Date,
+  agreed_on: Date,
+  confirmed_on: Date?,
+  days_left: Int,
+}
+
+pub data Panel { today: Date, reviewers: List<Reviewer> }
+
+export query panel(user: User, db: State, now: Now, manuscript_id: Text) -> Panel {
+  today = time.date(now)
+  Panel { today, reviewers: listed(db, db.handled(user, manuscript_id), today) }
+}
+
+// The reviews in hand come first, then the live promises from the earliest, and then the rest.
+fn listed(db: State, handled: Handled, today: Date) -> List<Reviewer> {
+  reviewers = db.reviewers_of(handled).map(((reviewer_id, saved)) => Reviewer {
+    version: Version { manuscript_id: handled.id, reviewer_id, revision: saved.revision },
+    name: account.name_of(db, reviewer_id),
+    standing: saved.standing(today),
+    due: saved.due,
+    agreed_on: saved.agreed_on,
+    confirmed_on: saved.confirmed_on,
+    days_left: saved.days_left(today),
+  })
+
+  reviewers.sorted_by(reviewer => (Int(reviewer.standing), reviewer.due))
+}
+
+// Records that someone has agreed to review by `due`. That counts once they confirm it.
+export mutation add(
+  user: User,
+  edit db: State,
+  edit tx: Tx,
+  manuscript_id: Text,
+  reviewer_id: Text,
+  due: Date,
+) {
+  handled = db.handled(user, manuscript_id)
+  if tx.members.get(reviewer_id)?.disabled != false {
+    fail calls.invalid("That person can't sign in here any more.", field: "reviewer_id")
+  }
+
+  db.take_step(edit tx, handled.id, reviewer_id, :agree(due))
+}
+
+export mutation tick_off(user: User, edit db: State, edit tx: Tx, seen: Seen<Version>) {
+  decide(user, edit db, edit tx, seen, :receive)
+}
+
+export mutation undo_tick(user: User, edit db: State, edit tx: Tx, seen: Seen<Version>) {
+  decide(user, edit db, edit tx, seen, :undo_receive)
+}
+
+export mutation release(user: User, edit db: State, edit tx: Tx, seen: Seen<Version>) {
+  decide(user, edit db, edit tx, seen, :release)
+}
+
+fn decide(user: User, edit db: State, edit tx: Tx, seen: Seen<Version>, step: Step) {
+  Version { manuscript_id, reviewer_id, .. } = seen.value
+  revision = db.review_of(db.handled(user, manuscript_id), reviewer_id).revision
+  seen.check_unchanged(Version { manuscript_id, reviewer_id, revision })
+  db.take_step(edit tx, manuscript_id, reviewer_id, step)
+}

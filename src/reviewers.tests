@@ -1,0 +1,126 @@
+import tasks
+import server/scenarios { TestClient }
+import ./account { signed_in }
+import ./main { play }
+import ./manuscripts { add_paper, set_authors }
+import ./people { invited }
+import ./review { march }
+
+with scenarios
+
+// Invites someone, and records that they've agreed to review by that day of March.
+pub fn add_reviewer(editor: TestClient, paper: Str, name: Str, due: Int) -> TestClient {
+  (reviewer, id) = invited(name)
+  editor.send(Server.reviewers.add(paper, id, march(due)))
+  reviewer
+}
+
+pub fn reviewer_named(editor: TestClient, paper: Str, name: Str) -> Reviewer {
+  everyone = editor.send(Server.reviewers.panel(paper)).reviewers
+  everyone.first_where(it => it.name == name) else panic("not listed")
+}
+
+pub fn seen_now(editor: TestClient, paper: Str, name: Str) -> Seen<Version> {
+  Seen.of(reviewer_named(editor, paper, name).version)
+}
+
+test "an editor ticks a review off, takes that back, releases the reviewer and asks again" {
+  play(() => {
+    editor = signed_in("admin")
+    paper = add_paper(editor, "Moths", 2)
+    _ = add_reviewer(editor, paper, "rae", 20)
+    editor.send(Server.reviewers.tick_off(seen_now(editor, paper, "rae")))
+    expect reviewer_named(editor, paper, "rae").standing is :received
+    expect editor.send(Server.reviewers.release(seen_now(editor, paper, "rae"))) fails e
+      and e.message == "This review has already arrived."
+
+    editor.send(Server.reviewers.undo_tick(seen_now(editor, paper, "rae")))
+    editor.send(Server.reviewers.release(seen_now(editor, paper, "rae")))
+    released = reviewer_named(editor, paper, "rae")
+    expect released.standing is :released
+
+    editor.send(Server.reviewers.add(paper, released.version.reviewer_id, march(25)))
+    asked_again = reviewer_named(editor, paper, "rae")
+    expect asked_again.standing is :unconfirmed and asked_again.due == march(25)
+  })
+}
+
+test "a reviewer needs an account that works, and a date from today to a year ahead" {
+  play(() => {
+    (editor, (_, rae), (_, sam)) = (signed_in("admin"), invited("rae"), invited("sam"))
+    paper = add_paper(editor, "Moths", 2)
+    editor.send(Server.people.set_disabled(sam, true))
+    for id in [sam, "nobody"] {
+      expect editor.send(Server.reviewers.add(paper, id, march(9))) fails e
+        and e.message.contains("can't sign in")
+    }
+
+    expect editor.send(Server.reviewers.add(paper, rae, march(0))) fails e
+      and e.message.contains("has passed")
+    expect editor.send(Server.reviewers.add(paper, rae, march(367))) fails e
+      and e.message.contains("within a year")
+    editor.send(Server.reviewers.add(paper, rae, march(each(1, 366))))
+  })
+}
+
+test "an author can't be made a reviewer, nor a reviewer an author until they're released" {
+  play(() => {
+    (editor, (_, ann), (_, rae)) = (signed_in("admin"), invited("ann"), invited("rae"))
+    paper = add_paper(editor, "Moths", 2, [ann])
+    expect editor.send(Server.reviewers.add(paper, ann, march(9))) fails e
+      and e.message.contains("an author of this paper")
+
+    editor.send(Server.reviewers.add(paper, rae, march(9)))
+    expect set_authors(editor, editor, paper, [ann, rae]) fails e
+      and e.message.contains("is reviewing this paper")
+    editor.send(Server.reviewers.release(seen_now(editor, paper, "rae")))
+    set_authors(editor, editor, paper, [ann, rae])
+  })
+}
+
+test "only an editor who didn't write the paper sees or manages its reviewers" {
+  play(() => {
+    (chief, (eve, eve_id), (_, sam)) = (signed_in("admin"), invited("eve", :editor), invited("sam"))
+    paper = add_paper(chief, "Moths", 2, [eve_id])
+    rae = add_reviewer(chief, paper, "rae", 20)
+    seen = seen_now(chief, paper, "rae")
+    for (outsider, kind) in [
+      (eve, calls.CallErrorKind.not_found),
+      (rae, calls.CallErrorKind.forbidden),
+    ] {
+      expect outsider.send(Server.reviewers.panel(paper)) fails e and e.kind == kind
+      expect outsider.send(Server.reviewers.add(paper, sam, march(9))) fails e and e.kind == kind
+      expect outsider.send(Server.reviewers.tick_off(seen)) fails e and e.kind == kind
+      expect outsider.send(Server.reviewers.undo_tick(seen)) fails e and e.kind == kind
+      expect outsider.send(Server.reviewers.release(seen)) fails e and e.kind == kind
+    }
+  })
+}
+
+test "a closed paper takes no new reviewers or ticks" {
+  play(() => {
+    (editor, (_, sam)) = (signed_in("admin"), invited("sam"))
+    paper = add_paper(editor, "Moths", 2)
+    _ = add_reviewer(editor, paper, "rae", 20)
+    editor.send(Server.manuscripts.set_closed(paper, true))
+    expect editor.send(Server.reviewers.add(paper, sam, march(9))) fails e
+      and e.message == "This manuscript has been closed."
+    expect editor.send(Server.reviewers.tick_off(seen_now(editor, paper, "rae"))) fails e
+      and e.message == "This manuscript has been closed."
+  })
+}
+
+test "two editors add the same reviewer at once, and they're on the paper once" {
+  play(() => {
+    simulate(only: [], () => {
+      (editors, (_, rae)) = ([signed_in("admin"), invited("eve", :editor).0], invited("rae"))
+      paper = add_paper(editors[0], "Moths", 2)
+      replies = tasks.map_index(
+        2,
+        i => editors[i].post_call(Server.reviewers.add(paper, rae, march(9 + i))),
+      )
+      expect replies.count(reply => reply.contains("already a reviewer")) == 1
+      expect editors[0].send(Server.reviewers.panel(paper)).reviewers.size == 1
+    })
+  })
+}

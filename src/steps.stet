@@ -1,0 +1,44 @@
+// The things that can happen to a review, and what each does to it.
+import calls
+import time { Date, days_between }
+import ../share/periods { furthest_days }
+import ./review { Review }
+
+pub type Step = agree(Date) | receive | undo_receive | release
+
+// `saved` is none for someone who hasn't been on this manuscript.
+pub fn apply(saved: Review?, step: Step, today: Date) -> Review {
+  match (saved, step) {
+    (none, :agree(due)) => agree(due, today)
+    (none, _) => fail calls.not_found()
+    (some(before), _) => Review { ..advance(before, step, today), revision: before.revision + 1 }
+  }
+}
+
+fn advance(before: Review, step: Step, today: Date) -> Review {
+  match (before.stage, step) {
+    (:withdrawn | :released, :agree(due)) => agree(due, today)
+    (_, :agree(_)) => fail calls.invalid("They're already a reviewer here.", field: "reviewer_id")
+    (:awaited, :receive) => Review { ..before, stage: :received }
+    (:awaited, :release) => Review { ..before, stage: :released, confirmed_on: none }
+    (:received, :undo_receive) => Review { ..before, stage: :awaited }
+    (:awaited, :undo_receive) => fail calls.invalid("This review hasn't been ticked off.")
+    (:received, _) => fail calls.invalid("This review has already arrived.")
+    (:withdrawn | :released, _) => fail calls.invalid("This review is no longer expected.")
+  }
+}
+
+fn agree(due: Date, today: Date) -> Review {
+  check_date(due, today)
+  Review { due, agreed_on: today }
+}
+
+fn check_date(due: Date, today: Date) {
+  if due < today {
+    fail calls.invalid("That date has passed. Choose a new one.", field: "due")
+  }
+
+  if days_between(today, due) > furthest_days {
+    fail calls.invalid("Choose a date within a year.", field: "due")
+  }
+}
