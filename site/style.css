@@ -16,3 +16,13 @@
 fieldset[name=code] { display: contents }
 
 .picker { display: grid; gap: .375rem }
+
+.eyebrow { font-size: .75rem; font-weight: 600; letter-spacing: .06em; text-transform: uppercase; color: var(--muted-foreground) }
+.headline { font-family: var(--font-heading); font-size: 1.75rem; line-height: 1.25 }
+.advice { color: var(--muted-foreground) }
+
+.summary { display: flex; flex-wrap: wrap; align-items: center; justify-content: space-between; gap: 1rem 2rem }
+.danger-edge { border-inline-start: 4px solid var(--destructive) }
+.warning-edge { border-inline-start: 4px solid var(--warning) }
+.primary-edge { border-inline-start: 4px solid var(--primary-text) }
+.success-edge { border-inline-start: 4px solid var(--success) }

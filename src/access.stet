@@ -41,6 +41,10 @@ pub fn State.reviewers_of(self, handled: Handled) -> List<(Text, Review)> {
   @reviews.all().under(handled.id).map(row => (row.key().1, row.value()))
 }
 
+pub fn State.progress_of(self, handled: Handled, today: time.Date) -> Progress {
+  Progress(handled.manuscript.reviews_needed, @reviews.all().under(handled.id).values(), today)
+}
+
 pub fn State.review_of(self, handled: Handled, reviewer_id: Str) -> Review {
   @reviews.get((handled.id, reviewer_id)) else fail calls.not_found()
 }

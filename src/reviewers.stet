@@ -3,6 +3,7 @@ import calls { Seen }
 import time { Date }
 import server/backend { Now, Tx, User }
 import ./account
+import ./progress { Progress }
 import ./review { Standing }
 import ./state { Handled, State }
 import ./steps { Step }
@@ -20,11 +21,11 @@ pub data Reviewer {
   days_left: Int,
 }
 
-pub data Panel { today: Date, reviewers: List<Reviewer> }
+pub data Panel { today: Date, progress: Progress, reviewers: List<Reviewer> }
 
 export query panel(user: User, db: State, now: Now, manuscript_id: Text) -> Panel {
-  today = time.date(now)
-  Panel { today, reviewers: listed(db, db.handled(user, manuscript_id), today) }
+  (handled, today) = (db.handled(user, manuscript_id), time.date(now))
+  Panel { today, progress: db.progress_of(handled, today), reviewers: listed(db, handled, today) }
 }
 
 // The reviews in hand come first, then the live promises from the earliest, and then the rest.

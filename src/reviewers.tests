@@ -1,8 +1,9 @@
 import tasks
-import server/scenarios { TestClient }
+import test_tabs { css }
+import server/scenarios { TestClient, wait }
 import ./account { signed_in }
 import ./main { play }
-import ./manuscripts { add_paper, set_authors }
+import ./manuscripts { add_paper, pick, set_authors }
 import ./people { invited }
 import ./review { march }
 
@@ -122,5 +123,60 @@ test "two editors add the same reviewer at once, and they're on the paper once" 
       expect replies.count(reply => reply.contains("already a reviewer")) == 1
       expect editors[0].send(Server.reviewers.panel(paper)).reviewers.size == 1
     })
+  })
+}
+
+// ## Through the page
+
+test "an editor adds reviewers, and is told how many more to find" with test_tabs {
+  play(() => {
+    (editor, _) = (signed_in("admin"), invited("rae"))
+    tab = editor.open_tab("/manuscripts/{add_paper(editor, "Moths", 2)}")
+    expect tab.is_visible("Nobody has agreed to review this yet.")
+    expect tab.is_visible("Find 2 more reviewers now.")
+
+    pick(tab, "Reviewer", "rae")
+    tab.type("Agreed date", "2027-03-20")
+    tab.click("Add reviewer")
+    expect tab.is_visible("Find 1 more reviewer now.") and tab.value("Reviewer") == ""
+
+    tab.click("Invite someone new")
+    tab.type("Their name", "Sam")
+    tab.type("Their email", "sam@example.com")
+    tab.click("Invite")
+    tab.click("Add reviewer")
+    expect tab.texts(css(".reviewer strong")) == ["rae", "Sam"]
+    expect tab.texts(css(".reviewer small"))
+      == ["Agreed today to deliver by Mar 20", "Agreed today to deliver by Mar 29"]
+    expect tab.is_visible("No date yet")
+    expect tab.is_visible("Enough people have agreed. A date appears once they've checked in.")
+  })
+}
+
+test "an editor ticks off, unticks and releases on the page" with test_tabs {
+  play(() => {
+    editor = signed_in("admin")
+    paper = add_paper(editor, "Moths", 1)
+    _ = add_reviewer(editor, paper, "rae", 20)
+    tab = editor.open_tab("/manuscripts/{paper}")
+    tab.click("Tick off rae's review")
+    expect tab.is_visible("All reviews are in") and tab.is_visible("1 of 1 in hand")
+    tab.click("Undo the tick for rae")
+    tab.click("Release rae")
+    tab.click("Release reviewer")
+    expect tab.texts(css(".reviewer .badge")) == ["Released"] and tab.is_visible("0 of 1 in hand")
+  })
+}
+
+test "a reviewer is added once, whatever the network does" with test_tabs {
+  play(() => {
+    (editor, _) = (signed_in("admin"), invited("rae"))
+    tab = editor.open_tab("/manuscripts/{add_paper(editor, "Moths", 2)}")
+    pick(tab, "Reviewer", "rae")
+    tab.set_network(each(:lost_request(1), :lost_reply(1), :repeat(5s)))
+    tab.click("Add reviewer")
+    wait(45s)
+    expect tab.texts(css(".reviewer strong")) == ["rae"]
+    expect not tab.has_text(css("body"), "already a reviewer")
   })
 }

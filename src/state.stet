@@ -10,6 +10,7 @@ import server/members
 import server/saved_state
 import server/store
 import ./manuscript { Manuscript }
+import ./progress { Progress }
 import ./review { Review }
 import ./roles { Role }
 import ./steps { Step }

@@ -1,16 +1,36 @@
 // One manuscript, as its editors see it.
 import icons { Icon }
 import locale
+import time { Date }
 import widgets/dialog
 import ../../src/manuscripts { Record }
+import ../../src/progress { Progress }
+import ../../src/reviewers
+import ./add_reviewer { AddReviewerForm }
 import ./layout { Shell }
+import ./parts { Meter }
+import ./reviewer_list { ReviewerList }
+import ./wording
 
 view ManuscriptScreen(id: Text) at "/manuscripts/{id}" in Shell {
   live record = await Server.manuscripts.one(id)
+  live panel = await Server.reviewers.panel(id)
 
   <title>{@record.details.title}</title>
   <main class="flow">
     <Heading record={@record}/>
+    if @record.is_closed {
+      <p class="alert">"This manuscript is closed. Its authors see that, and no outlook."</p>
+    } else {
+      <Summary progress={@panel.progress} today={@panel.today}/>
+    }
+    <section>
+      <h2>"Reviewers"</h2>
+      <ReviewerList panel={@panel} is_closed={@record.is_closed}/>
+      if not @record.is_closed {
+        <AddReviewerForm manuscript_id={id} today={@panel.today}/>
+      }
+    </section>
   </main>
 }
 
@@ -46,4 +66,24 @@ view Heading(record: Record) {
       }
     </div>
   </header>
+}
+
+view Summary(progress: Progress, today: Date) {
+  <div class="card summary {wording.verdict_tone(progress.verdict)}-edge">
+    <div>
+      <p class="eyebrow">"Outlook"</p>
+      <p class="headline">{wording.outlook(progress.outlook, today)}</p>
+      <p class="advice">{advice(progress, today)}</p>
+    </div>
+    <Meter needed={progress.needed} received={progress.received} promised={progress.promised}/>
+  </div>
+}
+
+fn advice(progress: Progress, today: Date) -> Text {
+  match (progress.outlook, progress.verdict) {
+    (:in_hand, _) => "You have what you need for a decision."
+    (:expected(day), _) => "That's {wording.days_away(day, today)}. The authors see this date."
+    (_, :waiting) => "Enough people have agreed. A date appears once they've checked in."
+    else => "Find {progress.vacancies.with_noun("more reviewer", "more reviewers")} now."
+  }
 }

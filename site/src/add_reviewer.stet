@@ -1,0 +1,57 @@
+// The form on which an editor records that someone has agreed to review.
+import time { Date }
+import widgets/combobox { Option }
+import ../../src/people
+import ../../src/reviewers
+import ./layout { Field }
+import ./picking_people { InviteDialog, options_for }
+
+const usual_days_to_review = 28
+
+pub view AddReviewerForm(manuscript_id: Text, today: Date) {
+  var words = ""
+  var is_inviting = false
+  var invited: Option? = none
+  live found = Server.people.search(@words)
+
+  // allow(unchecked-edit): The date is only a suggestion, and adding replaces nothing.
+  <form
+    class="card add-reviewer"
+    on.submit={
+      await Server.reviewers.add(manuscript_id, form)
+      (@invited, @words) = (none, "")
+      form.reset()
+    }
+  >
+    <div class="picker">
+      <label for="reviewer">"Reviewer"</label>
+      <combobox.SearchableSelect
+        id="reviewer"
+        name="reviewer_id"
+        key={@invited?.value}
+        placeholder="Search by name or email"
+        required
+        options={@found.map(matches => options_for(matches))}
+        initial={@invited}
+        on.search={@words = value}
+      />
+    </div>
+    <Field
+      label="Agreed date"
+      name="due"
+      type="date"
+      value={today.plus_days(usual_days_to_review)}
+      required
+    />
+    <button class="primary">"Add reviewer"</button>
+    <small class="muted">
+      "Their date counts once they've confirmed it themselves. "
+      <button type="button" class="link" on.click={@is_inviting = true}>
+        "Invite someone new"
+      </button>
+    </small>
+  </form>
+  if @is_inviting {
+    <InviteDialog on.invite={@invited = value} on.close={@is_inviting = false}/>
+  }
+}

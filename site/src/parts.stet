@@ -1,0 +1,25 @@
+// Small views that several screens draw.
+import ../../src/review { Standing }
+import ./wording
+
+pub view StandingBadge(standing: Standing) {
+  <span class="badge {wording.standing_tone(standing)}">{wording.standing_label(standing)}</span>
+}
+
+// A bar with one slot for each review that's needed.
+pub view Meter(needed: Int, received: Int, promised: Int) {
+  <div class="meter">
+    <div class="slots" aria-hidden="true">
+      for slot in 0..needed {
+        <span
+          class.received={slot < received}
+          class.promised={received <= slot < received + promised}
+        ></span>
+      }
+    </div>
+    <span class="tally">
+      "{received} of {needed} in hand"
+      if promised > 0 { ", {promised} promised" }
+    </span>
+  </div>
+}

@@ -1,0 +1,86 @@
+// A manuscript's reviewers, with the editor's buttons for each.
+import avatar { Avatar }
+import calls
+import icons { Icon }
+import time { Date }
+import widgets/dialog
+import ../../src/reviewers { Panel, Reviewer }
+import ./parts { StandingBadge }
+import ./wording { day, days_away }
+
+pub view ReviewerList(panel: Panel, is_closed: Bool) {
+  if panel.reviewers.is_empty() { <p class="empty">"Nobody has agreed to review this yet."</p> }
+  <ul class="list">
+    for reviewer in panel.reviewers key reviewer.version.reviewer_id {
+      <ReviewerRow reviewer={reviewer} today={panel.today} is_closed={is_closed}/>
+    }
+  </ul>
+}
+
+view ReviewerRow(reviewer: Reviewer, today: Date, is_closed: Bool) {
+  live decision = calls.deciding_on(reviewer.version)
+
+  action release() {
+    skip if running
+
+    detail = "Their review will no longer be expected. You can add them again later."
+    if await dialog.confirm(
+      "Release {reviewer.name}?",
+      detail: detail,
+      accept: "Release reviewer",
+    ) {
+      await Server.reviewers.release(@decision.seen)
+    }
+  }
+
+  <li class="reviewer" tabindex="-1">
+    <Avatar name={reviewer.name}/>
+    <div class="who">
+      <p class="row">
+        <strong>{reviewer.name}</strong><StandingBadge standing={reviewer.standing}/>
+      </p>
+      <small>{describe(reviewer, today)}</small>
+    </div>
+    if is_closed { return }
+    match reviewer.standing {
+      :withdrawn | :released => {}
+      :received => <button
+        class="ghost small"
+        aria-label="Undo the tick for {reviewer.name}"
+        on.click={await Server.reviewers.undo_tick(@decision.seen)}
+      >
+        "Undo"
+      </button>
+      else => <div class="row buttons">
+        <button class="ghost small" aria-label="Release {reviewer.name}" on.click={release()}>
+          "Release"
+        </button>
+        <button
+          class="small"
+          aria-label="Tick off {reviewer.name}'s review"
+          on.click={await Server.reviewers.tick_off(@decision.seen)}
+        >
+          <Icon name={icons.check}/>
+          "Tick off"
+        </button>
+      </div>
+    }
+  </li>
+}
+
+fn describe(reviewer: Reviewer, today: Date) -> Text {
+  due = day(reviewer.due, today)
+  check_in = match reviewer.confirmed_on {
+    some(date) => "checked in {days_away(date, today)}"
+    none => "never checked in"
+  }
+
+  match reviewer.standing {
+    :received => "Their review is in hand"
+    :promised => "Promised for {due} · {check_in}"
+    :unconfirmed => "Agreed {days_away(reviewer.agreed_on, today)} to deliver by {due}"
+    :quiet => "Not counted for {due} · {check_in}"
+    :lapsed => "Was due {due} · {check_in}"
+    :withdrawn | :released => "No longer expected"
+  }
+}

@@ -1,0 +1,54 @@
+// The words and colors for the server's answers, so that every screen uses the same ones.
+import locale
+import time { Date, days_between }
+import ../../src/outlook { Outlook }
+import ../../src/progress { Verdict }
+import ../../src/review { Standing }
+
+// A date in another year says which.
+pub fn day(date: Date, today: Date) -> Text {
+  if date.year == today.year { locale.date(date, :month_and_day) } else { locale.date(date) }
+}
+
+// This stays in days, since "2 weeks ago" would hide which side of the limit a check-in is on.
+pub fn days_away(date: Date, today: Date) -> Text {
+  match days_between(today, date) {
+    0 => "today"
+    1 => "tomorrow"
+    -1 => "yesterday"
+    days => if days > 0 { "in {days} days" } else { "{-days} days ago" }
+  }
+}
+
+pub fn outlook(ahead: Outlook, today: Date) -> Text {
+  match ahead {
+    :in_hand => "All reviews are in"
+    :expected(date) => "Expected by {day(date, today)}"
+    :unknown => "No date yet"
+  }
+}
+
+pub table verdict_tone(verdict: Verdict) -> Literal {
+  :needs_reviewer => "danger"
+  :ready          => "success"
+  :waiting        => "warning"
+  :on_track       => "primary"
+}
+
+pub table standing_label(standing: Standing) -> Str {
+  :received    => "Received"
+  :promised    => "Promised"
+  :unconfirmed => "Not yet confirmed"
+  :quiet       => "Gone quiet"
+  :lapsed      => "Date passed"
+  :withdrawn   => "Withdrawn"
+  :released    => "Released"
+}
+
+pub table standing_tone(standing: Standing) -> Literal {
+  :received               => "success"
+  :promised               => "primary"
+  :unconfirmed            => "warning"
+  :quiet or :lapsed       => "danger"
+  :withdrawn or :released => "muted"
+}
