@@ -26,3 +26,5 @@ fieldset[name=code] { display: contents }
 .warning-edge { border-inline-start: 4px solid var(--warning) }
 .primary-edge { border-inline-start: 4px solid var(--primary-text) }
 .success-edge { border-inline-start: 4px solid var(--success) }
+
+main.reading { max-width: 50rem }

@@ -55,3 +55,31 @@ pub fn check_may_record(user: User, author_ids: [Text]) {
     fail calls.forbidden("You can't handle your own paper. Another editor has to.")
   }
 }
+
+// ## Reviewers
+
+// What a reviewer may know of a manuscript, which leaves out its authors and its other reviewers.
+pub check Assignment {
+  pub readonly manuscript_id: Text,
+  pub readonly reference: Text,
+  pub readonly title: Text,
+  pub readonly is_closed: Bool,
+  pub readonly review: Review,
+}
+
+// Someone who was released may since have been listed as an author, and is then only that.
+fn State.find_assignment(self, user: User, manuscript_id: Str) -> Assignment? {
+  own = try @reviews.get((manuscript_id, user.id))
+  Manuscript { reference, title, author_ids, is_closed, .. } = try @manuscripts.get(manuscript_id)
+  if author_ids.has(user.id) { return none }
+  Assignment { manuscript_id, reference, title, is_closed, review: own }
+}
+
+pub fn State.assignment(self, user: User, manuscript_id: Str) -> Assignment {
+  @find_assignment(user, manuscript_id) else fail calls.not_found("You aren't reviewing that.")
+}
+
+pub fn State.all_assignments(self, user: User) -> List<Assignment> {
+  keys = @reviews.all_with_key(it => it.reviewer, user.id).keys()
+  keys.filter_map(key => @find_assignment(user, key.0))
+}

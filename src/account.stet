@@ -12,7 +12,16 @@ pub fn name_of(db: State, user_id: Str) -> Text { db.names.get(user_id) else "" 
 
 export query my_name(user: User, db: State) -> Text { name_of(db, user.id) }
 
-export query is_editor(user: User) -> Bool { user.role >= Role.editor.rank() }
+// Which parts of the app have something for this person.
+pub data Sections { is_editor: Bool, has_reviews: Bool }
+
+export query sections(user: User, db: State) -> Sections {
+  Sections {
+    is_editor: user.role >= Role.editor.rank(),
+    has_reviews: not db.all_assignments(user).is_empty(),
+  }
+}
+
 export query is_admin(user: User) -> Bool { user.role >= Role.admin.rank() }
 
 // The page calls this twice: the first call mails a code, and the second brings it. Without that, a

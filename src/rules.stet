@@ -24,13 +24,33 @@ pub State is saved_state.Stored {
       tx.keeps_rule("only an editor who didn't write a paper can change it", by_outside_editor)
     proved require kept_by_outside_editor
 
-    by_right_person = reviews.all_changes(before.reviews, ((manuscript_id, _), _, _) => {
-      is_editor and not before.is_author(tx.user_id, manuscript_id)
+    by_right_person = reviews.all_changes(
+      before.reviews,
+      ((manuscript_id, reviewer_id), was, now) => {
+        is_check_in = reviewer_id == tx.user_id
+          and was?.stage == :awaited
+          and now?.stage is some(:awaited | :withdrawn)
+        is_check_in or (is_editor and not before.is_author(tx.user_id, manuscript_id))
+      },
+    )
+
+    kept_by_right_person = tx.keeps_rule(
+      "a reviewer only checks in, and the rest takes an editor who didn't write the paper",
+      by_right_person,
+    )
+    proved require kept_by_right_person
+
+    today = time.date(tx.now)
+    only_own_promise = reviews.all_changes(before.reviews, ((_, reviewer_id), was, now) => {
+      saved = now else return true
+      confirmed_on = saved.confirmed_on else return true
+      is_as_before = was?.due == saved.due and was?.confirmed_on == confirmed_on
+      is_as_before or (reviewer_id == tx.user_id and confirmed_on == today and saved.due >= today)
     })
 
-    kept_by_right_person =
-      tx.keeps_rule("only an editor who didn't write a paper manages its reviews", by_right_person)
-    proved require kept_by_right_person
+    kept_only_own_promise =
+      tx.keeps_rule("only the reviewer makes a promise, and never in the past", only_own_promise)
+    proved require kept_only_own_promise
 
     only_while_open = reviews.all_changes(before.reviews, ((manuscript_id, _), _, _) => {
       before.manuscripts.get(manuscript_id)?.is_closed == false

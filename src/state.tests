@@ -6,7 +6,7 @@ fn paper_by(author_ids: [Text]) -> Manuscript {
   Manuscript { reference: "MS-1", title: "Moths", reviews_needed: 2, author_ids }
 }
 
-// Ed and Eve are editors. Ann and Eve wrote both papers, and Rae is reviewing them.
+// It's March 5. Ed and Eve are editors. Ann and Eve wrote both papers, and Rae is reviewing them.
 fn sample_state() -> State {
   var sample = State {}
   sample.manuscripts.insert("moths", paper_by(["ann", "eve"]))
@@ -51,11 +51,22 @@ test "only an editor who didn't write a paper can change it" {
   expect not is_allowed("ed", db => db.manuscripts.put("moths", paper_by(["ed"])))
 }
 
-test "only an editor who didn't write a paper manages its reviews" {
+test "a reviewer only checks in, and the rest takes an editor who didn't write the paper" {
+  withdrawn = Review { ..agreed(), stage: :withdrawn }
+  expect is_allowed("rae", db => force(edit db, "moths", "rae", withdrawn))
+  expect not is_allowed(each("ann", "sam"), db => force(edit db, "moths", "rae", withdrawn))
   expect is_allowed("ed", db => force(edit db, "moths", "sam", agreed()))
   expect is_allowed("ed", db => force(edit db, "moths", "rae", ticked_off()))
   expect not is_allowed(each("eve", "sam"), db => force(edit db, "moths", "sam", agreed()))
   expect not is_allowed(each("eve", "rae"), db => force(edit db, "moths", "rae", ticked_off()))
+}
+
+test "only the reviewer makes a promise, and never in the past" {
+  expect is_allowed("rae", db => force(edit db, "moths", "rae", promise(5, confirmed_on: 5)))
+  expect not is_allowed("ed", db => force(edit db, "moths", "rae", promise(20, confirmed_on: 5)))
+  expect not is_allowed("ed", db => force(edit db, "moths", "rae", promise(25, confirmed_on: 1)))
+  expect not is_allowed("rae", db => force(edit db, "moths", "rae", promise(20, each(4, 6))))
+  expect not is_allowed("rae", db => force(edit db, "moths", "rae", promise(4, confirmed_on: 5)))
 }
 
 test "a closed paper's reviews don't change" {

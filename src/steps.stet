@@ -2,12 +2,21 @@
 import calls
 import time { Date, days_between }
 import ../share/periods { furthest_days }
-import ./review { Review }
+import ./review { is_live, Review }
 
-pub type Step = agree(Date) | receive | undo_receive | release
+// Only the reviewer promises or withdraws. An editor takes the other steps.
+pub type Step = agree(Date) | promise(Date) | withdraw | receive | undo_receive | release
 
 // `saved` is none for someone who hasn't been on this manuscript.
 pub fn apply(saved: Review?, step: Step, today: Date) -> Review {
+  // A reviewer whose review is awaited can always check in, however long they've been quiet.
+  claim if step is :promise(due) and saved?.stage == :awaited {
+    succeeds == (due >= today and days_between(today, due) <= 365)
+  }
+
+  // A check-in counts at once, for the date that was given.
+  claim if succeeds and step is :promise(due) { result.due == due and is_live(result, today) }
+
   match (saved, step) {
     (none, :agree(due)) => agree(due, today)
     (none, _) => fail calls.not_found()
@@ -19,6 +28,11 @@ fn advance(before: Review, step: Step, today: Date) -> Review {
   match (before.stage, step) {
     (:withdrawn | :released, :agree(due)) => agree(due, today)
     (_, :agree(_)) => fail calls.invalid("They're already a reviewer here.", field: "reviewer_id")
+    (:awaited, :promise(due)) => {
+      check_date(due, today)
+      Review { ..before, due, confirmed_on: today }
+    }
+    (:awaited, :withdraw) => Review { ..before, stage: :withdrawn, confirmed_on: none }
     (:awaited, :receive) => Review { ..before, stage: :received }
     (:awaited, :release) => Review { ..before, stage: :released, confirmed_on: none }
     (:received, :undo_receive) => Review { ..before, stage: :awaited }

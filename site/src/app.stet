@@ -10,6 +10,7 @@ import ./manuscript_forms
 import ./manuscript_screen
 import ./people_screen
 import ./reset_screens
+import ./reviews_screen
 import ./sign_in { SignInForm }
 
 // The page's settings, which an ordinary app leaves as they are.

@@ -4,10 +4,16 @@ import ../../src/account
 import ./layout { Shell }
 
 view HomeScreen() at "/" in Shell {
-  live is_editor = await Server.account.is_editor()
+  live sections = await Server.account.sections()
 
   task go_to_work {
-    if @is_editor { router.replace("/board") }
+    restart on @sections
+
+    if @sections.is_editor {
+      router.replace("/board")
+    } else if @sections.has_reviews {
+      router.replace("/reviews")
+    }
   }
 
   <main class="flow narrow">

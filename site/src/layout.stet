@@ -26,7 +26,7 @@ pub view Layout(children: view()) {
 // Goes around the screens that need an account.
 pub view Shell(children: view()) in Layout {
   live name = await Server.account.my_name()
-  live is_editor = await Server.account.is_editor()
+  live sections = await Server.account.sections()
 
   task live { await Server.follow_changes() }
 
@@ -34,7 +34,7 @@ pub view Shell(children: view()) in Layout {
     <header>
       <a class="brand" href="/"><Icon name={icons.calendar_check}/>"Are the Reviews Coming"</a>
       <nav>
-        if @is_editor {
+        if @sections.is_editor {
           <a href="/board" aria-current={current(["board", "manuscripts"])}>
             <Icon name={icons.layout_list}/>
             "Board"
@@ -42,6 +42,12 @@ pub view Shell(children: view()) in Layout {
           <a href="/people" aria-current={current(["people"])}>
             <Icon name={icons.users}/>
             "People"
+          </a>
+        }
+        if @sections.has_reviews {
+          <a href="/reviews" aria-current={current(["reviews"])}>
+            <Icon name={icons.pen_line}/>
+            "My reviews"
           </a>
         }
       </nav>

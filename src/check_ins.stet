@@ -1,0 +1,74 @@
+// A reviewer's own reviews, and checking in on them.
+import calls { Seen }
+import time { Date }
+import server/backend { Now, Tx, User }
+import ./review { Standing }
+import ./state { State }
+import ./steps { Step }
+
+// A review as its reviewer saw it. An old screen could otherwise confirm a date that they've moved.
+pub data OwnVersion { manuscript_id: Text, revision: Int }
+
+pub data OwnReview {
+  version: OwnVersion,
+  reference: Text,
+  title: Text,
+  is_closed: Bool,
+  standing: Standing,
+  due: Date,
+  confirmed_on: Date?,
+  days_left: Int,
+}
+
+// `awaited` is in order of date, and `finished` has the newest manuscript first.
+pub data Workload { today: Date, awaited: List<OwnReview> = [], finished: List<OwnReview> = [] }
+
+export query mine(user: User, db: State, now: Now) -> Workload {
+  today = time.date(now)
+  var workload = Workload { today }
+  for assignment in db.all_assignments(user) {
+    saved = assignment.review
+    shown = OwnReview {
+      version: OwnVersion { manuscript_id: assignment.manuscript_id, revision: saved.revision },
+      reference: assignment.reference,
+      title: assignment.title,
+      is_closed: assignment.is_closed,
+      standing: saved.standing(today),
+      due: saved.due,
+      confirmed_on: saved.confirmed_on,
+      days_left: saved.days_left(today),
+    }
+
+    if saved.stage is :awaited and not assignment.is_closed {
+      workload.awaited.push(shown)
+    } else {
+      workload.finished.push(shown)
+    }
+  }
+
+  workload.awaited.sort_by(it => it.due)
+  workload.finished.reverse()
+  workload
+}
+
+// Confirms the date, or moves it if `due` is another.
+export mutation promise(
+  user: User,
+  edit db: State,
+  edit tx: Tx,
+  seen: Seen<OwnVersion>,
+  due: Date,
+) {
+  check_in(user, edit db, edit tx, seen, :promise(due))
+}
+
+export mutation withdraw(user: User, edit db: State, edit tx: Tx, seen: Seen<OwnVersion>) {
+  check_in(user, edit db, edit tx, seen, :withdraw)
+}
+
+fn check_in(user: User, edit db: State, edit tx: Tx, seen: Seen<OwnVersion>, step: Step) {
+  manuscript_id = seen.value.manuscript_id
+  revision = db.assignment(user, manuscript_id).review.revision
+  seen.check_unchanged(OwnVersion { manuscript_id, revision })
+  db.take_step(edit tx, manuscript_id, user.id, step)
+}

@@ -1,0 +1,162 @@
+import tasks
+import test_tabs { css }
+import server/scenarios { TestClient, becomes_true, day, kill, start, wait }
+import ./account { joined, signed_in }
+import ./main { play }
+import ./manuscripts { add_paper }
+import ./review { march }
+import ./reviewers { add_reviewer, reviewer_named, seen_now }
+
+with scenarios
+
+pub fn seen_by(reviewer: TestClient, paper: Str) -> Seen<OwnVersion> {
+  workload = reviewer.send(Server.check_ins.mine())
+  own = (workload.awaited + workload.finished).first_where(it => it.version.manuscript_id == paper)
+  Seen.of((own else panic("not listed")).version)
+}
+
+pub fn promise_day(reviewer: TestClient, paper: Str, due: Int) {
+  reviewer.send(Server.check_ins.promise(seen_by(reviewer, paper), march(due)))
+}
+
+// Adds a reviewer, who confirms their date at once.
+pub fn add_promise(editor: TestClient, paper: Str, name: Str, due: Int) -> TestClient {
+  reviewer = add_reviewer(editor, paper, name, due)
+  promise_day(reviewer, paper, due)
+  reviewer
+}
+
+// The admin has a paper that needs one review, which Rae has agreed to for that day of March.
+fn set_up(due: Int) -> (TestClient, Text, TestClient) {
+  editor = signed_in("admin")
+  paper = add_paper(editor, "Moths", 1)
+  rae = add_reviewer(editor, paper, "rae", due)
+  (editor, paper, rae)
+}
+
+test "a promise outlasts a restart, goes quiet after 14 days, and counts again at a check-in" {
+  play(() => {
+    (editor, paper, rae) = set_up(30)
+    promise_day(rae, paper, 30)
+    kill()
+    start([])
+    wait(day * 14)
+    expect editor.send(Server.reviewers.panel(paper)).progress.outlook == :expected(march(30))
+    wait(day)
+    expect editor.send(Server.reviewers.panel(paper)).progress.outlook is :unknown
+    promise_day(rae, paper, 28)
+    expect editor.send(Server.reviewers.panel(paper)).progress.outlook == :expected(march(28))
+  })
+}
+
+test "an old screen can't bring back a date that has been moved" {
+  play(() => {
+    (editor, paper, rae) = set_up(20)
+    old_screen = seen_by(rae, paper)
+    promise_day(rae, paper, 27)
+    expect rae.send(Server.check_ins.promise(old_screen, march(20))) fails e
+      and e.code == "changed_elsewhere"
+    expect reviewer_named(editor, paper, "rae").due == march(27)
+  })
+}
+
+test "nobody checks in on a review that isn't theirs, not even its editor" {
+  play(() => {
+    (editor, paper, rae) = set_up(20)
+    seen = seen_by(rae, paper)
+    for other in [editor, joined("sam")] {
+      expect other.send(Server.check_ins.promise(seen, march(9))) fails e and e.kind is :not_found
+      expect other.send(Server.check_ins.withdraw(seen)) fails e and e.kind is :not_found
+      expect other.send(Server.check_ins.mine()).awaited.is_empty()
+    }
+  })
+}
+
+test "a review that has arrived, been given up or been closed takes no check-in" {
+  play(() => {
+    (editor, paper, rae) = set_up(20)
+    editor.send(Server.reviewers.tick_off(seen_now(editor, paper, "rae")))
+    expect promise_day(rae, paper, 9) fails e and e.message == "This review has already arrived."
+    editor.send(Server.reviewers.undo_tick(seen_now(editor, paper, "rae")))
+    editor.send(Server.manuscripts.set_closed(paper, true))
+    expect promise_day(rae, paper, 9) fails e and e.message == "This manuscript has been closed."
+    expect rae.send(Server.check_ins.mine()).awaited.is_empty()
+    editor.send(Server.manuscripts.set_closed(paper, false))
+    rae.send(Server.check_ins.withdraw(seen_by(rae, paper)))
+    expect promise_day(rae, paper, 9) fails e and e.message == "This review is no longer expected."
+  })
+}
+
+test "if a reviewer checks in just as they're released, one of the two is told" {
+  play(() => {
+    simulate(only: [], () => {
+      (editor, paper, rae) = set_up(20)
+      racing = [
+        rae.new_call(Server.check_ins.promise(seen_by(rae, paper), march(20))),
+        editor.new_call(Server.reviewers.release(seen_now(editor, paper, "rae"))),
+      ]
+
+      is_saved = tasks.map_index(2, i => racing[i].send().status() == 200)
+      expect is_saved[0] != is_saved[1]
+      expect reviewer_named(editor, paper, "rae").standing
+        == if is_saved[0] { Standing.promised } else { Standing.released }
+    })
+  })
+}
+
+// ## Through the page
+
+test "a reviewer confirms, moves and withdraws, and the editor's screen follows" with test_tabs {
+  play(() => {
+    (editor, paper, rae) = set_up(20)
+    (desk, tab) = (editor.open_tab("/manuscripts/{paper}"), rae.open_tab("/"))
+    expect tab.texts(css("article .badge")) == ["Not yet confirmed"]
+    tab.click("Confirm Mar 20")
+    expect tab.is_visible("That's in 19 days. Check in again by Mar 15.")
+    expect tab.is_disabled("Confirmed today")
+    expect becomes_true(15s, () => desk.is_visible("Expected by Mar 20"))
+    expect desk.is_visible("Promised for Mar 20 · checked in today")
+
+    tab.click("Move the date")
+    tab.type("Delivery date", "2027-02-28")
+    tab.click("Promise this date")
+    expect tab.is_visible("That date has passed. Choose a new one.")
+    tab.type("Delivery date", "2027-03-10")
+    tab.click("Promise this date")
+    expect tab.is_visible("Due Mar 10")
+    expect tab.is_visible("That's in 9 days. You needn't check in again.")
+
+    tab.click("Withdraw")
+    tab.click("Yes, withdraw")
+    expect tab.is_visible("Nobody is waiting on you.") and tab.texts(css(".badge")) == ["Withdrawn"]
+    expect becomes_true(15s, () => desk.is_visible("Find 1 more reviewer now."))
+  })
+}
+
+test "a reviewer whose date has passed is asked for a new one" with test_tabs {
+  play(() => {
+    (_, paper, rae) = set_up(3)
+    promise_day(rae, paper, 3)
+    wait(day * 4)
+    expect promise_day(rae, paper, 3) fails e and e.message.contains("has passed")
+    tab = rae.open_tab("/reviews")
+    expect tab.is_visible("Date passed") and not tab.is_visible("Confirm Mar 3")
+    expect tab.is_visible("That was 2 days ago. If you've sent it, the editor will tick it off.")
+    tab.click("Give a new date")
+    tab.click("Promise this date")
+    expect tab.is_visible("Due Mar 5") and tab.texts(css("article .badge")) == ["Promised"]
+  })
+}
+
+test "a reviewer's papers are in order of date, apart from those that are closed" with test_tabs {
+  play(() => {
+    (editor, paper, rae) = set_up(20)
+    rae_id = reviewer_named(editor, paper, "rae").version.reviewer_id
+    (tides, ferns) = (add_paper(editor, "Tides", 1), add_paper(editor, "Ferns", 1))
+    for other in [tides, ferns] { editor.send(Server.reviewers.add(other, rae_id, march(9))) }
+    editor.send(Server.manuscripts.set_closed(ferns, true))
+    tab = rae.open_tab("/reviews")
+    expect tab.texts(css("article h2")) == ["Tides", "Moths"]
+    expect tab.texts(css(".list .badge")) == ["No longer needed"]
+  })
+}
