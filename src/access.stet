@@ -83,3 +83,25 @@ pub fn State.all_assignments(self, user: User) -> List<Assignment> {
   keys = @reviews.all_with_key(it => it.reviewer, user.id).keys()
   keys.filter_map(key => @find_assignment(user, key.0))
 }
+
+// ## Notes
+
+// Only an entry's reviewer and the manuscript's editors may read it, and never one of its authors.
+pub fn State.read_entry(self, user: User, manuscript_id: Str, stored: Private<Entry>) -> Entry? {
+  claim if result is not none {
+    @manuscripts.get(manuscript_id) is some(paper)
+      and not paper.author_ids.has(user.id)
+      and (user.id == stored.owner or user.role >= Role.editor.rank())
+  }
+
+  saved = try @manuscripts.get(manuscript_id)
+  if saved.author_ids.has(user.id) { return none }
+  reads_as = if user.role >= Role.editor.rank() { stored.owner } else { user.id }
+  stored.read(private_rows.read_as(reads_as))
+}
+
+// The entries of one review that the caller may read, from the oldest.
+pub fn State.history_of(self, user: User, manuscript_id: Str, reviewer_id: Str) -> List<Entry> {
+  stored = @history.all().under((manuscript_id, reviewer_id)).values()
+  stored.filter_map(it => @read_entry(user, manuscript_id, it))
+}

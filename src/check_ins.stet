@@ -2,9 +2,12 @@
 import calls { Seen }
 import time { Date }
 import server/backend { Now, Tx, User }
+import ./history { Event }
 import ./review { Standing }
 import ./state { State }
 import ./steps { Step }
+
+pub type Note = state.Note
 
 // A review as its reviewer saw it. An old screen could otherwise confirm a date that they've moved.
 pub data OwnVersion { manuscript_id: Text, revision: Int }
@@ -18,6 +21,7 @@ pub data OwnReview {
   due: Date,
   confirmed_on: Date?,
   days_left: Int,
+  events: List<Event>,
 }
 
 // `awaited` is in order of date, and `finished` has the newest manuscript first.
@@ -37,6 +41,7 @@ export query mine(user: User, db: State, now: Now) -> Workload {
       due: saved.due,
       confirmed_on: saved.confirmed_on,
       days_left: saved.days_left(today),
+      events: history.of_review(db, user, assignment.manuscript_id, user.id).reversed(),
     }
 
     if saved.stage is :awaited and not assignment.is_closed {
@@ -58,17 +63,31 @@ export mutation promise(
   edit tx: Tx,
   seen: Seen<OwnVersion>,
   due: Date,
+  note: Note = "",
 ) {
-  check_in(user, edit db, edit tx, seen, :promise(due))
+  check_in(user, edit db, edit tx, seen, :promise(due), note)
 }
 
-export mutation withdraw(user: User, edit db: State, edit tx: Tx, seen: Seen<OwnVersion>) {
-  check_in(user, edit db, edit tx, seen, :withdraw)
+export mutation withdraw(
+  user: User,
+  edit db: State,
+  edit tx: Tx,
+  seen: Seen<OwnVersion>,
+  note: Note = "",
+) {
+  check_in(user, edit db, edit tx, seen, :withdraw, note)
 }
 
-fn check_in(user: User, edit db: State, edit tx: Tx, seen: Seen<OwnVersion>, step: Step) {
+fn check_in(
+  user: User,
+  edit db: State,
+  edit tx: Tx,
+  seen: Seen<OwnVersion>,
+  step: Step,
+  note: Note,
+) {
   manuscript_id = seen.value.manuscript_id
   revision = db.assignment(user, manuscript_id).review.revision
   seen.check_unchanged(OwnVersion { manuscript_id, revision })
-  db.take_step(edit tx, manuscript_id, user.id, step)
+  db.take_step(edit tx, manuscript_id, user.id, step, note: note)
 }

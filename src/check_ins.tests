@@ -117,7 +117,7 @@ test "a reviewer confirms, moves and withdraws, and the editor's screen follows"
     expect becomes_true(15s, () => desk.is_visible("Expected by Mar 20"))
     expect desk.is_visible("Promised for Mar 20 · checked in today")
 
-    tab.click("Move the date")
+    tab.click("Move it, or add a note")
     tab.type("Delivery date", "2027-02-28")
     tab.click("Promise this date")
     expect tab.is_visible("That date has passed. Choose a new one.")

@@ -4,6 +4,7 @@ import server/http
 import ./account
 import ./account_mail
 import ./check_ins
+import ./history
 import ./manuscripts
 import ./people
 import ./reset
@@ -21,6 +22,7 @@ pub fn config() -> http.Config {
 pub fn add(edit router: backend.Router) {
   account.add_routes(edit router)
   check_ins.add_routes(edit router)
+  history.add_routes(edit router)
   manuscripts.add_routes(edit router)
   people.add_routes(edit router)
   reset.add_routes(edit router)

@@ -9,7 +9,7 @@ pub State is saved_state.Stored {
   staff_role = Role.editor.rank()  // The lowest rank for an export that takes `Staff`.
 
   fn rules(before: State, after: State, edit tx: saved_state.Tx) {
-    State { names, manuscripts, reviews } = after
+    State { names, manuscripts, reviews, history } = after
     is_editor = tx.role >= Role.editor.rank()
 
     only_own_name = names.all_changes(before.names, (member_id, _, _) => member_id == tx.user_id)
@@ -58,6 +58,17 @@ pub State is saved_state.Stored {
 
     kept_only_while_open = tx.keeps_rule("a closed paper's reviews don't change", only_while_open)
     proved require kept_only_while_open
+
+    is_recorded = reviews.all_changes(before.reviews, (key, _, _) => {
+      history.count_under(key) > before.history.count_under(key)
+    })
+
+    is_fixed = history.all_old_rows(before.history, _ => false)
+    kept_history = tx.keeps_rule(
+      "every change to a review is in its history, which is never rewritten",
+      is_recorded and is_fixed,
+    )
+    proved require kept_history
   }
 
   // A release also tests these on the rows that it starts with.

@@ -7,6 +7,7 @@ import time
 import unicode
 import server/backend { Tx, User }
 import server/members
+import server/private_rows { Private }
 import server/saved_state
 import server/store
 import ./manuscript { Manuscript }
@@ -19,12 +20,20 @@ import ./steps { Step }
 pub type UserName = Text
   where not it.is_blank() and it.char_count() <= 100, "Enter a name of up to 100 characters."
 
+pub type Note = Text where it.char_count() <= 1_000, "Keep the note to 1,000 characters."
+
+// One step in a review's history.
+pub data Entry { at: Moment, by_id: Text, step: Step, note: Note = "" }
+
 // Other modules can only reach a private table through access.stet.
 pub type State {
   // By user id. Show these to others, and not email addresses.
   pub names: store.Table<Text, UserName> = store.Table(),
   manuscripts: store.Table<Text, Manuscript, store.InMemory, ManuscriptIndexes> = store.Table(),
   reviews: store.Table<ReviewKey, Review, store.InMemory, ReviewIndexes> = store.Table(),
+
+  // By manuscript, reviewer and an id that grows with time. The reviewer owns each entry.
+  history: store.Table<(Text, Text, Text), Private<Entry>> = store.Table(),
 }
 
 pub State is store.Tables
@@ -73,7 +82,14 @@ pub fn State.put_manuscript(edit self, handled: Handled, take changed: Manuscrip
 }
 
 // Every change to a review is made here.
-pub fn State.take_step(edit self, edit tx: Tx, manuscript_id: Str, reviewer_id: Str, step: Step) {
+pub fn State.take_step(
+  edit self,
+  edit tx: Tx,
+  manuscript_id: Str,
+  reviewer_id: Str,
+  step: Step,
+  note: Note = "",
+) {
   saved = @manuscripts.get(manuscript_id) else fail calls.not_found()
   if saved.is_closed { fail calls.invalid("This manuscript has been closed.") }
   if saved.author_ids.has(reviewer_id) {
@@ -82,6 +98,8 @@ pub fn State.take_step(edit self, edit tx: Tx, manuscript_id: Str, reviewer_id: 
 
   key: ReviewKey = (manuscript_id, reviewer_id)
   @reviews.put(key, steps.apply(@reviews.get(key), step, time.date(tx.now)))
+  entry = Entry { at: tx.now, by_id: tx.user_id, step, note }
+  @history.insert((manuscript_id, reviewer_id, tx.new_id()), Private(reviewer_id, entry))
 }
 
 fn State.check_reference_is_free(self, id: Str, reference: Str) {

@@ -20,6 +20,7 @@ fn sample_state() -> State {
     sample.reviews.insert((id, "rae"), promise(20, confirmed_on: 1))
   }
 
+  sample.history.insert(("moths", "rae", "1"), entry_for("rae", "Half done"))
   sample
 }
 
@@ -35,6 +36,11 @@ fn is_allowed(user_id: Str, make_edit: fn(edit State)) -> Bool {
 // Saves a review without any of take_step's checks.
 fn force(edit db: State, manuscript_id: Str, reviewer_id: Str, forced: Review) {
   db.reviews.put((manuscript_id, reviewer_id), forced)
+  db.history.insert((manuscript_id, reviewer_id, "2"), entry_for(reviewer_id, ""))
+}
+
+fn entry_for(reviewer_id: Str, note: Note) -> Private<Entry> {
+  Private(reviewer_id, Entry { at: Moment.epoch(), by_id: reviewer_id, step: :withdraw, note })
 }
 
 fn agreed() -> Review { Review { due: march(20), agreed_on: march(5) } }
@@ -77,4 +83,10 @@ test "a closed paper's reviews don't change" {
 test "nobody reviews their own paper" {
   expect not is_allowed("ed", db => force(edit db, "moths", "ann", agreed()))
   expect not is_allowed("ed", db => db.manuscripts.put("moths", paper_by(["ann", "rae"])))
+}
+
+test "every change to a review is in its history, which is never rewritten" {
+  expect not is_allowed("ed", db => db.reviews.put(("moths", "rae"), ticked_off()))
+  expect not is_allowed(each("ed", "rae"), db => db.history.remove(("moths", "rae", "1")))
+  expect not is_allowed("rae", db => db.history.put(("moths", "rae", "1"), entry_for("rae", "")))
 }

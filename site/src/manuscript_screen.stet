@@ -3,10 +3,12 @@ import icons { Icon }
 import locale
 import time { Date }
 import widgets/dialog
+import ../../src/history
 import ../../src/manuscripts { Record }
 import ../../src/progress { Progress }
 import ../../src/reviewers
 import ./add_reviewer { AddReviewerForm }
+import ./history_list { HistoryList }
 import ./layout { Shell }
 import ./parts { Meter }
 import ./reviewer_list { ReviewerList }
@@ -15,6 +17,7 @@ import ./wording
 view ManuscriptScreen(id: Text) at "/manuscripts/{id}" in Shell {
   live record = await Server.manuscripts.one(id)
   live panel = await Server.reviewers.panel(id)
+  live events = await Server.history.of_manuscript(id)
 
   <title>{@record.details.title}</title>
   <main class="flow">
@@ -24,13 +27,19 @@ view ManuscriptScreen(id: Text) at "/manuscripts/{id}" in Shell {
     } else {
       <Summary progress={@panel.progress} today={@panel.today}/>
     }
-    <section>
-      <h2>"Reviewers"</h2>
-      <ReviewerList panel={@panel} is_closed={@record.is_closed}/>
-      if not @record.is_closed {
-        <AddReviewerForm manuscript_id={id} today={@panel.today}/>
-      }
-    </section>
+    <div class="columns">
+      <section class="wide">
+        <h2>"Reviewers"</h2>
+        <ReviewerList panel={@panel} is_closed={@record.is_closed}/>
+        if not @record.is_closed {
+          <AddReviewerForm manuscript_id={id} today={@panel.today}/>
+        }
+      </section>
+      <section>
+        <h2>"History and notes"</h2>
+        <HistoryList events={@events} today={@panel.today}/>
+      </section>
+    </div>
   </main>
 }
 

@@ -5,7 +5,8 @@ import time { Date }
 import widgets/dialog
 import widgets/toasts
 import ../../share/periods { fresh_days }
-import ../../src/check_ins { OwnReview }
+import ../../src/check_ins { Note, OwnReview }
+import ./history_list { HistoryList }
 import ./layout { Field, Shell }
 import ./parts { StandingBadge }
 import ./wording { day, days_away }
@@ -43,18 +44,18 @@ view ReviewCard(own: OwnReview, today: Date) {
   live is_confirmed_today = own.confirmed_on == today
   var asking: Question? = none
 
-  action promise(due: Date) {
+  action promise(due: Date, note: Note) {
     skip if running
 
-    await Server.check_ins.promise(@decision.seen, due)
+    await Server.check_ins.promise(@decision.seen, due, note)
     @asking = none
     toasts.show("Thank you. You're counted for {day(due, today)}.", kind: :success)
   }
 
-  action withdraw() {
+  action withdraw(note: Note) {
     skip if running
 
-    await Server.check_ins.withdraw(@decision.seen)
+    await Server.check_ins.withdraw(@decision.seen, note)
     toasts.show("You've withdrawn. Thank you for saying so.")
   }
 
@@ -71,14 +72,18 @@ view ReviewCard(own: OwnReview, today: Date) {
       if own.standing is :lapsed {
         <button class="primary" on.click={@asking = :new_date}>"Give a new date"</button>
       } else {
-        <button class="primary" disabled={@is_confirmed_today} on.click={promise(own.due)}>
+        <button class="primary" disabled={@is_confirmed_today} on.click={promise(own.due, "")}>
           <Icon name={icons.check}/>
           if @is_confirmed_today { "Confirmed today" } else { "Confirm {day(own.due, today)}" }
         </button>
-        <button on.click={@asking = :new_date}>"Move the date"</button>
+        <button on.click={@asking = :new_date}>"Move it, or add a note"</button>
       }
       <button class="ghost end" on.click={@asking = :withdrawal}>"Withdraw"</button>
     </div>
+    <details>
+      <summary>"History"</summary>
+      <HistoryList events={own.events} today={today}/>
+    </details>
   </article>
 
   match @asking {
@@ -87,6 +92,7 @@ view ReviewCard(own: OwnReview, today: Date) {
       <form on.submit={promise(form)}>
         <hgroup><h2>"When will you deliver?"</h2><p>{own.title}</p></hgroup>
         <Field label="Delivery date" name="due" type="date" value={max(own.due, today)} required/>
+        <NoteField/>
         <footer>
           <button class="primary">"Promise this date"</button>
           <button type="button" on.click={@asking = none}>"Cancel"</button>
@@ -94,9 +100,10 @@ view ReviewCard(own: OwnReview, today: Date) {
       </form>
     </dialog.Dialog>
     some(:withdrawal) => <dialog.Dialog aria-label="Withdraw?" on.close={@asking = none}>
-      <form on.submit={withdraw()}>
+      <form on.submit={withdraw(form)}>
         <hgroup><h2>"Withdraw from this review?"</h2><p>{own.title}</p></hgroup>
         <p>"The editor can then look for someone else. Only they can put you back on it."</p>
+        <NoteField/>
         <footer>
           <button class="danger">"Yes, withdraw"</button>
           <button type="button" on.click={@asking = none}>"Cancel"</button>
@@ -104,6 +111,12 @@ view ReviewCard(own: OwnReview, today: Date) {
       </form>
     </dialog.Dialog>
   }
+}
+
+view NoteField() {
+  <div>
+    <label>"Note to the editors (optional)" <textarea name="note"></textarea></label>
+  </div>
 }
 
 fn advice(own: OwnReview, today: Date) -> Text {

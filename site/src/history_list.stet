@@ -1,0 +1,34 @@
+// What has happened to some reviews, from the newest.
+import time { Date }
+import widgets/relative_time { RelativeTime }
+import ../../src/history { Event }
+import ./wording { day }
+
+pub view HistoryList(events: [Event], today: Date) {
+  if events.is_empty() {
+    <p class="muted">"Check-ins and their notes will be listed here."</p>
+  }
+  <ol class="history">
+    for i, happened in events key events.size - i {
+      <li>
+        <p>{sentence(happened, today)}</p>
+        if not happened.note.is_blank() { <blockquote>{happened.note}</blockquote> }
+        <RelativeTime class="muted" at={happened.at} is_past={true}/>
+      </li>
+    }
+  </ol>
+}
+
+fn sentence(happened: Event, today: Date) -> Text {
+  Event { by, reviewer, step, due_before, .. } = happened
+  match step {
+    :agree(due) => "{by} added {reviewer}, for {day(due, today)}"
+    :promise(due) if due_before is some(before) and before != due =>
+      "{by} moved the date from {day(before, today)} to {day(due, today)}"
+    :promise(due) => "{by} confirmed {day(due, today)}"
+    :withdraw => "{by} withdrew"
+    :receive => "{by} ticked off {reviewer}'s review"
+    :undo_receive => "{by} took back the tick for {reviewer}"
+    :release => "{by} released {reviewer}"
+  }
+}

@@ -1,0 +1,37 @@
+// What has happened to a manuscript's reviews, with the reviewers' notes.
+import time { Date }
+import server/backend { User }
+import ./account
+import ./state { State }
+import ./steps { Step }
+
+// `due_before` tells a promise that confirmed the date from one that moved it.
+pub data Event { at: Moment, by: Text, reviewer: Text, step: Step, due_before: Date?, note: Text }
+
+// Gives the newest first.
+export query of_manuscript(user: User, db: State, id: Text) -> List<Event> {
+  reviewers = db.reviewers_of(db.handled(user, id))
+  events = reviewers.flat_map(((reviewer_id, _)) => of_review(db, user, id, reviewer_id))
+  events.sorted_by(event => event.at).reversed()
+}
+
+// Gives the oldest first.
+pub fn of_review(db: State, user: User, manuscript_id: Str, reviewer_id: Str) -> List<Event> {
+  reviewer = account.name_of(db, reviewer_id)
+  var events = List<Event>(), due_before: Date? = none
+  for entry in db.history_of(user, manuscript_id, reviewer_id) {
+    by = account.name_of(db, entry.by_id)
+    events.push(Event {
+      at: entry.at,
+      by,
+      reviewer,
+      step: entry.step,
+      due_before,
+      note: entry.note,
+    })
+
+    if entry.step is :agree(due) | :promise(due) { due_before = due }
+  }
+
+  events
+}
