@@ -13,6 +13,8 @@ pub fn check_is_editor(user: User) {
 
 // On their own paper, an editor is just an author.
 fn State.find_handled(self, user: User, id: Str) -> Handled? {
+  claim if result is some(handled) { handled.id == id and not @is_author(user.id, id) }
+
   saved = try @manuscripts.get(id)
   if saved.author_ids.has(user.id) { none } else { Handled { id, manuscript: saved } }
 }
@@ -69,6 +71,8 @@ pub check Assignment {
 
 // Someone who was released may since have been listed as an author, and is then only that.
 fn State.find_assignment(self, user: User, manuscript_id: Str) -> Assignment? {
+  claim if result is not none { not @is_author(user.id, manuscript_id) }
+
   own = try @reviews.get((manuscript_id, user.id))
   Manuscript { reference, title, author_ids, is_closed, .. } = try @manuscripts.get(manuscript_id)
   if author_ids.has(user.id) { return none }
@@ -82,6 +86,22 @@ pub fn State.assignment(self, user: User, manuscript_id: Str) -> Assignment {
 pub fn State.all_assignments(self, user: User) -> List<Assignment> {
   keys = @reviews.all_with_key(it => it.reviewer, user.id).keys()
   keys.filter_map(key => @find_assignment(user, key.0))
+}
+
+// ## Authors
+
+// What an author may know of a manuscript. A Progress has only counts and a date.
+pub check Authored { pub readonly manuscript: Manuscript, pub readonly progress: Progress }
+
+pub fn State.all_authored(self, user: User, today: time.Date) -> List<Authored> {
+  @manuscripts.all_with_key(it => it.author, user.id).to_list().map(((id, saved)) => Authored {
+    manuscript: saved,
+    progress: Progress(saved.reviews_needed, @reviews.all().under(id).values(), today),
+  })
+}
+
+pub fn State.has_authored(self, user: User) -> Bool {
+  @manuscripts.count_by(it => it.author, user.id) > 0
 }
 
 // ## Notes

@@ -2,8 +2,12 @@ import server/access_test { Customer }
 import server/scenarios { anonymous }
 import server/two_worlds
 import ./account { joined, signed_in }
+import ./check_ins { seen_by }
 import ./main { play }
+import ./manuscripts { add_paper, set_authors }
 import ./people { invited }
+import ./review { march }
+import ./reviewers
 
 // This fails if a user can see or change what's another's, or use what's only for staff. It finds
 // each export by itself, including any that's added later.
@@ -40,10 +44,18 @@ const only_for_admins = """
 // This is called for each of two users, on one server. If the test can't make an export work, it
 // prints a line to add here, and a release waits for that.
 fn set_up_users(name: Str) -> Customer {
-  (user, signed_out, admin) = (joined(name), joined("old-{name}"), signed_in("admin"))
+  ((user, user_id), signed_out, admin) = (invited(name), joined("old-{name}"), signed_in("admin"))
   expect signed_out.post("/_calls/sign_out", "").status() == 204
   ((clerk, _), (leaver, leaver_id)) =
     (invited("clerk-{name}", :editor), invited("left-{name}", :editor))
+
+  // The user wrote one paper, and reviews another. So does the editor who leaves.
+  own = add_paper(admin, "by {name}", 2, [user_id, leaver_id])
+  set_authors(admin, admin, own, [leaver_id, user_id])
+  reviewed = add_paper(admin, "for {name}", 2)
+  for id in [user_id, leaver_id] { admin.send(Server.reviewers.add(reviewed, id, march(20))) }
+  user.send(Server.check_ins.promise(seen_by(user, reviewed), march(21), "A note by {name}"))
+
   Customer {
     people: [user],
     staff: [copy admin, copy clerk],  // They may see every user's data.

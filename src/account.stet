@@ -13,12 +13,13 @@ pub fn name_of(db: State, user_id: Str) -> Text { db.names.get(user_id) else "" 
 export query my_name(user: User, db: State) -> Text { name_of(db, user.id) }
 
 // Which parts of the app have something for this person.
-pub data Sections { is_editor: Bool, has_reviews: Bool }
+pub data Sections { is_editor: Bool, has_reviews: Bool, has_papers: Bool }
 
 export query sections(user: User, db: State) -> Sections {
   Sections {
     is_editor: user.role >= Role.editor.rank(),
     has_reviews: not db.all_assignments(user).is_empty(),
+    has_papers: db.has_authored(user),
   }
 }
 

@@ -6,6 +6,7 @@ import ./account_mail
 import ./check_ins
 import ./history
 import ./manuscripts
+import ./papers
 import ./people
 import ./reset
 import ./reviewers
@@ -24,6 +25,7 @@ pub fn add(edit router: backend.Router) {
   check_ins.add_routes(edit router)
   history.add_routes(edit router)
   manuscripts.add_routes(edit router)
+  papers.add_routes(edit router)
   people.add_routes(edit router)
   reset.add_routes(edit router)
   reviewers.add_routes(edit router)

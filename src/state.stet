@@ -1,6 +1,6 @@
 // What the server saves. Rows are held in memory, and each change is synced to a log on disk before
 // the reply is sent. rules.stet says how they may change, and access.stet who may see them.
-part access, rules
+part access, privacy, rules
 
 import calls
 import time
@@ -11,6 +11,7 @@ import server/private_rows { Private }
 import server/saved_state
 import server/store
 import ./manuscript { Manuscript }
+import ./papers
 import ./progress { Progress }
 import ./review { Review }
 import ./roles { Role }
@@ -38,12 +39,17 @@ pub type State {
 
 pub State is store.Tables
 
-pub data ManuscriptIndexes { reference: store.Index<Text>, is_closed: store.Index<Int> }
+pub data ManuscriptIndexes {
+  reference: store.Index<Text>,
+  is_closed: store.Index<Int>,
+  author: store.Index<Text>,
+}
 
 pub ManuscriptIndexes is store.Indexes<Text, Manuscript> {
   fn add_keys(edit self, _id: Text, saved: Manuscript) {
     @reference.add_unique(unicode.name_key(saved.reference))
     @is_closed.add(Int(saved.is_closed))
+    for author_id in saved.author_ids { @author.add(author_id) }
   }
 }
 

@@ -8,6 +8,7 @@ import ./board_screen
 import ./home_screen
 import ./manuscript_forms
 import ./manuscript_screen
+import ./papers_screen
 import ./people_screen
 import ./reset_screens
 import ./reviews_screen

@@ -13,6 +13,8 @@ view HomeScreen() at "/" in Shell {
       router.replace("/board")
     } else if @sections.has_reviews {
       router.replace("/reviews")
+    } else if @sections.has_papers {
+      router.replace("/papers")
     }
   }
 

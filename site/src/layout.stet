@@ -50,6 +50,12 @@ pub view Shell(children: view()) in Layout {
             "My reviews"
           </a>
         }
+        if @sections.has_papers {
+          <a href="/papers" aria-current={current(["papers"])}>
+            <Icon name={icons.file_text}/>
+            "My papers"
+          </a>
+        }
       </nav>
       <div class="row">
         <a class="account" href="/account" aria-label="Your account">
