@@ -25,17 +25,6 @@ export query one(user: User, db: State, id: Text) -> Record {
   Record { id, details: Details(saved), authors, is_closed: saved.is_closed }
 }
 
-pub data Listed { key id: Text, reference: Text, title: Text, reviews_needed: Int }
-
-export query list(user: User, db: State) -> List<Listed> {
-  db.all_handled(user, is_closed: false).map(handled => Listed {
-    id: handled.id,
-    reference: handled.manuscript.reference,
-    title: handled.manuscript.title,
-    reviews_needed: handled.manuscript.reviews_needed,
-  })
-}
-
 // Returns the new manuscript's id.
 export mutation add(user: User, edit db: State, edit tx: Tx, details: Details) -> Text {
   Details { reference, title, reviews_needed, author_ids } = details

@@ -1,6 +1,7 @@
 import test_tabs { BrowserTab, css }
 import server/scenarios { TestClient, anonymous, kill, start }
 import ./account { joined, signed_in }
+import ./board
 import ./main { play }
 import ./people { invited }
 
@@ -12,20 +13,12 @@ pub fn add_paper(editor: TestClient, title: Str, needed: Int, author_ids: [Text]
   editor.send(Server.manuscripts.add(details))
 }
 
-test "the board lists the papers that an editor has recorded" with test_tabs {
-  play(() => {
-    editor = signed_in("admin")
-    _ = (add_paper(editor, "Moths", 2), add_paper(editor, "Tides", 3))
-    expect editor.open_tab("/").texts(css("main li")) == ["Moths needs 2", "Tides needs 3"]
-  })
-}
-
 test "only an editor can record or list papers" {
   play(() => {
     ann = joined("ann")
     expect add_paper(ann, "Moths", 2) fails e and e.kind is :forbidden
-    expect ann.send(Server.manuscripts.list()) fails e and e.kind is :forbidden
-    expect anonymous().send(Server.manuscripts.list()) fails e and e.kind is :signed_out
+    expect ann.send(Server.board.open()) fails e and e.kind is :forbidden
+    expect anonymous().send(Server.board.open()) fails e and e.kind is :signed_out
   })
 }
 
@@ -34,8 +27,8 @@ test "an editor can't record their own paper, and doesn't see it on their board"
     (chief, (eve, eve_id)) = (signed_in("admin"), invited("eve", :editor))
     expect add_paper(eve, "Moths", 2, [eve_id]) fails e and e.message.contains("your own paper")
     _ = add_paper(chief, "Moths", 2, [eve_id])
-    expect chief.send(Server.manuscripts.list()).size == 1
-    expect eve.send(Server.manuscripts.list()).is_empty()
+    expect chief.send(Server.board.open()).rows.size == 1
+    expect eve.send(Server.board.open()).rows.is_empty()
   })
 }
 
@@ -58,7 +51,7 @@ test "a paper is recorded once, even if it's sent again after the server is kill
     kill()
     start([])
     expect add_paper(same_call, "Moths", 2) == id
-    expect editor.send(Server.manuscripts.list()).size == 1
+    expect editor.send(Server.board.open()).rows.size == 1
   })
 }
 
@@ -126,8 +119,8 @@ test "a closed paper leaves the board until it's reopened" with test_tabs {
     tab = editor.open_tab("/manuscripts/{add_paper(editor, "Moths", 2)}")
     tab.click("Close")
     tab.click("Close manuscript")
-    expect editor.send(Server.manuscripts.list()).is_empty()
+    expect editor.send(Server.board.open()).rows.is_empty()
     tab.click("Reopen")
-    expect editor.send(Server.manuscripts.list()).size == 1
+    expect editor.send(Server.board.open()).rows.size == 1
   })
 }

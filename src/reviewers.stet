@@ -29,7 +29,7 @@ export query panel(user: User, db: State, now: Now, manuscript_id: Text) -> Pane
 }
 
 // The reviews in hand come first, then the live promises from the earliest, and then the rest.
-fn listed(db: State, handled: Handled, today: Date) -> List<Reviewer> {
+pub fn listed(db: State, handled: Handled, today: Date) -> List<Reviewer> {
   reviewers = db.reviewers_of(handled).map(((reviewer_id, saved)) => Reviewer {
     version: Version { manuscript_id: handled.id, reviewer_id, revision: saved.revision },
     name: account.name_of(db, reviewer_id),

@@ -93,6 +93,6 @@ fn advice(progress: Progress, today: Date) -> Text {
     (:in_hand, _) => "You have what you need for a decision."
     (:expected(day), _) => "That's {wording.days_away(day, today)}. The authors see this date."
     (_, :waiting) => "Enough people have agreed. A date appears once they've checked in."
-    else => "Find {progress.vacancies.with_noun("more reviewer", "more reviewers")} now."
+    else => "Find {wording.more_reviewers(progress.vacancies)} now."
   }
 }

@@ -59,6 +59,6 @@ fn explanation(forecast: Forecast, today: Date) -> Text {
     :in_hand => "It's with the editor now."
     :expected(date) =>
       "That's {wording.days_away(date, today)}, if the reviewers keep to their word."
-    :unknown => "A date needs {unpromised.with_noun("more reviewer", "more reviewers")} to confirm."
+    :unknown => "A date needs {wording.more_reviewers(unpromised)} to confirm."
   }
 }

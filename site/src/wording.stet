@@ -28,6 +28,15 @@ pub fn outlook(ahead: Outlook, today: Date) -> Text {
   }
 }
 
+pub fn more_reviewers(count: Int) -> Text { count.with_noun("more reviewer", "more reviewers") }
+
+pub table verdict_label(verdict: Verdict) -> Str {
+  :needs_reviewer => "Needs a reviewer"
+  :ready          => "Ready to decide"
+  :waiting        => "Awaiting check-ins"
+  :on_track       => "On track"
+}
+
 pub table verdict_tone(verdict: Verdict) -> Literal {
   :needs_reviewer => "danger"
   :ready          => "success"

@@ -1,0 +1,78 @@
+// A journal with a paper in every state, for tests and for screenshots.
+import server/scenarios { TestClient, anonymous, checkpoint, day, wait }
+import ./account { mailed_code, signed_in }
+import ./check_ins { seen_by }
+import ./manuscripts { Details }
+import ./review { march }
+import ./reviewers { seen_now }
+import ./roles
+import ./people
+import ./reset
+
+pub data Someone { id: Text, name: Text, client: TestClient }
+
+// `moths` is the id of the paper that has the most going on.
+pub data Journal { editor: TestClient, author: TestClient, reviewer: TestClient, moths: Text }
+
+// Plays the first 20 days of March, and returns on the 21st.
+pub fn busy_journal() -> Journal {
+  editor = someone("Helen Okafor", :editor).client
+  (ann, bo) = (someone("Annika Sorensen"), someone("Bo Lindqvist"))
+  (rae, sam, tom) = (someone("Raewyn Park"), someone("Samir Haddad"), someone("Tomas Rivera"))
+  (uma, vic) = (someone("Uma Raghavan"), someone("Victor Chen"))
+
+  moths = paper(editor, "2027-011", "Moth declines under white LED street lighting", 3, [ann, bo])
+  tides = paper(editor, "2027-012", "Tidal timing of foraging in shore crabs", 2, [ann])
+  ferns = paper(editor, "2027-013", "Fern spore banks a decade after wildfire", 2, [ann])
+  owls = paper(editor, "2027-014", "Barn owl diets as a census of small mammals", 2, [bo])
+  kelp = paper(editor, "2027-009", "Kelp recovery after urchin removal", 1, [bo])
+  for (id, person, due) in [
+    (moths, rae, 33), (moths, sam, 18), (moths, tom, 27), (moths, uma, 29), (moths, vic, 40),
+    (tides, rae, 26), (tides, sam, 15), (tides, vic, 24), (ferns, uma, 12), (ferns, tom, 14),
+    (owls, rae, 17), (owls, uma, 25),
+  ] {
+    editor.send(Server.reviewers.add(id, person.id, march(due)))
+    promise(person, id, due)
+  }
+
+  wait(day * 11)
+  for (id, person) in [(moths, sam), (ferns, uma), (ferns, tom)] {
+    editor.send(Server.reviewers.tick_off(seen_now(editor, id, person.name)))
+  }
+
+  promise(vic, moths, 40)
+  uma.client.send(
+    Server.check_ins.withdraw(seen_by(uma.client, owls), "Sorry, I'm on fieldwork until May.")
+  )
+  wait(day * 7)
+  promise(rae, moths, 36, "Marking exams this week, so I need three more days.")
+  promise(uma, moths, 29)
+  wait(day * 2)
+
+  bees = paper(editor, "2027-015", "Bumblebee nest density in hedgerows and field margins", 1, [bo])
+  editor.send(Server.reviewers.add(bees, rae.id, march(49)))
+  editor.send(Server.manuscripts.set_closed(kelp, true))
+  promise(vic, tides, 24)
+  Journal { editor, author: ann.client, reviewer: rae.client, moths }
+}
+
+fn someone(name: Str, role: roles.Role = :member) -> Someone {
+  (login, since) = (name.cut(' ').0.lower_ascii(), checkpoint())
+  id = signed_in("admin").send(Server.people.invite(name, "{login}@example.com", role))
+  anonymous().send(Server.reset.set_password(mailed_code(login, since), "a-password"))
+  Someone { id, name, client: signed_in(login) }
+}
+
+fn paper(editor: TestClient, reference: Str, title: Str, needed: Int, authors: [Someone]) -> Text {
+  author_ids = authors.map(author => author.id)
+  editor.send(Server.manuscripts.add(Details {
+    reference,
+    title,
+    reviews_needed: needed,
+    author_ids,
+  }))
+}
+
+fn promise(reviewer: Someone, id: Str, due: Int, note: Str = "") {
+  reviewer.client.send(Server.check_ins.promise(seen_by(reviewer.client, id), march(due), note))
+}
