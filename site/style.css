@@ -20,6 +20,7 @@ fieldset[name=code] { display: contents }
 .eyebrow { font-size: .75rem; font-weight: 600; letter-spacing: .06em; text-transform: uppercase; color: var(--muted-foreground) }
 .headline { font-family: var(--font-heading); font-size: 1.75rem; line-height: 1.25 }
 .advice { color: var(--muted-foreground) }
+.eyebrow, .headline, .advice { margin: 0 }
 
 .summary { display: flex; flex-wrap: wrap; align-items: center; justify-content: space-between; gap: 1rem 2rem }
 .danger-edge { border-inline-start: 4px solid var(--destructive) }
@@ -28,3 +29,11 @@ fieldset[name=code] { display: contents }
 .success-edge { border-inline-start: 4px solid var(--success) }
 
 main.reading { max-width: 50rem }
+main.narrow > form { max-width: none }
+
+/* Cards for one paper each. */
+article.card hgroup { gap: 0 }
+article.card h2 { overflow-wrap: anywhere }
+article.card details { border: 0; margin-block: -.5rem }
+article.card summary { width: fit-content; gap: .5rem; font-size: .8125rem; color: var(--muted-foreground) }
+td .meter { padding-block: .45rem .25rem }

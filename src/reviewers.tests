@@ -6,6 +6,7 @@ import ./main { play }
 import ./manuscripts { add_paper, pick, set_authors }
 import ./people { invited }
 import ./review { march }
+import ./sample { busy_journal }
 
 with scenarios
 
@@ -178,5 +179,47 @@ test "a reviewer is added once, whatever the network does" with test_tabs {
     wait(45s)
     expect tab.texts(css(".reviewer strong")) == ["rae"]
     expect not tab.has_text(css("body"), "already a reviewer")
+  })
+}
+
+test "a busy paper's screen lists each reviewer, and draws their dates to scale" with test_tabs {
+  play(() => {
+    journal = busy_journal()
+    tab = journal.editor.open_tab("/manuscripts/{journal.moths}")
+    expect tab.is_visible("Expected by Apr 5")
+    expect tab.is_visible("That's in 15 days. The authors see this date.")
+    expect tab.texts(css(".reviewer small")) == [
+      "Their review is in hand",
+      "Promised for Mar 29 · checked in 2 days ago",
+      "Promised for Apr 5 · checked in 2 days ago",
+      "Promised for Apr 9 · checked in 9 days ago",
+      "Not counted for Mar 27 · checked in 20 days ago",
+    ]
+
+    // The axis runs for 19 days, from March 21 to April 9.
+    expect tab.texts(css(".timeline .name"))
+      == ["Tomas Rivera", "Uma Raghavan", "Raewyn Park", "Victor Chen"]
+    expect tab.texts(css(".timeline .date")) == ["Mar 27", "Mar 29", "Apr 5", "Apr 9"]
+    expect tab.count(css(".bar.promised")) == 3
+    expect tab.attribute(css(".bar.quiet"), "style") == "left: 0%; width: 31.6%;"
+    expect tab.attribute(css(".line.outlook"), "style") == "left: 78.9%;"
+
+    expect tab.count(css(".history li")) == 7
+    tab.click("Show all 14")
+    expect tab.count(css(".history li")) == 14
+  })
+}
+
+test "a date that has passed is drawn to the left of today" with test_tabs {
+  play(() => {
+    editor = signed_in("admin")
+    paper = add_paper(editor, "Moths", 2)
+    _ = (add_reviewer(editor, paper, "rae", 2), add_reviewer(editor, paper, "sam", 22))
+    wait(96h)
+    tab = editor.open_tab("/manuscripts/{paper}")
+    expect tab.is_visible("Was due Mar 2 · never checked in")
+    expect tab.attribute(css(".bar.lapsed"), "style") == "left: 0%; width: 15%;"
+    expect tab.attribute(css(".bar.unconfirmed"), "style") == "left: 15%; width: 85%;"
+    expect tab.count(css(".line.outlook")) == 0
   })
 }

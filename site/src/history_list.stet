@@ -4,12 +4,16 @@ import widgets/relative_time { RelativeTime }
 import ../../src/history { Event }
 import ./wording { day }
 
+const shown_at_first = 7
+
 pub view HistoryList(events: [Event], today: Date) {
+  var shows_all = false
+
   if events.is_empty() {
     <p class="muted">"Check-ins and their notes will be listed here."</p>
   }
   <ol class="history">
-    for i, happened in events key events.size - i {
+    for i, happened in events if @shows_all or i < shown_at_first key events.size - i {
       <li>
         <p>{sentence(happened, today)}</p>
         if not happened.note.is_blank() { <blockquote>{happened.note}</blockquote> }
@@ -17,6 +21,9 @@ pub view HistoryList(events: [Event], today: Date) {
       </li>
     }
   </ol>
+  if events.size > shown_at_first and not @shows_all {
+    <button class="link" on.click={@shows_all = true}>"Show all {events.size}"</button>
+  }
 }
 
 fn sentence(happened: Event, today: Date) -> Text {

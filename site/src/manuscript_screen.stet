@@ -6,12 +6,13 @@ import widgets/dialog
 import ../../src/history
 import ../../src/manuscripts { Record }
 import ../../src/progress { Progress }
-import ../../src/reviewers
+import ../../src/reviewers { Panel }
 import ./add_reviewer { AddReviewerForm }
 import ./history_list { HistoryList }
 import ./layout { Shell }
 import ./parts { Meter }
 import ./reviewer_list { ReviewerList }
+import ./timeline { Timeline }
 import ./wording
 
 view ManuscriptScreen(id: Text) at "/manuscripts/{id}" in Shell {
@@ -25,7 +26,7 @@ view ManuscriptScreen(id: Text) at "/manuscripts/{id}" in Shell {
     if @record.is_closed {
       <p class="alert">"This manuscript is closed. Its authors see that, and no outlook."</p>
     } else {
-      <Summary progress={@panel.progress} today={@panel.today}/>
+      <Summary panel={@panel}/>
     }
     <div class="columns">
       <section class="wide">
@@ -77,14 +78,19 @@ view Heading(record: Record) {
   </header>
 }
 
-view Summary(progress: Progress, today: Date) {
-  <div class="card summary {wording.verdict_tone(progress.verdict)}-edge">
-    <div>
-      <p class="eyebrow">"Outlook"</p>
-      <p class="headline">{wording.outlook(progress.outlook, today)}</p>
-      <p class="advice">{advice(progress, today)}</p>
+view Summary(panel: Panel) {
+  Panel { progress, today, .. } = panel
+
+  <div class="card stack {wording.verdict_tone(progress.verdict)}-edge">
+    <div class="summary">
+      <div>
+        <p class="eyebrow">"Outlook"</p>
+        <p class="headline">{wording.outlook(progress.outlook, today)}</p>
+        <p class="advice">{advice(progress, today)}</p>
+      </div>
+      <Meter needed={progress.needed} received={progress.received} promised={progress.promised}/>
     </div>
-    <Meter needed={progress.needed} received={progress.received} promised={progress.promised}/>
+    <Timeline panel={panel}/>
   </div>
 }
 

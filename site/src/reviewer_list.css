@@ -1,4 +1,4 @@
-.reviewer { flex-wrap: wrap }
+.reviewer { flex-wrap: wrap; align-items: center; gap: .5rem .75rem; padding-block: .625rem }
 .who { flex: 1 1 14rem }
 .who .row, .buttons { --gap: .5rem }
-.buttons { flex: none }
+.buttons { flex: none; margin-inline-start: auto }
