@@ -37,3 +37,4 @@ article.card h2 { overflow-wrap: anywhere }
 article.card details { border: 0; margin-block: -.5rem }
 article.card summary { width: fit-content; gap: .5rem; font-size: .8125rem; color: var(--muted-foreground) }
 td .meter { padding-block: .45rem .25rem }
+.picker > input { width: 100% }

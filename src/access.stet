@@ -51,6 +51,10 @@ pub fn State.review_of(self, handled: Handled, reviewer_id: Str) -> Review {
   @reviews.get((handled.id, reviewer_id)) else fail calls.not_found()
 }
 
+pub fn State.last_reminder(self, handled: Handled, reviewer_id: Str) -> time.Date? {
+  @reminded_on.get((handled.id, reviewer_id))
+}
+
 pub fn check_may_record(user: User, author_ids: [Text]) {
   check_is_editor(user)
   if author_ids.has(user.id) {
@@ -70,22 +74,22 @@ pub check Assignment {
 }
 
 // Someone who was released may since have been listed as an author, and is then only that.
-fn State.find_assignment(self, user: User, manuscript_id: Str) -> Assignment? {
-  claim if result is not none { not @is_author(user.id, manuscript_id) }
+fn State.find_assignment(self, reviewer_id: Str, manuscript_id: Str) -> Assignment? {
+  claim if result is not none { not @is_author(reviewer_id, manuscript_id) }
 
-  own = try @reviews.get((manuscript_id, user.id))
+  own = try @reviews.get((manuscript_id, reviewer_id))
   Manuscript { reference, title, author_ids, is_closed, .. } = try @manuscripts.get(manuscript_id)
-  if author_ids.has(user.id) { return none }
+  if author_ids.has(reviewer_id) { return none }
   Assignment { manuscript_id, reference, title, is_closed, review: own }
 }
 
 pub fn State.assignment(self, user: User, manuscript_id: Str) -> Assignment {
-  @find_assignment(user, manuscript_id) else fail calls.not_found("You aren't reviewing that.")
+  @find_assignment(user.id, manuscript_id) else fail calls.not_found("You aren't reviewing that.")
 }
 
 pub fn State.all_assignments(self, user: User) -> List<Assignment> {
   keys = @reviews.all_with_key(it => it.reviewer, user.id).keys()
-  keys.filter_map(key => @find_assignment(user, key.0))
+  keys.filter_map(key => @find_assignment(user.id, key.0))
 }
 
 // ## Authors
@@ -124,4 +128,18 @@ pub fn State.read_entry(self, user: User, manuscript_id: Str, stored: Private<En
 pub fn State.history_of(self, user: User, manuscript_id: Str, reviewer_id: Str) -> List<Entry> {
   stored = @history.all().under((manuscript_id, reviewer_id)).values()
   stored.filter_map(it => @read_entry(user, manuscript_id, it))
+}
+
+// ## Background work
+// These have no caller to test, so main.stet lists the only functions that may use them.
+
+// Each review of an open manuscript, with the day of its last reminder.
+pub fn State.open_reviews(self) -> List<(ReviewKey, Review, time.Date?)> {
+  open_ids = @manuscripts.all_with_key(it => it.is_closed, Int(false)).keys()
+  rows = open_ids.flat_map(id => @reviews.all().under(id).to_list())
+  rows.map(((key, saved)) => (key, saved, @reminded_on.get(key)))
+}
+
+pub fn State.assignment_to_mail(self, manuscript_id: Str, reviewer_id: Str) -> Assignment? {
+  @find_assignment(reviewer_id, manuscript_id)
 }

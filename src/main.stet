@@ -13,11 +13,17 @@ import server/http
 import server/private_rows
 import server/saved_state
 import ./people
+import ./reminders
+import ./reviewer_mail
 import ./routes
 import ./state { database }
 
 // Only read_entry can look inside a review's history, where the notes are.
 claim never uses private_rows.read_as except [state.State.read_entry]
+
+// These two see every reviewer, so no query may call them.
+claim never uses state.State.open_reviews except [reminders.remind_those_due]
+claim never uses state.State.assignment_to_mail except [reviewer_mail.send]
 
 fn main() {
   system.private_file_modes()  // so that this machine's other users can't read what it saves

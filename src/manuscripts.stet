@@ -3,6 +3,7 @@ import calls { Edit }
 import server/backend { Tx, User }
 import ./account
 import ./manuscript { Manuscript, Reference, ReviewCount, Title }
+import ./reviewer_mail
 import ./state { State }
 
 pub data Details {
@@ -52,10 +53,16 @@ export mutation update(
   details
 }
 
-// A manuscript is closed once it has been decided or withdrawn.
-export mutation set_closed(user: User, edit db: State, id: Text, is_closed: Bool) {
+// A manuscript is closed once it has been decided or withdrawn. Those who are still reviewing it
+// are told either way, so that nobody works for nothing.
+export mutation set_closed(user: User, edit db: State, edit tx: Tx, id: Text, is_closed: Bool) {
   handled = db.handled(user, id)
+  if handled.manuscript.is_closed == is_closed { return }
+
   db.put_manuscript(handled, Manuscript { ..handled.manuscript, is_closed })
+  for (reviewer_id, saved) in db.reviewers_of(handled) {
+    if saved.stage is :awaited { reviewer_mail.queue(edit tx, id, reviewer_id) }
+  }
 }
 
 fn check_authors(tx: Tx, author_ids: [Text], listed_before: [Text] = []) {

@@ -5,6 +5,7 @@ import server/backend { Now, Tx, User }
 import ./account
 import ./progress { Progress }
 import ./review { Standing }
+import ./reviewer_mail
 import ./state { Handled, State }
 import ./steps { Step }
 
@@ -18,7 +19,7 @@ pub data Reviewer {
   due: Date,
   agreed_on: Date,
   confirmed_on: Date?,
-  days_left: Int,
+  reminded_on: Date?,
 }
 
 pub data Panel { today: Date, progress: Progress, reviewers: List<Reviewer> }
@@ -37,7 +38,7 @@ pub fn listed(db: State, handled: Handled, today: Date) -> List<Reviewer> {
     due: saved.due,
     agreed_on: saved.agreed_on,
     confirmed_on: saved.confirmed_on,
-    days_left: saved.days_left(today),
+    reminded_on: db.last_reminder(handled, reviewer_id),
   })
 
   reviewers.sorted_by(reviewer => (Int(reviewer.standing), reviewer.due))
@@ -58,6 +59,7 @@ export mutation add(
   }
 
   db.take_step(edit tx, handled.id, reviewer_id, :agree(due))
+  reviewer_mail.queue(edit tx, handled.id, reviewer_id)
 }
 
 export mutation tick_off(user: User, edit db: State, edit tx: Tx, seen: Seen<Version>) {
@@ -70,6 +72,7 @@ export mutation undo_tick(user: User, edit db: State, edit tx: Tx, seen: Seen<Ve
 
 export mutation release(user: User, edit db: State, edit tx: Tx, seen: Seen<Version>) {
   decide(user, edit db, edit tx, seen, :release)
+  reviewer_mail.queue(edit tx, seen.value.manuscript_id, seen.value.reviewer_id)
 }
 
 fn decide(user: User, edit db: State, edit tx: Tx, seen: Seen<Version>, step: Step) {

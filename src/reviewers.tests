@@ -193,7 +193,7 @@ test "a busy paper's screen lists each reviewer, and draws their dates to scale"
       "Promised for Mar 29 · checked in 2 days ago",
       "Promised for Apr 5 · checked in 2 days ago",
       "Promised for Apr 9 · checked in 9 days ago",
-      "Not counted for Mar 27 · checked in 20 days ago",
+      "Not counted for Mar 27 · checked in 20 days ago · reminded 5 days ago",
     ]
 
     // The axis runs for 19 days, from March 21 to April 9.
@@ -217,7 +217,7 @@ test "a date that has passed is drawn to the left of today" with test_tabs {
     _ = (add_reviewer(editor, paper, "rae", 2), add_reviewer(editor, paper, "sam", 22))
     wait(96h)
     tab = editor.open_tab("/manuscripts/{paper}")
-    expect tab.is_visible("Was due Mar 2 · never checked in")
+    expect tab.is_visible("Was due Mar 2 · never checked in · reminded 2 days ago")
     expect tab.attribute(css(".bar.lapsed"), "style") == "left: 0%; width: 15%;"
     expect tab.attribute(css(".bar.unconfirmed"), "style") == "left: 15%; width: 85%;"
     expect tab.count(css(".line.outlook")) == 0

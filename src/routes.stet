@@ -1,6 +1,7 @@
 // The server's routes.
 import server/backend
 import server/http
+import server/jobs
 import ./account
 import ./account_mail
 import ./board
@@ -9,7 +10,9 @@ import ./history
 import ./manuscripts
 import ./papers
 import ./people
+import ./reminders
 import ./reset
+import ./reviewer_mail
 import ./reviewers
 import ./state { database }
 
@@ -29,11 +32,16 @@ pub fn add(edit router: backend.Router) {
   manuscripts.add_routes(edit router)
   papers.add_routes(edit router)
   people.add_routes(edit router)
+  reminders.add_routes(edit router)
   reset.add_routes(edit router)
   reviewers.add_routes(edit router)
   backend.add_sign_out(edit router, database)
   router.background(() => account_mail.send_codes(database))
   router.background(() => account_mail.send_links(database))
+  router.background(() => reviewer_mail.send_queued())
+
+  // This runs at midnight UTC, when promises lapse. Its save also brings open pages up to date.
+  router.background(() => jobs.every(database, "remind reviewers", 24h, reminders.remind_those_due))
 }
 
 // Says who sent each request.

@@ -32,6 +32,7 @@ pub type State {
   pub names: store.Table<Text, UserName> = store.Table(),
   manuscripts: store.Table<Text, Manuscript, store.InMemory, ManuscriptIndexes> = store.Table(),
   reviews: store.Table<ReviewKey, Review, store.InMemory, ReviewIndexes> = store.Table(),
+  reminded_on: store.Table<ReviewKey, time.Date> = store.Table(),
 
   // By manuscript, reviewer and an id that grows with time. The reviewer owns each entry.
   history: store.Table<(Text, Text, Text), Private<Entry>> = store.Table(),
@@ -106,6 +107,10 @@ pub fn State.take_step(
   @reviews.put(key, steps.apply(@reviews.get(key), step, time.date(tx.now)))
   entry = Entry { at: tx.now, by_id: tx.user_id, step, note }
   @history.insert((manuscript_id, reviewer_id, tx.new_id()), Private(reviewer_id, entry))
+}
+
+pub fn State.note_reminder(edit self, key: ReviewKey, today: time.Date) {
+  @reminded_on.put(key, today)
 }
 
 fn State.check_reference_is_free(self, id: Str, reference: Str) {

@@ -48,7 +48,8 @@ view Heading(record: Record) {
   action close() {
     skip if running
 
-    detail = "Do this once it's decided or withdrawn. Its reviewers can no longer check in."
+    detail =
+      "Do this once it's decided or withdrawn. Anyone who is still reviewing it is told to stop."
     if await dialog.confirm("Close this manuscript?", detail: detail, accept: "Close manuscript") {
       await Server.manuscripts.set_closed(record.id, true)
     }

@@ -4,6 +4,7 @@ import calls
 import icons { Icon }
 import time { Date }
 import widgets/dialog
+import ../../src/reminders
 import ../../src/reviewers { Panel, Reviewer }
 import ./parts { StandingBadge }
 import ./wording { day, days_away }
@@ -23,7 +24,7 @@ view ReviewerRow(reviewer: Reviewer, today: Date, is_closed: Bool) {
   action release() {
     skip if running
 
-    detail = "Their review will no longer be expected. You can add them again later."
+    detail = "They'll be told that their review isn't needed. You can add them again later."
     if await dialog.confirm(
       "Release {reviewer.name}?",
       detail: detail,
@@ -39,7 +40,13 @@ view ReviewerRow(reviewer: Reviewer, today: Date, is_closed: Bool) {
       <p class="row">
         <strong>{reviewer.name}</strong><StandingBadge standing={reviewer.standing}/>
       </p>
-      <small>{describe(reviewer, today)}</small>
+      <small>
+        {describe(reviewer, today)}
+        if reviewer.standing is :unconfirmed | :quiet | :lapsed
+            and reviewer.reminded_on is some(date) {
+          " · reminded {days_away(date, today)}"
+        }
+      </small>
     </div>
     if is_closed { return }
     match reviewer.standing {
@@ -52,6 +59,7 @@ view ReviewerRow(reviewer: Reviewer, today: Date, is_closed: Bool) {
         "Undo"
       </button>
       else => <div class="row buttons">
+        if reviewer.standing is not :promised { <RemindButton reviewer={reviewer} today={today}/> }
         <button class="ghost small" aria-label="Release {reviewer.name}" on.click={release()}>
           "Release"
         </button>
@@ -66,6 +74,20 @@ view ReviewerRow(reviewer: Reviewer, today: Date, is_closed: Bool) {
       </div>
     }
   </li>
+}
+
+view RemindButton(reviewer: Reviewer, today: Date) {
+  <button
+    class="ghost small"
+    aria-label="Remind {reviewer.name}"
+    disabled={reviewer.reminded_on == today}
+    on.click={
+      await Server.reminders.send(reviewer.version.manuscript_id, reviewer.version.reviewer_id)
+    }
+  >
+    <Icon name={icons.bell}/>
+    "Remind"
+  </button>
 }
 
 fn describe(reviewer: Reviewer, today: Date) -> Text {

@@ -1,0 +1,123 @@
+import test_tabs
+import server/scenarios { Checkpoint, becomes_true, checkpoint, day, kill, start, wait }
+import ./account { signed_in }
+import ./check_ins { add_promise, promise_day }
+import ./main { play }
+import ./manuscripts { add_paper }
+import ./people { invited }
+import ./review { march, promise }
+import ./reviewers { add_reviewer, seen_now }
+
+with scenarios
+
+// The days of March on which a daily run would remind someone who never checks in again.
+fn reminder_days(saved: Review) -> List<Int> {
+  var days = List<Int>()
+  for number in 1..=60 {
+    if is_due(saved, days.last().map(it => march(it)), march(number)) { days.push(number) }
+  }
+
+  days
+}
+
+expect reminder_days(promise(30, confirmed_on: 1)) == [13, 16]
+expect reminder_days(promise(10, confirmed_on: 1)) == [8, 11]
+expect reminder_days(promise(10, confirmed_on: 9)) == [11]
+expect reminder_days(Review { due: march(30), agreed_on: march(1) }) == [6, 9]
+expect reminder_days(Review { ..promise(10, confirmed_on: 1), stage: :received }).is_empty()
+
+// The middle paragraph of each mail that someone has been sent about a review.
+fn requests_to(name: Str, since: Checkpoint) -> List<Text> {
+  wait(30s)
+  since.outgoing_calls("MAIL {name}@example.com").map(sent => Text(sent.body.lines()[2]))
+}
+
+test "a reviewer is asked to confirm, and is reminded before and after they go quiet" {
+  play(() => {
+    (editor, (rae, rae_id)) = (signed_in("admin"), invited("rae"))
+    (paper, since) = (add_paper(editor, "Moths", 1), checkpoint())
+    editor.send(Server.reviewers.add(paper, rae_id, march(30)))
+    expect requests_to("rae", since)[0].starts_with("The editor has you down for March 30.")
+    expect since.outgoing_calls("MAIL rae@example.com")[0].body
+      .contains("https://app.example/reviews")
+
+    promise_day(rae, paper, 30)
+    wait(day * 11)
+    expect requests_to("rae", since).size == 1
+    wait(day * 9)
+    requests = requests_to("rae", since)
+    expect requests.size == 3 and requests[1].starts_with("You promised it for March 30.")
+    expect requests[2].starts_with("It's due on March 30, but you haven't checked in lately.")
+  })
+}
+
+test "reminders that fell due while the server was down are sent as one" {
+  play(() => {
+    editor = signed_in("admin")
+    _ = add_promise(editor, add_paper(editor, "Moths", 1), "rae", 6)
+    wait(day)
+    since = checkpoint()
+    kill()
+    wait(day * 8)
+    start([])
+    requests = requests_to("rae", since)
+    expect requests.size == 1 and requests[0].starts_with("It was due on March 6.")
+  })
+}
+
+test "releasing or closing tells those who were still reviewing, once" {
+  play(() => {
+    editor = signed_in("admin")
+    paper = add_paper(editor, "Moths", 1)
+    for name in ["rae", "sam", "tom"] { _ = add_promise(editor, paper, name, 6) }
+    wait(1m)
+    since = checkpoint()
+    editor.send(Server.reviewers.release(seen_now(editor, paper, "rae")))
+    editor.send(Server.reviewers.tick_off(seen_now(editor, paper, "tom")))
+    for _ in 0..2 { editor.send(Server.manuscripts.set_closed(paper, true)) }
+    wait(day * 10)
+    for name in ["rae", "sam"] {
+      expect requests_to(name, since)
+        == ["Thank you for agreeing to it. All your reviews are listed here:"]
+    }
+
+    expect requests_to("tom", since).is_empty()
+  })
+}
+
+test "an editor can remind someone who isn't counted, once a day" with test_tabs {
+  play(() => {
+    editor = signed_in("admin")
+    paper = add_paper(editor, "Moths", 1)
+    rae = add_reviewer(editor, paper, "rae", 20)
+    reminding = Server.reminders.send(paper, seen_now(editor, paper, "rae").value.reviewer_id)
+    expect rae.send(reminding) fails e and e.kind is :forbidden
+
+    wait(1m)
+    (tab, since) = (editor.open_tab("/manuscripts/{paper}"), checkpoint())
+    tab.click("Remind rae")
+    expect tab.is_visible("Agreed today to deliver by Mar 20 · reminded today")
+    expect tab.is_disabled("Remind rae")
+    expect editor.send(reminding) fails e and e.message == "They've already been reminded today."
+    expect requests_to("rae", since).size == 1
+
+    promise_day(rae, paper, 20)
+    expect editor.send(reminding) fails e and e.message.contains("don't need a reminder")
+    editor.send(Server.reviewers.tick_off(seen_now(editor, paper, "rae")))
+    expect editor.send(reminding) fails e and e.message == "Their review is no longer awaited."
+    editor.send(Server.manuscripts.set_closed(paper, true))
+    expect editor.send(reminding) fails e and e.message == "This manuscript has been closed."
+  })
+}
+
+test "an author's page that's left open drops a date at the midnight when it lapses"
+    with test_tabs {
+  play(() => {
+    (editor, (ann, ann_id)) = (signed_in("admin"), invited("ann"))
+    _ = add_promise(editor, add_paper(editor, "Moths", 1, [ann_id]), "rae", 1)
+    wait(14h + 50m)
+    tab = ann.open_tab("/papers")
+    expect tab.is_visible("Expected by Mar 1")
+    expect becomes_true(11m, () => tab.is_visible("No date yet"))
+  })
+}

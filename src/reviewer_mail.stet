@@ -1,0 +1,77 @@
+// The mail that tells a reviewer where their review stands. It's worded when it's sent, so one that
+// has been held up never asks for something that has since been done.
+import error
+import json { Json }
+import smtp
+import time { Date }
+import server/backend { Tx }
+import server/jobs
+import server/mail
+import ./mail_settings { Mailer }
+import ./state { Assignment, database }
+
+data Addressee { manuscript_id: Text, reviewer_id: Text }
+
+Addressee is Json { is_saved = true }
+
+data Outbox {}
+
+Outbox is jobs.Queue {
+  name = "reviewer mail"
+  Value = Addressee
+}
+
+pub fn queue(edit tx: Tx, manuscript_id: Str, reviewer_id: Str) {
+  Outbox {}.add(edit tx, reviewer_id, Addressee { manuscript_id, reviewer_id })
+}
+
+// Sends until the server stops. account_mail logs what's wrong with the settings.
+pub fn send_queued() {
+  (mailer, site_url) = (mail_settings.mailer(), mail_settings.site_url()) catch _ { return }
+  Outbox {}.run_calls(database, :one_peer, job => send(mailer, site_url, job.value))
+}
+
+// If this fails, it's called again later.
+pub fn send(mailer: Mailer, site_url: Href, to: Addressee) {
+  member = database.members().get(to.reviewer_id) else return
+  if member.disabled { return }
+
+  assignment = database.state().assignment_to_mail(to.manuscript_id, to.reviewer_id) else return
+  (subject, request) = wording(assignment, time.date(Clock.now())) else return
+  address =
+    smtp.Address.parse_international(member.name) else fail jobs.give_up(error.other("bad address"))
+
+  link: Href = "{site_url}/reviews"
+  message = smtp.Mail {
+    sender: smtp.Mailbox { name: "", address: mailer.sender },
+    to: [smtp.Mailbox { name: "", address }],
+    subject,
+    text: "{assignment.title} ({assignment.reference})\n\n{request}\n\n{link}\n",
+  }
+
+  with mail.Transport = mailer.relay { jobs.require_sent(mail.try_send("", message)) }
+}
+
+// Gives the subject and the request, or none if there's nothing left to say.
+fn wording(assignment: Assignment, today: Date) -> (Text, Text)? {
+  due = "{time.month_names[assignment.review.due.month - 1]} {assignment.review.due.day}"
+  choices = "Please confirm that date, move it or withdraw. It takes a moment:"
+  match (assignment.review.standing(today), assignment.is_closed) {
+    (:received | :withdrawn, _) => none
+    (:released, _) | (_, true) => (
+      "Your review is no longer needed",
+      "Thank you for agreeing to it. All your reviews are listed here:",
+    )
+    (:unconfirmed, false) =>
+      ("Please confirm your review date", "The editor has you down for {due}. {choices}")
+    (:promised, false) => ("Is your review still coming?", "You promised it for {due}. {choices}")
+    (:quiet, false) => (
+      "We've stopped counting on your review",
+      "It's due on {due}, but you haven't checked in lately. {choices}",
+    )
+    (:lapsed, false) => (
+      "Your review date has passed",
+      "It was due on {due}. Unless you've sent it, please give a new date or withdraw:",
+    )
+  }
+}
