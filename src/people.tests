@@ -1,4 +1,4 @@
-import test_tabs { open_tab }
+import test_tabs { BrowserTab, css }
 import server/scenarios { TestClient, anonymous, checkpoint }
 import ./account { mailed_code, signed_in }
 import ./main { play }
@@ -19,24 +19,35 @@ fn id_of(staff: TestClient, name: Str) -> Text {
   copy (everyone.first_where(it => it.email == "{name}@example.com") else panic("not listed")).id
 }
 
-test "an admin invites someone as an editor, demotes them, and disables them"
+test "an admin invites someone twice, makes them an editor, demotes them, and disables them"
     with scenarios, test_tabs {
   play(() => {
-    (office, since) = (signed_in("admin").open_tab("/account"), checkpoint())
+    (office, first) = (signed_in("admin").open_tab("/account"), checkpoint())
     office.click("People")
+    office.click("Invite someone")
     office.type("Their name", "ann")
     office.type("Their email", "ann@example.com")
-    office.type("Their role", "editor")
     office.click("Invite")
-    anonymous().send(Server.reset.set_password(mailed_code("ann", since), "a-password"))
+    (old_code, second) = (mailed_code("ann", first), checkpoint())
+    change_ann(office, "Make editor")
+    change_ann(office, "Send a new invitation")
+    new_code = mailed_code("ann", second)
+    expect anonymous().send(Server.reset.set_password(old_code, "a-password")) fails _
+    anonymous().send(Server.reset.set_password(new_code, "a-password"))
 
     ann = signed_in("ann")
     expect ann.send(Server.people.list()).size == 2
-    office.click("Make ann@example.com member")
+    expect office.texts(css("tbody td:nth-child(3)")) == ["Editor in chief", "Editor"]
+    change_ann(office, "Make author or reviewer")
     expect ann.send(Server.people.list()) fails e and e.kind is :forbidden
-    office.click("Disable ann@example.com")
+    change_ann(office, "Disable")
     expect ann.send(Server.people.list()) fails e and e.kind is :signed_out
   })
+}
+
+fn change_ann(office: BrowserTab, choice: Str) {
+  office.click("Change ann@example.com")
+  office.click(choice)
 }
 
 test "an editor can't give a role, or change their equals or an admin" with scenarios {

@@ -1,78 +1,101 @@
-// The staff's list of accounts. For anyone else the query is refused, and they get the error page.
+// The editors' list of accounts. For anyone else the query is refused, and they get the error page.
+import icons { Icon }
+import extra/data_table { column, DataTable, FilterOption }
+import widgets/menus { Menu, MenuItem }
+import widgets/toasts
 import ../../src/account
 import ../../src/people { Person }
 import ../../src/roles { Role }
-import ./layout { Field, Shell }
+import ./layout { Shell }
+import ./picking_people { InviteDialog }
+
+table role_label(role: Role) -> Str {
+  :member => "Author or reviewer"
+  :editor => "Editor"
+  :admin  => "Editor in chief"
+}
 
 view PeopleScreen() at "/people" in Shell {
   live everyone = await Server.people.list()
   live is_admin = await Server.account.is_admin()
+  var is_inviting = false
+  live columns = [
+    column("name", "Name"),
+    column("email", "Email"),
+    column("role", "Role", options: Role.all.map(it => FilterOption {
+      value: it.name,
+      label: role_label(it),
+    })),
+    data_table.actions_column("Changes"),
+  ]
+  live table = data_table.table(@everyone, person => person.id, @columns, default_sort: "name")
 
   <title>"People"</title>
   <main class="flow">
-    <h1>"People"</h1>
-    <ul class="list">
-      for person in @everyone { <PersonRow person={person} is_admin={@is_admin}/> }
-    </ul>
-    <h2>"Invite someone"</h2>
-    <form
-      class="card"
-      on.submit={
-        _ = await Server.people.invite(form)
-        form.reset()
+    <header>
+      <hgroup>
+        <h1>"People"</h1>
+        <p>"Everyone who has an account. Authors and reviewers see only their own manuscripts."</p>
+      </hgroup>
+      <button class="primary" on.click={@is_inviting = true}>
+        <Icon name={icons.user_plus}/>
+        "Invite someone"
+      </button>
+    </header>
+    <DataTable table={@table} label="People">
+      view cell(person, field) {
+        match field {
+          "name" => <NameCell person={person}/>
+          "email" => "{person.email}"
+          "role" => "{role_label(person.role)}"
+          else => if person.may_change { <PersonMenu person={person} is_admin={@is_admin}/> }
+        }
       }
-    >
-      <Field label="Their name" name="name" required autocomplete="off"/>
-      <Field label="Their email" name="email" type="email" required autocomplete="off"/>
-      <label>
-        "Their role"
-        <select name="role">
-          for role in Role.all.filter(it => @is_admin or it is :member) key role {
-            <option value={role}>{role.name}</option>
-          }
-        </select>
-      </label>
-      if @is_admin {
-        <p class="muted">"An admin can demote or disable any other admin, including you."</p>
-      }
-      <button class="primary">"Invite"</button>
-    </form>
+    </DataTable>
+    if @is_admin {
+      <p class="muted">"An editor in chief can demote or disable any other, including you."</p>
+    }
+    if @is_inviting {
+      <InviteDialog
+        on.invite={toasts.show("Invited {value.label}.")}
+        on.close={@is_inviting = false}
+      />
+    }
   </main>
 }
 
-view PersonRow(person: Person, is_admin: Bool) {
-  <li tabindex="-1">
-    <div>
-      "{person.name} ({person.email})"
-      <small>
-        {person.role.name}
-        if person.is_invited { ", invited" }
-      </small>
-    </div>
-    if person.may_change {
-      for role in Role.all.filter(it => is_admin and it != person.role) key role {
-        <button
-          aria-label="Make {person.email} {role.name}"
-          on.click={await Server.people.set_role(person.id, role)}
-        >
-          "Make {role.name}"
-        </button>
-      }
-      verb = if person.is_disabled { "Enable" } else { "Disable" }
-      <button
-        aria-label="{verb} {person.email}"
-        on.click={await Server.people.set_disabled(person.id, not person.is_disabled)}
-      >
-        {verb}
-      </button>
-      if person.is_invited {
-        <button
-          aria-label="Delete {person.email}"
-          on.click={await Server.people.withdraw(person.id)}
-        >
-          "Delete"
-        </button>
-      }
+view NameCell(person: Person) {
+  "{person.name} "
+  if person.is_disabled {
+    <span class="badge danger">"Disabled"</span>
+  } else if person.is_invited {
+    <span class="badge warning">"Invited"</span>
+  }
+}
+
+view PersonMenu(person: Person, is_admin: Bool) {
+  action invite_again() {
+    skip if running
+
+    _ = await Server.people.invite(person.name, person.email, person.role)
+    toasts.show("A new link is on its way to {person.email}.")
+  }
+
+  <Menu class="ghost icon small" aria-label="Change {person.email}">
+    view label() { <Icon name={icons.ellipsis}/> }
+    for role in Role.all.filter(it => is_admin and it != person.role) key role {
+      <MenuItem on.click={await Server.people.set_role(person.id, role)}>
+        "Make {role_label(role).lower_ascii()}"
+      </MenuItem>
     }
-  </li>
+    if person.is_invited {
+      <MenuItem on.click={invite_again()}>"Send a new invitation"</MenuItem>
+      <MenuItem on.click={await Server.people.withdraw(person.id)}>
+        "Cancel the invitation"
+      </MenuItem>
+    }
+    <MenuItem on.click={await Server.people.set_disabled(person.id, not person.is_disabled)}>
+      if person.is_disabled { "Enable" } else { "Disable" }
+    </MenuItem>
+  </Menu>
 }
