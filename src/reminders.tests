@@ -51,6 +51,18 @@ test "a reviewer is asked to confirm, and is reminded before and after they go q
   })
 }
 
+test "someone who hasn't accepted their invitation is told to do that first" {
+  play(() => {
+    editor = signed_in("admin")
+    rae_id = editor.send(Server.people.invite("rae", "rae@example.com", :member))
+    wait(30s)
+    since = checkpoint()
+    editor.send(Server.reviewers.add(add_paper(editor, "Moths", 1), rae_id, march(30)))
+    wait(30s)
+    expect since.outgoing_calls("MAIL rae@example.com")[0].body.contains("Choose a password first")
+  })
+}
+
 test "reminders that fell due while the server was down are sent as one" {
   play(() => {
     editor = signed_in("admin")

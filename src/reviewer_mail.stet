@@ -42,15 +42,18 @@ pub fn send(mailer: Mailer, site_url: Href, to: Addressee) {
     smtp.Address.parse_international(member.name) else fail jobs.give_up(error.other("bad address"))
 
   link: Href = "{site_url}/reviews"
+  help = if member.invited { help_for_invitee } else { "" }
   message = smtp.Mail {
     sender: smtp.Mailbox { name: "", address: mailer.sender },
     to: [smtp.Mailbox { name: "", address }],
     subject,
-    text: "{assignment.title} ({assignment.reference})\n\n{request}\n\n{link}\n",
+    text: "{assignment.title} ({assignment.reference})\n\n{request}\n\n{link}\n{help}",
   }
 
   with mail.Transport = mailer.relay { jobs.require_sent(mail.try_send("", message)) }
 }
+
+const help_for_invitee = "\nChoose a password first, by the link in your invitation. If that has expired, ask the editor.\n"
 
 // Gives the subject and the request, or none if there's nothing left to say.
 fn wording(assignment: Assignment, today: Date) -> (Text, Text)? {

@@ -2,6 +2,7 @@ import tasks
 import test_tabs { css }
 import server/scenarios { TestClient, wait }
 import ./account { signed_in }
+import ./check_ins { promise_day }
 import ./main { play }
 import ./manuscripts { add_paper, pick, set_authors }
 import ./people { invited }
@@ -166,6 +167,35 @@ test "an editor ticks off, unticks and releases on the page" with test_tabs {
     tab.click("Release rae")
     tab.click("Release reviewer")
     expect tab.texts(css(".reviewer .badge")) == ["Released"] and tab.is_visible("0 of 1 in hand")
+  })
+}
+
+test "a release is stopped once if the reviewer checked in while it was being asked"
+    with test_tabs {
+  play(() => {
+    editor = signed_in("admin")
+    paper = add_paper(editor, "Moths", 1)
+    rae = add_reviewer(editor, paper, "rae", 20)
+    tab = editor.open_tab("/manuscripts/{paper}")
+    tab.click("Release rae")
+    promise_day(rae, paper, 20)
+    wait(5s)
+    tab.click("Release reviewer")
+    expect tab.has_text(css("body"), "has changed since")
+    expect reviewer_named(editor, paper, "rae").standing is :promised
+  })
+}
+
+test "a closed paper shows no outlook, and nobody on it is late" with test_tabs {
+  play(() => {
+    editor = signed_in("admin")
+    paper = add_paper(editor, "Moths", 1)
+    _ = add_reviewer(editor, paper, "rae", 1)
+    editor.send(Server.manuscripts.set_closed(paper, true))
+    wait(48h)
+    tab = editor.open_tab("/manuscripts/{paper}")
+    expect tab.texts(css(".reviewer .badge")) == ["No longer needed"]
+    expect tab.count(css(".headline")) == 0 and tab.count(css(".reviewer button")) == 0
   })
 }
 

@@ -2,8 +2,12 @@
 import ../../src/review { Standing }
 import ./wording
 
-pub view StandingBadge(standing: Standing) {
-  <span class="badge {wording.standing_tone(standing)}">{wording.standing_label(standing)}</span>
+pub view StandingBadge(standing: Standing, is_closed: Bool = false) {
+  if is_closed and wording.is_awaited(standing) {
+    <span class="badge muted">"No longer needed"</span>
+  } else {
+    <span class="badge {wording.standing_tone(standing)}">{wording.standing_label(standing)}</span>
+  }
 }
 
 // A bar with one slot for each review that's needed.

@@ -19,11 +19,23 @@ pub view ReviewerList(panel: Panel, is_closed: Bool) {
 }
 
 view ReviewerRow(reviewer: Reviewer, today: Date, is_closed: Bool) {
+  <li class="reviewer" tabindex="-1">
+    <Avatar name={reviewer.name}/>
+    <div class="who">
+      <p class="row">
+        <strong>{reviewer.name}</strong>
+        <StandingBadge standing={reviewer.standing} is_closed={is_closed}/>
+      </p>
+      if not is_closed { <small>{describe(reviewer, today)}</small> }
+    </div>
+    if not is_closed { <Buttons reviewer={reviewer} today={today}/> }
+  </li>
+}
+
+view Buttons(reviewer: Reviewer, today: Date) {
   live decision = calls.deciding_on(reviewer.version)
 
-  action release() {
-    skip if running
-
+  fn release() {
     detail = "They'll be told that their review isn't needed. You can add them again later."
     if await dialog.confirm(
       "Release {reviewer.name}?",
@@ -34,46 +46,30 @@ view ReviewerRow(reviewer: Reviewer, today: Date, is_closed: Bool) {
     }
   }
 
-  <li class="reviewer" tabindex="-1">
-    <Avatar name={reviewer.name}/>
-    <div class="who">
-      <p class="row">
-        <strong>{reviewer.name}</strong><StandingBadge standing={reviewer.standing}/>
-      </p>
-      <small>
-        {describe(reviewer, today)}
-        if reviewer.standing is :unconfirmed | :quiet | :lapsed
-            and reviewer.reminded_on is some(date) {
-          " · reminded {days_away(date, today)}"
-        }
-      </small>
-    </div>
-    if is_closed { return }
-    match reviewer.standing {
-      :withdrawn | :released => {}
-      :received => <button
+  <div class="row buttons">
+    if reviewer.standing is :received {
+      <button
         class="ghost small"
         aria-label="Undo the tick for {reviewer.name}"
         on.click={await Server.reviewers.undo_tick(@decision.seen)}
       >
         "Undo"
       </button>
-      else => <div class="row buttons">
-        if reviewer.standing is not :promised { <RemindButton reviewer={reviewer} today={today}/> }
-        <button class="ghost small" aria-label="Release {reviewer.name}" on.click={release()}>
-          "Release"
-        </button>
-        <button
-          class="small"
-          aria-label="Tick off {reviewer.name}'s review"
-          on.click={await Server.reviewers.tick_off(@decision.seen)}
-        >
-          <Icon name={icons.check}/>
-          "Tick off"
-        </button>
-      </div>
+    } else if wording.is_awaited(reviewer.standing) {
+      if reviewer.standing is not :promised { <RemindButton reviewer={reviewer} today={today}/> }
+      <button class="ghost small" aria-label="Release {reviewer.name}" on.click={await release()}>
+        "Release"
+      </button>
+      <button
+        class="small"
+        aria-label="Tick off {reviewer.name}'s review"
+        on.click={await Server.reviewers.tick_off(@decision.seen)}
+      >
+        <Icon name={icons.check}/>
+        "Tick off"
+      </button>
     }
-  </li>
+  </div>
 }
 
 view RemindButton(reviewer: Reviewer, today: Date) {
@@ -97,12 +93,18 @@ fn describe(reviewer: Reviewer, today: Date) -> Text {
     none => "never checked in"
   }
 
+  reminder = if reviewer.reminded_on is some(date) {
+    " · reminded {days_away(date, today)}"
+  } else {
+    ""
+  }
+
   match reviewer.standing {
     :received => "Their review is in hand"
     :promised => "Promised for {due} · {check_in}"
-    :unconfirmed => "Agreed {days_away(reviewer.agreed_on, today)} to deliver by {due}"
-    :quiet => "Not counted for {due} · {check_in}"
-    :lapsed => "Was due {due} · {check_in}"
+    :unconfirmed => "Agreed {days_away(reviewer.agreed_on, today)} to deliver by {due}{reminder}"
+    :quiet => "Not counted for {due} · {check_in}{reminder}"
+    :lapsed => "Was due {due} · {check_in}{reminder}"
     :withdrawn | :released => "No longer expected"
   }
 }

@@ -2,12 +2,12 @@
 import calls
 import icons { Icon }
 import time { Date }
-import widgets/dialog
 import widgets/toasts
 import ../../share/periods { fresh_days }
 import ../../src/check_ins { Note, OwnReview }
+import ./check_in_dialogs { NewDateDialog, WithdrawDialog }
 import ./history_list { HistoryList }
-import ./layout { Field, Shell }
+import ./layout { Shell }
 import ./parts { StandingBadge }
 import ./wording { day, days_away }
 
@@ -19,7 +19,7 @@ view ReviewsScreen() at "/reviews" in Shell {
     <hgroup>
       <h1>"My reviews"</h1>
       <p>
-        "Check in at least every {fresh_days} days, and your date counts toward the authors' outlook. They never see your name or your notes."
+        "Check in at least every {fresh_days} days, and your date counts toward the authors' outlook. They never see your name or your notes. Days end at midnight UTC."
       </p>
     </hgroup>
     if @workload.awaited.is_empty() { <p class="empty">"Nobody is waiting on you."</p> }
@@ -44,17 +44,13 @@ view ReviewCard(own: OwnReview, today: Date) {
   live is_confirmed_today = own.confirmed_on == today
   var asking: Question? = none
 
-  action promise(due: Date, note: Note) {
-    skip if running
-
+  fn promise(due: Date, note: Note) {
     await Server.check_ins.promise(@decision.seen, due, note)
     @asking = none
     toasts.show("Thank you. You're counted for {day(due, today)}.", kind: :success)
   }
 
-  action withdraw(note: Note) {
-    skip if running
-
+  fn withdraw(note: Note) {
     await Server.check_ins.withdraw(@decision.seen, note)
     toasts.show("You've withdrawn. Thank you for saying so.")
   }
@@ -72,7 +68,11 @@ view ReviewCard(own: OwnReview, today: Date) {
       if own.standing is :lapsed {
         <button class="primary" on.click={@asking = :new_date}>"Give a new date"</button>
       } else {
-        <button class="primary" disabled={@is_confirmed_today} on.click={promise(own.due, "")}>
+        <button
+          class="primary"
+          disabled={@is_confirmed_today}
+          on.click={await promise(own.due, "")}
+        >
           <Icon name={icons.check}/>
           if @is_confirmed_today { "Confirmed today" } else { "Confirm {day(own.due, today)}" }
         </button>
@@ -86,37 +86,16 @@ view ReviewCard(own: OwnReview, today: Date) {
     </details>
   </article>
 
-  match @asking {
-    none => {}
-    some(:new_date) => <dialog.Dialog aria-label="When will you deliver?" on.close={@asking = none}>
-      <form on.submit={promise(form)}>
-        <hgroup><h2>"When will you deliver?"</h2><p>{own.title}</p></hgroup>
-        <Field label="Delivery date" name="due" type="date" value={max(own.due, today)} required/>
-        <NoteField/>
-        <footer>
-          <button class="primary">"Promise this date"</button>
-          <button type="button" on.click={@asking = none}>"Cancel"</button>
-        </footer>
-      </form>
-    </dialog.Dialog>
-    some(:withdrawal) => <dialog.Dialog aria-label="Withdraw?" on.close={@asking = none}>
-      <form on.submit={withdraw(form)}>
-        <hgroup><h2>"Withdraw from this review?"</h2><p>{own.title}</p></hgroup>
-        <p>"The editor can then look for someone else. Only they can put you back on it."</p>
-        <NoteField/>
-        <footer>
-          <button class="danger">"Yes, withdraw"</button>
-          <button type="button" on.click={@asking = none}>"Cancel"</button>
-        </footer>
-      </form>
-    </dialog.Dialog>
+  if @asking is some(:new_date) {
+    <NewDateDialog
+      own={own}
+      today={today}
+      on.promise={await promise(value.due, value.note)}
+      on.close={@asking = none}
+    />
+  } else if @asking is some(:withdrawal) {
+    <WithdrawDialog own={own} on.withdraw={await withdraw(value.note)} on.close={@asking = none}/>
   }
-}
-
-view NoteField() {
-  <div>
-    <label>"Note to the editors (optional)" <textarea name="note"></textarea></label>
-  </div>
 }
 
 fn advice(own: OwnReview, today: Date) -> Text {
@@ -134,10 +113,6 @@ fn advice(own: OwnReview, today: Date) -> Text {
 view FinishedRow(own: OwnReview) {
   <li>
     <div>{own.title}<small>{own.reference}</small></div>
-    if own.standing is :received | :withdrawn | :released {
-      <StandingBadge standing={own.standing}/>
-    } else {
-      <span class="badge muted">"No longer needed"</span>
-    }
+    <StandingBadge standing={own.standing} is_closed={own.is_closed}/>
   </li>
 }

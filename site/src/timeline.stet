@@ -22,7 +22,7 @@ fn Axis.place(self, date: Date) -> F64 { @percent(days_between(@first, date)) }
 
 pub view Timeline(panel: Panel) {
   live awaited = panel.reviewers
-    .filter(reviewer => reviewer.standing is not (:received | :withdrawn | :released))
+    .filter(reviewer => wording.is_awaited(reviewer.standing))
     .sorted_by(reviewer => reviewer.due)
   live axis = Axis(@awaited.map(reviewer => reviewer.due), panel.today)
 

@@ -44,6 +44,10 @@ pub table verdict_tone(verdict: Verdict) -> Literal {
   :on_track       => "primary"
 }
 
+pub fn is_awaited(standing: Standing) -> Bool {
+  standing is not (:received | :withdrawn | :released)
+}
+
 pub table standing_label(standing: Standing) -> Str {
   :received    => "Received"
   :promised    => "Promised"

@@ -1,0 +1,40 @@
+// The two check-ins that take more than a click.
+import time { Date }
+import widgets/dialog
+import ../../src/check_ins { Note, OwnReview }
+import ./layout { Field }
+
+pub data NewDate { due: Date, note: Note }
+pub data Withdrawal { note: Note }
+
+pub view NewDateDialog(own: OwnReview, today: Date, on.promise: NewDate, on.close) {
+  <dialog.Dialog aria-label="When will you deliver?" on.close={on.close()}>
+    <form on.submit={await on.promise(form)}>
+      <hgroup><h2>"When will you deliver?"</h2><p>{own.title}</p></hgroup>
+      <Field label="Delivery date" name="due" type="date" value={max(own.due, today)} required/>
+      <NoteField/>
+      <footer>
+        <button class="primary">"Promise this date"</button>
+        <button type="button" on.click={on.close()}>"Cancel"</button>
+      </footer>
+    </form>
+  </dialog.Dialog>
+}
+
+pub view WithdrawDialog(own: OwnReview, on.withdraw: Withdrawal, on.close) {
+  <dialog.Dialog aria-label="Withdraw from this review?" on.close={on.close()}>
+    <form on.submit={await on.withdraw(form)}>
+      <hgroup><h2>"Withdraw from this review?"</h2><p>{own.title}</p></hgroup>
+      <p>"The editor can then look for someone else. Only they can put you back on it."</p>
+      <NoteField/>
+      <footer>
+        <button class="danger">"Yes, withdraw"</button>
+        <button type="button" on.click={on.close()}>"Cancel"</button>
+      </footer>
+    </form>
+  </dialog.Dialog>
+}
+
+view NoteField() {
+  <div><label>"Note to the editors (optional)" <textarea name="note"></textarea></label></div>
+}
