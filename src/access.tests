@@ -1,4 +1,5 @@
 import server/access_test { Customer }
+import server/request_search
 import server/scenarios { anonymous }
 import server/two_worlds
 import ./account { joined, signed_in }
@@ -7,7 +8,7 @@ import ./main { play }
 import ./manuscripts { add_paper, set_authors }
 import ./people { invited }
 import ./review { march }
-import ./reviewers
+import ./reviewers { seen_now }
 
 // This fails if a user can see or change what's another's, or use what's only for staff. It finds
 // each export by itself, including any that's added later.
@@ -20,8 +21,8 @@ test "each route keeps users apart" with scenarios {
 }
 
 // The test above lets a `:shared` route send anything. This one plays a scene twice, changing only
-// a secret, and fails if any route then sends an outsider something different. Copy it for each
-// thing that your app hides, such as a private title or a bid.
+// a secret, and fails if any route then sends an outsider something different. papers.tests does
+// the same for reviewers' names and notes.
 test "only staff can tell what a member's email address is" with scenarios {
   set_time_limit(5m)
   two_worlds.run(play, worlds => {
@@ -33,6 +34,12 @@ test "only staff can tell what a member's email address is" with scenarios {
       () => admin.post_call(Server.people.invite("Ann", "amy@example.com", :member)),
     )
   })
+}
+
+// This sends generated requests, moves the clock and restarts the server.
+test "no request breaks a rule or gets a 500" (seed: request_search.Seed) with scenarios {
+  set_time_limit(5m)
+  request_search.run(play, seed, set_up_users)
 }
 
 // List what a lower role may use after `except`, so that a route that's added later is refused too.
@@ -55,6 +62,8 @@ fn set_up_users(name: Str) -> Customer {
   reviewed = add_paper(admin, "for {name}", 2)
   for id in [user_id, leaver_id] { admin.send(Server.reviewers.add(reviewed, id, march(20))) }
   user.send(Server.check_ins.promise(seen_by(user, reviewed), march(21), "A note by {name}"))
+  admin.send(Server.reviewers.tick_off(seen_now(admin, reviewed, "left-{name}")))
+  admin.send(Server.reviewers.undo_tick(seen_now(admin, reviewed, "left-{name}")))
 
   Customer {
     people: [user],

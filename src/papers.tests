@@ -1,5 +1,5 @@
 import test_tabs { css }
-import server/scenarios { anonymous, becomes_true, day, wait }
+import server/scenarios { TestClient, anonymous, becomes_true, day, wait }
 import server/two_worlds
 import ./account { joined, signed_in }
 import ./check_ins { add_promise, promise_day, seen_by }
@@ -7,7 +7,7 @@ import ./main { play }
 import ./manuscripts { add_paper, set_authors }
 import ./people { invited }
 import ./review { march }
-import ./reviewers { seen_now }
+import ./reviewers { add_reviewer, seen_now }
 
 with scenarios
 
@@ -70,6 +70,13 @@ test "a released reviewer who is made an author sees the paper only as an author
   })
 }
 
+// The test can only try an editor's calls if they have a paper that those work on.
+fn give_work(editor: TestClient) {
+  paper = add_paper(editor, "Tides", 2)
+  for name in ["tom", "uma"] { _ = add_reviewer(editor, paper, name, 9) }
+  editor.send(Server.reviewers.tick_off(seen_now(editor, paper, "tom")))
+}
+
 // Each of these plays a scene twice, changing only a secret. The outsiders then make every call,
 // including any that's added later, and the test fails if a reply differs. Eve is an editor too.
 
@@ -80,7 +87,7 @@ test "authors can't tell who is reviewing their paper" {
       (signed_in("admin"), invited("ann"), invited("eve", :editor))
     ((_, rae), (_, sam)) = (invited("rae"), invited("sam"))
     paper = add_paper(chief, "Moths", 1, [ann_id, eve_id])
-    _ = add_paper(eve, "Tides", 1)
+    give_work(eve)
     _ = worlds.secretly_either(
       owner: chief,
       outsiders: [ann, eve, anonymous()],
@@ -97,7 +104,7 @@ test "authors and other reviewers can't tell what a reviewer's note says" {
       (signed_in("admin"), invited("ann"), invited("eve", :editor))
     paper = add_paper(chief, "Moths", 2, [ann_id, eve_id])
     (rae, sam) = (add_promise(chief, paper, "rae", 9), add_promise(chief, paper, "sam", 9))
-    _ = add_paper(eve, "Tides", 1)
+    give_work(eve)
     seen = seen_by(rae, paper)
     _ = worlds.secretly_either(
       owner: rae,
@@ -105,5 +112,8 @@ test "authors and other reviewers can't tell what a reviewer's note says" {
       () => rae.post_call(Server.check_ins.promise(seen, march(12), "It's brilliant")),
       () => rae.post_call(Server.check_ins.promise(seen, march(12), "It's dreadful")),
     )
+
+    undoing = Server.reviewers.undo_tick(seen_now(chief, paper, "rae"))
+    for outsider in [ann, eve, sam] { expect outsider.send(undoing) fails _ }
   })
 }
