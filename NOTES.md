@@ -28,3 +28,14 @@ Anyone may make an account, and sees nothing until an editor puts them on a manu
 7. Nobody reviews their own paper, and nobody counts twice on one paper.
 8. A closed paper's reviews don't change.
 9. Every change to a review is in its history, which is never rewritten.
+
+## Other rules
+- A promised date counts through that whole day. A date can be from today to 365 days ahead.
+- Moving a date is a check-in too. A reviewer who has gone quiet, or whose date has passed, counts again as soon as they check in.
+- A paper needs from 1 to 9 reviews, and may have more reviewers than that. Authors aren't told of any beyond what's needed.
+- No two papers have the same reference, whatever its case. Papers are closed and can be reopened, but are never deleted. Authors of a closed paper see that review has ended, and no outlook.
+- A tick can be taken back, and the promise then stands as it did. A review can't be ticked off once its reviewer has withdrawn or been released. They can be added again, and start unconfirmed.
+- A reviewer who has withdrawn or been released can be listed as an author, and is then only that. Someone who's taken off the list of authors is no longer treated as one.
+- A reviewer is mailed when they're added or released, and when a paper that they still owe a review is closed or reopened. They're reminded 2 days before their last day to check in, and once more if they miss it. That goes on even if the paper has enough reviews, until they're released or it's closed.
+- An editor can remind a reviewer who is awaited but not counted, if they haven't had a reminder that day.
+- Someone who is disabled gets no mail about reviews and can't be added as a reviewer. Their promises run out as anyone's do.
