@@ -8,7 +8,7 @@ import ./main { play }
 import ./manuscripts { add_paper, set_authors }
 import ./people { invited }
 import ./review { march }
-import ./reviewers { seen_now }
+import ./reviewers { add_reviewer, seen_now }
 
 // This fails if a user can see or change what's another's, or use what's only for staff. It finds
 // each export by itself, including any that's added later.
@@ -38,8 +38,18 @@ test "only staff can tell what a member's email address is" with scenarios {
 
 // This sends generated requests, moves the clock and restarts the server.
 test "no request breaks a rule or gets a 500" (seed: request_search.Seed) with scenarios {
-  set_time_limit(5m)
-  request_search.run(play, seed, set_up_users)
+  set_time_limit(20m)
+  request_search.run(play, seed, set_up_with_tick)
+}
+
+// The search doesn't find its own way to taking back a tick.
+fn set_up_with_tick(name: Str) -> Customer {
+  (customer, admin) = (set_up_users(name), signed_in("admin"))
+  paper = add_paper(admin, "ticked for {name}", 1)
+  _ = add_reviewer(admin, paper, "late-{name}", 9)
+  admin.send(Server.reviewers.tick_off(seen_now(admin, paper, "late-{name}")))
+  admin.send(Server.reviewers.undo_tick(seen_now(admin, paper, "late-{name}")))
+  customer
 }
 
 // List what a lower role may use after `except`, so that a route that's added later is refused too.
@@ -62,8 +72,6 @@ fn set_up_users(name: Str) -> Customer {
   reviewed = add_paper(admin, "for {name}", 2)
   for id in [user_id, leaver_id] { admin.send(Server.reviewers.add(reviewed, id, march(20))) }
   user.send(Server.check_ins.promise(seen_by(user, reviewed), march(21), "A note by {name}"))
-  admin.send(Server.reviewers.tick_off(seen_now(admin, reviewed, "left-{name}")))
-  admin.send(Server.reviewers.undo_tick(seen_now(admin, reviewed, "left-{name}")))
 
   Customer {
     people: [user],

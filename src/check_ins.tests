@@ -89,13 +89,13 @@ test "a review that has arrived, been given up or been closed takes no check-in"
 
 test "if a reviewer checks in just as they're released, one of the two is told" {
   play(() => {
-    simulate(only: [], () => {
-      (editor, paper, rae) = set_up(20)
-      racing = [
-        rae.new_call(Server.check_ins.promise(seen_by(rae, paper), march(20))),
-        editor.new_call(Server.reviewers.release(seen_now(editor, paper, "rae"))),
-      ]
+    (editor, paper, rae) = set_up(20)
+    racing = [
+      rae.new_call(Server.check_ins.promise(seen_by(rae, paper), march(20))),
+      editor.new_call(Server.reviewers.release(seen_now(editor, paper, "rae"))),
+    ]
 
+    simulate(only: [], () => {
       is_saved = tasks.map_index(2, i => racing[i].send().status() == 200)
       expect is_saved[0] != is_saved[1]
       expect reviewer_named(editor, paper, "rae").standing

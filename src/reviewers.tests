@@ -115,9 +115,9 @@ test "a closed paper takes no new reviewers or ticks" {
 
 test "two editors add the same reviewer at once, and they're on the paper once" {
   play(() => {
+    (editors, (_, rae)) = ([signed_in("admin"), invited("eve", :editor).0], invited("rae"))
+    paper = add_paper(editors[0], "Moths", 2)
     simulate(only: [], () => {
-      (editors, (_, rae)) = ([signed_in("admin"), invited("eve", :editor).0], invited("rae"))
-      paper = add_paper(editors[0], "Moths", 2)
       replies = tasks.map_index(
         2,
         i => editors[i].post_call(Server.reviewers.add(paper, rae, march(9 + i))),

@@ -9,6 +9,7 @@ pub data Withdrawal { note: Note }
 
 pub view NewDateDialog(own: OwnReview, today: Date, on.promise: NewDate, on.close) {
   <dialog.Dialog aria-label="When will you deliver?" on.close={on.close()}>
+    // allow(unchecked-edit): The card sends the revision that it showed, so an old date is refused.
     <form on.submit={await on.promise(form)}>
       <hgroup><h2>"When will you deliver?"</h2><p>{own.title}</p></hgroup>
       <Field label="Delivery date" name="due" type="date" value={max(own.due, today)} required/>
