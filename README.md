@@ -11,7 +11,7 @@ Anyone can join, with a code that's mailed to them, unless share/joining.stet sa
 ## What's proved and what's tested
 `stet prove` shows these for every input:
 - **The outlook.** Given a paper's reviews and the day, it's the first date by which enough live promises are due. There's none exactly when too few are live, and it's never in the past. A live promise is one that's still awaited, was confirmed in the last 14 days and whose date hasn't passed.
-- **The editor's flag.** A paper isn't flagged as needing a reviewer while it has a date. One that's short of live promises is flagged, unless a reviewer who has yet to confirm was added in the last 7 days. How many more to find is only tested.
+- **The editor's flag.** A paper isn't flagged as needing a reviewer while it has a date. One that's short of live promises is flagged, unless an awaited reviewer who has yet to confirm was added in the last 7 days. How many more to find is only tested.
 - **Every change to saved data** keeps these. Only the reviewer makes or renews a promise, as of that day, and not for a day that has passed. Only an editor who didn't write a paper changes it, or adds, ticks off or releases its reviewers. No author is an awaited or received reviewer of their own paper. A closed paper's reviews don't change. Each change to a review adds to its history, which is never rewritten. That an entry says the right thing is only tested.
 - **Names and notes.** An author's list of papers is the same whatever anyone is called and whatever any note says. The function that opens a manuscript for an editor refuses its authors. The only function that can read a note gives it just to its writer or an editor, and never to an author of the paper that it's asked about.
 

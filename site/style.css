@@ -22,6 +22,7 @@ fieldset[name=code] { display: contents }
 .advice { color: var(--muted-foreground) }
 .eyebrow, .headline, .advice { margin: 0 }
 
+.danger-edge .summary .advice { font-weight: 600; color: var(--destructive) }
 .summary { display: flex; flex-wrap: wrap; align-items: center; justify-content: space-between; gap: 1rem 2rem }
 .danger-edge { border-inline-start: 4px solid var(--destructive) }
 .warning-edge { border-inline-start: 4px solid var(--warning) }
@@ -38,4 +39,4 @@ article.card details { border: 0; margin-block: -.5rem }
 article.card summary { width: fit-content; gap: .5rem; font-size: .8125rem; color: var(--muted-foreground) }
 article.card p.row { margin: 0 }
 td .meter { padding-block: .45rem .25rem }
-.picker > input { width: 100% }
+.picker > :not(label, small), .add-reviewer .picker input { width: 100%; max-width: none }

@@ -38,7 +38,7 @@ test "only staff can tell what a member's email address is" with scenarios {
 
 // This sends generated requests, moves the clock and restarts the server.
 test "no request breaks a rule or gets a 500" (seed: request_search.Seed) with scenarios {
-  set_time_limit(20m)
+  set_time_limit(5m)
   request_search.run(play, seed, set_up_with_tick)
 }
 

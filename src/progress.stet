@@ -26,7 +26,12 @@ pub fn Progress.new(needed: ReviewCount, reviews: [Review], today: Date) -> Prog
 
   // Nor is a paper with no date left unflagged, except while a new reviewer has time to check in.
   claim if result.outlook is :unknown and result.vacancies == 0 {
-    reviews.any(it => it.confirmed_on is none and time.days_between(it.agreed_on, today) <= 7)
+    reviews.any(it => {
+      it.stage is :awaited
+        and it.confirmed_on is none
+        and it.due >= today
+        and time.days_between(it.agreed_on, today) <= 7
+    })
   }
 
   received = reviews.count(it => it.standing(today) is :received)

@@ -2,3 +2,4 @@
 .who { flex: 1 1 14rem }
 .who .row, .buttons { --gap: .5rem }
 .buttons { flex: none; margin-inline-start: auto }
+.who small { white-space: normal }
