@@ -49,6 +49,18 @@ test "a promise outlasts a restart, goes quiet after 14 days, and counts again a
   })
 }
 
+test "taking back a tick leaves the promise as it was" {
+  play(() => {
+    (editor, paper, rae) = set_up(20)
+    promise_day(rae, paper, 20)
+    wait(day)
+    editor.send(Server.reviewers.tick_off(seen_now(editor, paper, "rae")))
+    editor.send(Server.reviewers.undo_tick(seen_now(editor, paper, "rae")))
+    restored = reviewer_named(editor, paper, "rae")
+    expect restored.standing is :promised and restored.confirmed_on == march(1)
+  })
+}
+
 test "an old screen can't bring back a date that has been moved" {
   play(() => {
     (editor, paper, rae) = set_up(20)
@@ -158,5 +170,11 @@ test "a reviewer's papers are in order of date, apart from those that are closed
     tab = rae.open_tab("/reviews")
     expect tab.texts(css("article h2")) == ["Tides", "Moths"]
     expect tab.texts(css(".list .badge")) == ["No longer needed"]
+  })
+}
+
+test "a date in another year says so" with test_tabs {
+  play(() => {
+    expect set_up(365).2.open_tab("/reviews").is_visible("Due Feb 28, 2028")
   })
 }

@@ -2,7 +2,7 @@ import calls { Edit }
 import test_tabs { css }
 import server/scenarios { wait }
 import ./account { signed_in }
-import ./check_ins { add_promise, seen_by }
+import ./check_ins { add_promise, promise_day, seen_by }
 import ./main { play }
 import ./manuscripts { add_paper }
 import ./review { march }
@@ -39,6 +39,17 @@ test "an editor reads every step and note, and a reviewer just their own" with t
       "Admin added rae, for Mar 20",
     ]
     expect rae.send(Server.history.of_manuscript(paper)) fails e and e.kind is :forbidden
+  })
+}
+
+test "a date that's confirmed after a move isn't told as another move" with test_tabs {
+  play(() => {
+    editor = signed_in("admin")
+    paper = add_paper(editor, "Moths", 1)
+    rae = add_reviewer(editor, paper, "rae", 20)
+    for _ in 0..2 { promise_day(rae, paper, 27) }
+    expect editor.open_tab("/manuscripts/{paper}").texts(css(".history p"))[..2]
+      == ["rae confirmed Mar 27", "rae moved the date from Mar 20 to Mar 27"]
   })
 }
 

@@ -19,6 +19,7 @@ test "an author's date follows the promises as they lapse, arrive and go quiet" 
     tab = ann.open_tab("/")
     expect tab.is_visible("No date yet") and tab.is_visible("0 of 3 in hand, 2 promised")
     expect tab.is_visible("A date needs 1 more reviewer to confirm.")
+    expect tab.count(css(".slots span")) == 3 and tab.count(css(".slots .promised")) == 2
 
     _ = (add_promise(editor, paper, "tom", 28), add_promise(editor, paper, "uma", 12))
     expect becomes_true(15s, () => tab.is_visible("Expected by Mar 25"))

@@ -63,6 +63,19 @@ test "someone who hasn't accepted their invitation is told to do that first" {
   })
 }
 
+test "someone who has been disabled isn't reminded" {
+  play(() => {
+    editor = signed_in("admin")
+    paper = add_paper(editor, "Moths", 1)
+    _ = add_promise(editor, paper, "rae", 6)
+    wait(1m)
+    editor.send(Server.people.set_disabled(seen_now(editor, paper, "rae").value.reviewer_id, true))
+    since = checkpoint()
+    wait(day * 8)
+    expect requests_to("rae", since).is_empty()
+  })
+}
+
 test "reminders that fell due while the server was down are sent as one" {
   play(() => {
     editor = signed_in("admin")
