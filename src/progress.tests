@@ -16,3 +16,8 @@ test "those who have lapsed, gone quiet or withdrawn each leave a vacancy" {
   expect Progress(2, reviews, march(20)) is Progress { verdict: :on_track, vacancies: 0, .. }
   expect Progress(1, reviews, march(20)) is Progress { verdict: :ready, vacancies: 0, .. }
 }
+
+test "one new reviewer holds only one of three empty places" {
+  short = Progress(3, [Review { due: march(20), agreed_on: march(1) }], march(1))
+  expect short is Progress { verdict: :needs_reviewer, vacancies: 2, .. }
+}

@@ -21,6 +21,7 @@ pub type Standing = received | promised | unconfirmed | quiet | lapsed | withdra
 
 pub fn Review.standing(self, today: Date) -> Standing {
   claim (result is :promised) == is_live(self, today)
+  claim (result is :unconfirmed) == is_new(self, today)
   claim (result is :received) == (@stage is :received)
 
   match @stage {
@@ -49,4 +50,12 @@ pub spec fn is_live(review: Review, today: Date) -> Bool {
     and review.due >= today
     and review.confirmed_on is some(confirmed_on)
     and days_between(confirmed_on, today) <= 14
+}
+
+// A new reviewer who still has time for their first check-in. They hold a place, but give no date.
+pub spec fn is_new(review: Review, today: Date) -> Bool {
+  review.stage is :awaited
+    and review.due >= today
+    and review.confirmed_on is none
+    and days_between(review.agreed_on, today) <= 7
 }
