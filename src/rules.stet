@@ -40,7 +40,37 @@ pub State is saved_state.Stored {
     )
     proved require kept_by_right_person
 
+    // An editor who takes someone off a paper releases them, and can't make it look like their
+    // choice.
+    only_own_withdrawal = reviews.all_changes(before.reviews, ((_, reviewer_id), _, now) => {
+      now?.stage != :withdrawn or reviewer_id == tx.user_id
+    })
+
+    kept_only_own_withdrawal = tx.keeps_rule("only the reviewer withdraws", only_own_withdrawal)
+    proved require kept_only_own_withdrawal
+
+    // A later day would hold a place, and keep the paper unflagged, for longer than a week.
     today = time.date(tx.now)
+    agreed_today = reviews.all_changes(before.reviews, (_, was, now) => {
+      saved = now else return true
+      if was?.stage is some(:awaited | :received) { return was?.agreed_on == saved.agreed_on }
+      saved.stage is :awaited and saved.confirmed_on is none and saved.agreed_on == today
+    })
+
+    kept_agreed_today =
+      tx.keeps_rule("a review starts unconfirmed, as of the day that it's added", agreed_today)
+    proved require kept_agreed_today
+
+    due_within_a_year = reviews.all_new_values(
+      before.reviews,
+      saved => saved.due,
+      due => today <= due and time.days_between(today, due) <= 365,
+    )
+
+    kept_due_within_a_year =
+      tx.keeps_rule("a new date is from today to a year ahead", due_within_a_year)
+    proved require kept_due_within_a_year
+
     only_own_promise = reviews.all_changes(before.reviews, ((_, reviewer_id), was, now) => {
       saved = now else return true
       confirmed_on = saved.confirmed_on else return true
@@ -58,6 +88,11 @@ pub State is saved_state.Stored {
 
     kept_only_while_open = tx.keeps_rule("a closed paper's reviews don't change", only_while_open)
     proved require kept_only_while_open
+
+    none_deleted = manuscripts.all_changes(before.manuscripts, (_, _, now) => now is not none)
+      and reviews.all_changes(before.reviews, (_, _, now) => now is not none)
+    kept_none_deleted = tx.keeps_rule("no paper or review is deleted", none_deleted)
+    proved require kept_none_deleted
 
     is_recorded = reviews.all_changes(before.reviews, (key, _, _) => {
       history.count_under(key) > before.history.count_under(key)
@@ -90,9 +125,18 @@ pub State is saved_state.Stored {
 }
 
 fn State.is_author(self, person_id: Str, manuscript_id: Str) -> Bool {
+  // The rules and the code both call this and the next, so only a claim would notice a slip in one.
+  claim result
+    == (@manuscripts.row(manuscript_id) is some(paper)
+      and paper.author_ids.any(id => id == person_id))
+
   @manuscripts.get(manuscript_id) is some(saved) and saved.author_ids.has(person_id)
 }
 
 fn State.is_reviewing(self, person_id: Str, manuscript_id: Str) -> Bool {
+  claim result
+    == (@reviews.row((manuscript_id, person_id)) is some(saved)
+      and saved.stage is not (:withdrawn | :released))
+
   @reviews.get((manuscript_id, person_id))?.stage is some(:awaited | :received)
 }

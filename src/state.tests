@@ -46,6 +46,8 @@ fn entry_for(reviewer_id: Str, note: Note) -> Private<Entry> {
 fn agreed() -> Review { Review { due: march(20), agreed_on: march(5) } }
 fn ticked_off() -> Review { Review { ..promise(20, confirmed_on: 1), stage: :received } }
 
+fn ended(stage: review.Stage) -> Review { Review { due: march(20), agreed_on: march(1), stage } }
+
 test "only an editor can set someone else's name" {
   expect is_allowed(each("ann", "ed"), db => db.names.put("ann", "Ann"))
   expect not is_allowed("bo", db => db.names.put("ann", "Ann"))
@@ -58,9 +60,8 @@ test "only an editor who didn't write a paper can change it" {
 }
 
 test "a reviewer only checks in, and the rest takes an editor who didn't write the paper" {
-  withdrawn = Review { ..agreed(), stage: :withdrawn }
-  expect is_allowed("rae", db => force(edit db, "moths", "rae", withdrawn))
-  expect not is_allowed(each("ann", "sam"), db => force(edit db, "moths", "rae", withdrawn))
+  expect is_allowed("rae", db => force(edit db, "moths", "rae", ended(:withdrawn)))
+  expect not is_allowed(each("ann", "sam"), db => force(edit db, "moths", "rae", ended(:withdrawn)))
   expect is_allowed("ed", db => force(edit db, "moths", "sam", agreed()))
   expect is_allowed("ed", db => force(edit db, "moths", "rae", ticked_off()))
   expect not is_allowed(each("eve", "sam"), db => force(edit db, "moths", "sam", agreed()))
@@ -73,6 +74,45 @@ test "only the reviewer makes a promise, and never in the past" {
   expect not is_allowed("ed", db => force(edit db, "moths", "rae", promise(25, confirmed_on: 1)))
   expect not is_allowed("rae", db => force(edit db, "moths", "rae", promise(20, each(4, 6))))
   expect not is_allowed("rae", db => force(edit db, "moths", "rae", promise(4, confirmed_on: 5)))
+}
+
+test "only the reviewer withdraws" {
+  expect is_allowed("ed", db => force(edit db, "moths", "rae", ended(:released)))
+  expect not is_allowed("ed", db => force(edit db, "moths", "rae", ended(:withdrawn)))
+}
+
+test "a review starts unconfirmed, as of the day that it's added" {
+  for refused in [
+    Review { ..agreed(), agreed_on: march(4) },
+    Review { ..agreed(), agreed_on: march(6) },
+    Review { ..agreed(), stage: :received },
+  ] {
+    expect not is_allowed("ed", db => force(edit db, "moths", "sam", refused))
+  }
+
+  expect not is_allowed("ed", db => force(edit db, "moths", "rae", agreed()))
+}
+
+test "a new date is from today to a year ahead" {
+  expect is_allowed("ed", db => force(edit db, "moths", "sam", Review {
+    ..agreed(),
+    due: march(each(5, 370)),
+  }))
+
+  expect not is_allowed("ed", db => force(edit db, "moths", "sam", Review {
+    ..agreed(),
+    due: march(each(4, 371)),
+  }))
+
+  expect not is_allowed("rae", db => force(edit db, "moths", "rae", promise(371, confirmed_on: 5)))
+}
+
+test "no paper or review is deleted" {
+  expect not is_allowed("ed", db => db.manuscripts.remove(each("moths", "closed")))
+  expect not is_allowed("ed", db => {
+    force(edit db, "moths", "rae", ticked_off())
+    db.reviews.remove(("moths", "rae"))
+  })
 }
 
 test "a closed paper's reviews don't change" {
