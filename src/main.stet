@@ -18,8 +18,10 @@ import ./reviewer_mail
 import ./routes
 import ./state { database }
 
-// Only read_entry can look inside a review's history, where the notes are.
-claim never uses private_rows.read_as except [state.State.read_entry]
+// Only read_entry can give out what's in a review's history, where the notes are. The rules look at
+// each entry as it's added, and no query can ask them.
+claim never uses private_rows.read_as except [state.State.read_entry, state.is_entry_for]
+claim never uses state.is_entry_for except [state.State.rules]
 
 // These two see every reviewer, so no query may call them.
 claim never uses state.State.open_reviews except [reminders.remind_those_due]

@@ -61,16 +61,6 @@ pub State is saved_state.Stored {
       tx.keeps_rule("a review starts unconfirmed, as of the day that it's added", agreed_today)
     proved require kept_agreed_today
 
-    due_within_a_year = reviews.all_new_values(
-      before.reviews,
-      saved => saved.due,
-      due => today <= due and time.days_between(today, due) <= 365,
-    )
-
-    kept_due_within_a_year =
-      tx.keeps_rule("a new date is from today to a year ahead", due_within_a_year)
-    proved require kept_due_within_a_year
-
     only_own_promise = reviews.all_changes(before.reviews, ((_, reviewer_id), was, now) => {
       saved = now else return true
       confirmed_on = saved.confirmed_on else return true
@@ -81,6 +71,16 @@ pub State is saved_state.Stored {
     kept_only_own_promise =
       tx.keeps_rule("only the reviewer makes a promise, and never in the past", only_own_promise)
     proved require kept_only_own_promise
+
+    due_within_a_year = reviews.all_new_values(
+      before.reviews,
+      saved => saved.due,
+      due => today <= due and time.days_between(today, due) <= 365,
+    )
+
+    kept_due_within_a_year =
+      tx.keeps_rule("a new date is from today to a year ahead", due_within_a_year)
+    proved require kept_due_within_a_year
 
     only_while_open = reviews.all_changes(before.reviews, ((manuscript_id, _), _, _) => {
       before.manuscripts.get(manuscript_id)?.is_closed == false
@@ -104,6 +104,34 @@ pub State is saved_state.Stored {
       is_recorded and is_fixed,
     )
     proved require kept_history
+
+    // So the rules above also say who may add an entry.
+    only_with_change = history.all_changes(
+      before.history,
+      ((manuscript_id, reviewer_id, _), _, added) => {
+        key: ReviewKey = (manuscript_id, reviewer_id)
+        added?.owner == reviewer_id and reviews.get(key) != before.reviews.get(key)
+      },
+    )
+
+    kept_only_with_change = tx.keeps_rule(
+      "an entry is its reviewer's, and comes with a change to their review",
+      only_with_change,
+    )
+    proved require kept_only_with_change
+
+    // A proof can't see inside a Private, so this is only guarded. take_step claims as much itself.
+    is_truthful = history.all_changes(
+      before.history,
+      ((manuscript_id, reviewer_id, _), _, added) => {
+        key: ReviewKey = (manuscript_id, reviewer_id)
+        added is some(stored)
+          and reviews.get(key) is some(now)
+          and is_entry_for(stored, before.reviews.get(key), now, tx.user_id, tx.now)
+      },
+    )
+
+    tx.guard_rule("a history says what was done, by whom and when", is_truthful)
   }
 
   // A release also tests these on the rows that it starts with.
@@ -122,6 +150,12 @@ pub State is saved_state.Stored {
       checks.keeps_rule("nobody reviews their own paper", no_author_joins and no_reviewer_is_listed)
     proved require kept_apart
   }
+}
+
+// Whether an entry tells of this change to a review. It doesn't look at the note.
+fn is_entry_for(stored: Private<Entry>, was: Review?, now: Review, by_id: Str, at: Moment) -> Bool {
+  entry = stored.read(private_rows.read_as(stored.owner)) else return false
+  entry.by_id == by_id and entry.at == at and steps.describes(entry.step, was, now, time.date(at))
 }
 
 fn State.is_author(self, person_id: Str, manuscript_id: Str) -> Bool {

@@ -97,6 +97,25 @@ pub fn State.take_step(
   step: Step,
   note: Note = "",
 ) {
+  claim if succeeds {
+    @reviews.row((manuscript_id, reviewer_id)) is some(now)
+      and steps.describes(
+        step,
+        (old @reviews).row((manuscript_id, reviewer_id)),
+        now,
+        time.date(tx.now),
+      )
+  }
+
+  // The history gets just one entry, which says what was done, by whom and when.
+  spec told = Private(reviewer_id, Entry { at: old tx.now, by_id: old tx.user_id, step, note })
+  claim if succeeds {
+    any id: Text {
+      @history.differs_only_at(old @history, (manuscript_id, reviewer_id, id))
+        and identical(@history.row((manuscript_id, reviewer_id, id)), some(told))
+    }
+  }
+
   saved = @manuscripts.get(manuscript_id) else fail calls.not_found()
   if saved.is_closed { fail calls.invalid("This manuscript has been closed.") }
   if saved.author_ids.has(reviewer_id) {

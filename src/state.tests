@@ -1,6 +1,7 @@
 // These tests break each rule in rules.stet on purpose. The mutations never do, so nothing else
-// would notice if a rule were weakened or removed.
-import ./review { march, promise }
+// would notice if a rule were weakened or removed. Each names the rule that has to refuse, since
+// another might refuse the same change.
+import ./review { march, promise, Stage }
 
 fn paper_by(author_ids: [Text]) -> Manuscript {
   Manuscript { reference: "MS-1", title: "Moths", reviews_needed: 2, author_ids }
@@ -20,113 +21,163 @@ fn sample_state() -> State {
     sample.reviews.insert((id, "rae"), promise(20, confirmed_on: 1))
   }
 
-  sample.history.insert(("moths", "rae", "1"), entry_for("rae", "Half done"))
+  sample.history.insert(("moths", "rae", "1"), Private("rae", entry_by("rae", :promise(march(20)))))
   sample
 }
 
-fn is_allowed(user_id: Str, make_edit: fn(edit State)) -> Bool {
+const allowed = "allowed"
+
+// Gives the name of the first rule that a change breaks, or `allowed`.
+fn ruling(user_id: Str, make_edit: fn(edit State)) -> Text {
   role = if user_id is "ed" | "eve" { Role.editor } else { Role.member }
   before = sample_state()
   var after = copy before, tx = saved_state.fake_tx(user_id, march(5).start_of_day(), role.rank())
   make_edit(edit after)
   saved_state.run_rules(before, after, edit tx)
-  tx.broken_rule is none
+  if tx.broken_rule is some(broken) { "{broken.text()}" } else { allowed }
 }
 
-// Saves a review without any of take_step's checks.
-fn force(edit db: State, manuscript_id: Str, reviewer_id: Str, forced: Review) {
-  db.reviews.put((manuscript_id, reviewer_id), forced)
-  db.history.insert((manuscript_id, reviewer_id, "2"), entry_for(reviewer_id, ""))
-}
-
-fn entry_for(reviewer_id: Str, note: Note) -> Private<Entry> {
-  Private(reviewer_id, Entry { at: Moment.epoch(), by_id: reviewer_id, step: :withdraw, note })
-}
-
-fn agreed() -> Review { Review { due: march(20), agreed_on: march(5) } }
-fn ticked_off() -> Review { Review { ..promise(20, confirmed_on: 1), stage: :received } }
-
-fn ended(stage: review.Stage) -> Review { Review { due: march(20), agreed_on: march(1), stage } }
-
-test "only an editor can set someone else's name" {
-  expect is_allowed(each("ann", "ed"), db => db.names.put("ann", "Ann"))
-  expect not is_allowed("bo", db => db.names.put("ann", "Ann"))
-}
-
-test "only an editor who didn't write a paper can change it" {
-  expect is_allowed("ed", db => db.manuscripts.put("moths", paper_by(["ann"])))
-  expect not is_allowed(each("eve", "bo"), db => db.manuscripts.put("moths", paper_by(["ann"])))
-  expect not is_allowed("ed", db => db.manuscripts.put("moths", paper_by(["ed"])))
-}
-
-test "a reviewer only checks in, and the rest takes an editor who didn't write the paper" {
-  expect is_allowed("rae", db => force(edit db, "moths", "rae", ended(:withdrawn)))
-  expect not is_allowed(each("ann", "sam"), db => force(edit db, "moths", "rae", ended(:withdrawn)))
-  expect is_allowed("ed", db => force(edit db, "moths", "sam", agreed()))
-  expect is_allowed("ed", db => force(edit db, "moths", "rae", ticked_off()))
-  expect not is_allowed(each("eve", "sam"), db => force(edit db, "moths", "sam", agreed()))
-  expect not is_allowed(each("eve", "rae"), db => force(edit db, "moths", "rae", ticked_off()))
-}
-
-test "only the reviewer makes a promise, and never in the past" {
-  expect is_allowed("rae", db => force(edit db, "moths", "rae", promise(5, confirmed_on: 5)))
-  expect not is_allowed("ed", db => force(edit db, "moths", "rae", promise(20, confirmed_on: 5)))
-  expect not is_allowed("ed", db => force(edit db, "moths", "rae", promise(25, confirmed_on: 1)))
-  expect not is_allowed("rae", db => force(edit db, "moths", "rae", promise(20, each(4, 6))))
-  expect not is_allowed("rae", db => force(edit db, "moths", "rae", promise(4, confirmed_on: 5)))
-}
-
-test "only the reviewer withdraws" {
-  expect is_allowed("ed", db => force(edit db, "moths", "rae", ended(:released)))
-  expect not is_allowed("ed", db => force(edit db, "moths", "rae", ended(:withdrawn)))
-}
-
-test "a review starts unconfirmed, as of the day that it's added" {
-  for refused in [
-    Review { ..agreed(), agreed_on: march(4) },
-    Review { ..agreed(), agreed_on: march(6) },
-    Review { ..agreed(), stage: :received },
-  ] {
-    expect not is_allowed("ed", db => force(edit db, "moths", "sam", refused))
-  }
-
-  expect not is_allowed("ed", db => force(edit db, "moths", "rae", agreed()))
-}
-
-test "a new date is from today to a year ahead" {
-  expect is_allowed("ed", db => force(edit db, "moths", "sam", Review {
-    ..agreed(),
-    due: march(each(5, 370)),
-  }))
-
-  expect not is_allowed("ed", db => force(edit db, "moths", "sam", Review {
-    ..agreed(),
-    due: march(each(4, 371)),
-  }))
-
-  expect not is_allowed("rae", db => force(edit db, "moths", "rae", promise(371, confirmed_on: 5)))
-}
-
-test "no paper or review is deleted" {
-  expect not is_allowed("ed", db => db.manuscripts.remove(each("moths", "closed")))
-  expect not is_allowed("ed", db => {
-    force(edit db, "moths", "rae", ticked_off())
-    db.reviews.remove(("moths", "rae"))
+// The ruling on saving a review and its entry without any of take_step's checks.
+fn forcing(
+  user_id: Str,
+  reviewer_id: Str,
+  step: Step,
+  forced: Review,
+  paper: Str = "moths",
+) -> Text {
+  ruling(user_id, db => {
+    db.reviews.put((paper, reviewer_id), Review { ..forced, revision: 1 })
+    db.history.insert((paper, reviewer_id, "2"), Private(reviewer_id, entry_by(user_id, step)))
   })
 }
 
+fn adding(user_id: Str, reviewer_id: Str, due: Int = 20, paper: Str = "moths") -> Text {
+  forcing(
+    user_id,
+    reviewer_id,
+    :agree(march(due)),
+    Review { ..agreed(), due: march(due) },
+    paper: paper,
+  )
+}
+
+fn promising(user_id: Str, due: Int, confirmed_on: Int) -> Text {
+  forcing(user_id, "rae", :promise(march(due)), promise(due, confirmed_on))
+}
+
+fn entry_by(by_id: Str, step: Step) -> Entry { Entry { at: march(5).start_of_day(), by_id, step } }
+fn agreed() -> Review { Review { due: march(20), agreed_on: march(5) } }
+fn ticked_off() -> Review { Review { ..promise(20, confirmed_on: 1), stage: :received } }
+fn ended(stage: Stage) -> Review { Review { due: march(20), agreed_on: march(1), stage } }
+
+test "only an editor can set someone else's name" {
+  rule = "only an editor can set someone else's name"
+  expect ruling(each("ann", "ed"), db => db.names.put("ann", "Ann")) == allowed
+  expect ruling("bo", db => db.names.put("ann", "Ann")) == rule
+}
+
+test "only an editor who didn't write a paper can change it" {
+  rule = "only an editor who didn't write a paper can change it"
+  expect ruling("ed", db => db.manuscripts.put("moths", paper_by(["ann"]))) == allowed
+  expect ruling(each("eve", "bo"), db => db.manuscripts.put("moths", paper_by(["ann"]))) == rule
+  expect ruling("ed", db => db.manuscripts.put("moths", paper_by(["ed"]))) == rule
+}
+
+test "a reviewer only checks in, and the rest takes an editor who didn't write the paper" {
+  rule = "a reviewer only checks in, and the rest takes an editor who didn't write the paper"
+  expect forcing("rae", "rae", :withdraw, ended(:withdrawn)) == allowed
+  expect forcing(each("ann", "sam"), "rae", :withdraw, ended(:withdrawn)) == rule
+  expect adding("ed", "sam") == allowed
+  expect forcing("ed", "rae", :receive, ticked_off()) == allowed
+  expect adding(each("eve", "sam"), "sam") == rule
+  expect forcing(each("eve", "rae"), "rae", :receive, ticked_off()) == rule
+}
+
+test "only the reviewer makes a promise, and never in the past" {
+  rule = "only the reviewer makes a promise, and never in the past"
+  expect promising("rae", 5, confirmed_on: 5) == allowed
+  expect promising("ed", 20, confirmed_on: 5) == rule
+  expect promising("ed", 25, confirmed_on: 1) == rule
+  expect promising("rae", 20, confirmed_on: each(4, 6)) == rule
+  expect promising("rae", 4, confirmed_on: 5) == rule
+}
+
+test "only the reviewer withdraws" {
+  expect forcing("ed", "rae", :release, ended(:released)) == allowed
+  expect forcing("ed", "rae", :withdraw, ended(:withdrawn)) == "only the reviewer withdraws"
+}
+
+test "a review starts unconfirmed, as of the day that it's added" {
+  rule = "a review starts unconfirmed, as of the day that it's added"
+  step = Step.agree(march(20))
+  expect forcing("ed", "sam", step, Review { ..agreed(), agreed_on: march(each(4, 6)) }) == rule
+  expect forcing("ed", "sam", step, Review { ..agreed(), stage: :received }) == rule
+  expect adding("ed", "rae") == rule
+}
+
+test "a new date is from today to a year ahead" {
+  rule = "a new date is from today to a year ahead"
+  expect adding("ed", "sam", due: each(5, 370)) == allowed
+  expect adding("ed", "sam", due: each(4, 371)) == rule
+  expect promising("rae", 371, confirmed_on: 5) == rule
+}
+
+test "no paper or review is deleted" {
+  rule = "no paper or review is deleted"
+  expect ruling("ed", db => db.manuscripts.remove(each("moths", "closed"))) == rule
+  expect ruling("ed", db => db.reviews.remove(("moths", "rae"))) == rule
+}
+
 test "a closed paper's reviews don't change" {
-  expect not is_allowed("ed", db => force(edit db, "closed", "rae", ticked_off()))
-  expect not is_allowed("ed", db => force(edit db, each("closed", "missing"), "sam", agreed()))
+  rule = "a closed paper's reviews don't change"
+  expect forcing("ed", "rae", :receive, ticked_off(), paper: "closed") == rule
+  expect adding("ed", "sam", paper: each("closed", "missing")) == rule
 }
 
 test "nobody reviews their own paper" {
-  expect not is_allowed("ed", db => force(edit db, "moths", "ann", agreed()))
-  expect not is_allowed("ed", db => db.manuscripts.put("moths", paper_by(["ann", "rae"])))
+  rule = "nobody reviews their own paper"
+  expect adding("ed", "ann") == rule
+  expect ruling("ed", db => db.manuscripts.put("moths", paper_by(["ann", "rae"]))) == rule
 }
 
 test "every change to a review is in its history, which is never rewritten" {
-  expect not is_allowed("ed", db => db.reviews.put(("moths", "rae"), ticked_off()))
-  expect not is_allowed(each("ed", "rae"), db => db.history.remove(("moths", "rae", "1")))
-  expect not is_allowed("rae", db => db.history.put(("moths", "rae", "1"), entry_for("rae", "")))
+  rule = "every change to a review is in its history, which is never rewritten"
+  rewritten = Private("rae", entry_by("rae", :withdraw))
+  expect ruling("ed", db => db.reviews.put(("moths", "rae"), ticked_off())) == rule
+  expect ruling(each("ed", "rae"), db => db.history.remove(("moths", "rae", "1"))) == rule
+  expect ruling("rae", db => db.history.put(("moths", "rae", "1"), rewritten)) == rule
+}
+
+const only_with_change = "an entry is its reviewer's, and comes with a change to their review"
+const history_is_true = "a history says what was done, by whom and when"
+
+test "nobody adds to a history without changing its review, least of all an author" {
+  user_id = each("ann", "eve", "ed", "rae")
+  added = Private("rae", entry_by(user_id, :promise(march(20))))
+  expect ruling(user_id, db => db.history.insert(("moths", "rae", "2"), added)) == only_with_change
+}
+
+test "an entry belongs to its reviewer, and has the right person and time" {
+  right = entry_by("ed", :receive)
+  for (owner, entry, expected) in [
+    ("rae", right, allowed),
+    ("ann", right, only_with_change),
+    ("rae", Entry { ..right, by_id: "rae" }, history_is_true),
+    ("rae", Entry { ..right, at: right.at - 1s }, history_is_true),
+  ] {
+    ticking_off = ruling("ed", db => {
+      db.reviews.put(("moths", "rae"), Review { ..ticked_off(), revision: 1 })
+      db.history.insert(("moths", "rae", "2"), Private(owner, entry))
+    })
+
+    expect ticking_off == expected
+  }
+}
+
+test "an entry has the step that was taken, and a tick leaves the promise alone" {
+  expect forcing("ed", "rae", :withdraw, ended(:released)) == history_is_true
+  expect forcing("ed", "sam", :agree(march(21)), agreed()) == history_is_true
+  expect forcing("rae", "rae", :promise(march(21)), promise(22, 5)) == history_is_true
+  expect forcing("ed", "rae", :receive, ended(:received)) == history_is_true
+  expect forcing("ed", "rae", :promise(march(20)), ended(:awaited)) == history_is_true
 }

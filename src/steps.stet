@@ -9,6 +9,8 @@ pub type Step = agree(Date) | promise(Date) | withdraw | receive | undo_receive 
 
 // `saved` is none for someone who hasn't been on this manuscript.
 pub fn apply(saved: Review?, step: Step, today: Date) -> Review {
+  claim if succeeds { describes(step, saved, result, today) }
+
   // A reviewer whose review is awaited can always check in, however long they've been quiet.
   claim if step is :promise(due) and saved?.stage == :awaited {
     succeeds == (due >= today and days_between(today, due) <= 365)
@@ -54,5 +56,21 @@ fn check_date(due: Date, today: Date) {
 
   if days_between(today, due) > furthest_days {
     fail calls.invalid("Choose a date within a year.", field: "due")
+  }
+}
+
+// What each step means. It's written apart from `apply`, so that the rules and a claim can check that.
+pub fn describes(step: Step, was: Review?, now: Review, today: Date) -> Bool {
+  is_agreed = step == :agree(now.due) and now.stage is :awaited and now.confirmed_on is none
+  before = was else return is_agreed
+  if now.revision <= before.revision { return false }
+
+  keeps_promise = now.due == before.due and now.confirmed_on == before.confirmed_on
+  match (before.stage, step, now.stage) {
+    (:withdrawn | :released, _, _) => is_agreed
+    (:awaited, :promise(due), :awaited) => now.due == due and now.confirmed_on == today
+    (:awaited, :withdraw, :withdrawn) | (:awaited, :release, :released) => now.due == before.due
+    (:awaited, :receive, :received) | (:received, :undo_receive, :awaited) => keeps_promise
+    else => false
   }
 }
