@@ -8,6 +8,7 @@ The brief leaves these open. Each has been decided for now, as it says here.
 - **Does a paper need another reviewer the moment after one is added?** No. A new reviewer has 7 days for their first check-in before the board asks for someone else. Authors get no date from them meanwhile.
 - **Whose midnight ends a day?** UTC's, so that everyone sees the same outlook.
 - **What if an editor is also an author?** On that paper they're only an author, so another editor has to handle it. They still see the journal's list of people, which doesn't say who reviews what.
+- **What if someone is on a paper when their invitation is cancelled?** An author's can't be cancelled until they're off all their papers, though they can be disabled. A reviewer's always can, since a refusal would hint at who is reviewing, and their review stays as it was. If their address gets a new account, that can't review or be an author of the paper until the old review is released.
 
 ## Rules that always hold
 Anyone may make an account, and sees nothing until an editor puts them on a manuscript. One person can be an author of one paper and a reviewer of another.
@@ -23,17 +24,19 @@ Anyone may make an account, and sees nothing until an editor puts them on a manu
 2. If three more reviews are needed, the outlook is the third earliest live promise, and so on for any number. With too few live promises there's no date.
 3. A promise lapses once its date has passed, so the outlook is never in the past.
 4. A reviewer who has gone quiet, has withdrawn or has been released isn't counted.
-5. Only the reviewer can make or renew their promise. It can't be backdated, or be for a day that has passed.
+5. Only the reviewer can make or renew their promise, or withdraw. A promise can't be backdated, or be for a day that has passed.
 6. Only an editor who didn't write a paper can change it, add or release its reviewers, or tick off its reviews.
-7. Nobody reviews their own paper, and nobody counts twice on one paper.
+7. Nobody reviews their own paper, and nobody counts twice on one paper. A person is known by their address, even after a cancelled invitation.
 8. A closed paper's reviews don't change.
-9. Every change to a review is in its history, which is never rewritten.
+9. Every change to a review is in its history, which has nothing else and is never rewritten.
+10. No paper or review is deleted.
+11. A review starts unconfirmed, as of the day that it's added.
 
 ## Other rules
 - A promised date counts through that whole day. A date can be from today to 365 days ahead.
 - Moving a date is a check-in too. A reviewer who has gone quiet, or whose date has passed, counts again as soon as they check in.
 - A paper needs from 1 to 9 reviews, and may have more reviewers than that. Authors aren't told of any beyond what's needed.
-- No two papers have the same reference, whatever its case. Papers are closed and can be reopened, but are never deleted. Authors of a closed paper see that review has ended, and no outlook.
+- No two papers have the same reference, whatever its case. A closed paper can be reopened. Authors of a closed paper see that review has ended, and no outlook.
 - A tick can be taken back, and the promise then stands as it did. A review can't be ticked off once its reviewer has withdrawn or been released. They can be added again, and start unconfirmed.
 - A reviewer who has withdrawn or been released can be listed as an author, and is then only that. Someone who's taken off the list of authors is no longer treated as one.
 - A reviewer is mailed when they're added or released, and when a paper that they still owe a review is closed or reopened. They're reminded 2 days before their last day to check in, and once more if they miss it. That goes on even if the paper has enough reviews, until they're released or it's closed.

@@ -6,7 +6,7 @@ import ./account { joined, signed_in }
 import ./check_ins { seen_by }
 import ./main { play }
 import ./manuscripts { add_paper, set_authors }
-import ./people { invited }
+import ./people { invited, invitee }
 import ./review { march }
 import ./reviewers { add_reviewer, seen_now }
 
@@ -39,16 +39,21 @@ test "only staff can tell what a member's email address is" with scenarios {
 // This sends generated requests, moves the clock and restarts the server.
 test "no request breaks a rule or gets a 500" (seed: request_search.Seed) with scenarios {
   set_time_limit(5m)
-  request_search.run(play, seed, set_up_with_tick)
+  request_search.run(play, seed, set_up_for_search)
 }
 
-// The search doesn't find its own way to taking back a tick.
-fn set_up_with_tick(name: Str) -> Customer {
+// The search doesn't find its own way to taking back a tick, or to cancelling an invitation.
+fn set_up_for_search(name: Str) -> Customer {
   (customer, admin) = (set_up_users(name), signed_in("admin"))
   paper = add_paper(admin, "ticked for {name}", 1)
   _ = add_reviewer(admin, paper, "late-{name}", 9)
   admin.send(Server.reviewers.tick_off(seen_now(admin, paper, "late-{name}")))
   admin.send(Server.reviewers.undo_tick(seen_now(admin, paper, "late-{name}")))
+
+  gone = invitee(admin, "gone-{name}")
+  admin.send(Server.reviewers.add(paper, gone, march(9)))
+  admin.send(Server.people.withdraw(gone))
+  _ = invitee(admin, "gone-{name}")
   customer
 }
 

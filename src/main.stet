@@ -10,6 +10,7 @@ import server/compression
 import server/config
 import server/earlier_pages
 import server/http
+import server/members
 import server/private_rows
 import server/saved_state
 import ./people
@@ -26,6 +27,14 @@ claim never uses state.is_entry_for except [state.State.rules]
 // These two see every reviewer, so no query may call them.
 claim never uses state.State.open_reviews except [reminders.remind_those_due]
 claim never uses state.State.assignment_to_mail except [reviewer_mail.send]
+
+// Papers know people by id, so an address has to keep its id. people.withdraw makes up for its
+// case.
+claim never uses members.withdraw_invitation except [people.withdraw]
+claim never uses members.remove_account except [members.withdraw_invitation]
+claim never uses members.delete_account
+claim never uses members.set_name
+claim never uses members.change_name
 
 fn main() {
   system.private_file_modes()  // so that this machine's other users can't read what it saves

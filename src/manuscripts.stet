@@ -32,7 +32,7 @@ export mutation add(user: User, edit db: State, edit tx: Tx, details: Details) -
   state.check_may_record(user, author_ids)
   check_authors(tx, author_ids)
   id = tx.new_id()
-  db.add_manuscript(id, Manuscript { reference, title, reviews_needed, author_ids })
+  db.add_manuscript(tx, id, Manuscript { reference, title, reviews_needed, author_ids })
   id
 }
 
@@ -49,7 +49,14 @@ export mutation update(
   Details { reference, title, reviews_needed, author_ids } = details
   state.check_may_record(user, author_ids)
   check_authors(tx, author_ids, listed_before: saved.author_ids)
-  db.put_manuscript(handled, Manuscript { ..saved, reference, title, reviews_needed, author_ids })
+  db.put_manuscript(tx, handled, Manuscript {
+    ..saved,
+    reference,
+    title,
+    reviews_needed,
+    author_ids,
+  })
+
   details
 }
 
@@ -59,7 +66,7 @@ export mutation set_closed(user: User, edit db: State, edit tx: Tx, id: Text, is
   handled = db.handled(user, id)
   if handled.manuscript.is_closed == is_closed { return }
 
-  db.put_manuscript(handled, Manuscript { ..handled.manuscript, is_closed })
+  db.put_manuscript(tx, handled, Manuscript { ..handled.manuscript, is_closed })
   for (reviewer_id, saved) in db.reviewers_of(handled) {
     if saved.stage is :awaited { reviewer_mail.queue(edit tx, id, reviewer_id) }
   }

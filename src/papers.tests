@@ -5,7 +5,7 @@ import ./account { joined, signed_in }
 import ./check_ins { add_promise, promise_day, seen_by }
 import ./main { play }
 import ./manuscripts { add_paper, set_authors }
-import ./people { invited }
+import ./people { invited, invitee }
 import ./review { march }
 import ./reviewers { add_reviewer, seen_now }
 
@@ -95,6 +95,25 @@ test "authors can't tell who is reviewing their paper" {
       () => chief.post_call(Server.reviewers.add(paper, rae, march(9))),
       () => chief.post_call(Server.reviewers.add(paper, sam, march(9))),
     )
+  })
+}
+
+test "an editor can't find their own paper's reviewer by cancelling invitations" {
+  set_time_limit(5m)
+  two_worlds.run(play, worlds => {
+    (chief, (eve, eve_id)) = (signed_in("admin"), invited("eve", :editor))
+    (rae, sam) = (invitee(chief, "rae"), invitee(chief, "sam"))
+    paper = add_paper(chief, "Moths", 1, [eve_id])
+    give_work(eve)
+    _ = worlds.secretly_either(
+      owner: chief,
+      outsiders: [eve],
+      () => chief.post_call(Server.reviewers.add(paper, rae, march(9))),
+      () => chief.post_call(Server.reviewers.add(paper, sam, march(9))),
+    )
+
+    eve.send(Server.people.withdraw(rae))
+    eve.send(Server.reviewers.add(add_paper(eve, "Ferns", 1), invitee(eve, "rae"), march(9)))
   })
 }
 

@@ -4,6 +4,7 @@
 //
 // Nothing here sets a password or an address, since whoever can do that can sign in as anyone, and
 // read what's private to them. People choose their own passwords, by a link that's mailed to them.
+import calls
 import fields
 import text_search
 import server/backend { After, Staff, Tx }
@@ -97,9 +98,11 @@ Invitation is backend.Change {
 }
 
 // Removes someone who hasn't accepted, which ends their link and frees their address. Their name
-// stays, since a manuscript may list them.
-export mutation withdraw(staff: Staff, edit _db: State, edit tx: Tx, id: Text) {
+// stays, since a manuscript may list them as a reviewer.
+export mutation withdraw(staff: Staff, edit db: State, edit tx: Tx, id: Text) {
+  member = tx.members.get(id) else fail calls.not_found()
   members.withdraw_invitation(edit tx, id, members.as_staff(staff), database)
+  db.cancel_account(member)
 }
 
 export mutation set_role(staff: Staff, edit _db: State, edit tx: Tx, id: Text, role: Role) {

@@ -9,7 +9,7 @@ pub State is saved_state.Stored {
   staff_role = Role.editor.rank()  // The lowest rank for an export that takes `Staff`.
 
   fn rules(before: State, after: State, edit tx: saved_state.Tx) {
-    State { names, manuscripts, reviews, reminded_on: _, history } = after
+    State { names, manuscripts, reviews, reminded_on: _, history, cancelled } = after
     is_editor = tx.role >= Role.editor.rank()
 
     only_own_name = names.all_changes(before.names, (member_id, _, _) => member_id == tx.user_id)
@@ -94,6 +94,28 @@ pub State is saved_state.Stored {
     kept_none_deleted = tx.keeps_rule("no paper or review is deleted", none_deleted)
     proved require kept_none_deleted
 
+    // Someone who comes back after a cancelled invitation has a new id, but is the same person.
+    no_reviewer_returns = reviews.all_changes(before.reviews, ((manuscript_id, id), _, _) => {
+      before.is_reviewing(id, manuscript_id)
+        or not after.is_reviewing(id, manuscript_id)
+        or not before.is_reviewing_as_invitee(tx, id, manuscript_id)
+    })
+
+    none_returns_as_author = manuscripts.all_changes(before.manuscripts, (id, _, changed) => {
+      saved = changed else return true
+      not saved.author_ids.any(author_id => after.is_reviewing_as_invitee(tx, author_id, id))
+    })
+
+    none_forgotten = cancelled.all_changes(before.cancelled, (_, was, now) => {
+      now is some(ids) and (was else []).all(id => ids.has(id))
+    })
+
+    kept_one_person = tx.keeps_rule(
+      "a reviewer whose invitation was cancelled doesn't join the paper again",
+      no_reviewer_returns and none_returns_as_author and none_forgotten,
+    )
+    proved require kept_one_person
+
     is_recorded = reviews.all_changes(before.reviews, (key, _, _) => {
       history.count_under(key) > before.history.count_under(key)
     })
@@ -173,4 +195,11 @@ fn State.is_reviewing(self, person_id: Str, manuscript_id: Str) -> Bool {
       and saved.stage is not (:withdrawn | :released))
 
   @reviews.get((manuscript_id, person_id))?.stage is some(:awaited | :received)
+}
+
+// Whether an earlier account with this person's address is reviewing the paper.
+fn State.is_reviewing_as_invitee(self, tx: Tx, person_id: Str, manuscript_id: Str) -> Bool {
+  member = tx.members.get(person_id) else return false
+  earlier_ids = @cancelled.get(unicode.fold_simple(member.name)) else return false
+  earlier_ids.any(id => @is_reviewing(id, manuscript_id))
 }

@@ -36,6 +36,9 @@ pub type State {
 
   // By manuscript, reviewer and an id that grows with time. The reviewer owns each entry.
   history: store.Table<(Text, Text, Text), Private<Entry>> = store.Table(),
+
+  // By case-folded address, the ids of the accounts that went when an invitation was cancelled.
+  cancelled: store.Table<Text, List<Text>> = store.Table(),
 }
 
 pub State is store.Tables
@@ -48,6 +51,14 @@ pub data ManuscriptIndexes {
 
 pub ManuscriptIndexes is store.Indexes<Text, Manuscript> {
   fn add_keys(edit self, _id: Text, saved: Manuscript) {
+    claim every id: Text {
+      @author.has(id) == ((old @author).has(id) or saved.author_ids.has(id))
+    }
+
+    claim every flag: Int {
+      @is_closed.has(flag) == ((old @is_closed).has(flag) or flag == Int(saved.is_closed))
+    }
+
     @reference.add_unique(unicode.name_key(saved.reference))
     @is_closed.add(Int(saved.is_closed))
     for author_id in saved.author_ids { @author.add(author_id) }
@@ -76,15 +87,15 @@ pub const store_options: saved_state.Options = saved_state.Options {
 
 // ## Changing rows
 
-pub fn State.add_manuscript(edit self, id: Str, take added: Manuscript) {
+pub fn State.add_manuscript(edit self, tx: Tx, id: Str, take added: Manuscript) {
   @check_reference_is_free(id, added.reference)
-  @check_none_is_reviewing(id, added.author_ids)
+  @check_none_is_reviewing(tx, id, added.author_ids)
   @manuscripts.insert(id, added)
 }
 
-pub fn State.put_manuscript(edit self, handled: Handled, take changed: Manuscript) {
+pub fn State.put_manuscript(edit self, tx: Tx, handled: Handled, take changed: Manuscript) {
   @check_reference_is_free(handled.id, changed.reference)
-  @check_none_is_reviewing(handled.id, changed.author_ids)
+  @check_none_is_reviewing(tx, handled.id, changed.author_ids)
   @manuscripts.put(handled.id, changed)
 }
 
@@ -122,6 +133,13 @@ pub fn State.take_step(
     fail calls.invalid("They're an author of this paper, so can't review it.", field: "reviewer_id")
   }
 
+  if step is :agree(_) and @is_reviewing_as_invitee(tx, reviewer_id, manuscript_id) {
+    fail calls.invalid(
+      "They're already a reviewer here, under a cancelled invitation.",
+      field: "reviewer_id",
+    )
+  }
+
   key: ReviewKey = (manuscript_id, reviewer_id)
   @reviews.put(key, steps.apply(@reviews.get(key), step, time.date(tx.now)))
   entry = Entry { at: tx.now, by_id: tx.user_id, step, note }
@@ -132,6 +150,30 @@ pub fn State.note_reminder(edit self, key: ReviewKey, today: time.Date) {
   @reminded_on.put(key, today)
 }
 
+// Whoever comes back with this address gets a new id, which no paper lists. So an author's account
+// has to stay. A reviewer's can't be kept like that, since the refusal would tell an editor who may
+// be reviewing their own paper. Its id is remembered instead, whether or not it has any reviews.
+pub fn State.cancel_account(edit self, member: members.Member) {
+  claim if succeeds {
+    every id: Text { not @is_author(member.id, id) }
+  }
+
+  claim if succeeds {
+    @cancelled.row(unicode.fold_simple(member.name)) is some(ids) and ids.has(member.id)
+  }
+
+  if @manuscripts.count_by(it => it.author, member.id) > 0 {
+    fail calls.invalid(
+      "They're listed as an author. Take them off their papers first, or disable them."
+    )
+  }
+
+  address = unicode.fold_simple(member.name)
+  var ids = @cancelled.get(address) else []
+  ids.push(member.id)
+  @cancelled.put(address, ids)
+}
+
 fn State.check_reference_is_free(self, id: Str, reference: Str) {
   holder = @manuscripts.find(it => it.reference, unicode.name_key(reference))
   if holder is some((holder_id, _)) and holder_id != id {
@@ -139,8 +181,8 @@ fn State.check_reference_is_free(self, id: Str, reference: Str) {
   }
 }
 
-fn State.check_none_is_reviewing(self, id: Str, author_ids: [Text]) {
-  if author_ids.any(author_id => @is_reviewing(author_id, id)) {
+fn State.check_none_is_reviewing(self, tx: Tx, id: Str, author_ids: [Text]) {
+  if author_ids.any(it => @is_reviewing(it, id) or @is_reviewing_as_invitee(tx, it, id)) {
     fail calls.invalid("One of those people is reviewing this paper, so can't be its author.")
   }
 }

@@ -128,6 +128,22 @@ test "no paper or review is deleted" {
   expect ruling("ed", db => db.reviews.remove(("moths", "rae"))) == rule
 }
 
+test "a reviewer whose invitation was cancelled doesn't join the paper again" {
+  rule = "a reviewer whose invitation was cancelled doesn't join the paper again"
+  var before = sample_state(), tx = saved_state.fake_tx("ed", march(5).start_of_day(), 1)
+  before.cancelled.put("rae@example.com", ["rae"])
+  back = members.add_account(edit tx, "Rae@example.com", members.no_password(), database).id
+  var after = copy before
+  match each("reviews", "writes", "is forgotten") {
+    "reviews" => after.reviews.put(("moths", back), agreed())
+    "writes" => after.manuscripts.put("moths", paper_by([back]))
+    else => after.cancelled.put("rae@example.com", ["sam"])
+  }
+
+  saved_state.run_rules(before, after, edit tx)
+  expect tx.broken_rule is some(broken) and broken.text() == rule
+}
+
 test "a closed paper's reviews don't change" {
   rule = "a closed paper's reviews don't change"
   expect forcing("ed", "rae", :receive, ticked_off(), paper: "closed") == rule

@@ -59,7 +59,8 @@ fn check_date(due: Date, today: Date) {
   }
 }
 
-// What each step means. It's written apart from `apply`, so that the rules and a claim can check that.
+// What each step means. It's written apart from `apply`, so that the rules and a claim can check
+// that.
 pub fn describes(step: Step, was: Review?, now: Review, today: Date) -> Bool {
   is_agreed = step == :agree(now.due) and now.stage is :awaited and now.confirmed_on is none
   before = was else return is_agreed
