@@ -25,7 +25,7 @@ pub fn State.handled(self, user: User, id: Str) -> Handled {
     == (user.role >= Role.editor.rank()
       and @manuscripts.get(id) is some(saved)
       and not saved.author_ids.has(user.id))
-  claim if succeeds { result.id == id }
+  claim if succeeds { result.id == id and @paper(id) == result.manuscript }
 
   check_is_editor(user)
   @find_handled(user, id)
@@ -33,6 +33,21 @@ pub fn State.handled(self, user: User, id: Str) -> Handled {
 }
 
 pub fn State.all_handled(self, user: User, is_closed: Bool) -> List<Handled> {
+  claim succeeds == (user.role >= Role.editor.rank())
+  claim if succeeds {
+    every it in result {
+      @handles(user, it.id)
+        and @paper(it.id) == it.manuscript
+        and it.manuscript.is_closed == is_closed
+    }
+  }
+
+  claim if succeeds {
+    every id: Text {
+      if @handles(user, id) and @paper(id)?.is_closed == is_closed { result.any(it => it.id == id) }
+    }
+  }
+
   check_is_editor(user)
   ids = @manuscripts.all_with_key(it => it.is_closed, Int(is_closed)).keys()
   ids.filter_map(id => @find_handled(user, id))
@@ -40,11 +55,25 @@ pub fn State.all_handled(self, user: User, is_closed: Bool) -> List<Handled> {
 
 // Each reviewer's id, with their review.
 pub fn State.reviewers_of(self, handled: Handled) -> List<(Text, Review)> {
-  @reviews.all().under(handled.id).map(row => (row.key().1, row.value()))
+  @rows_under(handled.id).map(((key, saved)) => (key.1, saved))
 }
 
 pub fn State.progress_of(self, handled: Handled, today: time.Date) -> Progress {
-  Progress(handled.manuscript.reviews_needed, @reviews.all().under(handled.id).values(), today)
+  @progress_under(handled.id, handled.manuscript.reviews_needed, today)
+}
+
+fn State.progress_under(self, id: Str, needed: ReviewCount, today: time.Date) -> Progress {
+  claim is_progress(result, needed, @reviews_on(id), today)
+
+  Progress(needed, @rows_under(id).map(row => row.1), today)
+}
+
+fn State.rows_under(self, id: Str) -> List<(ReviewKey, Review)> {
+  claim identical(result, @rows_on(id))
+
+  rows = @reviews.all().under(id).to_list()
+  proof same_members_sorted(rows, @rows_on(id), (a, b) => a.0.1 < b.0.1)
+  rows
 }
 
 pub fn State.review_of(self, handled: Handled, reviewer_id: Str) -> Review {
@@ -100,7 +129,7 @@ pub check Authored { pub readonly manuscript: Manuscript, pub readonly progress:
 pub fn State.all_authored(self, user: User, today: time.Date) -> List<Authored> {
   @manuscripts.all_with_key(it => it.author, user.id).to_list().map(((id, saved)) => Authored {
     manuscript: saved,
-    progress: Progress(saved.reviews_needed, @reviews.all().under(id).values(), today),
+    progress: @progress_under(id, saved.reviews_needed, today),
   })
 }
 

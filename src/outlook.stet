@@ -7,15 +7,11 @@ pub type Outlook = in_hand | expected(Date) | unknown
 
 // If three more reviews are needed, this is the third earliest live promise.
 pub fn outlook(needed: ReviewCount, reviews: [Review], today: Date) -> Outlook {
+  claim is_outlook(result, needed, reviews, today)
+
   spec missing = needed - reviews.count(it => it.stage is :received)
   claim (result is :in_hand) == (missing <= 0)
   claim (result is :unknown) == (reviews.count(it => is_live(it, today)) < missing)
-
-  // Enough is promised by that day, and not by any earlier one.
-  claim if result is :expected(day) {
-    reviews.count(it => is_live(it, today) and it.due <= day) >= missing
-      and reviews.count(it => is_live(it, today) and it.due < day) < missing
-  }
 
   // An author is never told a day that has gone, or one that nobody has promised.
   claim if result is :expected(day) {
@@ -28,8 +24,39 @@ pub fn outlook(needed: ReviewCount, reviews: [Review], today: Date) -> Outlook {
   promises = reviews.filter(it => it.standing(today) is :promised).sorted_by(it => it.due)
   if promises.size < still_needed { return :unknown }
 
+  day = promises[still_needed - 1].due
   proof counts_around(promises, still_needed - 1)
-  :expected(promises[still_needed - 1].due)
+  proof counts_live(reviews, promises, today, it => it.due <= day)
+  proof counts_live(reviews, promises, today, it => it.due < day)
+  :expected(day)
+}
+
+// The brief's rule, written apart from the code.
+pub spec fn is_outlook(
+  shown: Outlook,
+  needed: ReviewCount,
+  reviews: [Review],
+  today: Date,
+) -> Bool {
+  missing = needed - reviews.count(it => it.stage is :received)
+  match shown {
+    :in_hand => missing <= 0
+    :unknown => reviews.count(it => is_live(it, today)) < missing
+
+    // Enough is promised by that day, and not by any earlier one.
+    :expected(day) => reviews.count(it => is_live(it, today) and it.due <= day) >= missing
+      and reviews.count(it => is_live(it, today) and it.due < day) < missing
+  }
+}
+
+proof fn counts_live(
+  reviews: [Review],
+  promises: [Review],
+  today: Date,
+  is_counted: fn(Review) -> Bool,
+) {
+  require is_permutation(promises, reviews.filter(it => is_live(it, today)))
+  claim promises.count(is_counted) == reviews.count(it => is_live(it, today) and is_counted(it))
 }
 
 // In a list that's sorted by date, a review's place says how many are due by its date.

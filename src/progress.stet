@@ -1,7 +1,7 @@
 // How far a manuscript's reviews have got, and whether its editor has to act.
 import time { Date }
 import ./manuscript { ReviewCount }
-import ./outlook { Outlook }
+import ./outlook { is_outlook, Outlook }
 import ./review { is_live, is_new, Review }
 
 // From the most pressing to the least. A paper is `waiting` if it has enough reviewers only by
@@ -72,5 +72,5 @@ pub spec fn is_progress(
     and shown.promised == promised
     and shown.vacancies == max(0, needed - received - promised - hoped_for)
     and shown.verdict == verdict
-    and shown.outlook == outlook.outlook(needed, reviews, today)
+    and is_outlook(shown.outlook, needed, reviews, today)
 }

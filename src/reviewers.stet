@@ -3,7 +3,7 @@ import calls { Seen }
 import time { Date }
 import server/backend { Now, Tx, User }
 import ./account
-import ./progress { Progress }
+import ./progress { is_progress, Progress }
 import ./review { Standing }
 import ./reviewer_mail
 import ./state { Handled, State }
@@ -25,6 +25,18 @@ pub data Reviewer {
 pub data Panel { today: Date, progress: Progress, reviewers: List<Reviewer> }
 
 export query panel(user: User, db: State, now: Now, manuscript_id: Text) -> Panel {
+  claim succeeds == db.handles(user, manuscript_id)
+  claim if succeeds {
+    result.today == time.date(now)
+      and db.paper(manuscript_id) is some(paper)
+      and is_progress(
+        result.progress,
+        paper.reviews_needed,
+        db.reviews_on(manuscript_id),
+        time.date(now),
+      )
+  }
+
   (handled, today) = (db.handled(user, manuscript_id), time.date(now))
   Panel { today, progress: db.progress_of(handled, today), reviewers: listed(db, handled, today) }
 }

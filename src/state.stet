@@ -1,6 +1,6 @@
 // What the server saves. Rows are held in memory, and each change is synced to a log on disk before
 // the reply is sent. rules.stet says how they may change, and access.stet who may see them.
-part access, privacy, rules
+part access, facts, privacy, rules
 
 import calls
 import time
@@ -10,9 +10,9 @@ import server/members
 import server/private_rows { Private }
 import server/saved_state
 import server/store
-import ./manuscript { Manuscript }
+import ./manuscript { Manuscript, ReviewCount }
 import ./papers
-import ./progress { Progress }
+import ./progress { is_progress, Progress }
 import ./review { Review }
 import ./roles { Role }
 import ./steps { Step }
