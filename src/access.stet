@@ -68,14 +68,6 @@ fn State.progress_under(self, id: Str, needed: ReviewCount, today: time.Date) ->
   Progress(needed, @rows_under(id).map(row => row.1), today)
 }
 
-fn State.rows_under(self, id: Str) -> List<(ReviewKey, Review)> {
-  claim identical(result, @rows_on(id))
-
-  rows = @reviews.all().under(id).to_list()
-  proof same_members_sorted(rows, @rows_on(id), (a, b) => a.0.1 < b.0.1)
-  rows
-}
-
 pub fn State.review_of(self, handled: Handled, reviewer_id: Str) -> Review {
   @reviews.get((handled.id, reviewer_id)) else fail calls.not_found()
 }
@@ -117,8 +109,7 @@ pub fn State.assignment(self, user: User, manuscript_id: Str) -> Assignment {
 }
 
 pub fn State.all_assignments(self, user: User) -> List<Assignment> {
-  keys = @reviews.all_with_key(it => it.reviewer, user.id).keys()
-  keys.filter_map(key => @find_assignment(user.id, key.0))
+  @keys_with(user.id).filter_map(key => @find_assignment(user.id, key.0))
 }
 
 // ## Authors
@@ -155,8 +146,8 @@ pub fn State.read_entry(self, user: User, manuscript_id: Str, stored: Private<En
 
 // The entries of one review that the caller may read, from the oldest.
 pub fn State.history_of(self, user: User, manuscript_id: Str, reviewer_id: Str) -> List<Entry> {
-  stored = @history.all().under((manuscript_id, reviewer_id)).values()
-  stored.filter_map(it => @read_entry(user, manuscript_id, it))
+  rows = @entries_under((manuscript_id, reviewer_id))
+  rows.filter_map(row => @read_entry(user, manuscript_id, row.1))
 }
 
 // ## Background work
@@ -171,4 +162,35 @@ pub fn State.open_reviews(self) -> List<(ReviewKey, Review, time.Date?)> {
 
 pub fn State.assignment_to_mail(self, manuscript_id: Str, reviewer_id: Str) -> Assignment? {
   @find_assignment(reviewer_id, manuscript_id)
+}
+
+// ## Walks
+// These test no caller, so they're private. Each says just which rows it gives, for the proofs.
+
+fn State.rows_under(self, id: Str) -> List<(ReviewKey, Review)> {
+  claim identical(result, @rows_on(id))
+
+  rows = @reviews.all().under(id).to_list()
+  proof same_members_sorted(rows, @rows_on(id), (a, b) => a.0.1 < b.0.1)
+  rows
+}
+
+fn State.entries_under(self, key: ReviewKey) -> List<(EntryKey, Private<Entry>)> {
+  claim identical(result, @entries_on(key))
+
+  rows = @history.all().under((key.0, key.1)).to_list()
+  prove every (at, stored) in rows {
+    identical(at, (key.0, key.1, at.2)) and identical(@history.row(at), some(stored))
+  }
+
+  proof same_members_sorted(rows, @entries_on(key), (a, b) => a.0.2 < b.0.2)
+  rows
+}
+
+fn State.keys_with(self, reviewer_id: Str) -> List<ReviewKey> {
+  claim identical(result, @keys_for(reviewer_id))
+
+  keys = @reviews.all_with_key(it => it.reviewer, reviewer_id).keys()
+  proof same_members_sorted(keys, @keys_for(reviewer_id), (a, b) => a.0 < b.0)
+  keys
 }

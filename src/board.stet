@@ -78,7 +78,7 @@ spec fn is_row_for(row: Row, db: State, today: Date) -> Bool {
     and is_progress(shown, paper.reviews_needed, db.reviews_on(row.id), today)
 }
 
-fn Row.new(db: State, handled: Handled, today: Date) -> Row {
+pub fn Row.new(db: State, handled: Handled, today: Date) -> Row {
   claim result.id == handled.id
   claim if db.paper(handled.id) == handled.manuscript and not handled.manuscript.is_closed {
     is_row_for(result, db, today)

@@ -4,7 +4,7 @@ import time { Date }
 import server/backend { Now, Tx, User }
 import ./history { Event }
 import ./review { Standing }
-import ./state { State }
+import ./state { Assignment, State }
 import ./steps { Step }
 
 pub type Note = state.Note
@@ -29,25 +29,34 @@ pub data Workload { today: Date, awaited: List<OwnReview> = [], finished: List<O
 
 export query mine(user: User, db: State, now: Now) -> Workload {
   today = time.date(now)
-  var workload = Workload { today }
-  for assignment in db.all_assignments(user) {
-    saved = assignment.review
-    shown = OwnReview {
-      version: OwnVersion { manuscript_id: assignment.manuscript_id, revision: saved.revision },
-      reference: assignment.reference,
-      title: assignment.title,
-      is_closed: assignment.is_closed,
-      standing: saved.standing(today),
-      due: saved.due,
-      confirmed_on: saved.confirmed_on,
-      days_left: saved.days_left(today),
-      events: history.of_review(db, user, assignment.manuscript_id, user.id).reversed(),
-    }
+  Workload(
+    today,
+    db.all_assignments(user).map(assignment => OwnReview(db, user, assignment, today)),
+  )
+}
 
-    if saved.stage is :awaited and not assignment.is_closed {
-      workload.awaited.push(shown)
-    } else {
+pub fn OwnReview.new(db: State, user: User, assignment: Assignment, today: Date) -> OwnReview {
+  saved = assignment.review
+  OwnReview {
+    version: OwnVersion { manuscript_id: assignment.manuscript_id, revision: saved.revision },
+    reference: assignment.reference,
+    title: assignment.title,
+    is_closed: assignment.is_closed,
+    standing: saved.standing(today),
+    due: saved.due,
+    confirmed_on: saved.confirmed_on,
+    days_left: saved.days_left(today),
+    events: history.of_review(db, user, assignment.manuscript_id, user.id).reversed(),
+  }
+}
+
+fn Workload.new(today: Date, take reviews: List<OwnReview>) -> Workload {
+  var workload = Workload { today }
+  for shown in take reviews {
+    if shown.is_closed or shown.standing is :received | :withdrawn | :released {
       workload.finished.push(shown)
+    } else {
+      workload.awaited.push(shown)
     }
   }
 

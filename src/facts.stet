@@ -18,6 +18,37 @@ pub spec fn State.rows_on(self, id: Str) -> [(ReviewKey, Review)] {
 
 pub spec fn State.reviews_on(self, id: Str) -> [Review] { @rows_on(id).map(row => row.1) }
 
+type EntryKey = (Text, Text, Text)
+
+// One review's own rows of `history`.
+spec fn State.entries_on(self, of: ReviewKey) -> [(EntryKey, Private<Entry>)] {
+  opaque
+
+  claim result.strictly_sorted((a, b) => a.0.2 < b.0.2)
+  claim every (key, stored) in result {
+    key.0 == of.0 and key.1 == of.1 and identical(@history.row(key), some(stored))
+  }
+
+  claim every id: Text {
+    if @history.row((of.0, of.1, id)) is some(stored) { result.has(((of.0, of.1, id), stored)) }
+  }
+
+  @history.entries().filter(row => row.0.0 == of.0 and row.0.1 == of.1)
+}
+
+// The keys of one person's reviews.
+spec fn State.keys_for(self, reviewer_id: Str) -> [ReviewKey] {
+  opaque
+
+  claim result.strictly_sorted((a, b) => a.0 < b.0)
+  claim every key in result { key.1 == reviewer_id and @reviews.row(key) is not none }
+  claim every id: Text {
+    if @reviews.row((id, reviewer_id)) is not none { result.has((id, reviewer_id)) }
+  }
+
+  @reviews.entries().filter(row => row.0.1 == reviewer_id).map(row => row.0)
+}
+
 pub spec fn State.wrote(self, user: User, id: Str) -> Bool {
   @paper(id) is some(saved) and saved.author_ids.has(user.id)
 }

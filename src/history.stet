@@ -1,8 +1,8 @@
 // What has happened to a manuscript's reviews, with the reviewers' notes.
 import time { Date }
 import server/backend { User }
-import ./account
-import ./state { State }
+import server/store
+import ./state { Entry, State, UserName }
 import ./steps { Step }
 
 // `due_before` tells a promise that confirmed the date from one that moved it.
@@ -17,10 +17,19 @@ export query of_manuscript(user: User, db: State, id: Text) -> List<Event> {
 
 // Gives the oldest first.
 pub fn of_review(db: State, user: User, manuscript_id: Str, reviewer_id: Str) -> List<Event> {
-  reviewer = account.name_of(db, reviewer_id)
+  events_from(db.history_of(user, manuscript_id, reviewer_id), reviewer_id, db.names)
+}
+
+// This isn't given the State, so that privacy.stet's proofs needn't follow its loop.
+fn events_from(
+  entries: [Entry],
+  reviewer_id: Str,
+  names: store.Table<Text, UserName>,
+) -> List<Event> {
+  reviewer = names.get(reviewer_id) else ""
   var events = List<Event>(), due_before: Date? = none
-  for entry in db.history_of(user, manuscript_id, reviewer_id) {
-    by = account.name_of(db, entry.by_id)
+  for entry in entries {
+    by = names.get(entry.by_id) else ""
     events.push(Event {
       at: entry.at,
       by,

@@ -49,6 +49,35 @@ pub spec fn is_outlook(
   }
 }
 
+// Only one outlook fits a paper's reviews, whichever order they're in.
+pub proof fn is_unique(
+  x: Outlook,
+  y: Outlook,
+  needed: ReviewCount,
+  reviews: [Review],
+  reordered: [Review],
+  today: Date,
+) {
+  require is_permutation(reviews, reordered)
+  claim if is_outlook(x, needed, reviews, today) and is_outlook(y, needed, reordered, today) {
+    identical(x, y)
+  }
+
+  prove is_outlook(y, needed, reordered, today) == is_outlook(y, needed, reviews, today)
+
+  if x is :expected(first) and y is :expected(second) {
+    prove if first < second {
+      reviews.count(it => is_live(it, today) and it.due <= first)
+        <= reviews.count(it => is_live(it, today) and it.due < second)
+    }
+
+    prove if second < first {
+      reviews.count(it => is_live(it, today) and it.due <= second)
+        <= reviews.count(it => is_live(it, today) and it.due < first)
+    }
+  }
+}
+
 proof fn counts_live(
   reviews: [Review],
   promises: [Review],

@@ -1,6 +1,6 @@
 // What the server saves. Rows are held in memory, and each change is synced to a log on disk before
 // the reply is sent. rules.stet says how they may change, and access.stet who may see them.
-part access, facts, privacy, rules
+part access, facts, privacy, privacy_lemmas, rules
 
 import calls
 import time
@@ -11,7 +11,15 @@ import server/private_rows { Private }
 import server/saved_state
 import server/store
 import ./manuscript { Manuscript, ReviewCount }
+import ./account
+import ./board
+import ./check_ins
+import ./history
+import ./manuscripts
+import ./reviewers
+import ./outlook
 import ./papers
+import ./people
 import ./progress { is_progress, Progress }
 import ./review { Review }
 import ./roles { Role }
