@@ -1,6 +1,6 @@
 // Proofs that the exports keep reviewers hidden. Each makes one call on two journals that differ in
 // a secret, and compares the replies. Nothing calls this code: `stet prove` shows that its claims
-// are true for all their arguments. Add a case here for each new export that takes the State.
+// are true for all their arguments.
 part of state
 
 // An author's list is the same whoever is reviewing, whatever they're called and whatever their
@@ -99,6 +99,6 @@ fn replies_match<T, E>(a: State, b: State, query: fn(State) -> T fails E) -> Pro
 // A refusal could give a secret away too, so it's compared like any reply.
 type Outcome<T, E> = replied(T) | refused(E)
 
-fn outcome<T, E>(call: fn() -> T fails E) -> Outcome<T, E> {
+inline fn outcome<T, E>(call: fn() -> T fails E) -> Outcome<T, E> {
   :replied(call() catch refusal { return :refused(refusal) })
 }

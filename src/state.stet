@@ -1,8 +1,8 @@
 // What the server saves. Rows are held in memory, and each change is synced to a log on disk before
 // the reply is sent. rules.stet says how they may change, and access.stet who may see them.
-part access, facts, privacy, privacy_lemmas, rules
+part access, facts, privacy, privacy_lemmas, privacy_of_changes, rules
 
-import calls
+import calls { Edit, Seen }
 import time
 import unicode
 import server/backend { Tx, User }
@@ -20,6 +20,7 @@ import ./reviewers
 import ./outlook
 import ./papers
 import ./people
+import ./reminders
 import ./progress { is_progress, Progress }
 import ./review { Review }
 import ./roles { Role }
@@ -96,6 +97,8 @@ pub const store_options: saved_state.Options = saved_state.Options {
 // ## Changing rows
 
 pub fn State.add_manuscript(edit self, tx: Tx, id: Str, take added: Manuscript) {
+  require not @manuscripts.has(id)
+
   @check_reference_is_free(id, added.reference)
   @check_none_is_reviewing(tx, id, added.author_ids)
   @manuscripts.insert(id, added)

@@ -1,0 +1,117 @@
+// privacy.stet's proofs, for the mutations. Each gets the same reply or refusal in two journals
+// that differ only in reviews that the caller may not know of. It also leaves them differing only
+// in those, so the next call tells no more.
+part of state
+
+pub type LookAlikes { a: State, b: State, user: User, tx: Tx }
+  claim @a.looks_like(@b, @user)
+
+inline fn LookAlikes.agree_on<T, E>(
+  self,
+  change: fn(User, edit State, edit Tx) -> T fails E,
+) -> ProofOnly<Bool> {
+  var a = copy @a, b = copy @b, tx_a = copy @tx, tx_b = copy @tx
+
+  // allow(lost-edit): the copies are only compared
+  (from_a, from_b) = (
+    outcome(() => change(@user, edit a, edit tx_a)),
+    outcome(() => change(@user, edit b, edit tx_b)),
+  )
+  proof_only(identical(from_a, from_b) and (from_a is :refused(_) or a.looks_like(b, @user)))
+}
+
+pub fn promising_hides(
+  both: LookAlikes,
+  seen: Seen<check_ins.OwnVersion>,
+  due: time.Date,
+  note: Note,
+) -> ProofOnly<Bool> fails nothing {
+  claim result
+
+  both.agree_on((user, db, tx) => check_ins.promise(user, edit db, edit tx, seen, due, note: note))
+}
+
+pub fn withdrawing_hides(
+  both: LookAlikes,
+  seen: Seen<check_ins.OwnVersion>,
+  note: Note,
+) -> ProofOnly<Bool> fails nothing {
+  claim result
+
+  both.agree_on((user, db, tx) => check_ins.withdraw(user, edit db, edit tx, seen, note: note))
+}
+
+pub fn recording_hides(both: LookAlikes, details: manuscripts.Details) -> ProofOnly<Bool>
+    fails nothing {
+  claim result
+
+  both.agree_on((user, db, tx) => manuscripts.add(user, edit db, edit tx, details))
+}
+
+pub fn updating_hides(
+  both: LookAlikes,
+  id: Text,
+  change: Edit<manuscripts.Details>,
+) -> ProofOnly<Bool> fails nothing {
+  claim result
+
+  both.agree_on((user, db, tx) => manuscripts.update(user, edit db, edit tx, id, change))
+}
+
+pub fn closing_hides(both: LookAlikes, id: Text, is_closed: Bool) -> ProofOnly<Bool> fails nothing {
+  claim result
+
+  both.agree_on((user, db, tx) => manuscripts.set_closed(user, edit db, edit tx, id, is_closed))
+}
+
+pub fn adding_hides(
+  both: LookAlikes,
+  id: Text,
+  reviewer_id: Text,
+  due: time.Date,
+) -> ProofOnly<Bool> fails nothing {
+  claim result
+
+  both.agree_on((user, db, tx) => reviewers.add(user, edit db, edit tx, id, reviewer_id, due))
+}
+
+pub fn ticking_off_hides(both: LookAlikes, seen: Seen<reviewers.Version>) -> ProofOnly<Bool>
+    fails nothing {
+  claim result
+
+  both.agree_on((user, db, tx) => reviewers.tick_off(user, edit db, edit tx, seen))
+}
+
+pub fn unticking_hides(both: LookAlikes, seen: Seen<reviewers.Version>) -> ProofOnly<Bool>
+    fails nothing {
+  claim result
+
+  both.agree_on((user, db, tx) => reviewers.undo_tick(user, edit db, edit tx, seen))
+}
+
+pub fn releasing_hides(both: LookAlikes, seen: Seen<reviewers.Version>) -> ProofOnly<Bool>
+    fails nothing {
+  claim result
+
+  both.agree_on((user, db, tx) => reviewers.release(user, edit db, edit tx, seen))
+}
+
+pub fn reminding_hides(both: LookAlikes, id: Text, reviewer_id: Text) -> ProofOnly<Bool>
+    fails nothing {
+  claim result
+
+  both.agree_on((user, db, tx) => reminders.send(user, edit db, edit tx, id, reviewer_id))
+}
+
+pub fn renaming_hides(both: LookAlikes, name: Edit<UserName>) -> ProofOnly<Bool> fails nothing {
+  claim result
+
+  both.agree_on((user, db, _) => account.rename(user, edit db, name))
+}
+
+pub fn cancelling_hides(both: LookAlikes, staff: backend.Staff, id: Text) -> ProofOnly<Bool>
+    fails nothing {
+  claim result
+
+  both.agree_on((_, db, tx) => people.withdraw(staff, edit db, edit tx, id))
+}
