@@ -3,7 +3,7 @@ import calls { Seen }
 import time { Date }
 import server/backend { Now, Tx, User }
 import ./history { Event }
-import ./review { Standing }
+import ./review { is_live, Standing }
 import ./state { Assignment, State }
 import ./steps { Step }
 
@@ -74,6 +74,13 @@ export mutation promise(
   due: Date,
   note: Note = "",
 ) {
+  // A reviewer who is told that it worked is being counted, on that paper and for that date.
+  claim if succeeds {
+    db.review_by(user.id, seen.value.manuscript_id) is some(saved)
+      and saved.due == due
+      and is_live(saved, time.date(tx.now))
+  }
+
   check_in(user, edit db, edit tx, seen, :promise(due), note)
 }
 
@@ -84,6 +91,10 @@ export mutation withdraw(
   seen: Seen<OwnVersion>,
   note: Note = "",
 ) {
+  claim if succeeds {
+    db.review_by(user.id, seen.value.manuscript_id)?.stage == :withdrawn
+  }
+
   check_in(user, edit db, edit tx, seen, :withdraw, note)
 }
 

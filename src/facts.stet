@@ -3,6 +3,10 @@ part of state
 
 pub spec fn State.paper(self, id: Str) -> Manuscript? { @manuscripts.row(id) }
 
+pub spec fn State.review_by(self, reviewer_id: Str, manuscript_id: Str) -> Review? {
+  @reviews.row((manuscript_id, reviewer_id))
+}
+
 // A paper's own rows of `reviews`, each once and with none left out.
 pub spec fn State.rows_on(self, id: Str) -> [(ReviewKey, Review)] {
   opaque

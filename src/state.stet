@@ -119,6 +119,12 @@ pub fn State.take_step(
   step: Step,
   note: Note = "",
 ) {
+  claim succeeds
+    == old (@paper(manuscript_id) is some(paper)
+      and not paper.is_closed
+      and not paper.author_ids.has(reviewer_id)
+      and steps.is_possible(step, @reviews.row((manuscript_id, reviewer_id)), time.date(tx.now))
+      and not (step is :agree(_) and @is_reviewing_as_invitee(tx, reviewer_id, manuscript_id)))
   claim if succeeds {
     @reviews.row((manuscript_id, reviewer_id)) is some(now)
       and steps.describes(

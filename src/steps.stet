@@ -9,6 +9,7 @@ pub type Step = agree(Date) | promise(Date) | withdraw | receive | undo_receive 
 
 // `saved` is none for someone who hasn't been on this manuscript.
 pub fn apply(saved: Review?, step: Step, today: Date) -> Review {
+  claim succeeds == is_possible(step, saved, today)
   claim if succeeds { describes(step, saved, result, today) }
 
   // A reviewer whose review is awaited can always check in, however long they've been quiet.
@@ -56,6 +57,17 @@ fn check_date(due: Date, today: Date) {
 
   if days_between(today, due) > furthest_days {
     fail calls.invalid("Choose a date within a year.", field: "due")
+  }
+}
+
+// When a step has to be accepted. The rules on saved data would all hold if none ever were.
+pub spec fn is_possible(step: Step, saved: Review?, today: Date) -> Bool {
+  match step {
+    :agree(due) =>
+      saved?.stage is none | some(:withdrawn | :released) and 0 <= days_between(today, due) <= 365
+    :promise(due) => saved?.stage == :awaited and 0 <= days_between(today, due) <= 365
+    :withdraw | :receive | :release => saved?.stage == :awaited
+    :undo_receive => saved?.stage == :received
   }
 }
 
