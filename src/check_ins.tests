@@ -1,9 +1,12 @@
+import calls { Edit }
 import tasks
 import test_tabs { css }
 import server/scenarios { TestClient, becomes_true, day, kill, start, wait }
+import server/two_worlds
 import ./account { joined, signed_in }
 import ./main { play }
-import ./manuscripts { add_paper }
+import ./manuscripts { add_paper, Details }
+import ./people { invited }
 import ./review { march }
 import ./reviewers { add_reviewer, reviewer_named, seen_now }
 
@@ -113,6 +116,27 @@ test "if a reviewer checks in just as they're released, one of the two is told" 
       expect reviewer_named(editor, paper, "rae").standing
         == if is_saved[0] { Standing.promised } else { Standing.released }
     })
+  })
+}
+
+test "a reviewer can't tell who wrote the paper" {
+  set_time_limit(5m)
+  two_worlds.run(play, worlds => {
+    (editor, paper, rae) = set_up(20)
+    ((_, ann), (_, bo)) = (invited("ann"), invited("bo"))
+    was = editor.send(Server.manuscripts.one(paper)).details
+    _ = worlds.secretly_either(
+      owner: editor,
+      outsiders: [rae],
+      () => editor.post_call(Server.manuscripts.update(paper, Edit.of(was, Details {
+        ..was,
+        author_ids: [ann],
+      }))),
+      () => editor.post_call(Server.manuscripts.update(paper, Edit.of(was, Details {
+        ..was,
+        author_ids: [bo],
+      }))),
+    )
   })
 }
 

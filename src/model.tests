@@ -1,0 +1,187 @@
+// Plays generated histories on the server and on a plain model of NOTES.md, which shares no code
+// with it. After each action, they have to agree on whether it was accepted and on what's shown.
+import calls { Edit }
+import time
+import server/scenarios { TestClient, day, kill, start, wait }
+import ./account { signed_in }
+import ./board
+import ./check_ins { OwnVersion }
+import ./main { play }
+import ./manuscripts { add_paper, Details }
+import ./papers
+import ./people { invited }
+import ./review { march }
+import ./reviewers { Version }
+import ./outlook
+import ./history
+
+type PaperIndex = Int where 0 <= it <= 1
+type PersonIndex = Int where 0 <= it <= 2
+type Days = Int where 1 <= it <= 16
+type Ahead = Int where -1 <= it <= 20
+type Needed = Int where 1 <= it <= 3
+
+type Move = add(Ahead) | promise(Ahead) | withdraw | tick_off | undo_tick | release
+
+type Action =
+  | review(PaperIndex, PersonIndex, Move)
+  | need(PaperIndex, Needed)
+  | set_closed(PaperIndex, Bool)
+  | pass(Days)
+  | restart
+
+type Actions = List<Action> where it.size <= 20
+
+// Days are those of March. `changes` counts from 0, as a revision does.
+data Seat {
+  is_awaited: Bool = false,
+  is_in: Bool = false,
+  due: Int = 0,
+  added: Int = 0,
+  confirmed: Int? = none,
+  changes: Int = -1,
+}
+
+data ModelPaper { id: Text, needed: Int, is_closed: Bool = false, seats: List<Seat> }
+
+// Returns none if the move has to be refused.
+fn Seat.after(self, move: Move, today: Int) -> Seat? {
+  next = Seat { ..self, changes: @changes + 1 }
+  match move {
+    :add(ahead) if ahead >= 0 and not @is_awaited and not @is_in => Seat {
+      is_awaited: true,
+      due: today + ahead,
+      added: today,
+      changes: next.changes,
+    }
+    :promise(ahead) if ahead >= 0 and @is_awaited => Seat {
+      ..next,
+      due: today + ahead,
+      confirmed: today,
+    }
+    :withdraw | :release if @is_awaited => Seat { ..next, is_awaited: false }
+    :tick_off if @is_awaited => Seat { ..next, is_awaited: false, is_in: true }
+    :undo_tick if @is_in => Seat { ..next, is_awaited: true, is_in: false }
+    else => none
+  }
+}
+
+// The day by which enough should be in hand, and how many more reviewers to find.
+fn ModelPaper.figures(self, today: Int) -> (time.Date?, Int) {
+  missing = @needed - @seats.count(it => it.is_in)
+  in_time = @seats.filter(it => it.is_awaited and it.due >= today)
+  dates =
+    in_time.filter(it => it.confirmed is some(on) and today - on <= 14).map(it => it.due).sorted()
+  newcomers = in_time.count(it => it.confirmed is none and today - it.added <= 7)
+  expected_on = if 1 <= missing <= dates.size { some(march(dates[missing - 1])) } else { none }
+  (expected_on, max(0, missing - dates.size - newcomers))
+}
+
+fn is_accepted(
+  editor: TestClient,
+  reviewer: TestClient,
+  version: Version,
+  move: Move,
+  today: Int,
+) -> Bool {
+  Version { manuscript_id, reviewer_id, revision } = version
+  (seen, own) = (calls.Seen.of(version), calls.Seen.of(OwnVersion { manuscript_id, revision }))
+  reply = match move {
+    :add(ahead) =>
+      editor.post_call(Server.reviewers.add(manuscript_id, reviewer_id, march(today + ahead)))
+    :promise(ahead) => reviewer.post_call(Server.check_ins.promise(own, march(today + ahead)))
+    :withdraw => reviewer.post_call(Server.check_ins.withdraw(own))
+    :tick_off => editor.post_call(Server.reviewers.tick_off(seen))
+    :undo_tick => editor.post_call(Server.reviewers.undo_tick(seen))
+    :release => editor.post_call(Server.reviewers.release(seen))
+  }
+
+  expect reply.status() < 500
+  reply.status() == 200
+}
+
+// Generated actions would seldom get as far as a live promise, so every history begins with these.
+const opening: List<Action> = [
+  :review(0, 0, :add(9)), :review(0, 0, :promise(18)), :review(0, 1, :add(9)),
+  :review(0, 1, :promise(6)), :review(0, 2, :add(12)), :review(1, 0, :add(3)),
+  :review(1, 0, :promise(3)),
+]
+
+test "the server agrees with a plain model of two papers" (actions: Actions) with scenarios {
+  set_time_limit(2m)
+  play(() => {
+    (editor, (author, author_id)) = (signed_in("admin"), invited("ann"))
+    people = ["rae", "sam", "tom"].map(name => invited(name))
+    var today = 1
+    var model = [("Moths", 2), ("Tides", 1)].map(((title, needed)) => ModelPaper {
+      id: add_paper(editor, title, needed, [author_id]),
+      needed,
+      seats: List.filled(3, Seat {}),
+    })
+
+    for action in opening + actions {
+      match action {
+        :review(at, person, move) => {
+          edit paper = model[at]
+          version = Version {
+            manuscript_id: paper.id,
+            reviewer_id: people[person].1,
+            revision: paper.seats[person].changes,
+          }
+
+          next = if paper.is_closed { none } else { paper.seats[person].after(move, today) }
+          expect is_accepted(editor, people[person].0, version, move, today) == (next is not none)
+          if next is some(seat) { paper.seats[person] = seat }
+        }
+        :need(at, needed) => {
+          was = editor.send(Server.manuscripts.one(model[at].id)).details
+          _ = editor.send(Server.manuscripts.update(model[at].id, Edit.of(was, Details {
+            ..was,
+            reviews_needed: needed,
+          })))
+
+          model[at].needed = needed
+        }
+        :set_closed(at, is_closed) => {
+          editor.send(Server.manuscripts.set_closed(model[at].id, is_closed))
+          model[at].is_closed = is_closed
+        }
+
+        // Sessions end after 30 days.
+        :pass(days) => if today + days <= 30 {
+          wait(day * days)
+          today += days
+        }
+        :restart => {
+          kill()
+          start([])
+        }
+      }
+
+      expect_shown(editor, author, model, today)
+    }
+  })
+}
+
+fn expect_shown(editor: TestClient, author: TestClient, model: [ModelPaper], today: Int) {
+  (rows, own) = (editor.send(Server.board.open()).rows, author.send(Server.papers.mine()).papers)
+  expect rows.size == model.count(it => not it.is_closed) and own.size == model.size
+  for paper in model.filter(it => not it.is_closed) {
+    row = rows.first_where(it => it.id == paper.id) else panic("not on the board")
+    expect (row.expected_on, row.vacancies) == paper.figures(today)
+    expect row.received == paper.seats.count(it => it.is_in)
+
+    told = own.first_where(it => it.title == row.title)?.forecast?.outlook
+    expect told
+      == if row.expected_on is some(date) {
+        outlook.Outlook.expected(date)
+      } else if row.received >= paper.needed {
+        :in_hand
+      } else {
+        :unknown
+      }
+
+    expect editor.send(Server.history.of_manuscript(paper.id)).size
+      == paper.seats.sum(it => it.changes + 1)
+  }
+}
