@@ -9,22 +9,38 @@ Open http://127.0.0.1:8081 and sign in with those, as the editor in chief. Recor
 Anyone can join, with a code that's mailed to them, unless share/joining.stet says otherwise. Editors can invite and disable authors and reviewers. Editors in chief give roles, and can demote or disable each other. NOTES.md has the rules, and the questions that the brief left open.
 
 ## What's proved and what's tested
-`stet prove` shows these for every input:
-- **The outlook.** Given a paper's reviews and the day, it's the first date by which enough live promises are due. There's none exactly when too few are live, and it's never in the past. A live promise is one that's still awaited, was confirmed in the last 14 days and whose date hasn't passed.
-- **The editor's flag.** A paper isn't flagged as needing a reviewer while it has a date. One that's short of live promises is flagged, unless an awaited reviewer who has yet to confirm was added in the last 7 days. How many more to find is only tested.
-- **Every change to saved data** keeps these. Only the reviewer makes or renews a promise, as of that day, and not for a day that has passed. Only an editor who didn't write a paper changes it, or adds, ticks off or releases its reviewers. No author is an awaited or received reviewer of their own paper. A closed paper's reviews don't change. Each change to a review adds to its history, which is never rewritten. That an entry says the right thing is only tested.
-- **Names and notes.** An author's list of papers is the same whatever anyone is called and whatever any note says. The function that opens a manuscript for an editor refuses its authors. The only function that can read a note gives it just to its writer or an editor, and never to an author of the paper that it's asked about.
+`stet prove` shows these for every input. It takes Stet's store and accounts on trust, and says nothing of a call that panics.
+- **The outlook** is the first date by which enough live promises are due. There's none exactly when too few are live, and it's never in the past. A live promise is one that's still awaited, was confirmed in the last 14 days and whose date hasn't passed.
+- **How many more reviewers to find** is the number needed, less the reviews in hand, the live promises and the new reviewers. A new reviewer was added in the last 7 days, has yet to confirm, and has a date that hasn't passed. A paper is flagged exactly when that leaves any to find.
+- **The right paper, today.** The board, an editor's panel for a paper and an author's list give the outlook and counts of that paper's own saved reviews, as of the server's day. The board has every open paper that the editor didn't write, and no other, with the flagged ones first. An author's list has all their papers, and no other. The proof stops at the server's reply.
+- **Every change to saved data** keeps these, whichever call or job makes it. They aren't proved of rows that an earlier release saved.
+  - Only the reviewer withdraws, or makes or renews a promise, which is as of that day. A new date is from today to a year ahead.
+  - A review starts unconfirmed, as of the day that it's added.
+  - Only an editor who didn't write a paper changes it, or adds, ticks off or releases its reviewers.
+  - No author is an awaited or received reviewer of their own paper.
+  - A closed paper's reviews don't change, and no paper or review is deleted.
+  - Each change to a review adds to its history. Nothing else does, and it's never rewritten.
+- **Steps.** The function that changes a review accepts a step exactly when the paper, the review and the date allow it. It then does what that step means, and records the step, the caller and the time. A check-in that succeeds is the caller's live promise, for the date that they gave.
+- **Cancelled invitations.** An author's is never cancelled. Anyone else's account is remembered under its address, and while it's a paper's awaited or received reviewer, no change adds a later account with that address as a reviewer or an author. That the right account is remembered, and is found again from its address, is only tested.
+- **Who is reviewing, and their notes.** An author's list is the same whichever people a paper's reviews belong to, whatever they're called and whatever they've written. Every other call about papers, reviews, histories or reminders gives the same reply or refusal whatever is in the reviews that the caller may not know of, or whether there are any. So does cancelling an invitation. A person may know of their own reviews, and an editor of those on papers that they didn't write. These proofs list the calls by hand, and don't cover mail or how long a reply takes.
+
+These are checked on every change as the server runs, and aren't proved for every call:
+- A new entry in a history has the step that was taken, by whom and when.
+- Only an editor sets someone else's name.
+- No two papers have the same reference.
 
 The rest is only tested, by `stet test`, mostly in scenes that run the real page against the real server:
-- That each screen is given the right paper's reviews and the right day, and shows the right figures and drawing.
-- That no call tells an author who is reviewing or what a note says, even if they're an editor. Those tests play a scene twice with a different secret, and compare the replies.
+- That each screen shows the figures that it's sent, and draws them right. So are the reasons on the board, the list of a paper's reviewers and a reviewer's own list.
+- That each button takes the step that it names, and that a valid request gets through. One test plays generated histories on the server and on a plain model.
+- That the calls about people and accounts don't tell an author who is reviewing or what a note says, and that no call tells a reviewer who wrote a paper. Those tests play a scene twice with a different secret and compare the replies to every call, including any that's added later.
 - Reminders and other mail, accounts and roles, old screens, races, lost replies and restarts.
 
-The app can't stop an editor in chief from giving a second account of their own an editor's role, or an editor who wrote a paper from guessing by who has lately been invited.
+The app knows a person by their address. So it can't stop someone with two addresses from being on a paper twice, or an editor in chief from giving a second account of their own an editor's role. Nor can it stop an editor who wrote a paper from guessing by who has lately been invited.
 
 ## Where things are
 - src/review.stet, outlook.stet and progress.stet work out what's counted. Start there.
 - src/state.stet has the saved data, rules.stet how it may change, and access.stet who may see it.
+- src/facts.stet has the words that claims use for saved rows, and the privacy files prove that reviewers stay hidden. None of those runs.
 - The other files in src/ export what the screens in site/src/ call. The .tests files are the tests, and src/sample.tests has a busy journal for screenshots.
 - package.stet limits what the server and the page can access.
 

@@ -127,7 +127,7 @@ pub State is saved_state.Stored {
     )
     proved require kept_history
 
-    // So the rules above also say who may add an entry.
+    // With this, the rules on who may change a review also say who may add to its history.
     only_with_change = history.all_changes(
       before.history,
       ((manuscript_id, reviewer_id, _), _, added) => {
