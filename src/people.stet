@@ -100,9 +100,13 @@ Invitation is backend.Change {
 // Removes someone who hasn't accepted, which ends their link and frees their address. Their name
 // stays, since a manuscript may list them as a reviewer.
 export mutation withdraw(staff: Staff, edit db: State, edit tx: Tx, id: Text) {
+  claim if succeeds {
+    every paper_id: Text { db.paper(paper_id)?.author_ids.has(id) != true }
+  }
+
   member = tx.members.get(id) else fail calls.not_found()
   members.withdraw_invitation(edit tx, id, members.as_staff(staff), database)
-  db.cancel_account(member)
+  db.cancel_account(id, member.name)
 }
 
 export mutation set_role(staff: Staff, edit _db: State, edit tx: Tx, id: Text, role: Role) {

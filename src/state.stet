@@ -170,24 +170,24 @@ pub fn State.note_reminder(edit self, key: ReviewKey, today: time.Date) {
 // Whoever comes back with this address gets a new id, which no paper lists. So an author's account
 // has to stay. A reviewer's can't be kept like that, since the refusal would tell an editor who may
 // be reviewing their own paper. Its id is remembered instead, whether or not it has any reviews.
-pub fn State.cancel_account(edit self, member: members.Member) {
+pub fn State.cancel_account(edit self, account_id: Str, email: Str) {
   claim if succeeds {
-    every id: Text { not @is_author(member.id, id) }
+    every id: Text { not @is_author(account_id, id) }
   }
 
   claim if succeeds {
-    @cancelled.row(unicode.fold_simple(member.name)) is some(ids) and ids.has(member.id)
+    @cancelled.row(unicode.fold_simple(email)) is some(ids) and ids.has(account_id)
   }
 
-  if @manuscripts.count_by(it => it.author, member.id) > 0 {
+  if @manuscripts.count_by(it => it.author, account_id) > 0 {
     fail calls.invalid(
       "They're listed as an author. Take them off their papers first, or disable them."
     )
   }
 
-  address = unicode.fold_simple(member.name)
+  address = unicode.fold_simple(email)
   var ids = @cancelled.get(address) else []
-  ids.push(member.id)
+  ids.push(account_id)
   @cancelled.put(address, ids)
 }
 
