@@ -4,9 +4,9 @@ import ./account { signed_in }
 import ./check_ins { add_promise, promise_day }
 import ./main { play }
 import ./manuscripts { add_paper }
-import ./people { invited }
+import ./people { invited, invitee }
 import ./review { march, promise }
-import ./reviewers { add_reviewer, seen_now }
+import ./reviewers { add_reviewer, reviewer_named, seen_now }
 
 with scenarios
 
@@ -73,6 +73,38 @@ test "someone who has been disabled isn't reminded" {
     since = checkpoint()
     wait(day * 8)
     expect requests_to("rae", since).is_empty()
+  })
+}
+
+test "nobody is shown as reminded if they're disabled, or their invitation was cancelled" {
+  play(() => {
+    editor = signed_in("admin")
+    (paper, rae) = (add_paper(editor, "Moths", 1), invitee(editor, "rae"))
+    editor.send(Server.reviewers.add(paper, rae, march(30)))
+    if each(false, true) {
+      editor.send(Server.people.set_disabled(rae, true))
+    } else {
+      editor.send(Server.people.withdraw(rae))
+    }
+
+    wait(day * 9)
+    expect reviewer_named(editor, paper, "rae").reminded_on is none
+    expect editor.send(Server.reminders.send(paper, rae)) fails e
+      and e.message.contains("disabled, or their invitation was cancelled")
+  })
+}
+
+test "someone who is enabled again gets the reminder that they missed" {
+  play(() => {
+    (editor, (_, rae)) = (signed_in("admin"), invited("rae"))
+    editor.send(Server.reviewers.add(add_paper(editor, "Moths", 1), rae, march(30)))
+    editor.send(Server.people.set_disabled(rae, true))
+    wait(day * 9)
+    since = checkpoint()
+    editor.send(Server.people.set_disabled(rae, false))
+    wait(day)
+    requests = requests_to("rae", since)
+    expect requests.size == 1 and requests[0].contains("you haven't checked in lately")
   })
 }
 
