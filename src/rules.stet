@@ -9,7 +9,7 @@ pub State is saved_state.Stored {
   staff_role = Role.editor.rank()  // The lowest rank for an export that takes `Staff`.
 
   fn rules(before: State, after: State, edit tx: saved_state.Tx) {
-    State { names, manuscripts, reviews, reminded_on: _, history, cancelled } = after
+    State { names, manuscripts, reviews, reminded_on, history, cancelled } = after
     is_editor = tx.role >= Role.editor.rank()
 
     only_own_name = names.all_changes(before.names, (member_id, _, _) => member_id == tx.user_id)
@@ -115,6 +115,15 @@ pub State is saved_state.Stored {
       no_reviewer_returns and none_returns_as_author and none_forgotten,
     )
     proved require kept_one_person
+
+    // An editor who reads "reminded" waits for an answer.
+    only_if_mailed = reminded_on.all_changes(before.reminded_on, ((_, reviewer_id), _, _) => {
+      tx.members.get(reviewer_id) is some(member) and not member.disabled
+    })
+
+    kept_only_if_mailed =
+      tx.keeps_rule("a reminder is only recorded for someone who can be mailed", only_if_mailed)
+    proved require kept_only_if_mailed
 
     is_recorded = reviews.all_changes(before.reviews, (key, _, _) => {
       history.count_under(key) > before.history.count_under(key)

@@ -144,6 +144,26 @@ test "a reviewer whose invitation was cancelled doesn't join the paper again" {
   expect tx.broken_rule is some(broken) and broken.text() == rule
 }
 
+test "a reminder is only recorded for someone who can be mailed" {
+  var tx = saved_state.fake_tx("ed", march(5).start_of_day(), 1)
+  rae = members.add_account(edit tx, "rae@example.com", members.no_password(), database).id
+  account_is = each("in use", "disabled", "gone")
+  if account_is == "disabled" {
+    members.disable(edit tx, rae, members.allowed_by_app(), database)
+  }
+
+  before = sample_state()
+  var after = copy before
+  after.note_reminder(("moths", if account_is == "gone" { "gone" } else { rae }), march(5))
+  saved_state.run_rules(before, after, edit tx)
+  if account_is == "in use" {
+    expect tx.broken_rule is none
+  } else {
+    expect tx.broken_rule is some(broken)
+      and broken.text() == "a reminder is only recorded for someone who can be mailed"
+  }
+}
+
 test "a closed paper's reviews don't change" {
   rule = "a closed paper's reviews don't change"
   expect forcing("ed", "rae", :receive, ticked_off(), paper: "closed") == rule
