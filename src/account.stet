@@ -1,6 +1,6 @@
 // Joining, signing in, and a user's own account.
 import calls { Edit }
-import server/backend { Password, Session, User }
+import server/backend { Password, Session, Tx, User }
 import ../share/joining { anyone_may_join }
 import ./account_mail
 import ./roles { Role }
@@ -9,6 +9,9 @@ import ./state { database, State }
 pub type UserName = state.UserName
 
 pub fn name_of(db: State, user_id: Str) -> Text { db.names.get(user_id) else "" }
+
+// This is false of someone who is disabled, or whose invitation was cancelled.
+pub fn is_active(tx: Tx, user_id: Str) -> Bool { tx.members.get(user_id)?.disabled == false }
 
 export query my_name(user: User, db: State) -> UserName {
   db.names.get(user.id) else panic("every account is given a name")

@@ -2,6 +2,7 @@
 import calls
 import time { Date, days_between }
 import server/backend { Tx, User }
+import ./account
 import ./review { Review }
 import ./reviewer_mail
 import ./state { State }
@@ -25,7 +26,9 @@ fn is_due(saved: Review, reminded_on: Date?, today: Date) -> Bool {
 pub fn remind_those_due(edit db: State, edit tx: Tx) {
   today = time.date(tx.now)
   for (key, saved, reminded_on) in db.open_reviews() {
-    if is_due(saved, reminded_on, today) { remind(edit db, edit tx, key.0, key.1) }
+    if is_due(saved, reminded_on, today) and account.is_active(tx, key.1) {
+      remind(edit db, edit tx, key.0, key.1)
+    }
   }
 }
 
@@ -44,6 +47,12 @@ export mutation send(
     :unconfirmed | :quiet | :lapsed => {}
     :promised => fail calls.invalid("They've checked in, so they don't need a reminder.")
     :received | :withdrawn | :released => fail calls.invalid("Their review is no longer awaited.")
+  }
+
+  if not account.is_active(tx, reviewer_id) {
+    fail calls.invalid(
+      "They get no mail, since they're disabled, or their invitation was cancelled."
+    )
   }
 
   if db.last_reminder(handled, reviewer_id) == today {

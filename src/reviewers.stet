@@ -66,7 +66,7 @@ export mutation add(
   due: Date,
 ) {
   handled = db.handled(user, manuscript_id)
-  if tx.members.get(reviewer_id)?.disabled != false {
+  if not account.is_active(tx, reviewer_id) {
     fail calls.invalid("That person can't sign in here any more.", field: "reviewer_id")
   }
 
