@@ -50,6 +50,23 @@ test "an admin invites someone twice, makes them an editor, demotes them, and di
   })
 }
 
+test "an invited editor keeps their role if they're invited again" with scenarios, test_tabs {
+  play(() => {
+    chief = signed_in("admin")
+    chief.send(Server.people.set_role(invitee(chief, "ann"), :editor))
+    tab = chief.open_tab("/board/new")
+    invite_by_form(tab, "ann")
+    expect chief.send(Server.people.search("ann")).map(it => it.role) == [Role.editor]
+  })
+}
+
+pub fn invite_by_form(tab: BrowserTab, name: Str) {
+  tab.click("Invite someone new")
+  tab.type("Their name", name)
+  tab.type("Their email", "{name}@example.com")
+  tab.click("Invite")
+}
+
 fn change_ann(office: BrowserTab, choice: Str) {
   office.click("Change ann@example.com")
   office.click(choice)
