@@ -36,6 +36,9 @@ claim never uses members.delete_account
 claim never uses members.set_name
 claim never uses members.change_name
 
+// A role only changes when an editor in chief asks for just that.
+claim never uses members.set_role except [people.set_role]
+
 fn main() {
   system.private_file_modes()  // so that this machine's other users can't read what it saves
   host = settings.host("HOST") else "127.0.0.1"
