@@ -30,8 +30,8 @@ test "only staff can tell what a member's email address is" with scenarios {
     _ = worlds.secretly_either(
       owner: admin,
       outsiders: [bo, anonymous()],
-      () => admin.post_call(Server.people.invite("Ann", "ann@example.com", :member)),
-      () => admin.post_call(Server.people.invite("Ann", "amy@example.com", :member)),
+      () => admin.post_call(Server.people.invite("Ann", "ann@example.com")),
+      () => admin.post_call(Server.people.invite("Ann", "amy@example.com")),
     )
   })
 }
@@ -73,10 +73,10 @@ fn set_up_users(name: Str) -> Customer {
 
   // The user wrote one paper, and reviews another. So does the editor who leaves.
   own = add_paper(admin, "by {name}", 2, [user_id, leaver_id])
-  set_authors(admin, admin, own, [leaver_id, user_id])
   reviewed = add_paper(admin, "for {name}", 2)
   for id in [user_id, leaver_id] { admin.send(Server.reviewers.add(reviewed, id, march(20))) }
   user.send(Server.check_ins.promise(seen_by(user, reviewed), march(21), "A note by {name}"))
+  set_authors(admin, admin, own, [leaver_id, user_id])
 
   Customer {
     people: [user],

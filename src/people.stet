@@ -73,25 +73,18 @@ export query names_of(_: Staff, db: State, ids: List<Text>) -> Map<Text, Text> {
 }
 
 // Adds a member, mails them a link, and returns their id. Until they've used it, inviting them
-// again sends a new one. Checking the mail settings needs a port, which a transaction can't use. So
-// this returns `After`, and Invitation's `save` is the transaction.
-export mutation invite(
-  _: Staff,
-  name: UserName,
-  email: Text,
-  role: Role,
-) -> After<Invitation, Text> {
+// again sends a new one, and they keep their role. Checking the mail settings needs a port, which a
+// transaction can't use. So this returns `After`, and Invitation's `save` is the transaction.
+export mutation invite(_: Staff, name: UserName, email: Text) -> After<Invitation, Text> {
   account_mail.check_can_send()
-  After(Invitation { name, email, role })
+  After(Invitation { name, email })
 }
 
-data Invitation { name: UserName, email: Text, role: Role }
+data Invitation { name: UserName, email: Text }
 
 Invitation is backend.Change {
   fn save(self, staff: Staff, edit db: State, edit tx: Tx) -> Text {
-    if @role is not :member { roles.check_at_least(staff.role, :admin) }
     member = password_reset.invite(edit tx, @email, members.as_staff(staff), database)
-    members.set_role(edit tx, member.id, @role.rank(), members.as_staff(staff), database)
     db.names.put(member.id, @name)
     member.id
   }

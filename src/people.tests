@@ -14,7 +14,8 @@ import ./board
 // Returns someone whom the admin has invited, and their account's id.
 pub fn invited(name: Str, role: Role = :member) -> (TestClient, Text) {
   (admin, since) = (signed_in("admin"), checkpoint())
-  id = admin.send(Server.people.invite(name, "{name}@example.com", role))
+  id = invitee(admin, name)
+  if role is not :member { admin.send(Server.people.set_role(id, role)) }
   anonymous().send(Server.reset.set_password(mailed_code(name, since), "a-password"))
   (signed_in(name), id)
 }
@@ -75,8 +76,10 @@ fn change_ann(office: BrowserTab, choice: Str) {
 test "an editor can't give a role, or change their equals or an admin" with scenarios {
   play(() => {
     ((ann, _), _) = (invited("ann", :editor), invited("bo", :editor))
-    inviting = Server.people.invite("cy", "cy@example.com", :editor)
-    expect ann.send(inviting) fails e and e.kind is :forbidden
+    cy = invitee(ann, "cy")
+    expect ann.send(Server.people.set_role(cy, :editor)) fails e and e.kind is :forbidden
+    signed_in("admin").send(Server.people.set_role(cy, :editor))
+    expect invitee(ann, "cy") fails e and e.kind is :forbidden
     for person in ann.send(Server.people.list()) {
       expect ann.send(Server.people.set_disabled(person.id, true)) fails e and e.kind is :forbidden
     }
@@ -95,9 +98,9 @@ test "an admin can disable another, even the first, but not themselves" with sce
 test "a search finds people by name or address, and leaves out the disabled" with scenarios {
   play(() => {
     admin = signed_in("admin")
-    _ = admin.send(Server.people.invite("Zoë Marsh", "zm@uni.example", :member))
-    _ = admin.send(Server.people.invite("Al Zoeller", "al@lab.example", :member))
-    gone = admin.send(Server.people.invite("Zoe Gone", "gone@uni.example", :member))
+    _ = admin.send(Server.people.invite("Zoë Marsh", "zm@uni.example"))
+    _ = admin.send(Server.people.invite("Al Zoeller", "al@lab.example"))
+    gone = admin.send(Server.people.invite("Zoe Gone", "gone@uni.example"))
     admin.send(Server.people.set_disabled(gone, true))
     expect admin.send(Server.people.search("zoe")).map(it => it.name) == ["Al Zoeller", "Zoë Marsh"]
     expect admin.send(Server.people.search("@uni")).map(it => it.name) == ["Zoë Marsh"]
@@ -108,7 +111,7 @@ test "a search finds people by name or address, and leaves out the disabled" wit
 
 // Returns the id of someone who has yet to accept.
 pub fn invitee(editor: TestClient, name: Str) -> Text {
-  editor.send(Server.people.invite(name, "{name}@example.com", :member))
+  editor.send(Server.people.invite(name, "{name}@example.com"))
 }
 
 test "cancelling an invitation ends its link and frees its address" with scenarios, test_tabs {

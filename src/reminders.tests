@@ -54,7 +54,7 @@ test "a reviewer is asked to confirm, and is reminded before and after they go q
 test "someone who hasn't accepted their invitation is told to do that first" {
   play(() => {
     editor = signed_in("admin")
-    rae_id = editor.send(Server.people.invite("rae", "rae@example.com", :member))
+    rae_id = editor.send(Server.people.invite("rae", "rae@example.com"))
     wait(30s)
     since = checkpoint()
     editor.send(Server.reviewers.add(add_paper(editor, "Moths", 1), rae_id, march(30)))

@@ -58,7 +58,9 @@ pub fn busy_journal() -> Journal {
 
 fn someone(name: Str, role: roles.Role = :member) -> Someone {
   (login, since) = (name.cut(' ').0.lower_ascii(), checkpoint())
-  id = signed_in("admin").send(Server.people.invite(name, "{login}@example.com", role))
+  admin = signed_in("admin")
+  id = admin.send(Server.people.invite(name, "{login}@example.com"))
+  if role is not :member { admin.send(Server.people.set_role(id, role)) }
   anonymous().send(Server.reset.set_password(mailed_code(login, since), "a-password"))
   Someone { id, name, client: signed_in(login) }
 }

@@ -77,7 +77,7 @@ view PersonMenu(person: Person, is_admin: Bool) {
   action invite_again() {
     skip if running
 
-    _ = await Server.people.invite(person.name, person.email, person.role)
+    _ = await Server.people.invite(person.name, person.email)
     toasts.show("A new link is on its way to {person.email}.")
   }
 

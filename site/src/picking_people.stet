@@ -19,7 +19,7 @@ pub view InviteDialog(on.invite: Option, on.close) {
   action invite(name: account.UserName, email: Text) {
     skip if running
 
-    id = await Server.people.invite(name, email, :member)
+    id = await Server.people.invite(name, email)
     await on.invite(option_for(id, name, email))
     await on.close()
   }
