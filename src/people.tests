@@ -107,6 +107,20 @@ test "a search finds people by name or address, and leaves out the disabled" wit
   })
 }
 
+test "a search finds an address that's part of many, or has a space after it" with scenarios {
+  play(() => {
+    admin = signed_in("admin")
+    for name in ["ali", "bli", "cli", "dli", "eli", "fli", "gli", "hli"] {
+      _ = invitee(admin, name)
+    }
+
+    li = admin.send(Server.people.invite("Wei Li", "li@example.com"))
+    expect admin.send(Server.people.search("li@example.com")).any(it => it.id == li)
+    expect admin.send(Server.people.search("Wei Li ")).map(it => it.id) == [li]
+    expect admin.send(Server.people.search("ali@example.com ")).map(it => it.name) == ["ali"]
+  })
+}
+
 // ## Cancelling an invitation
 
 // Returns the id of someone who has yet to accept.
