@@ -121,6 +121,32 @@ test "a search finds an address that's part of many, or has a space after it" wi
   })
 }
 
+type Letters = Int where 1 <= it <= 16
+type Crowd = List<(Letters, Letters)> where it.size <= 16
+
+table Padding    | text: Str {
+  bare           | ""
+  space          | " "
+  no_break_space | "\u{a0}"
+}
+
+// Each address here is part of all the longer ones, and a name may be someone else's address.
+test "anyone's whole address finds them first" (crowd: Crowd, padding: Padding) with scenarios {
+  play(() => {
+    admin = signed_in("admin")
+    for (name, address) in crowd {
+      _ = admin.send(Server.people.invite(address_of(name), address_of(address)))
+    }
+
+    for person in admin.send(Server.people.list()) {
+      typed: Text = "{padding.text}{person.email.upper_ascii()}{padding.text}"
+      expect admin.send(Server.people.search(typed)).first()?.id == person.id
+    }
+  })
+}
+
+fn address_of(letters: Letters) -> Text { "{"a".repeat(letters)}@example.com" }
+
 // ## Cancelling an invitation
 
 // Returns the id of someone who has yet to accept.
