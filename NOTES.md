@@ -42,5 +42,6 @@ Anyone may make an account, and sees nothing until an editor puts them on a manu
 - A reviewer who has withdrawn or been released can be listed as an author, and is then only that. Someone who's taken off the list of authors is no longer treated as one.
 - A reviewer is mailed when they're added or released, and when a paper that they still owe a review is closed or reopened. They're reminded 2 days before their last day to check in, and once more if they miss it. That goes on even if the paper has enough reviews, until they're released or it's closed.
 - An editor can remind a reviewer who is awaited but not counted, if they haven't had a reminder that day.
+- A search for a person shows up to 8 matches. Their whole address always finds them, unless they're disabled.
 - Inviting someone again before they've accepted sends a new link, and gives them the name that was typed. They keep their role and their papers.
 - Someone who is disabled, or whose invitation was cancelled, gets no mail about reviews, and can't be reminded or added as a reviewer. Someone who is enabled again gets any reminder that's due at the next midnight. Their promises run out as anyone's do.

@@ -7,6 +7,7 @@
 import calls
 import fields
 import text_search
+import unicode
 import server/backend { After, Staff, Tx }
 import server/members
 import server/password_reset
@@ -56,13 +57,17 @@ export query list(staff: Staff) -> List<Person> {
 
 const max_matches = 8
 
-// Finds people to pick as an author or a reviewer, by any part of their name or address.
+// Finds people to pick as an author or a reviewer, by any part of their name or address. A whole
+// address comes first, since it may be part of many others, and nothing more could be typed.
 export query search(staff: Staff, words: Text) -> List<Person> {
+  typed = unicode.trim(words)
   var matches = list(staff).filter(person => {
-    not person.is_disabled and text_search.contains("{person.name} {person.email}", words)
+    not person.is_disabled and text_search.contains("{person.name} {person.email}", typed)
   })
 
-  matches.sort_by(person => text_search.fold(person.name))
+  matches.sort_by(
+    person => (not unicode.equals_no_case(person.email, typed), text_search.fold(person.name))
+  )
   matches.truncate(max_matches)
   matches
 }
