@@ -51,6 +51,16 @@ test "a reviewer is asked to confirm, and is reminded before and after they go q
   })
 }
 
+test "a mail gives the year of a date that isn't in this one" {
+  play(() => {
+    (editor, (_, rae)) = (signed_in("admin"), invited("rae"))
+    wait(day * 2)
+    since = checkpoint()
+    editor.send(Server.reviewers.add(add_paper(editor, "Moths", 1), rae, march(368)))
+    expect requests_to("rae", since)[0].starts_with("The editor has you down for March 2, 2028.")
+  })
+}
+
 test "someone who hasn't accepted their invitation is told to do that first" {
   play(() => {
     editor = signed_in("admin")
