@@ -57,7 +57,7 @@ const help_for_invitee = "\nChoose a password first, by the link in your invitat
 
 // Gives the subject and the request, or none if there's nothing left to say.
 fn wording(assignment: Assignment, today: Date) -> (Text, Text)? {
-  due = "{time.month_names[assignment.review.due.month - 1]} {assignment.review.due.day}"
+  due = day_in_words(assignment.review.due, today)
   choices = "Please confirm that date, move it or withdraw. It takes a moment:"
   match (assignment.review.standing(today), assignment.is_closed) {
     (:received | :withdrawn, _) => none
@@ -77,4 +77,8 @@ fn wording(assignment: Assignment, today: Date) -> (Text, Text)? {
       "It was due on {due}. Unless you've sent it, please give a new date or withdraw:",
     )
   }
+}
+
+fn day_in_words(date: Date, _today: Date) -> Text {
+  "{time.month_names[date.month - 1]} {date.day}"
 }
