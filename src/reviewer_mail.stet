@@ -79,6 +79,8 @@ fn wording(assignment: Assignment, today: Date) -> (Text, Text)? {
   }
 }
 
-fn day_in_words(date: Date, _today: Date) -> Text {
-  "{time.month_names[date.month - 1]} {date.day}"
+// A date in another year says which, as it does on the page.
+fn day_in_words(date: Date, today: Date) -> Text {
+  month_and_day: Text = "{time.month_names[date.month - 1]} {date.day}"
+  if date.year == today.year { month_and_day } else { "{month_and_day}, {date.year}" }
 }
