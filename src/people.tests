@@ -224,6 +224,19 @@ test "a reviewer who comes back after a cancelled invitation isn't on the paper 
   })
 }
 
+test "a reviewer is known again if an accent in their address is typed another way" with scenarios {
+  play(() => {
+    chief = signed_in("admin")
+    (paper, first) = (add_paper(chief, "Moths", 2), invitee(chief, "zo\u{eb}"))
+    expect invitee(chief, "zoe\u{308}") == first
+
+    chief.send(Server.reviewers.add(paper, first, march(9)))
+    chief.send(Server.people.withdraw(first))
+    expect chief.send(Server.reviewers.add(paper, invitee(chief, "zoe\u{308}"), march(9))) fails e
+      and e.message.contains("under a cancelled invitation")
+  })
+}
+
 test "if an invitation is cancelled just as they're made an author, one of the two is refused"
     with scenarios {
   play(() => {
