@@ -144,6 +144,27 @@ test "a reviewer whose invitation was cancelled doesn't join the paper again" {
   expect tx.broken_rule is some(broken) and broken.text() == rule
 }
 
+// Letters that have several cases or several encodings, and some that only look as if they do.
+const spellings: List<Text> = [
+  "e", "E", "\u{e9}", "\u{c9}", "e\u{301}", "E\u{301}", "\u{1f0}", "j\u{30c}", "J\u{30c}", "i",
+  "\u{130}", "I\u{307}", "i\u{307}", "\u{df}", "\u{1e9e}", "ss", "\u{3c2}", "\u{3a3}", "\u{e5}",
+  "\u{212b}", "\u{1fb3}", "\u{3b1}\u{345}", "\u{d558}", "\u{1112}\u{1161}",
+]
+
+// The rule above shares is_reviewing_as_invitee with the code, so this holds that to the accounts.
+test "a cancelled reviewer is known by just the addresses that were their account's" {
+  first: Text = "{spellings[each(0..spellings.size)]}@example.com"
+  var sample = sample_state()
+  sample.cancel_account("rae", first)
+  for spelling in spellings {
+    var tx = saved_state.fake_tx("ed", march(5).start_of_day(), 1)
+    back =
+      members.add_account(edit tx, "{spelling}@example.com", members.no_password(), database).id
+    is_same_account = tx.members.any_by_name(first) is not none
+    expect sample.is_reviewing_as_invitee(tx, back, "moths") == is_same_account
+  }
+}
+
 test "a reminder is only recorded for someone who can be mailed" {
   var tx = saved_state.fake_tx("ed", march(5).start_of_day(), 1)
   rae = members.add_account(edit tx, "rae@example.com", members.no_password(), database).id
