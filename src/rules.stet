@@ -209,6 +209,6 @@ fn State.is_reviewing(self, person_id: Str, manuscript_id: Str) -> Bool {
 // Whether an earlier account with this person's address is reviewing the paper.
 fn State.is_reviewing_as_invitee(self, tx: Tx, person_id: Str, manuscript_id: Str) -> Bool {
   member = tx.members.get(person_id) else return false
-  earlier_ids = @cancelled.get(unicode.fold_simple(member.name)) else return false
+  earlier_ids = @cancelled.get(address_key(member.name)) else return false
   earlier_ids.any(id => @is_reviewing(id, manuscript_id))
 }

@@ -46,7 +46,7 @@ pub type State {
   // By manuscript, reviewer and an id that grows with time. The reviewer owns each entry.
   history: store.Table<(Text, Text, Text), Private<Entry>> = store.Table(),
 
-  // By case-folded address, the ids of the accounts that went when an invitation was cancelled.
+  // By address_key, the ids of the accounts that went when an invitation was cancelled.
   cancelled: store.Table<Text, List<Text>> = store.Table(),
 }
 
@@ -176,7 +176,7 @@ pub fn State.cancel_account(edit self, account_id: Str, email: Str) {
   }
 
   claim if succeeds {
-    @cancelled.row(unicode.fold_simple(email)) is some(ids) and ids.has(account_id)
+    @cancelled.row(address_key(email)) is some(ids) and ids.has(account_id)
   }
 
   if @manuscripts.count_by(it => it.author, account_id) > 0 {
@@ -185,11 +185,16 @@ pub fn State.cancel_account(edit self, account_id: Str, email: Str) {
     )
   }
 
-  address = unicode.fold_simple(email)
+  address = address_key(email)
   var ids = @cancelled.get(address) else []
   ids.push(account_id)
   @cancelled.put(address, ids)
 }
+
+// Addresses that are one account have one key, whatever their case and however an accent is typed.
+// It also takes the Kelvin sign for k and a long s for s. Accounts don't, but that only refuses
+// more.
+fn address_key(email: Str) -> Text { unicode.nfc(unicode.fold_simple(unicode.nfc(email))) }
 
 fn State.check_reference_is_free(self, id: Str, reference: Str) {
   holder = @manuscripts.find(it => it.reference, unicode.name_key(reference))
