@@ -3,7 +3,7 @@ import server/scenarios { TestClient, anonymous, kill, start }
 import ./account { joined, signed_in }
 import ./board
 import ./main { play }
-import ./people { invited }
+import ./people { invite_by_form, invited }
 
 with scenarios
 
@@ -96,6 +96,17 @@ test "an editor records a paper, with one author picked and one invited" with te
     tab.type("Reviews needed", "3")
     tab.click("Record manuscript")
     expect tab.texts(css("h1")) == ["Moths"] and tab.is_visible("MS-1 · ann and Bo Lund")
+  })
+}
+
+test "an author who is invited twice is listed once" with test_tabs {
+  play(() => {
+    tab = signed_in("admin").open_tab("/board/new")
+    tab.type("Title", "Moths")
+    tab.type("Reference", "MS-1")
+    for name in ["ann", "bo", "ann"] { invite_by_form(tab, name) }
+    tab.click("Record manuscript")
+    expect tab.is_visible("MS-1 · ann and bo")
   })
 }
 
