@@ -93,5 +93,10 @@ view DetailFields(edit details: Draft<Details>, on.invite) {
 }
 
 view InviteAuthor(edit details: Draft<Details>, on.close) {
-  <InviteDialog on.invite={@details.author_ids.add().set(value.value)} on.close={on.close()}/>
+  // Someone who is invited again keeps their id, and may be listed already.
+  fn list_once(id: Str) {
+    if not (@details.author_ids.value() else []).has(id) { @details.author_ids.add().set(id) }
+  }
+
+  <InviteDialog on.invite={list_once(value.value)} on.close={on.close()}/>
 }
