@@ -13,6 +13,10 @@ pub table Role.rank(self) -> Int {
   :admin  => 5
 }
 
+// Anyone who joins has rank 0. The other claims say who is an editor by these ranks, so they'd all
+// hold of a table that made everyone one.
+claim 0 == Role.member.rank() < Role.editor.rank() < Role.admin.rank()
+
 pub fn with_rank(rank: Int) -> Role {
   Role.all.filter(role => role.rank() <= rank).max_by(role => role.rank()) else :member
 }
