@@ -1,5 +1,5 @@
 // The mail that tells a reviewer where their review stands. It's worded when it's sent, so one that
-// has been held up never asks for something that has since been done.
+// has been held up has the latest date, and isn't sent once they've delivered or withdrawn.
 import error
 import json { Json }
 import smtp
