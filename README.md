@@ -20,6 +20,8 @@ Anyone can join, with a code that's mailed to them, unless share/joining.stet sa
   - No author is an awaited or received reviewer of their own paper.
   - A closed paper's reviews don't change, and no paper or review is deleted.
   - Each change to a review adds to its history. Nothing else does, and it's never rewritten.
+  - No reminder is recorded for someone who is disabled, or whose invitation was cancelled.
+- **Roles.** Someone who has only joined isn't an editor. Only the call for giving a role changes one, so an invitation doesn't. That this call takes an editor in chief is only tested.
 - **Steps.** The function that changes a review accepts a step exactly when the paper, the review and the date allow it. It then does what that step means, and records the step, the caller and the time. A check-in that succeeds is the caller's live promise, for the date that they gave.
 - **Cancelled invitations.** An author's is never cancelled. While a cancelled account is a paper's awaited or received reviewer, no change adds a later account that's found to have its address as a reviewer or an author. Remembering that address and finding it again are only tested.
 - **Who is reviewing, and their notes.** An author's list is the same whichever people a paper's reviews belong to, whatever they're called and whatever they've written. Every other call about papers, reviews, histories or reminders gives the same reply or refusal whatever is in the reviews that the caller may not know of, or whether there are any. So does cancelling an invitation. A person may know of their own reviews, and an editor of those on papers that they didn't write. These proofs list the calls by hand, and don't cover mail or how long a reply takes.
@@ -33,10 +35,10 @@ The rest is only tested, by `stet test`, mostly in scenes that run the real page
 - That each screen shows the figures that it's sent, and draws them right.
 - What's in the board's reasons, the list of a paper's reviewers and a reviewer's own list.
 - That each button takes the step that it names, and that a valid request gets through. One test plays generated histories on the server and on a plain model.
-- That the calls about people and accounts don't tell an author who is reviewing or what a note says, and that no call tells a reviewer who wrote a paper. Those tests play a scene twice with a different secret and compare the replies to every call, including any that's added later.
-- Reminders and other mail, accounts and roles, old screens, races, lost replies and restarts.
+- That the calls about people and accounts don't tell an author who is reviewing or what a note says, and that no call tells a reviewer who wrote a paper, unless they're an editor. Those tests play a scene twice with a different secret and compare the replies to every call, including any that's added later.
+- Reminders and other mail, accounts, searching for people, old screens, races, lost replies and restarts.
 
-The app knows a person by their address. So it can't stop someone with two addresses from being on a paper twice, or an editor in chief from giving a second account of their own an editor's role. Nor can it stop an editor who wrote a paper from guessing by who has lately been invited.
+The app knows a person by their address. So it can't stop someone with two addresses from being on a paper twice, or an editor in chief from giving a second account of their own an editor's role. Nor can it stop an editor who wrote a paper from guessing by who has lately been invited, or by disabling someone and watching the outlook.
 
 ## Where things are
 - src/review.stet, outlook.stet and progress.stet work out what's counted. Start there.
