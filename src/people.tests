@@ -254,3 +254,39 @@ test "if an invitation is cancelled just as they're made an author, one of the t
     })
   })
 }
+
+// ## Editors who are authors
+
+test "an author of an open paper gets one refusal, whoever they try to disable, enable or cancel"
+    with scenarios {
+  play(() => {
+    (chief, (eve, eve_id)) = (signed_in("admin"), invited("eve", each(Role.editor, Role.admin)))
+    ((_, rae), (_, sam), (_, left)) = (invited("rae"), invited("sam"), invited("left"))
+    (new_reviewer, stranger) = (invitee(chief, "tom"), invitee(chief, "uma"))
+    paper = add_paper(chief, "Moths", 1, [eve_id])
+    for id in [rae, new_reviewer] { chief.send(Server.reviewers.add(paper, id, march(25))) }
+    chief.send(Server.people.set_disabled(left, true))
+
+    everyone = chief.send(Server.people.list())
+    for id in [rae, sam, left, new_reviewer, stranger, eve_id, id_of(chief, "admin"), "nobody"] {
+      expect eve.send(Server.people.set_disabled(id, true)) fails e and is_refused_as_author(e)
+      expect eve.send(Server.people.set_disabled(id, false)) fails e and is_refused_as_author(e)
+      expect eve.send(Server.people.withdraw(id)) fails e and is_refused_as_author(e)
+    }
+
+    expect chief.send(Server.people.list()) == everyone
+    zed = invitee(eve, "zed")
+
+    chief.send(Server.manuscripts.set_closed(paper, true))
+    eve.send(Server.people.set_disabled(sam, true))
+    eve.send(Server.people.withdraw(zed))
+    chief.send(Server.manuscripts.set_closed(paper, false))
+    expect eve.send(Server.people.set_disabled(sam, false)) fails e and is_refused_as_author(e)
+  })
+}
+
+fn is_refused_as_author(refusal: calls.CallError) -> Bool {
+  refusal.kind is :forbidden
+    and refusal.message
+      == "While you're an author of an open paper, you can't disable or enable anyone, or cancel an invitation."
+}
