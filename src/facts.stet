@@ -63,3 +63,9 @@ pub spec fn State.handles(self, user: User, id: Str) -> Bool {
     and @paper(id) is some(saved)
     and not saved.author_ids.has(user.id)
 }
+
+pub spec fn State.wrote_open_paper(self, person_id: Str) -> Bool {
+  any id: Text {
+    @paper(id) is some(saved) and not saved.is_closed and saved.author_ids.has(person_id)
+  }
+}

@@ -36,6 +36,10 @@ claim never uses members.delete_account
 claim never uses members.set_name
 claim never uses members.change_name
 
+// Like people.withdraw, this claims that its caller has no open paper.
+claim never uses members.disable except [people.set_disabled]
+claim never uses members.enable except [people.set_disabled]
+
 // A role only changes when an editor in chief asks for just that.
 claim never uses members.set_role except [people.set_role]
 

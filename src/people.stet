@@ -98,6 +98,7 @@ Invitation is backend.Change {
 // Removes someone who hasn't accepted, which ends their link and frees their address. Their name
 // stays, since a manuscript may list them as a reviewer.
 export mutation withdraw(staff: Staff, edit db: State, edit tx: Tx, id: Text) {
+  claim if old db.wrote_open_paper(staff.id) { fails }
   claim if succeeds {
     every paper_id: Text { db.paper(paper_id)?.author_ids.has(id) != true }
   }
@@ -115,11 +116,13 @@ export mutation set_role(staff: Staff, edit _db: State, edit tx: Tx, id: Text, r
 // For someone who has left. They're signed out and can't sign in, and their rows stay.
 export mutation set_disabled(
   staff: Staff,
-  edit _db: State,
+  edit db: State,
   edit tx: Tx,
   id: Text,
   is_disabled: Bool,
 ) {
+  claim if old db.wrote_open_paper(staff.id) { fails }
+
   if is_disabled {
     members.disable(edit tx, id, members.as_staff(staff), database)
   } else {
