@@ -6,7 +6,7 @@ A journal's review progress board. An editor records how many reviews each manus
 
 Open http://127.0.0.1:8081 and sign in with those, as the editor in chief. Record a manuscript, and invite its authors and reviewers as you go. `stet run` prints the mail in place of sending it. That and the tests need Node 22.15 or later.
 
-Anyone can join, with a code that's mailed to them, unless share/joining.stet says otherwise. Editors can invite and disable authors and reviewers. Editors in chief give roles, and can demote or disable each other. NOTES.md has the rules, and the questions that the brief left open.
+Anyone can join, with a code that's mailed to them, unless share/joining.stet says otherwise. Editors can invite authors and reviewers, and disable them unless the editor has an open paper of their own. Editors in chief give roles, and can demote or disable each other. NOTES.md has the rules, and the questions that the brief left open.
 
 ## What's proved and what's tested
 `stet prove` shows these for every input. It takes Stet's store and accounts on trust, and says nothing of a call that panics.
@@ -22,9 +22,10 @@ Anyone can join, with a code that's mailed to them, unless share/joining.stet sa
   - Each change to a review adds to its history. Nothing else does, and it's never rewritten.
   - No reminder is recorded for someone who is disabled, or whose invitation was cancelled.
 - **Roles.** Someone who has only joined isn't an editor. Only the call for giving a role changes one, so an invitation doesn't. That this call takes an editor in chief is only tested.
+- **Editors who are authors.** Every call to disable or enable someone, or to cancel an invitation, is refused if the caller is an author of an open paper, and no other code does those things. That the refusal is the same whoever they aim at is only tested.
 - **Steps.** The function that changes a review accepts a step exactly when the paper, the review and the date allow it. It then does what that step means, and records the step, the caller and the time. A check-in that succeeds is the caller's live promise, for the date that they gave.
 - **Cancelled invitations.** An author's is never cancelled. While a cancelled account is a paper's awaited or received reviewer, no change adds a later account that's found to have its address as a reviewer or an author. Remembering that address and finding it again are only tested.
-- **Who is reviewing, and their notes.** An author's list is the same whichever people a paper's reviews belong to, whatever they're called and whatever they've written. Every other call about papers, reviews, histories or reminders gives the same reply or refusal whatever is in the reviews that the caller may not know of, or whether there are any. So does cancelling an invitation. A person may know of their own reviews, and an editor of those on papers that they didn't write. These proofs list the calls by hand, and don't cover mail or how long a reply takes.
+- **Who is reviewing, and their notes.** An author's list is the same whichever people a paper's reviews belong to, whatever they're called and whatever they've written. Every other call about papers, reviews, histories or reminders gives the same reply or refusal whatever is in the reviews that the caller may not know of, or whether there are any. So do disabling, enabling and cancelling an invitation. A person may know of their own reviews, and an editor of those on papers that they didn't write. These proofs list the calls by hand, and don't cover mail or how long a reply takes.
 
 These are checked on every change as the server runs, and aren't proved for every call:
 - A new entry in a history has the step that was taken, by whom and when.
@@ -38,7 +39,7 @@ The rest is only tested, by `stet test`, mostly in scenes that run the real page
 - That the calls about people and accounts don't tell an author who is reviewing or what a note says, and that no call tells a reviewer who wrote a paper, unless they're an editor. Those tests play a scene twice with a different secret and compare the replies to every call, including any that's added later.
 - Reminders and other mail, accounts, searching for people, old screens, races, lost replies and restarts.
 
-The app knows a person by their address. So it can't stop someone with two addresses from being on a paper twice, or an editor in chief from giving a second account of their own an editor's role. Nor can it stop an editor who wrote a paper from guessing by who has lately been invited, or by disabling someone and watching the outlook.
+The app knows a person by their address. So it can't stop someone with two addresses from being on a paper twice, or an editor in chief from giving a second account of their own an editor's role. Nor can it stop an editor who wrote a paper from guessing by who has lately been invited.
 
 ## Where things are
 - src/review.stet, outlook.stet and progress.stet work out what's counted. Start there.

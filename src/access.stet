@@ -128,6 +128,22 @@ pub fn State.has_authored(self, user: User) -> Bool {
   @manuscripts.count_by(it => it.author, user.id) > 0
 }
 
+pub fn State.has_open_paper(self, person_id: Str) -> Bool {
+  claim result == @wrote_open_paper(person_id)
+
+  @manuscripts.all_with_key(it => it.author, person_id).values().any(it => not it.is_closed)
+}
+
+// An author could shut someone out, and see from their outlook whether that was their reviewer.
+// Call this before looking at who is meant, so that the refusal is the same for everyone.
+pub fn State.check_may_shut_out(self, staff: backend.Staff) {
+  if @has_open_paper(staff.id) {
+    fail calls.forbidden(
+      "While you're an author of an open paper, you can't disable or enable anyone, or cancel an invitation."
+    )
+  }
+}
+
 // ## Notes
 
 // Only an entry's reviewer and the manuscript's editors may read it, and never one of its authors.

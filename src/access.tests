@@ -42,7 +42,7 @@ test "no request breaks a rule or gets a 500" (seed: request_search.Seed) with s
   request_search.run(play, seed, set_up_for_search)
 }
 
-// The search doesn't find its own way to taking back a tick, or to cancelling an invitation.
+// The search doesn't find its own way to taking back a tick, or to cancelling or disabling anyone.
 fn set_up_for_search(name: Str) -> Customer {
   (customer, admin) = (set_up_users(name), signed_in("admin"))
   paper = add_paper(admin, "ticked for {name}", 1)
@@ -53,6 +53,7 @@ fn set_up_for_search(name: Str) -> Customer {
   gone = invitee(admin, "gone-{name}")
   admin.send(Server.reviewers.add(paper, gone, march(9)))
   admin.send(Server.people.withdraw(gone))
+  admin.send(Server.people.set_disabled(invitee(admin, "off-{name}"), true))
   _ = invitee(admin, "gone-{name}")
   customer
 }

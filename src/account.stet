@@ -35,6 +35,7 @@ export query sections(user: User, db: State) -> Sections {
 }
 
 export query is_admin(user: User) -> Bool { user.role >= Role.admin.rank() }
+export query has_open_paper(user: User, db: State) -> Bool { db.has_open_paper(user.id) }
 
 // The page calls this twice: the first call mails a code, and the second brings it. Without that, a
 // stranger could take someone's address, and be given their records by staff who go by it. The

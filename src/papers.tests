@@ -100,6 +100,7 @@ test "authors can't tell who is reviewing their paper" {
 
 test "an editor can't find their own paper's reviewer by cancelling invitations" {
   set_time_limit(5m)
+  is_closed = each(false, true)
   two_worlds.run(play, worlds => {
     (chief, (eve, eve_id)) = (signed_in("admin"), invited("eve", :editor))
     (rae, sam) = (invitee(chief, "rae"), invitee(chief, "sam"))
@@ -112,7 +113,8 @@ test "an editor can't find their own paper's reviewer by cancelling invitations"
       () => chief.post_call(Server.reviewers.add(paper, sam, march(9))),
     )
 
-    eve.send(Server.people.withdraw(rae))
+    chief.send(Server.manuscripts.set_closed(paper, is_closed))
+    expect eve.post_call(Server.people.withdraw(rae)).status() == if is_closed { 200 } else { 403 }
     eve.send(Server.reviewers.add(add_paper(eve, "Ferns", 1), invitee(eve, "rae"), march(9)))
   })
 }

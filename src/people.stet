@@ -1,6 +1,6 @@
 // What editors and admins do to other people's accounts. Each can change those of a lower rank, and
 // admins can also demote or disable each other. Nobody can change their own, so an admin is always
-// left.
+// left. An author of an open paper can only invite people and give roles.
 //
 // Nothing here sets a password or an address, since whoever can do that can sign in as anyone, and
 // read what's private to them. People choose their own passwords, by a link that's mailed to them.
@@ -103,6 +103,7 @@ export mutation withdraw(staff: Staff, edit db: State, edit tx: Tx, id: Text) {
     every paper_id: Text { db.paper(paper_id)?.author_ids.has(id) != true }
   }
 
+  db.check_may_shut_out(staff)
   member = tx.members.get(id) else fail calls.not_found()
   members.withdraw_invitation(edit tx, id, members.as_staff(staff), database)
   db.cancel_account(id, member.name)
@@ -123,6 +124,7 @@ export mutation set_disabled(
 ) {
   claim if old db.wrote_open_paper(staff.id) { fails }
 
+  db.check_may_shut_out(staff)
   if is_disabled {
     members.disable(edit tx, id, members.as_staff(staff), database)
   } else {

@@ -1,6 +1,6 @@
 import tasks
 import test_tabs { BrowserTab, css }
-import server/scenarios { TestClient, anonymous, checkpoint, kill, start }
+import server/scenarios { TestClient, anonymous, becomes_true, checkpoint, kill, start }
 import ./account { joined, mailed_code, signed_in }
 import ./main { play }
 import ./manuscripts { add_paper, set_authors }
@@ -289,4 +289,38 @@ fn is_refused_as_author(refusal: calls.CallError) -> Bool {
   refusal.kind is :forbidden
     and refusal.message
       == "While you're an author of an open paper, you can't disable or enable anyone, or cancel an invitation."
+}
+
+test "People tells an author of an open paper why they can't disable, until their last is closed"
+    with scenarios, test_tabs {
+  play(() => {
+    (chief, (eve, eve_id), _) = (signed_in("admin"), invited("eve", :editor), invited("sam"))
+    _ = invitee(chief, "ann")
+    papers = ["Moths", "Tides"].map(title => add_paper(chief, title, 1, [eve_id]))
+    chief.send(Server.manuscripts.set_closed(papers[0], true))
+    office = eve.open_tab("/people")
+    expect office.has_text(css(".alert"), "While you're an author of an open paper")
+    expect not office.is_visible("Change sam@example.com")
+    office.click("Change ann@example.com")
+    expect office.texts(css("[role=menuitem]")) == ["Send a new invitation"]
+
+    chief.send(Server.manuscripts.set_closed(papers[1], true))
+    expect becomes_true(15s, () => office.count(css(".alert")) == 0)
+    expect office.texts(css("[role=menuitem]"))
+      == ["Send a new invitation", "Cancel the invitation", "Disable"]
+    expect office.is_visible("Change sam@example.com")
+  })
+}
+
+test "an editor in chief who is an author still appoints their paper's editor"
+    with scenarios, test_tabs {
+  play(() => {
+    ((eve, eve_id), (ann, _)) = (invited("eve", :admin), invited("ann"))
+    _ = add_paper(signed_in("admin"), "Moths", 1, [eve_id])
+    office = eve.open_tab("/people")
+    office.click("Change ann@example.com")
+    expect office.texts(css("[role=menuitem]")) == ["Make editor", "Make editor in chief"]
+    office.click("Make editor")
+    expect ann.send(Server.board.open()).rows.size == 1
+  })
 }

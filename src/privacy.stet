@@ -50,6 +50,7 @@ pub type Query =
   | own_reviews
   | sections
   | own_name
+  | has_open_paper
   | names(staff: backend.Staff, ids: List<Text>)
 
 // Every other query gives the same reply, or the same refusal, whatever those reviews are.
@@ -87,6 +88,7 @@ pub fn queries_hide_reviews(
       replies_match(a, b, db => account.sections(user, db))
     }
     :own_name => replies_match(a, b, db => account.my_name(user, db))
+    :has_open_paper => replies_match(a, b, db => account.has_open_paper(user, db))
     :names(staff, ids) => replies_match(a, b, db => people.names_of(staff, db, ids))
   }
 }

@@ -115,3 +115,14 @@ pub fn cancelling_hides(both: LookAlikes, staff: backend.Staff, id: Text) -> Pro
 
   both.agree_on((_, db, tx) => people.withdraw(staff, edit db, edit tx, id))
 }
+
+pub fn disabling_hides(
+  both: LookAlikes,
+  staff: backend.Staff,
+  id: Text,
+  is_disabled: Bool,
+) -> ProofOnly<Bool> fails nothing {
+  claim result
+
+  both.agree_on((_, db, tx) => people.set_disabled(staff, edit db, edit tx, id, is_disabled))
+}

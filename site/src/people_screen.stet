@@ -18,6 +18,7 @@ table role_label(role: Role) -> Str {
 view PeopleScreen() at "/people" in Shell {
   live everyone = await Server.people.list()
   live is_admin = await Server.account.is_admin()
+  live has_open_paper = await Server.account.has_open_paper()
   var is_inviting = false
   live columns = [
     column("name", "Name"),
@@ -42,13 +43,20 @@ view PeopleScreen() at "/people" in Shell {
         "Invite someone"
       </button>
     </header>
+    if @has_open_paper {
+      <p class="alert">
+        "While you're an author of an open paper, you can't disable or enable anyone, or cancel an invitation, since that could tell you who is reviewing it. Ask another editor."
+      </p>
+    }
     <DataTable table={@table} label="People">
       view cell(person, field) {
         match field {
           "name" => <NameCell person={person}/>
           "email" => "{person.email}"
           "role" => "{role_label(person.role)}"
-          else => if person.may_change { <PersonMenu person={person} is_admin={@is_admin}/> }
+          else => if person.may_change {
+            <PersonMenu person={person} is_admin={@is_admin} may_shut_out={not @has_open_paper}/>
+          }
         }
       }
     </DataTable>
@@ -73,7 +81,7 @@ view NameCell(person: Person) {
   }
 }
 
-view PersonMenu(person: Person, is_admin: Bool) {
+view PersonMenu(person: Person, is_admin: Bool, may_shut_out: Bool) {
   action invite_again() {
     skip if running
 
@@ -81,6 +89,7 @@ view PersonMenu(person: Person, is_admin: Bool) {
     toasts.show("A new link is on its way to {person.email}.")
   }
 
+  if not (is_admin or person.is_invited or may_shut_out) { return }
   <Menu class="ghost icon small" aria-label="Change {person.email}">
     view label() { <Icon name={icons.ellipsis}/> }
     for role in Role.all.filter(it => is_admin and it != person.role) key role {
@@ -90,12 +99,16 @@ view PersonMenu(person: Person, is_admin: Bool) {
     }
     if person.is_invited {
       <MenuItem on.click={invite_again()}>"Send a new invitation"</MenuItem>
-      <MenuItem on.click={await Server.people.withdraw(person.id)}>
-        "Cancel the invitation"
+    }
+    if may_shut_out {
+      if person.is_invited {
+        <MenuItem on.click={await Server.people.withdraw(person.id)}>
+          "Cancel the invitation"
+        </MenuItem>
+      }
+      <MenuItem on.click={await Server.people.set_disabled(person.id, not person.is_disabled)}>
+        if person.is_disabled { "Enable" } else { "Disable" }
       </MenuItem>
     }
-    <MenuItem on.click={await Server.people.set_disabled(person.id, not person.is_disabled)}>
-      if person.is_disabled { "Enable" } else { "Disable" }
-    </MenuItem>
   </Menu>
 }
