@@ -27,7 +27,7 @@ expect reminder_days(Review { due: march(30), agreed_on: march(1) }) == [6, 9]
 expect reminder_days(Review { ..promise(10, confirmed_on: 1), stage: :received }).is_empty()
 
 // The middle paragraph of each mail that someone has been sent about a review.
-fn requests_to(name: Str, since: Checkpoint) -> List<Text> {
+pub fn requests_to(name: Str, since: Checkpoint) -> List<Text> {
   wait(30s)
   since.outgoing_calls("MAIL {name}@example.com").map(sent => Text(sent.body.lines()[2]))
 }
