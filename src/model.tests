@@ -66,6 +66,18 @@ fn Seat.after(self, move: Move, today: Int) -> Seat? {
   }
 }
 
+fn ModelPaper.set_closed(edit self, is_closed: Bool, today: Int) {
+  if @is_closed and not is_closed {
+    for edit seat in @seats {
+      if seat.is_awaited {
+        seat = Seat { ..seat, added: today, confirmed: none, changes: seat.changes + 1 }
+      }
+    }
+  }
+
+  @is_closed = is_closed
+}
+
 // The day by which enough should be in hand, and how many more reviewers to find.
 fn ModelPaper.figures(self, today: Int) -> (time.Date?, Int) {
   missing = @needed - @seats.count(it => it.is_in)
@@ -144,7 +156,7 @@ test "the server agrees with a plain model of two papers" (actions: Actions) wit
         }
         :set_closed(at, is_closed) => {
           editor.send(Server.manuscripts.set_closed(model[at].id, is_closed))
-          model[at].is_closed = is_closed
+          model[at].set_closed(is_closed, today)
         }
 
         // Sessions end after 30 days.

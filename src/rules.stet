@@ -89,6 +89,17 @@ pub State is saved_state.Stored {
     kept_only_while_open = tx.keeps_rule("a closed paper's reviews don't change", only_while_open)
     proved require kept_only_while_open
 
+    // Those reviewers were told to stop. By the rule on promises, only they can bring one back.
+    no_promise_returns = manuscripts.all_changes(before.manuscripts, (id, _, _) => {
+      not is_reopened(before, after, id)
+        or after.rows_under(id)
+          .all(row => row.1.stage is not :awaited or row.1.confirmed_on is none)
+    })
+
+    kept_no_promise_returns =
+      tx.keeps_rule("a paper is reopened with no awaited review confirmed", no_promise_returns)
+    proved require kept_no_promise_returns
+
     none_deleted = manuscripts.all_changes(before.manuscripts, (_, _, now) => now is not none)
       and reviews.all_changes(before.reviews, (_, _, now) => now is not none)
     kept_none_deleted = tx.keeps_rule("no paper or review is deleted", none_deleted)
@@ -181,6 +192,10 @@ pub State is saved_state.Stored {
       checks.keeps_rule("nobody reviews their own paper", no_author_joins and no_reviewer_is_listed)
     proved require kept_apart
   }
+}
+
+fn is_reopened(before: State, after: State, id: Str) -> Bool {
+  before.manuscripts.get(id)?.is_closed == true and after.manuscripts.get(id)?.is_closed == false
 }
 
 // Whether an entry tells of this change to a review. It doesn't look at the note.

@@ -191,6 +191,15 @@ test "a closed paper's reviews don't change" {
   expect adding("ed", "sam", paper: each("closed", "missing")) == rule
 }
 
+test "a paper is reopened with no awaited review confirmed" {
+  expect ruling("ed", db => reopen(edit db))
+    == "a paper is reopened with no awaited review confirmed"
+}
+
+fn reopen(edit db: State) {
+  _ = db.manuscripts.update("closed", paper => { paper.is_closed = false })
+}
+
 test "nobody reviews their own paper" {
   rule = "nobody reviews their own paper"
   expect adding("ed", "ann") == rule
