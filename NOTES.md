@@ -11,7 +11,6 @@ The brief leaves these open. Each has been decided for now, as it says here.
 - **What if someone is on a paper when their invitation is cancelled?** An author's can't be cancelled until they're off all their papers, though they can be disabled. A reviewer's always can, since a refusal would hint at who is reviewing, and their review stays as it was. If their address gets a new account, that can't review or be an author of the paper until the old review is released.
 - **May an editor review a paper?** Yes, and they stay its editor. So unlike other reviewers, they see its authors, its other reviewers and their notes, and can add themselves and tick off their own review. The alternative is to make them only a reviewer there, which needs a second editor to handle it.
 - **Does a reviewer count if they can no longer sign in?** Yes, until their time runs out. A new one who is disabled or cancelled keeps the paper unflagged for up to 7 days, and a disabled one's promise counts for up to 14. The paper's screen doesn't mark them, though it refuses to remind them. Dropping a promise at once would let an editor find their own reviewers by disabling each person in turn.
-- **Does a promise outlast closing and reopening?** Yes, if it's still recent, though its reviewer was told to stop. They get an ordinary reminder, which doesn't say that the paper was reopened. The alternative is to count it only once they've confirmed it again.
 - **How often may a reviewer check in?** There's no limit, and a history is never shortened. With a script, one reviewer can add 80 MB of notes in 20 seconds, all of which that paper's screen then loads. A daily limit would stop that.
 
 ## Rules that always hold
@@ -37,15 +36,17 @@ Anyone may make an account, and sees nothing until an editor puts them on a manu
 11. A review starts unconfirmed, as of the day that it's added.
 12. A reminder is only recorded for someone who can be mailed.
 13. Nobody who is an author of an open paper disables or enables an account, or cancels an invitation.
+14. No promise that was awaited when a paper was closed counts again until its reviewer has checked in.
 
 ## Other rules
 - A promised date counts through that whole day. A date can be from today to 365 days ahead.
 - Moving a date is a check-in too. A reviewer who has gone quiet, or whose date has passed, counts again as soon as they check in.
 - A paper needs from 1 to 9 reviews, and may have more reviewers than that. Authors aren't told of any beyond what's needed.
 - No two papers have the same reference, whatever its case. A closed paper can be reopened. Authors of a closed paper see that review has ended, and no outlook.
+- On reopening, every awaited review starts again unconfirmed, as of that day. It keeps its date, has 7 days for a first check-in, and is lapsed if that date has passed. Its history shows the reopening and who did it. Received, withdrawn and released reviews are left alone.
 - A tick can be taken back, and the promise then stands as it did. A review can't be ticked off once its reviewer has withdrawn or been released. They can be added again, and start unconfirmed.
 - A reviewer who has withdrawn or been released can be listed as an author, and is then only that. Someone who's taken off the list of authors is no longer treated as one.
-- A reviewer is mailed when they're added or released, and when a paper that they still owe a review is closed or reopened. They're reminded 2 days before their last day to check in, and once more if they miss it. That goes on even if the paper has enough reviews, until they're released or it's closed.
+- A reviewer is mailed when they're added or released, and when a paper that they still owe a review is closed or reopened. After a reopening, that mail and their reminders say so and ask for a check-in, until they've made one. They're reminded 2 days before their last day to check in, and once more if they miss it. That goes on even if the paper has enough reviews, until they're released or it's closed.
 - An editor can remind a reviewer who is awaited but not counted, if they haven't had a reminder that day.
 - A search for a person shows up to 8 matches. Their whole address always finds them, unless they're disabled.
 - An editor or an editor in chief who is an author of an open paper gets the same refusal whoever they try to disable, enable or cancel, and People says why those actions are missing. They can still invite people. An editor in chief still gives roles, since somebody has to appoint their paper's editor.

@@ -11,7 +11,7 @@ Anyone can join, with a code that's mailed to them, unless share/joining.stet sa
 ## What's proved and what's tested
 `stet prove` shows these for every input. It takes Stet's store and accounts on trust, and says nothing of a call that panics.
 - **The outlook** is the first date by which enough live promises are due. There's none exactly when too few are live, and it's never in the past. A live promise is one that's still awaited, was confirmed in the last 14 days and whose date hasn't passed.
-- **How many more reviewers to find** is the number needed, less the reviews in hand, the live promises and the new reviewers. A new reviewer was added in the last 7 days, has yet to confirm, and has a date that hasn't passed. A paper is flagged exactly when that leaves any to find.
+- **How many more reviewers to find** is the number needed, less the reviews in hand, the live promises and the new reviewers. A new reviewer was added, or had their paper reopened, in the last 7 days, has yet to confirm since, and has a date that hasn't passed. A paper is flagged exactly when that leaves any to find.
 - **The right paper, today.** The board, an editor's panel for a paper and an author's list give the outlook and counts of that paper's own saved reviews, as of the server's day. The board has every open paper that the editor didn't write, and no other, with the flagged ones first. An author's list has all their papers, and no other. The proof stops at the server's reply.
 - **Every change to saved data** keeps these, whichever call or job makes it. They aren't proved of rows that an earlier release saved.
   - Only the reviewer withdraws, or makes or renews a promise, which is as of that day. A new date is from today to a year ahead.
@@ -19,6 +19,7 @@ Anyone can join, with a code that's mailed to them, unless share/joining.stet sa
   - Only an editor who didn't write a paper changes it, or adds, ticks off or releases its reviewers.
   - No author is an awaited or received reviewer of their own paper.
   - A closed paper's reviews don't change, and no paper or review is deleted.
+  - A paper is reopened with no awaited review confirmed. That change can only start awaited reviews again, as of that day and with the dates that they had, and no other change starts one again.
   - Each change to a review adds to its history. Nothing else does, and it's never rewritten.
   - No reminder is recorded for someone who is disabled, or whose invitation was cancelled.
 - **Roles.** Someone who has only joined isn't an editor. Only the call for giving a role changes one, so an invitation doesn't. That this call takes an editor in chief is only tested.

@@ -19,6 +19,7 @@ pub data OwnReview {
   is_closed: Bool,
   standing: Standing,
   due: Date,
+  reopened_on: Date?,
   confirmed_on: Date?,
   days_left: Int,
   events: List<Event>,
@@ -44,6 +45,7 @@ pub fn OwnReview.new(db: State, user: User, assignment: Assignment, today: Date)
     is_closed: assignment.is_closed,
     standing: saved.standing(today),
     due: saved.due,
+    reopened_on: saved.reopened_on,
     confirmed_on: saved.confirmed_on,
     days_left: saved.days_left(today),
     events: history.of_review(db, user, assignment.manuscript_id, user.id).reversed(),

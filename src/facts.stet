@@ -69,3 +69,44 @@ pub spec fn State.wrote_open_paper(self, person_id: Str) -> Bool {
     @paper(id) is some(saved) and not saved.is_closed and saved.author_ids.has(person_id)
   }
 }
+
+// Whether this is `before`, but with each awaited review that's chosen started again, and the entry
+// added to its history.
+spec fn State.has_restarted(
+  self,
+  before: State,
+  is_chosen: fn(ReviewKey) -> Bool,
+  entry_id: Str,
+  entry: Entry,
+) -> Bool {
+  State { names, manuscripts, cancelled, reviews, reminded_on, history } = self
+  identical(names, before.names)
+    and identical(manuscripts, before.manuscripts)
+    and identical(cancelled, before.cancelled)
+    and identical(reminded_on, before.reminded_on)
+    and every key: ReviewKey {
+      if is_chosen(key) and before.reviews.row(key) is some(was) and was.stage is :awaited {
+        reviews.row(key) is some(now)
+          and now.revision == was.revision + 1
+          and identical(now, Review {
+            ..was,
+            reopened_on: time.date(entry.at),
+            confirmed_on: none,
+            revision: now.revision,
+          })
+          and history.count_in(:under(key)) > before.history.count_in(:under(key))
+      } else {
+        identical(reviews.row(key), before.reviews.row(key))
+          and history.count_in(:under(key)) >= before.history.count_in(:under(key))
+      }
+    }
+    and every key: EntryKey {
+      if key.2 == entry_id
+          and is_chosen((key.0, key.1))
+          and before.reviews.row((key.0, key.1))?.stage == :awaited {
+        before.history.row(key) is none and identical(history.row(key), some(Private(key.1, entry)))
+      } else {
+        identical(history.row(key), before.history.row(key))
+      }
+    }
+}

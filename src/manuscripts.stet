@@ -66,7 +66,8 @@ export mutation set_closed(user: User, edit db: State, edit tx: Tx, id: Text, is
   handled = db.handled(user, id)
   if handled.manuscript.is_closed == is_closed { return }
 
-  db.put_manuscript(tx, handled, Manuscript { ..handled.manuscript, is_closed })
+  entry_id = tx.new_id()
+  db.set_closed(tx, handled, is_closed, entry_id)
   for (reviewer_id, saved) in db.reviewers_of(handled) {
     if saved.stage is :awaited { reviewer_mail.queue(edit tx, id, reviewer_id) }
   }

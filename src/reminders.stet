@@ -16,7 +16,7 @@ fn is_due(saved: Review, reminded_on: Date?, today: Date) -> Bool {
   // Nobody is chased for a review that they've delivered or given up, or twice in a day.
   claim if result { saved.stage is :awaited and reminded_on != today }
 
-  heard_on = saved.confirmed_on else saved.agreed_on
+  heard_on = saved.confirmed_on else saved.started_on()
   last_contact = max(heard_on, reminded_on else heard_on)
   days_left = saved.days_left(today)
   days_left_then = days_left + days_between(last_contact, today)

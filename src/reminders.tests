@@ -24,6 +24,10 @@ expect reminder_days(promise(30, confirmed_on: 1)) == [13, 16]
 expect reminder_days(promise(10, confirmed_on: 1)) == [8, 11]
 expect reminder_days(promise(10, confirmed_on: 9)) == [11]
 expect reminder_days(Review { due: march(30), agreed_on: march(1) }) == [6, 9]
+
+expect reminder_days(Review { due: march(30), agreed_on: march(1), reopened_on: march(11) })
+  == [16, 19]
+
 expect reminder_days(Review { ..promise(10, confirmed_on: 1), stage: :received }).is_empty()
 
 // The middle paragraph of each mail that someone has been sent about a review.

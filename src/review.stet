@@ -9,6 +9,7 @@ pub type Stage = awaited | received | withdrawn | released
 pub data Review {
   due: Date,
   agreed_on: Date,
+  reopened_on: Date? = none,   // The last day on which it started again, as its paper was reopened.
   confirmed_on: Date? = none,  // The last day on which the reviewer stood by `due`.
   stage: Stage = :awaited,
   revision: Int = 0,  // This goes up with each step, so that a screen that's behind is noticed.
@@ -34,11 +35,14 @@ pub fn Review.standing(self, today: Date) -> Standing {
   }
 }
 
+// The day from which the reviewer's first check-in is awaited.
+pub fn Review.started_on(self) -> Date { @reopened_on else @agreed_on }
+
 // The days until the reviewer has to check in. It's 0 on the last day, and negative after that.
 pub fn Review.days_left(self, today: Date) -> Int {
   days_until_quiet = match @confirmed_on {
     some(confirmed_on) => fresh_days - days_between(confirmed_on, today)
-    none => first_check_in_days - days_between(@agreed_on, today)
+    none => first_check_in_days - days_between(@started_on(), today)
   }
 
   min(days_until_quiet, days_between(today, @due))
@@ -52,10 +56,11 @@ pub spec fn is_live(review: Review, today: Date) -> Bool {
     and days_between(confirmed_on, today) <= 14
 }
 
-// A new reviewer who still has time for their first check-in. They hold a place, but give no date.
+// A reviewer who still has time for their first check-in since they were added, or since the paper
+// was reopened. They hold a place, but give no date.
 pub spec fn is_new(review: Review, today: Date) -> Bool {
   review.stage is :awaited
     and review.due >= today
     and review.confirmed_on is none
-    and days_between(review.agreed_on, today) <= 7
+    and days_between(review.reopened_on else review.agreed_on, today) <= 7
 }

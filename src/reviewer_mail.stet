@@ -59,12 +59,20 @@ const help_for_invitee = "\nChoose a password first, by the link in your invitat
 fn wording(assignment: Assignment, today: Date) -> (Text, Text)? {
   due = day_in_words(assignment.review.due, today)
   choices = "Please confirm that date, move it or withdraw. It takes a moment:"
+  new_date = "It was due on {due}. Unless you've sent it, please give a new date or withdraw:"
+
+  // Reminders give this news too, until they've answered it.
+  is_news = assignment.review.reopened_on is not none and assignment.review.confirmed_on is none
+  news = "This manuscript was reopened, so your review is wanted again."
   match (assignment.review.standing(today), assignment.is_closed) {
     (:received | :withdrawn, _) => none
     (:released, _) | (_, true) => (
       "Your review is no longer needed",
       "Thank you for agreeing to it. All your reviews are listed here:",
     )
+    (:unconfirmed | :quiet, false) if is_news =>
+      ("Your review is wanted again", "{news} It's due on {due}. {choices}")
+    (:lapsed, false) if is_news => ("Your review is wanted again", "{news} {new_date}")
     (:unconfirmed, false) =>
       ("Please confirm your review date", "The editor has you down for {due}. {choices}")
     (:promised, false) => ("Is your review still coming?", "You promised it for {due}. {choices}")
@@ -72,10 +80,7 @@ fn wording(assignment: Assignment, today: Date) -> (Text, Text)? {
       "We've stopped counting on your review",
       "It's due on {due}, but you haven't checked in lately. {choices}",
     )
-    (:lapsed, false) => (
-      "Your review date has passed",
-      "It was due on {due}. Unless you've sent it, please give a new date or withdraw:",
-    )
+    (:lapsed, false) => ("Your review date has passed", new_date)
   }
 }
 

@@ -18,6 +18,7 @@ pub data Reviewer {
   standing: Standing,
   due: Date,
   agreed_on: Date,
+  reopened_on: Date?,
   confirmed_on: Date?,
   reminded_on: Date?,
 }
@@ -49,6 +50,7 @@ pub fn listed(db: State, handled: Handled, today: Date) -> List<Reviewer> {
     standing: saved.standing(today),
     due: saved.due,
     agreed_on: saved.agreed_on,
+    reopened_on: saved.reopened_on,
     confirmed_on: saved.confirmed_on,
     reminded_on: db.last_reminder(handled, reviewer_id),
   })

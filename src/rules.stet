@@ -51,10 +51,18 @@ pub State is saved_state.Stored {
 
     // A later day would hold a place, and keep the paper unflagged, for longer than a week.
     today = time.date(tx.now)
-    agreed_today = reviews.all_changes(before.reviews, (_, was, now) => {
+    agreed_today = reviews.all_changes(before.reviews, ((manuscript_id, _), was, now) => {
       saved = now else return true
-      if was?.stage is some(:awaited | :received) { return was?.agreed_on == saved.agreed_on }
-      saved.stage is :awaited and saved.confirmed_on is none and saved.agreed_on == today
+      if was is some(earlier) and earlier.stage is :awaited | :received {
+        return earlier.agreed_on == saved.agreed_on
+          and (earlier.reopened_on == saved.reopened_on
+            or is_reopened(before, after, manuscript_id))
+      }
+
+      saved.stage is :awaited
+        and saved.confirmed_on is none
+        and saved.agreed_on == today
+        and saved.reopened_on is none
     })
 
     kept_agreed_today =
@@ -82,7 +90,14 @@ pub State is saved_state.Stored {
       tx.keeps_rule("a new date is from today to a year ahead", due_within_a_year)
     proved require kept_due_within_a_year
 
-    only_while_open = reviews.all_changes(before.reviews, ((manuscript_id, _), _, _) => {
+    // The change that reopens a paper starts its awaited reviews again, and does no more to any.
+    only_while_open = reviews.all_changes(before.reviews, ((manuscript_id, _), was, now) => {
+      if is_reopened(before, after, manuscript_id) {
+        return was is some(earlier)
+          and now is some(saved)
+          and steps.is_restart(earlier, saved, today)
+      }
+
       before.manuscripts.get(manuscript_id)?.is_closed == false
     })
 

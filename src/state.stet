@@ -110,7 +110,7 @@ pub fn State.put_manuscript(edit self, tx: Tx, handled: Handled, take changed: M
   @manuscripts.put(handled.id, changed)
 }
 
-// Every change to a review is made here.
+// Every change to a review is made here, or by reopening its paper.
 pub fn State.take_step(
   edit self,
   edit tx: Tx,
@@ -157,10 +157,47 @@ pub fn State.take_step(
     )
   }
 
-  key: ReviewKey = (manuscript_id, reviewer_id)
-  @reviews.put(key, steps.apply(@reviews.get(key), step, time.date(tx.now)))
   entry = Entry { at: tx.now, by_id: tx.user_id, step, note }
-  @history.insert((manuscript_id, reviewer_id, tx.new_id()), Private(reviewer_id, entry))
+  @save_step((manuscript_id, reviewer_id), tx.new_id(), entry)
+}
+
+// Reviewers are told to stop when a paper is closed, so on reopening they start again unconfirmed.
+// Each of those histories gets an entry under `entry_id`, which has to be new.
+pub fn State.set_closed(edit self, tx: Tx, handled: Handled, is_closed: Bool, entry_id: Str) {
+  @put_manuscript(tx, handled, Manuscript { ..handled.manuscript, is_closed })
+  if handled.manuscript.is_closed and not is_closed {
+    @restart_reviews(handled.id, entry_id, Entry { at: tx.now, by_id: tx.user_id, step: :reopen })
+  }
+}
+
+fn State.restart_reviews(edit self, id: Str, entry_id: Str, entry: Entry) {
+  proved require entry.step is :reopen
+  claim succeeds and @has_restarted(old self, key => key.0 == id, entry_id, entry)
+
+  spec before = self
+  keys = @rows_under(id).map(row => row.0)
+  for done, key in keys {
+    invariant @has_restarted(before, it => keys[..done].has(it), entry_id, entry)
+
+    prove not keys[..done].has(key)
+    prove every it: ReviewKey {
+      keys[..done + 1].has(it) == (keys[..done].has(it) or it == key)
+    }
+
+    @restart_review(key, entry_id, entry)
+  }
+}
+
+fn State.restart_review(edit self, key: ReviewKey, entry_id: Str, entry: Entry) {
+  proved require entry.step is :reopen
+  claim succeeds and @has_restarted(old self, it => identical(it, key), entry_id, entry)
+
+  if @reviews.get(key)?.stage == :awaited { @save_step(key, entry_id, entry) }
+}
+
+fn State.save_step(edit self, key: ReviewKey, entry_id: Str, entry: Entry) {
+  @reviews.put(key, steps.apply(@reviews.get(key), entry.step, time.date(entry.at)))
+  @history.insert((key.0, key.1, entry_id), Private(key.1, entry))
 }
 
 pub fn State.note_reminder(edit self, key: ReviewKey, today: time.Date) {

@@ -112,6 +112,7 @@ test "a review starts unconfirmed, as of the day that it's added" {
   step = Step.agree(march(20))
   expect forcing("ed", "sam", step, Review { ..agreed(), agreed_on: march(each(4, 6)) }) == rule
   expect forcing("ed", "sam", step, Review { ..agreed(), stage: :received }) == rule
+  expect forcing("ed", "sam", step, Review { ..agreed(), reopened_on: march(6) }) == rule
   expect adding("ed", "rae") == rule
 }
 
@@ -192,12 +193,35 @@ test "a closed paper's reviews don't change" {
 }
 
 test "a paper is reopened with no awaited review confirmed" {
+  expect reopening(:reopen, restarted()) == allowed
   expect ruling("ed", db => reopen(edit db))
     == "a paper is reopened with no awaited review confirmed"
 }
 
+test "only a reopening starts a review again, and it does nothing else" {
+  rule = "a closed paper's reviews don't change"
+  expect reopening(:receive, ticked_off()) == rule
+  expect reopening(:reopen, Review { ..restarted(), due: march(21) }) == rule
+  expect reopening(:reopen, Review { ..restarted(), reopened_on: march(each(4, 6)) }) == rule
+  expect forcing("ed", "rae", :reopen, restarted(), paper: each("moths", "closed"))
+    == "a review starts unconfirmed, as of the day that it's added"
+}
+
+fn restarted() -> Review {
+  Review { due: march(20), agreed_on: march(1), reopened_on: march(5) }
+}
+
 fn reopen(edit db: State) {
   _ = db.manuscripts.update("closed", paper => { paper.is_closed = false })
+}
+
+// The ruling on reopening the closed paper, and saving Rae's review of it in the same change.
+fn reopening(step: Step, forced: Review) -> Text {
+  ruling("ed", db => {
+    reopen(edit db)
+    db.reviews.put(("closed", "rae"), Review { ..forced, revision: 1 })
+    db.history.insert(("closed", "rae", "2"), Private("rae", entry_by("ed", step)))
+  })
 }
 
 test "nobody reviews their own paper" {

@@ -5,7 +5,7 @@ import ../share/periods { furthest_days }
 import ./review { is_live, Review }
 
 // Only the reviewer promises or withdraws. An editor takes the other steps.
-pub type Step = agree(Date) | promise(Date) | withdraw | receive | undo_receive | release
+pub type Step = agree(Date) | promise(Date) | withdraw | receive | undo_receive | release | reopen
 
 // `saved` is none for someone who hasn't been on this manuscript.
 pub fn apply(saved: Review?, step: Step, today: Date) -> Review {
@@ -38,6 +38,7 @@ fn advance(before: Review, step: Step, today: Date) -> Review {
     (:awaited, :withdraw) => Review { ..before, stage: :withdrawn, confirmed_on: none }
     (:awaited, :receive) => Review { ..before, stage: :received }
     (:awaited, :release) => Review { ..before, stage: :released, confirmed_on: none }
+    (:awaited, :reopen) => Review { ..before, reopened_on: today, confirmed_on: none }
     (:received, :undo_receive) => Review { ..before, stage: :awaited }
     (:awaited, :undo_receive) => fail calls.invalid("This review hasn't been ticked off.")
     (:received, _) => fail calls.invalid("This review has already arrived.")
@@ -66,7 +67,7 @@ pub spec fn is_possible(step: Step, saved: Review?, today: Date) -> Bool {
     :agree(due) =>
       saved?.stage is none | some(:withdrawn | :released) and 0 <= days_between(today, due) <= 365
     :promise(due) => saved?.stage == :awaited and 0 <= days_between(today, due) <= 365
-    :withdraw | :receive | :release => saved?.stage == :awaited
+    :withdraw | :receive | :release | :reopen => saved?.stage == :awaited
     :undo_receive => saved?.stage == :received
   }
 }
@@ -84,6 +85,16 @@ pub fn describes(step: Step, was: Review?, now: Review, today: Date) -> Bool {
     (:awaited, :promise(due), :awaited) => now.due == due and now.confirmed_on == today
     (:awaited, :withdraw, :withdrawn) | (:awaited, :release, :released) => now.due == before.due
     (:awaited, :receive, :received) | (:received, :undo_receive, :awaited) => keeps_promise
+    (:awaited, :reopen, :awaited) => is_restart(before, now, today)
     else => false
   }
+}
+
+// Whether an awaited review has started again unconfirmed, as of today, and has kept its date.
+pub fn is_restart(was: Review, now: Review, today: Date) -> Bool {
+  was.stage is :awaited
+    and now.stage is :awaited
+    and now.due == was.due
+    and now.confirmed_on is none
+    and now.reopened_on == today
 }

@@ -37,5 +37,6 @@ fn sentence(happened: Event, today: Date) -> Text {
     :receive => "{by} ticked off {reviewer}'s review"
     :undo_receive => "{by} took back the tick for {reviewer}"
     :release => "{by} released {reviewer}"
+    :reopen => "{by} reopened the manuscript, so {reviewer} has to check in again"
   }
 }

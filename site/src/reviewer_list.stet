@@ -90,6 +90,7 @@ fn describe(reviewer: Reviewer, today: Date) -> Text {
   due = day(reviewer.due, today)
   check_in = match reviewer.confirmed_on {
     some(date) => "checked in {days_away(date, today)}"
+    none if reviewer.reopened_on is not none => "no check-in since the reopening"
     none => "never checked in"
   }
 
@@ -102,6 +103,8 @@ fn describe(reviewer: Reviewer, today: Date) -> Text {
   match reviewer.standing {
     :received => "Their review is in hand"
     :promised => "Promised for {due} · {check_in}"
+    :unconfirmed if reviewer.reopened_on is some(date) =>
+      "Due {due} · reopened {days_away(date, today)}{reminder}"
     :unconfirmed => "Agreed {days_away(reviewer.agreed_on, today)} to deliver by {due}{reminder}"
     :quiet => "Not counted for {due} · {check_in}{reminder}"
     :lapsed => "Was due {due} · {check_in}{reminder}"

@@ -101,6 +101,8 @@ view ReviewCard(own: OwnReview, today: Date) {
 fn advice(own: OwnReview, today: Date) -> Text {
   last_day = today.plus_days(own.days_left) else own.due
   match own.standing {
+    :unconfirmed if own.reopened_on is not none =>
+      "This manuscript was reopened. Your date counts once you confirm it."
     :unconfirmed => "This is the date that the editor recorded. It counts once you confirm it."
     :quiet => "You haven't checked in lately, so this date isn't counted. Is it still good?"
     :lapsed =>
