@@ -4,7 +4,7 @@ A journal's review progress board. An editor records how many reviews each manus
 
     ADMIN_EMAIL=you@example.com ADMIN_PASSWORD=a-long-password stet run --watch
 
-Open http://127.0.0.1:8081 and sign in with those, as the editor in chief. Record a manuscript, and invite its authors and reviewers as you go. `stet run` prints the mail in place of sending it. That and the tests need Node 22.15 or later.
+Open http://127.0.0.1:8081 and sign in with those, as the editor in chief. Record a manuscript, and invite its authors and reviewers as you go. `stet run` prints the mail in place of sending it. That and the tests need Node 22.15 or later, and two tests of layout need Chromium.
 
 Anyone can join, with a code that's mailed to them, unless share/joining.stet says otherwise. Editors can invite authors and reviewers, and disable them unless the editor has an open paper of their own. Editors in chief give roles, and can demote or disable each other. NOTES.md has the rules, and the questions that the brief left open.
 

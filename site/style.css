@@ -39,4 +39,3 @@ article.card details { border: 0; margin-block: -.5rem }
 article.card summary { width: fit-content; gap: .5rem; font-size: .8125rem; color: var(--muted-foreground) }
 article.card p.row { margin: 0 }
 td .meter { padding-block: .45rem .25rem }
-.picker > :not(label, small), .add-reviewer .picker input { width: 100%; max-width: none }

@@ -20,7 +20,18 @@ test "one click invites a stranger whose address was typed as a reviewer or an a
     expect tab.is_visible("No matches")
     expect not tab.bounding_box(invite).overlaps(tab.bounding_box(css(".floating-panel")))
     tab.click(invite)
-    expect tab.is_visible("Their email")
+    tab.type("Their name", "Zed")
+    tab.type("Their email", "zed@example.com")
+    tab.click("Invite")
+    if field == "Reviewer" {
+      tab.click("Add reviewer")
+      expect tab.texts(css(".reviewer strong")) == ["Zed"]
+    } else {
+      tab.type("Title", "Tides")
+      tab.type("Reference", "MS-2")
+      tab.click("Record manuscript")
+      expect tab.is_visible("MS-2 · Zed")
+    }
   })
 }
 
@@ -36,7 +47,8 @@ test "inviting is in sight and takes one tap, whatever the window and whatever a
       _ = invitee(editor, name)
     }
 
-    paper = add_paper(editor, "Moths", 1)
+    authors = ["Annika.Sorensen", "Bo.Lindqvist", "Cyrus.Vandermeer"].map(it => invitee(editor, it))
+    paper = add_paper(editor, "Moths", 1, authors)
     (address, field) = each(
       ("/manuscripts/{paper}", "Reviewer"),
       ("/board/new", "Authors"),

@@ -4,7 +4,7 @@ import widgets/combobox { Option }
 import ../../src/people
 import ../../src/reviewers
 import ./layout { Field }
-import ./picking_people { InviteDialog, options_for }
+import ./picking_people { InviteDialog, options_for, Picker }
 
 const usual_days_to_review = 28
 
@@ -25,16 +25,18 @@ pub view AddReviewerForm(manuscript_id: Text, today: Date) {
   >
     <div class="picker">
       <label for="reviewer">"Reviewer"</label>
-      <combobox.SearchableSelect
-        id="reviewer"
-        name="reviewer_id"
-        key={@invited?.value}
-        placeholder="Search by name or email"
-        required
-        options={@found.map(matches => options_for(matches))}
-        initial={@invited}
-        on.search={@words = value}
-      />
+      <Picker on.invite={@is_inviting = true}>
+        <combobox.SearchableSelect
+          id="reviewer"
+          name="reviewer_id"
+          key={@invited?.value}
+          placeholder="Search by name or email"
+          required
+          options={@found.map(matches => options_for(matches))}
+          initial={@invited}
+          on.search={@words = value}
+        />
+      </Picker>
     </div>
     <Field
       label="Agreed date"
@@ -44,12 +46,7 @@ pub view AddReviewerForm(manuscript_id: Text, today: Date) {
       required
     />
     <button class="primary">"Add reviewer"</button>
-    <small class="muted">
-      "Their date counts once they've confirmed it themselves. "
-      <button type="button" class="link" on.click={@is_inviting = true}>
-        "Invite someone new"
-      </button>
-    </small>
+    <small class="muted">"Their date counts once they've confirmed it themselves."</small>
   </form>
   if @is_inviting {
     <InviteDialog on.invite={@invited = value} on.close={@is_inviting = false}/>

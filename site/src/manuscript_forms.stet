@@ -4,7 +4,7 @@ import router
 import widgets/combobox { Option }
 import ../../src/manuscripts { Details }
 import ./layout { Field, Shell }
-import ./picking_people { InviteDialog, options_for }
+import ./picking_people { InviteDialog, options_for, Picker }
 import ../../src/people
 
 view NewManuscriptScreen() at "/board/new" in Shell {
@@ -77,18 +77,17 @@ view DetailFields(edit details: Draft<Details>, on.invite) {
   </div>
   <div class="picker" form-part={edit @details.author_ids}>
     <label for="authors">"Authors"</label>
-    <combobox.MultiSelect
-      id="authors"
-      placeholder="Search by name or email"
-      chosen={@author_ids.map(id => Option { value: id, label: @authors?.get(id) else "…" })}
-      options={@found.map(people => options_for(people))}
-      on.search={@words = value}
-      on.change={@details.author_ids.set(value.map(option => option.value))}
-    />
-    <small class="muted">
-      "They'll see the outlook, and never who is reviewing. "
-      <button type="button" class="link" on.click={on.invite()}>"Invite someone new"</button>
-    </small>
+    <Picker on.invite={on.invite()}>
+      <combobox.MultiSelect
+        id="authors"
+        placeholder="Search by name or email"
+        chosen={@author_ids.map(id => Option { value: id, label: @authors?.get(id) else "…" })}
+        options={@found.map(people => options_for(people))}
+        on.search={@words = value}
+        on.change={@details.author_ids.set(value.map(option => option.value))}
+      />
+    </Picker>
+    <small class="muted">"They'll see the outlook, and never who is reviewing."</small>
   </div>
 }
 

@@ -14,6 +14,15 @@ pub fn options_for(found: [Person]) -> List<Option> {
   found.map(person => option_for(person.id, person.name, person.email))
 }
 
+// Goes around a field that searches for people. Its list opens below it, or above if there's no
+// room, so only what's beside it is never covered.
+pub view Picker(children: view(), on.invite) {
+  <div class="picker-row">
+    <div class="search">children()</div>
+    <button type="button" class="link" on.click={on.invite()}>"Invite someone new"</button>
+  </div>
+}
+
 // Invites someone who has no account, so that they can be picked at once.
 pub view InviteDialog(on.invite: Option, on.close) {
   action invite(name: account.UserName, email: Text) {
