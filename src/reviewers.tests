@@ -1,11 +1,12 @@
 import tasks
 import test_tabs { css }
-import server/scenarios { TestClient, wait }
+import server/scenarios { TestClient, becomes_true, day, wait }
 import ./account { signed_in }
 import ./check_ins { promise_day }
 import ./main { play }
 import ./manuscripts { add_paper, pick, set_authors }
-import ./people { invited }
+import ./papers
+import ./people { invited, invitee }
 import ./review { march }
 import ./sample { busy_journal }
 
@@ -251,5 +252,43 @@ test "a date that has passed is drawn to the left of today" with test_tabs {
     expect tab.attribute(css(".bar.lapsed"), "style") == "left: 0%; width: 15%;"
     expect tab.attribute(css(".bar.unconfirmed"), "style") == "left: 15%; width: 85%;"
     expect tab.count(css(".line.outlook")) == 0
+  })
+}
+
+// ## Reviewers who can't sign in
+
+test "a disabled reviewer is marked until they're enabled, and their promise still counts"
+    with test_tabs {
+  play(() => {
+    (editor, (ann, ann_id), (rae, rae_id)) = (signed_in("admin"), invited("ann"), invited("rae"))
+    paper = add_paper(editor, "Moths", 1, [ann_id])
+    editor.send(Server.reviewers.add(paper, rae_id, march(25)))
+    promise_day(rae, paper, 25)
+    wait(day)
+    editor.send(Server.people.set_disabled(rae_id, true))
+
+    tab = editor.open_tab("/manuscripts/{paper}")
+    expect tab.texts(css(".reviewer .badge")) == ["Promised", "Disabled"]
+    expect not tab.is_visible("Remind rae") and tab.is_visible("Expected by Mar 25")
+    expect ann.open_tab("/papers").is_visible("Expected by Mar 25")
+
+    editor.send(Server.people.set_disabled(rae_id, false))
+    expect becomes_true(15s, () => tab.texts(css(".reviewer .badge")) == ["Promised"])
+  })
+}
+
+test "a reviewer whose invitation was cancelled is marked, and can be released" with test_tabs {
+  play(() => {
+    editor = signed_in("admin")
+    (paper, rae) = (add_paper(editor, "Moths", 1), invitee(editor, "rae"))
+    editor.send(Server.reviewers.add(paper, rae, march(25)))
+    editor.send(Server.people.withdraw(rae))
+
+    tab = editor.open_tab("/manuscripts/{paper}")
+    expect tab.texts(css(".reviewer .badge")) == ["Not yet confirmed", "Invitation cancelled"]
+    expect not tab.is_visible("Remind rae")
+    tab.click("Release rae")
+    tab.click("Release reviewer")
+    expect tab.texts(css(".reviewer .badge")) == ["Released"]
   })
 }
