@@ -2,11 +2,13 @@ import tasks
 import test_tabs { css }
 import server/scenarios { TestClient, becomes_true, day, wait }
 import ./account { signed_in }
-import ./check_ins { promise_day }
+import ./board
+import ./check_ins { promise_day, seen_by }
 import ./main { play }
 import ./manuscripts { add_paper, pick, set_authors }
 import ./papers
-import ./people { invited, invitee }
+import ./people { id_of, invited, invitee }
+import ./reminders
 import ./review { march }
 import ./sample { busy_journal }
 
@@ -290,5 +292,61 @@ test "a reviewer whose invitation was cancelled is marked, and can be released" 
     tab.click("Release rae")
     tab.click("Release reviewer")
     expect tab.texts(css(".reviewer .badge")) == ["Released"]
+  })
+}
+
+type Account = in_use | invited | disabled | cancelled
+
+test "in every standing, just the awaited who can't sign in are marked, and Remind always works"
+    with test_tabs {
+  play(() => {
+    (editor, account) = (signed_in("admin"), each(Account.all))
+    rae: TestClient? = if account is :in_use | :disabled { invited("rae").0 } else { none }
+    id = if rae is none { invitee(editor, "rae") } else { id_of(editor, "rae") }
+
+    // Someone who never accepted can't have promised or withdrawn.
+    standings = Standing.all.filter(it => rae is not none or it is not (:promised | :withdrawn))
+    ids = standings.map(it => add_paper(editor, it.name, 1))
+    for i, standing in standings {
+      if standing is :unconfirmed { continue }
+      editor.send(Server.reviewers.add(ids[i], id, march(if standing is :lapsed { 2 } else { 25 })))
+    }
+
+    wait(day * 9)
+    for i, standing in standings {
+      match (standing, rae) {
+        (:unconfirmed, _) => editor.send(Server.reviewers.add(ids[i], id, march(25)))
+        (:received, _) => editor.send(Server.reviewers.tick_off(seen_now(editor, ids[i], "rae")))
+        (:released, _) => editor.send(Server.reviewers.release(seen_now(editor, ids[i], "rae")))
+        (:promised, some(client)) => promise_day(client, ids[i], 25)
+        (:withdrawn, some(client)) =>
+          client.send(Server.check_ins.withdraw(seen_by(client, ids[i])))
+        else => {}
+      }
+    }
+
+    board_before = editor.send(Server.board.open())
+    if account is :disabled { editor.send(Server.people.set_disabled(id, true)) }
+    if account is :cancelled { editor.send(Server.people.withdraw(id)) }
+    expect editor.send(Server.board.open()) == board_before
+
+    for i, standing in standings {
+      expect reviewer_named(editor, ids[i], "rae").standing == standing
+      marks: List<Text> = match (standing, account) {
+        (:received | :withdrawn | :released, _) | (_, :in_use | :invited) => []
+        (_, :disabled) => ["Disabled"]
+        (_, :cancelled) => ["Invitation cancelled"]
+      }
+
+      tab = editor.open_tab("/manuscripts/{ids[i]}")
+      is_offered = tab.is_visible("Remind rae")
+      expect is_offered == (editor.post_call(Server.reminders.send(ids[i], id)).status() == 200)
+      expect tab.texts(css(".reviewer .badge"))[1..] == marks
+
+      editor.send(Server.manuscripts.set_closed(ids[i], true))
+      tab.reload()
+      expect tab.count(css(".reviewer .badge")) == 1
+      tab.close()
+    }
   })
 }
