@@ -10,7 +10,6 @@ The brief leaves these open. Each has been decided for now, as it says here.
 - **What if an editor is also an author?** On that paper they're only an author, so another editor has to handle it. They still see the journal's list of people, which doesn't say who reviews what.
 - **What if someone is on a paper when their invitation is cancelled?** An author's can't be cancelled until they're off all their papers, though they can be disabled. A reviewer's always can, since a refusal would hint at who is reviewing, and their review stays as it was. If their address gets a new account, that can't review or be an author of the paper until the old review is released.
 - **May an editor review a paper?** Yes, and they stay its editor. So unlike other reviewers, they see its authors, its other reviewers and their notes, and can add themselves and tick off their own review. The alternative is to make them only a reviewer there, which needs a second editor to handle it.
-- **Does a reviewer count if they can no longer sign in?** Yes, until their time runs out. A new one who is disabled or cancelled keeps the paper unflagged for up to 7 days, and a disabled one's promise counts for up to 14. The paper's screen doesn't mark them, though it refuses to remind them. Dropping a promise at once would let an editor find their own reviewers by disabling each person in turn.
 - **How often may a reviewer check in?** There's no limit, and a history is never shortened. With a script, one reviewer can add 80 MB of notes in 20 seconds, all of which that paper's screen then loads. A daily limit would stop that.
 
 ## Rules that always hold
@@ -52,4 +51,5 @@ Anyone may make an account, and sees nothing until an editor puts them on a manu
 - An editor or an editor in chief who is an author of an open paper gets the same refusal whoever they try to disable, enable or cancel, and People says why those actions are missing. They can still invite people. An editor in chief still gives roles, since somebody has to appoint their paper's editor.
 - Inviting someone again before they've accepted sends a new link, and gives them the name that was typed. They keep their role and their papers.
 - Someone who is disabled, or whose invitation was cancelled, gets no mail about reviews, and can't be reminded or added as a reviewer. Someone who is enabled again gets any reminder that's due at the next midnight.
+- On an open paper's screen, an awaited reviewer who can't sign in is marked "Disabled" or "Invitation cancelled", and has no Remind button. They count until their time runs out, in the counts, the flag and the outlook, since a sudden change would point at them.
 - "Reminded" means that a mail was queued. The app doesn't show whether it arrived.

@@ -26,7 +26,7 @@ Anyone can join, with a code that's mailed to them, unless share/joining.stet sa
 - **Editors who are authors.** Every call to disable or enable someone, or to cancel an invitation, is refused if the caller is an author of an open paper, and no other code does those things. That the refusal is the same whoever they aim at is only tested.
 - **Steps.** The function that changes a review accepts a step exactly when the paper, the review and the date allow it. It then does what that step means, and records the step, the caller and the time. A check-in that succeeds is the caller's live promise, for the date that they gave.
 - **Cancelled invitations.** An author's is never cancelled. While a cancelled account is a paper's awaited or received reviewer, no change adds a later account that's found to have its address as a reviewer or an author. Remembering that address and finding it again are only tested.
-- **Who is reviewing, and their notes.** An author's list is the same whichever people a paper's reviews belong to, whatever they're called and whatever they've written. Every other call about papers, reviews, histories or reminders gives the same reply or refusal whatever is in the reviews that the caller may not know of, or whether there are any. So do disabling, enabling and cancelling an invitation. A person may know of their own reviews, and an editor of those on papers that they didn't write. These proofs list the calls by hand, and don't cover mail or how long a reply takes.
+- **Who is reviewing, and their notes.** An author's list is the same whichever people a paper's reviews belong to, whatever they're called and whatever they've written. Every other call about papers, reviews, histories or reminders gives the same reply or refusal whatever is in the reviews that the caller may not know of, or whether there are any. So do disabling, enabling and cancelling an invitation. A person may know of their own reviews, and an editor of those on papers that they didn't write. For the call that says which of a paper's reviewers can't sign in, this covers finding the reviewers, and not looking up their accounts. These proofs list the calls by hand, and don't cover mail or how long a reply takes.
 
 These are checked on every change as the server runs, and aren't proved for every call:
 - A new entry in a history has the step that was taken, by whom and when.

@@ -46,6 +46,7 @@ pub type Query =
   | closed_board
   | manuscript(id: Text)
   | panel(id: Text)
+  | barred(id: Text)
   | history(id: Text)
   | own_reviews
   | sections
@@ -74,6 +75,10 @@ pub fn queries_hide_reviews(
     :panel(id) => {
       proof walks_agree(a, b, user)
       replies_match(a, b, db => reviewers.panel(user, db, now, id))
+    }
+    :barred(id) => {
+      proof walks_agree(a, b, user)
+      replies_match(a, b, db => reviewers.awaited_ids(user, db, id))
     }
     :history(id) => {
       proof histories_agree(a, b, user, id)

@@ -6,7 +6,7 @@ import ./account
 import ./progress { is_progress, Progress }
 import ./review { Standing }
 import ./reviewer_mail
-import ./state { Handled, State }
+import ./state { database, Handled, State }
 import ./steps { Step }
 
 // A review as someone saw it when they decided about it. If it has changed since, they're told.
@@ -56,6 +56,29 @@ pub fn listed(db: State, handled: Handled, today: Date) -> List<Reviewer> {
   })
 
   reviewers.sorted_by(reviewer => (Int(reviewer.standing), reviewer.due))
+}
+
+// Why someone can't sign in.
+pub type Bar = disabled | cancelled
+
+// The paper's awaited reviewers who can't sign in, by id. They still count until their time runs
+// out, since a sudden change in the outlook would point at them.
+export query barred(user: User, manuscript_id: Text) -> Map<Text, Bar> {
+  var bars = Map<Text, Bar>()
+  for id in awaited_ids(user, database.state(), manuscript_id) {
+    match database.members().get(id) {
+      none => bars[id] = :cancelled  // That's the only way in which an account goes.
+      some(member) => if member.disabled { bars[id] = :disabled }
+    }
+  }
+
+  bars
+}
+
+// A query that reads the accounts can't take the State, so the privacy proof calls this part of it.
+pub fn awaited_ids(user: User, db: State, manuscript_id: Str) -> List<Text> {
+  reviewers = db.reviewers_of(db.handled(user, manuscript_id))
+  reviewers.filter(row => row.1.stage is :awaited).map(row => row.0)
 }
 
 // Records that someone has agreed to review by `due`. That counts once they confirm it.

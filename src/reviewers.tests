@@ -6,7 +6,6 @@ import ./board
 import ./check_ins { promise_day, seen_by }
 import ./main { play }
 import ./manuscripts { add_paper, pick, set_authors }
-import ./papers
 import ./people { id_of, invited, invitee }
 import ./reminders
 import ./review { march }
@@ -95,6 +94,7 @@ test "only an editor who didn't write the paper sees or manages its reviewers" {
       (rae, calls.CallErrorKind.forbidden),
     ] {
       expect outsider.send(Server.reviewers.panel(paper)) fails e and e.kind == kind
+      expect outsider.send(Server.reviewers.barred(paper)) fails e and e.kind == kind
       expect outsider.send(Server.reviewers.add(paper, sam, march(9))) fails e and e.kind == kind
       expect outsider.send(Server.reviewers.tick_off(seen)) fails e and e.kind == kind
       expect outsider.send(Server.reviewers.undo_tick(seen)) fails e and e.kind == kind

@@ -18,6 +18,7 @@ import ./wording
 view ManuscriptScreen(id: Text) at "/manuscripts/{id}" in Shell {
   live record = await Server.manuscripts.one(id)
   live panel = await Server.reviewers.panel(id)
+  live bars = await Server.reviewers.barred(id)
   live events = await Server.history.of_manuscript(id)
 
   <title>{@record.details.title}</title>
@@ -31,7 +32,7 @@ view ManuscriptScreen(id: Text) at "/manuscripts/{id}" in Shell {
     <div class="columns">
       <section class="wide">
         <h2>"Reviewers"</h2>
-        <ReviewerList panel={@panel} is_closed={@record.is_closed}/>
+        <ReviewerList panel={@panel} bars={@bars} is_closed={@record.is_closed}/>
         if not @record.is_closed {
           <AddReviewerForm manuscript_id={id} today={@panel.today}/>
         }

@@ -5,34 +5,47 @@ import icons { Icon }
 import time { Date }
 import widgets/dialog
 import ../../src/reminders
-import ../../src/reviewers { Panel, Reviewer }
+import ../../src/reviewers { Bar, Panel, Reviewer }
 import ./parts { StandingBadge }
 import ./wording { day, days_away }
 
-pub view ReviewerList(panel: Panel, is_closed: Bool) {
+table bar_label(bar: Bar) -> Str {
+  :disabled  => "Disabled"
+  :cancelled => "Invitation cancelled"
+}
+
+pub view ReviewerList(panel: Panel, bars: Map<Text, Bar>, is_closed: Bool) {
   if panel.reviewers.is_empty() { <p class="empty">"Nobody has agreed to review this yet."</p> }
   <ul class="list">
     for reviewer in panel.reviewers key reviewer.version.reviewer_id {
-      <ReviewerRow reviewer={reviewer} today={panel.today} is_closed={is_closed}/>
+      <ReviewerRow
+        reviewer={reviewer}
+        bar={bars.get(reviewer.version.reviewer_id)}
+        today={panel.today}
+        is_closed={is_closed}
+      />
     }
   </ul>
 }
 
-view ReviewerRow(reviewer: Reviewer, today: Date, is_closed: Bool) {
+view ReviewerRow(reviewer: Reviewer, bar: Bar?, today: Date, is_closed: Bool) {
   <li class="reviewer" tabindex="-1">
     <Avatar name={reviewer.name}/>
     <div class="who">
       <p class="row">
         <strong>{reviewer.name}</strong>
         <StandingBadge standing={reviewer.standing} is_closed={is_closed}/>
+        if not is_closed and bar is some(why) { <span class="badge danger">{bar_label(why)}</span> }
       </p>
       if not is_closed { <small>{describe(reviewer, today)}</small> }
     </div>
-    if not is_closed { <Buttons reviewer={reviewer} today={today}/> }
+    if not is_closed {
+      <Buttons reviewer={reviewer} gets_mail={bar is none} today={today}/>
+    }
   </li>
 }
 
-view Buttons(reviewer: Reviewer, today: Date) {
+view Buttons(reviewer: Reviewer, gets_mail: Bool, today: Date) {
   live decision = calls.deciding_on(reviewer.version)
 
   fn release() {
@@ -56,7 +69,9 @@ view Buttons(reviewer: Reviewer, today: Date) {
         "Undo"
       </button>
     } else if wording.is_awaited(reviewer.standing) {
-      if reviewer.standing is not :promised { <RemindButton reviewer={reviewer} today={today}/> }
+      if gets_mail and reviewer.standing is not :promised {
+        <RemindButton reviewer={reviewer} today={today}/>
+      }
       <button class="ghost small" aria-label="Release {reviewer.name}" on.click={await release()}>
         "Release"
       </button>
