@@ -4,6 +4,7 @@ import test_tabs { css }
 import server/scenarios { TestClient, becomes_true, day, kill, start, wait }
 import server/two_worlds
 import ./account { joined, signed_in }
+import ./history
 import ./main { play }
 import ./manuscripts { add_paper, Details }
 import ./people { invited }
@@ -200,5 +201,43 @@ test "a reviewer's papers are in order of date, apart from those that are closed
 test "a date in another year says so" with test_tabs {
   play(() => {
     expect set_up(365).2.open_tab("/reviews").is_visible("Due Feb 28, 2028")
+  })
+}
+
+// ## The daily limit
+
+const try_tomorrow = "You've checked in on this manuscript 10 times today. Try again tomorrow."
+
+fn check_ins_saved(editor: TestClient, paper: Str) -> Int {
+  editor.send(Server.history.of_manuscript(paper)).count(it => it.step is :promise(_))
+}
+
+test "a reviewer's eleventh check-in on a paper waits for midnight UTC" {
+  play(() => {
+    (editor, paper, rae) = set_up(25)
+    for _ in 0..10 { promise_day(rae, paper, 25) }
+    expect promise_day(rae, paper, 26) fails e and e.message == try_tomorrow
+    expect reviewer_named(editor, paper, "rae").due == march(25)
+    expect check_ins_saved(editor, paper) == 10
+
+    tides = add_paper(editor, "Tides", 1)
+    rae_id = reviewer_named(editor, paper, "rae").version.reviewer_id
+    editor.send(Server.reviewers.add(tides, rae_id, march(9)))
+    promise_day(rae, tides, 9)
+
+    wait(14h + 50m)
+    expect promise_day(rae, paper, 26) fails e and e.message == try_tomorrow
+    wait(10m)
+    promise_day(rae, paper, 26)
+    expect reviewer_named(editor, paper, "rae").due == march(26)
+  })
+}
+
+test "a reviewer who has checked in ten times can still withdraw" {
+  play(() => {
+    (editor, paper, rae) = set_up(25)
+    for _ in 0..10 { promise_day(rae, paper, 25) }
+    rae.send(Server.check_ins.withdraw(seen_by(rae, paper)))
+    expect reviewer_named(editor, paper, "rae").standing is :withdrawn
   })
 }
