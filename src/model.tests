@@ -19,12 +19,14 @@ type PaperIndex = Int where 0 <= it <= 1
 type PersonIndex = Int where 0 <= it <= 2
 type Days = Int where 1 <= it <= 16
 type Ahead = Int where -1 <= it <= 20
+type Times = Int where 2 <= it <= 11
 type Needed = Int where 1 <= it <= 3
 
 type Move = add(Ahead) | promise(Ahead) | withdraw | tick_off | undo_tick | release
 
 type Action =
   | review(PaperIndex, PersonIndex, Move)
+  | keep_confirming(PaperIndex, PersonIndex, Times)
   | need(PaperIndex, Needed)
   | set_closed(PaperIndex, Bool)
   | pass(Days)
@@ -40,6 +42,7 @@ data Seat {
   added: Int = 0,
   confirmed: Int? = none,
   changes: Int = -1,
+  check_in_days: List<Int> = [],
 }
 
 data ModelPaper { id: Text, needed: Int, is_closed: Bool = false, seats: List<Seat> }
@@ -53,12 +56,15 @@ fn Seat.after(self, move: Move, today: Int) -> Seat? {
       due: today + ahead,
       added: today,
       changes: next.changes,
+      check_in_days: @check_in_days,
     }
-    :promise(ahead) if ahead >= 0 and @is_awaited => Seat {
-      ..next,
-      due: today + ahead,
-      confirmed: today,
-    }
+    :promise(ahead)
+      if ahead >= 0 and @is_awaited and @check_in_days.count(it => it == today) < 10 => Seat {
+        ..next,
+        check_in_days: @check_in_days + [today],
+        due: today + ahead,
+        confirmed: today,
+      }
     :withdraw | :release if @is_awaited => Seat { ..next, is_awaited: false }
     :tick_off if @is_awaited => Seat { ..next, is_awaited: false, is_in: true }
     :undo_tick if @is_in => Seat { ..next, is_awaited: true, is_in: false }
@@ -112,11 +118,28 @@ fn is_accepted(
   reply.status() == 200
 }
 
-// Generated actions would seldom get as far as a live promise, so every history begins with these.
+// Makes the move on both.
+fn ModelPaper.play(
+  edit self,
+  editor: TestClient,
+  people: [(TestClient, Text)],
+  person: PersonIndex,
+  move: Move,
+  today: Int,
+) {
+  (reviewer, reviewer_id) = people[person]
+  version = Version { manuscript_id: @id, reviewer_id, revision: @seats[person].changes }
+  next = if @is_closed { none } else { @seats[person].after(move, today) }
+  expect is_accepted(editor, reviewer, version, move, today) == (next is not none)
+  if next is some(seat) { @seats[person] = seat }
+}
+
+// Generated actions would seldom get as far as a live promise or the daily limit, so every history
+// begins with these.
 const opening: List<Action> = [
   :review(0, 0, :add(9)), :review(0, 0, :promise(18)), :review(0, 1, :add(9)),
   :review(0, 1, :promise(6)), :review(0, 2, :add(12)), :review(1, 0, :add(3)),
-  :review(1, 0, :promise(3)),
+  :keep_confirming(1, 0, 8), :review(1, 0, :promise(3)),
 ]
 
 test "the server agrees with a plain model of two papers" (actions: Actions) with scenarios {
@@ -133,17 +156,9 @@ test "the server agrees with a plain model of two papers" (actions: Actions) wit
 
     for action in opening + actions {
       match action {
-        :review(at, person, move) => {
-          edit paper = model[at]
-          version = Version {
-            manuscript_id: paper.id,
-            reviewer_id: people[person].1,
-            revision: paper.seats[person].changes,
-          }
-
-          next = if paper.is_closed { none } else { paper.seats[person].after(move, today) }
-          expect is_accepted(editor, people[person].0, version, move, today) == (next is not none)
-          if next is some(seat) { paper.seats[person] = seat }
+        :review(at, person, move) => model[at].play(editor, people, person, move, today)
+        :keep_confirming(at, person, times) => for _ in 0..times {
+          model[at].play(editor, people, person, :promise(9), today)
         }
         :need(at, needed) => {
           was = editor.send(Server.manuscripts.one(model[at].id)).details
