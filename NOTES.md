@@ -10,7 +10,6 @@ The brief leaves these open. Each has been decided for now, as it says here.
 - **What if an editor is also an author?** On that paper they're only an author, so another editor has to handle it. They still see the journal's list of people, which doesn't say who reviews what.
 - **What if someone is on a paper when their invitation is cancelled?** An author's can't be cancelled until they're off all their papers, though they can be disabled. A reviewer's always can, since a refusal would hint at who is reviewing, and their review stays as it was. If their address gets a new account, that can't review or be an author of the paper until the old review is released.
 - **May an editor review a paper?** Yes, and they stay its editor. So unlike other reviewers, they see its authors, its other reviewers and their notes, and can add themselves and tick off their own review. The alternative is to make them only a reviewer there, which needs a second editor to handle it.
-- **How often may a reviewer check in?** There's no limit, and a history is never shortened. With a script, one reviewer can add 80 MB of notes in 20 seconds, all of which that paper's screen then loads. A daily limit would stop that.
 
 ## Rules that always hold
 Anyone may make an account, and sees nothing until an editor puts them on a manuscript. One person can be an author of one paper and a reviewer of another.
@@ -40,6 +39,7 @@ Anyone may make an account, and sees nothing until an editor puts them on a manu
 ## Other rules
 - A promised date counts through that whole day. A date can be from today to 365 days ahead.
 - Moving a date is a check-in too. A reviewer who has gone quiet, or whose date has passed, counts again as soon as they check in.
+- A reviewer may confirm or move their date 10 times in a UTC day on one paper. The next is refused, saves nothing and says to try tomorrow. Refused attempts don't count, and being added again or a reopening doesn't reset the count. Withdrawing is never refused for this reason.
 - A paper needs from 1 to 9 reviews, and may have more reviewers than that. Authors aren't told of any beyond what's needed.
 - No two papers have the same reference, whatever its case. A closed paper can be reopened. Authors of a closed paper see that review has ended, and no outlook.
 - On reopening, every awaited review starts again unconfirmed, as of that day. It keeps its date, has 7 days for a first check-in, and is lapsed if that date has passed. Its history shows the reopening and who did it. Received, withdrawn and released reviews are left alone.

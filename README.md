@@ -15,6 +15,7 @@ Anyone can join, with a code that's mailed to them, unless share/joining.stet sa
 - **The right paper, today.** The board, an editor's panel for a paper and an author's list give the outlook and counts of that paper's own saved reviews, as of the server's day. The board has every open paper that the editor didn't write, and no other, with the flagged ones first. An author's list has all their papers, and no other. The proof stops at the server's reply.
 - **Every change to saved data** keeps these, whichever call or job makes it. They aren't proved of rows that an earlier release saved.
   - Only the reviewer withdraws, or makes or renews a promise, which is as of that day. A new date is from today to a year ahead.
+  - A reviewer confirms or moves their date at most 10 times in a day on one paper. Each adds one to that day's count, and nothing else changes it.
   - A review starts unconfirmed, as of the day that it's added.
   - Only an editor who didn't write a paper changes it, or adds, ticks off or releases its reviewers.
   - No author is an awaited or received reviewer of their own paper.
@@ -24,7 +25,7 @@ Anyone can join, with a code that's mailed to them, unless share/joining.stet sa
   - No reminder is recorded for someone who is disabled, or whose invitation was cancelled.
 - **Roles.** Someone who has only joined isn't an editor. Only the call for giving a role changes one, so an invitation doesn't. That this call takes an editor in chief is only tested.
 - **Editors who are authors.** Every call to disable or enable someone, or to cancel an invitation, is refused if the caller is an author of an open paper, and no other code does those things. That the refusal is the same whoever they aim at is only tested.
-- **Steps.** The function that changes a review accepts a step exactly when the paper, the review and the date allow it. It then does what that step means, and records the step, the caller and the time. A check-in that succeeds is the caller's live promise, for the date that they gave.
+- **Steps.** The function that changes a review accepts a step exactly when the paper, the review, the date and the day's count of check-ins allow it. That count never stops a withdrawal. It then does what that step means, and records the step, the caller and the time. A check-in that succeeds is the caller's live promise, for the date that they gave.
 - **Cancelled invitations.** An author's is never cancelled. While a cancelled account is a paper's awaited or received reviewer, no change adds a later account that's found to have its address as a reviewer or an author. Remembering that address and finding it again are only tested.
 - **Who is reviewing, and their notes.** An author's list is the same whichever people a paper's reviews belong to, whatever they're called and whatever they've written. Every other call about papers, reviews, histories or reminders gives the same reply or refusal whatever is in the reviews that the caller may not know of, or whether there are any. So do disabling, enabling and cancelling an invitation. A person may know of their own reviews, and an editor of those on papers that they didn't write. For the call that says which of a paper's reviewers can't sign in, this covers finding the reviewers, and not looking up their accounts. These proofs list the calls by hand, and don't cover mail or how long a reply takes.
 

@@ -241,3 +241,70 @@ test "a reviewer who has checked in ten times can still withdraw" {
     expect reviewer_named(editor, paper, "rae").standing is :withdrawn
   })
 }
+
+test "refusals don't count toward the limit, and nothing resets it before midnight" {
+  play(() => {
+    (editor, paper, rae) = set_up(25)
+    rae_id = reviewer_named(editor, paper, "rae").version.reviewer_id
+    for i in 0..10 {
+      expect promise_day(rae, paper, 0) fails e and e.message.contains("has passed")
+      promise_day(rae, paper, 10 + i)
+    }
+
+    match each("withdrawn", "released", "reopened", "unticked", "restarted") {
+      "withdrawn" => {
+        rae.send(Server.check_ins.withdraw(seen_by(rae, paper)))
+        editor.send(Server.reviewers.add(paper, rae_id, march(25)))
+      }
+      "released" => {
+        editor.send(Server.reviewers.release(seen_now(editor, paper, "rae")))
+        editor.send(Server.reviewers.add(paper, rae_id, march(25)))
+      }
+      "reopened" => for is_closed in [true, false] {
+        editor.send(Server.manuscripts.set_closed(paper, is_closed))
+      }
+      "unticked" => {
+        editor.send(Server.reviewers.tick_off(seen_now(editor, paper, "rae")))
+        editor.send(Server.reviewers.undo_tick(seen_now(editor, paper, "rae")))
+      }
+      else => {
+        kill()
+        start([])
+      }
+    }
+
+    expect promise_day(rae, paper, 25) fails e and e.message == try_tomorrow
+  })
+}
+
+test "of three check-ins that race to be the tenth, one is saved" {
+  play(() => {
+    (editor, paper, rae) = set_up(25)
+    for _ in 0..9 { promise_day(rae, paper, 25) }
+
+    // Each guesses the revision that the one before it would leave.
+    revision = seen_by(rae, paper).value.revision
+    racing = [0, 1, 2].map(i => {
+      seen = Seen.of(OwnVersion { manuscript_id: paper, revision: revision + i })
+      rae.new_call(Server.check_ins.promise(seen, march(26)))
+    })
+
+    simulate(only: [], () => {
+      expect tasks.map_index(3, i => racing[i].send().status()).count(it => it == 200) == 1
+      expect check_ins_saved(editor, paper) == 10
+    })
+  })
+}
+
+test "a reviewer who is over the limit is told so, and keeps their note" with test_tabs {
+  play(() => {
+    (_, paper, rae) = set_up(25)
+    for _ in 0..10 { promise_day(rae, paper, 25) }
+    tab = rae.open_tab("/reviews")
+    tab.click("Move it, or add a note")
+    tab.type("Note to the editors (optional)", "Marking exams")
+    tab.click("Promise this date")
+    expect tab.is_visible(try_tomorrow)
+    expect tab.value("Note to the editors (optional)") == "Marking exams"
+  })
+}

@@ -28,6 +28,8 @@ pub fn promising_hides(
 ) -> ProofOnly<Bool> fails nothing {
   claim result
 
+  spec key: ReviewKey = (seen.value.manuscript_id, both.user.id)
+  prove identical(both.a.reviews.row(key), both.b.reviews.row(key))
   both.agree_on((user, db, tx) => check_ins.promise(user, edit db, edit tx, seen, due, note: note))
 }
 

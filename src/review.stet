@@ -6,13 +6,17 @@ import ../share/periods { first_check_in_days, fresh_days }
 // A reviewer withdraws by their own choice, and is released by an editor's.
 pub type Stage = awaited | received | withdrawn | released
 
+// How often a reviewer confirmed or moved their date, on the last day that they did either.
+pub data Tally { on: Date, count: Size }
+
 pub data Review {
   due: Date,
   agreed_on: Date,
   reopened_on: Date? = none,   // The last day on which it started again, as its paper was reopened.
   confirmed_on: Date? = none,  // The last day on which the reviewer stood by `due`.
   stage: Stage = :awaited,
-  revision: Int = 0,  // This goes up with each step, so that a screen that's behind is noticed.
+  revision: Int = 0,     // This goes up with each step, so that a screen that's behind is noticed.
+  tally: Tally? = none,  // Only a check-in changes this, so starting again doesn't reset it.
 }
   // Otherwise asking someone again would bring back a promise that they'd given up.
   where stage is :awaited | :received or confirmed_on is none
@@ -37,6 +41,10 @@ pub fn Review.standing(self, today: Date) -> Standing {
 
 // The day from which the reviewer's first check-in is awaited.
 pub fn Review.started_on(self) -> Date { @reopened_on else @agreed_on }
+
+pub fn Review.check_ins_today(self, today: Date) -> Size {
+  if @tally is some(tally) and tally.on == today { tally.count } else { 0 }
+}
 
 // The days until the reviewer has to check in. It's 0 on the last day, and negative after that.
 pub fn Review.days_left(self, today: Date) -> Int {

@@ -115,6 +115,22 @@ pub State is saved_state.Stored {
       tx.keeps_rule("a paper is reopened with no awaited review confirmed", no_promise_returns)
     proved require kept_no_promise_returns
 
+    within_daily_limit = reviews.all_changes(before.reviews, (_, was, now) => {
+      saved = now else return true
+      if was is some(earlier)
+          and earlier.stage is :awaited
+          and saved.stage is :awaited
+          and saved.confirmed_on is not none {
+        return earlier.check_ins_today(today) + 1 == saved.check_ins_today(today) <= 10
+      }
+
+      saved.tally == was?.tally
+    })
+
+    kept_within_daily_limit =
+      tx.keeps_rule("a reviewer checks in on a paper at most 10 times a day", within_daily_limit)
+    proved require kept_within_daily_limit
+
     none_deleted = manuscripts.all_changes(before.manuscripts, (_, _, now) => now is not none)
       and reviews.all_changes(before.reviews, (_, _, now) => now is not none)
     kept_none_deleted = tx.keeps_rule("no paper or review is deleted", none_deleted)

@@ -1,7 +1,7 @@
 // These tests break each rule in rules.stet on purpose. The mutations never do, so nothing else
 // would notice if a rule were weakened or removed. Each names the rule that has to refuse, since
 // another might refuse the same change.
-import ./review { march, promise, Stage }
+import ./review { march, promise, Stage, Tally }
 
 fn paper_by(author_ids: [Text]) -> Manuscript {
   Manuscript { reference: "MS-1", title: "Moths", reviews_needed: 2, author_ids }
@@ -29,8 +29,11 @@ const allowed = "allowed"
 
 // Gives the name of the first rule that a change breaks, or `allowed`.
 fn ruling(user_id: Str, make_edit: fn(edit State)) -> Text {
+  ruling_from(sample_state(), user_id, make_edit)
+}
+
+fn ruling_from(before: State, user_id: Str, make_edit: fn(edit State)) -> Text {
   role = if user_id is "ed" | "eve" { Role.editor } else { Role.member }
-  before = sample_state()
   var after = copy before, tx = saved_state.fake_tx(user_id, march(5).start_of_day(), role.rank())
   make_edit(edit after)
   saved_state.run_rules(before, after, edit tx)
@@ -62,7 +65,11 @@ fn adding(user_id: Str, reviewer_id: Str, due: Int = 20, paper: Str = "moths") -
 }
 
 fn promising(user_id: Str, due: Int, confirmed_on: Int) -> Text {
-  forcing(user_id, "rae", :promise(march(due)), promise(due, confirmed_on))
+  forcing(user_id, "rae", :promise(march(due)), counted(promise(due, confirmed_on), 1))
+}
+
+fn counted(saved: Review, count: Size) -> Review {
+  Review { ..saved, tally: Tally { on: march(5), count } }
 }
 
 fn entry_by(by_id: Str, step: Step) -> Entry { Entry { at: march(5).start_of_day(), by_id, step } }
@@ -121,6 +128,28 @@ test "a new date is from today to a year ahead" {
   expect adding("ed", "sam", due: each(5, 370)) == allowed
   expect adding("ed", "sam", due: each(4, 371)) == rule
   expect promising("rae", 371, confirmed_on: 5) == rule
+}
+
+test "a reviewer checks in on a paper at most 10 times a day" {
+  rule = "a reviewer checks in on a paper at most 10 times a day"
+  (confirmed, confirming) = (promise(20, confirmed_on: 5), Step.promise(march(20)))
+  for (count, user_id, step, forced, expected) in [
+    (9, "rae", confirming, counted(confirmed, 10), allowed),
+    (9, "rae", confirming, counted(confirmed, 9), rule),
+    (10, "rae", confirming, counted(confirmed, 11), rule),
+    (10, "rae", confirming, counted(confirmed, 1), rule),
+    (10, "rae", Step.withdraw, counted(ended(:withdrawn), 10), allowed),
+    (10, "ed", Step.release, ended(:released), rule),
+  ] {
+    var before = sample_state()
+    before.reviews.put(("moths", "rae"), counted(confirmed, count))
+    changing = ruling_from(before, user_id, db => {
+      db.reviews.put(("moths", "rae"), Review { ..forced, revision: 1 })
+      db.history.insert(("moths", "rae", "2"), Private("rae", entry_by(user_id, step)))
+    })
+
+    expect changing == expected
+  }
 }
 
 test "no paper or review is deleted" {
@@ -267,7 +296,7 @@ test "an entry belongs to its reviewer, and has the right person and time" {
 test "an entry has the step that was taken, and a tick leaves the promise alone" {
   expect forcing("ed", "rae", :withdraw, ended(:released)) == history_is_true
   expect forcing("ed", "sam", :agree(march(21)), agreed()) == history_is_true
-  expect forcing("rae", "rae", :promise(march(21)), promise(22, 5)) == history_is_true
+  expect forcing("rae", "rae", :promise(march(21)), counted(promise(22, 5), 1)) == history_is_true
   expect forcing("ed", "rae", :receive, ended(:received)) == history_is_true
   expect forcing("ed", "rae", :promise(march(20)), ended(:awaited)) == history_is_true
 }

@@ -2,7 +2,10 @@
 import calls
 import time { Date, days_between }
 import ../share/periods { furthest_days }
-import ./review { is_live, Review }
+import ./review { is_live, Review, Tally }
+
+// A history is never shortened, and a paper's screen loads all of it.
+const max_check_ins_a_day = 10
 
 // Only the reviewer promises or withdraws. An editor takes the other steps.
 pub type Step = agree(Date) | promise(Date) | withdraw | receive | undo_receive | release | reopen
@@ -12,8 +15,9 @@ pub fn apply(saved: Review?, step: Step, today: Date) -> Review {
   claim succeeds == is_possible(step, saved, today)
   claim if succeeds { describes(step, saved, result, today) }
 
-  // A reviewer whose review is awaited can always check in, however long they've been quiet.
-  claim if step is :promise(due) and saved?.stage == :awaited {
+  // A reviewer whose review is awaited can always check in on a new day, however long they've been
+  // quiet, and however often they did before.
+  claim if step is :promise(due) and saved?.stage == :awaited and saved?.tally?.on != today {
     succeeds == (due >= today and days_between(today, due) <= 365)
   }
 
@@ -29,11 +33,18 @@ pub fn apply(saved: Review?, step: Step, today: Date) -> Review {
 
 fn advance(before: Review, step: Step, today: Date) -> Review {
   match (before.stage, step) {
-    (:withdrawn | :released, :agree(due)) => agree(due, today)
+    (:withdrawn | :released, :agree(due)) => Review { ..agree(due, today), tally: before.tally }
     (_, :agree(_)) => fail calls.invalid("They're already a reviewer here.", field: "reviewer_id")
     (:awaited, :promise(due)) => {
+      count = before.check_ins_today(today)
+      if count >= max_check_ins_a_day {
+        fail calls.invalid(
+          "You've checked in on this manuscript {max_check_ins_a_day} times today. Try again tomorrow."
+        )
+      }
+
       check_date(due, today)
-      Review { ..before, due, confirmed_on: today }
+      Review { ..before, due, confirmed_on: today, tally: Tally { on: today, count: count + 1 } }
     }
     (:awaited, :withdraw) => Review { ..before, stage: :withdrawn, confirmed_on: none }
     (:awaited, :receive) => Review { ..before, stage: :received }
@@ -66,7 +77,10 @@ pub spec fn is_possible(step: Step, saved: Review?, today: Date) -> Bool {
   match step {
     :agree(due) =>
       saved?.stage is none | some(:withdrawn | :released) and 0 <= days_between(today, due) <= 365
-    :promise(due) => saved?.stage == :awaited and 0 <= days_between(today, due) <= 365
+    :promise(due) => saved is some(before)
+      and before.stage is :awaited
+      and before.check_ins_today(today) < 10
+      and 0 <= days_between(today, due) <= 365
     :withdraw | :receive | :release | :reopen => saved?.stage == :awaited
     :undo_receive => saved?.stage == :received
   }
