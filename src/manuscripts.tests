@@ -3,7 +3,7 @@ import server/scenarios { TestClient, anonymous, kill, start }
 import ./account { joined, signed_in }
 import ./board
 import ./main { play }
-import ./people { invite_by_form, invited }
+import ./people { invite_by_form, invited, invitee }
 
 with scenarios
 
@@ -121,6 +121,27 @@ test "one editor's edit doesn't overwrite another's unasked" with test_tabs {
     second.click("Save")
     expect second.has_text(css("body"), "This changed to “Night moths” while you were editing")
     expect first.texts(css("h1")) == ["Night moths"]
+  })
+}
+
+test "an editor is shown the authors that another saved, and nothing is saved until they choose"
+    with test_tabs {
+  play(() => {
+    (chief, (eve, _)) = (signed_in("admin"), invited("eve", :editor))
+    (ann, _) = (invitee(chief, "ann"), invitee(chief, "bo"))
+    paper = add_paper(chief, "Moths", 1)
+    tab = eve.open_tab("/manuscripts/{paper}/edit")
+    pick(tab, "Authors", "bo")
+    set_authors(chief, chief, paper, [ann])
+    for _ in 0..2 {
+      tab.click("Save")
+      expect tab.is_visible("Keep mine") and tab.is_visible("Their list: ann")
+      expect chief.send(Server.manuscripts.one(paper)).authors == ["ann"]
+    }
+
+    tab.click("Keep mine")
+    tab.click("Save")
+    expect tab.is_visible("MS-Moths · bo")
   })
 }
 
