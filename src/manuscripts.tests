@@ -1,5 +1,5 @@
 import test_tabs { BrowserTab, css }
-import server/scenarios { TestClient, anonymous, kill, start }
+import server/scenarios { TestClient, anonymous, kill, start, wait }
 import ./account { joined, signed_in }
 import ./board
 import ./main { play }
@@ -142,6 +142,53 @@ test "an editor is shown the authors that another saved, and nothing is saved un
     tab.click("Keep mine")
     tab.click("Save")
     expect tab.is_visible("MS-Moths · bo")
+  })
+}
+
+// Whether Ann, Bo and Cy are listed.
+type Listed = (Bool, Bool, Bool)
+type Saves = List<Listed> where 1 <= it.size <= 2
+
+fn names_in(listed: Listed) -> List<Text> {
+  [("ann", listed.0), ("bo", listed.1), ("cy", listed.2)].filter(it => it.1).map(it => Text(it.0))
+}
+
+test "whenever an editor is asked whose authors to keep, they see the list that they'd get" (
+  began: Listed,
+  saves: Saves,
+  has_heard: Bool,
+) with test_tabs {
+  set_time_limit(2m)
+  play(() => {
+    editor = signed_in("admin")
+    ids = Map.of(["ann", "bo", "cy", "dee"], name => (Text(name), invitee(editor, name)))
+    paper = add_paper(editor, "Moths", 1, names_in(began).map(name => ids[name]))
+    tab = editor.open_tab("/manuscripts/{paper}/edit")
+    pick(tab, "Authors", "dee")
+    for saved in saves {
+      set_authors(editor, editor, paper, names_in(saved).map(name => ids[name]))
+      if has_heard { wait(10s) }
+    }
+
+    latest = saves.last() else panic("there's at least one")
+    expect tab.texts(css(".their-authors")).is_empty()
+    tab.click("Save")
+    expect tab.is_visible("Use theirs") == (latest != began)
+    if latest == began { return }
+
+    told: Text = match names_in(latest) {
+      [] => "Their list is empty."
+      [only] => "Their list: {only}"
+      [first, second] => "Their list: {first} and {second}"
+      else => "Their list: ann, bo, and cy"
+    }
+
+    expect tab.texts(css(".their-authors")) == [told]
+    tab.click("Use theirs")
+    expect tab.texts(css(".their-authors")).is_empty()
+    tab.click("Save")
+    expect tab.texts(css("h1")) == ["Moths"]
+    expect editor.send(Server.manuscripts.one(paper)).authors == names_in(latest)
   })
 }
 
