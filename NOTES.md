@@ -47,6 +47,7 @@ Anyone may make an account, and sees nothing until an editor puts them on a manu
 - A reviewer who has withdrawn or been released can be listed as an author, and is then only that. Someone who's taken off the list of authors is no longer treated as one.
 - A reviewer is mailed when they're added or released, and when a paper that they still owe a review is closed or reopened. After a reopening, that mail and their reminders say so and ask for a check-in, until they've made one. They're reminded 2 days before their last day to check in, and once more if they miss it. That goes on even if the paper has enough reviews, until they're released or it's closed.
 - An editor can remind a reviewer who is awaited but not counted, if they haven't had a reminder that day.
+- If another editor saves a paper's authors while someone is changing them, the later one is shown the names on that list, or that it's empty. Nothing is saved until they choose which to keep.
 - A search for a person shows up to 8 matches. Their whole address always finds them, unless they're disabled.
 - An editor or an editor in chief who is an author of an open paper gets the same refusal whoever they try to disable, enable or cancel, and People says why those actions are missing. They can still invite people. An editor in chief still gives roles, since somebody has to appoint their paper's editor.
 - Inviting someone again before they've accepted sends a new link, and gives them the name that was typed. They keep their role and their papers.

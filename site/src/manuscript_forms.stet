@@ -1,5 +1,6 @@
 // The screens on which an editor records a manuscript, and edits one.
 import editing { Draft }
+import locale
 import router
 import widgets/combobox { Option }
 import ../../src/manuscripts { Details }
@@ -52,7 +53,11 @@ view EditManuscriptScreen(id: Text) at "/manuscripts/{id}/edit" in Shell {
         router.push("/manuscripts/{id}")
       }
     >
-      <DetailFields details={edit @draft} on.invite={@is_inviting = true}/>
+      <DetailFields
+        details={edit @draft}
+        saved_authors={@record.authors}
+        on.invite={@is_inviting = true}
+      />
       <footer>
         <button class="primary">"Save"</button>
         <button type="button" on.click={router.push("/manuscripts/{id}")}>"Cancel"</button>
@@ -64,7 +69,7 @@ view EditManuscriptScreen(id: Text) at "/manuscripts/{id}/edit" in Shell {
   </main>
 }
 
-view DetailFields(edit details: Draft<Details>, on.invite) {
+view DetailFields(edit details: Draft<Details>, saved_authors: List<Text>? = none, on.invite) {
   var words = ""
   live found = Server.people.search(@words)
   live author_ids = @details.author_ids.value() else []
@@ -88,6 +93,11 @@ view DetailFields(edit details: Draft<Details>, on.invite) {
       />
     </Picker>
     <small class="muted">"They'll see the outlook, and never who is reviewing."</small>
+    if saved_authors is some(names) {
+      <p class="their-authors">
+        if names.is_empty() { "Their list is empty." } else { "Their list: {locale.list(names)}" }
+      </p>
+    }
   </div>
 }
 
