@@ -1,15 +1,7 @@
 # Notes
 
 ## Open questions
-The brief leaves these open. Each has been decided for now, as it says here.
-
-- **How recent is "recently"?** A check-in counts through the 14th day after it was made. The number is in share/periods.stet.
-- **Does the date that an editor records count as a promise?** No. It counts once the reviewer has confirmed it, and an editor can't do that for them.
-- **Does a paper need another reviewer the moment after one is added?** No. A new reviewer has 7 days for their first check-in before the board asks for someone else. Authors get no date from them meanwhile.
-- **Whose midnight ends a day?** UTC's, so that everyone sees the same outlook.
-- **What if an editor is also an author?** On that paper they're only an author, so another editor has to handle it. They still see the journal's list of people, which doesn't say who reviews what.
-- **What if someone is on a paper when their invitation is cancelled?** An author's can't be cancelled until they're off all their papers, though they can be disabled. A reviewer's always can, since a refusal would hint at who is reviewing, and their review stays as it was. If their address gets a new account, that can't review or be an author of the paper until the old review is released.
-- **May an editor review a paper?** Yes, and they stay its editor. So unlike other reviewers, they see its authors, its other reviewers and their notes, and can add themselves and tick off their own review. The alternative is to make them only a reviewer there, which needs a second editor to handle it.
+None. The owner has settled the eleven that are listed at the end.
 
 ## Rules that always hold
 Anyone may make an account, and sees nothing until an editor puts them on a manuscript. One person can be an author of one paper and a reviewer of another.
@@ -39,18 +31,27 @@ Anyone may make an account, and sees nothing until an editor puts them on a manu
 ## Other rules
 - A promised date counts through that whole day. A date can be from today to 365 days ahead.
 - Moving a date is a check-in too. A reviewer who has gone quiet, or whose date has passed, counts again as soon as they check in.
-- A reviewer may confirm or move their date 10 times in a UTC day on one paper. The next is refused, saves nothing and says to try tomorrow. Refused attempts don't count, and being added again or a reopening doesn't reset the count. Withdrawing is never refused for this reason.
 - A paper needs from 1 to 9 reviews, and may have more reviewers than that. Authors aren't told of any beyond what's needed.
 - No two papers have the same reference, whatever its case. A closed paper can be reopened. Authors of a closed paper see that review has ended, and no outlook.
-- On reopening, every awaited review starts again unconfirmed, as of that day. It keeps its date, has 7 days for a first check-in, and is lapsed if that date has passed. Its history shows the reopening and who did it. Received, withdrawn and released reviews are left alone.
-- A tick can be taken back, and the promise then stands as it did. A review can't be ticked off once its reviewer has withdrawn or been released. They can be added again, and start unconfirmed.
+- A tick can be taken back, and the promise then stands as it did, even if the paper was closed and reopened while it was ticked off. A review can't be ticked off once its reviewer has withdrawn or been released. They can be added again, and start unconfirmed.
 - A reviewer who has withdrawn or been released can be listed as an author, and is then only that. Someone who's taken off the list of authors is no longer treated as one.
 - A reviewer is mailed when they're added or released, and when a paper that they still owe a review is closed or reopened. After a reopening, that mail and their reminders say so and ask for a check-in, until they've made one. They're reminded 2 days before their last day to check in, and once more if they miss it. That goes on even if the paper has enough reviews, until they're released or it's closed.
 - An editor can remind a reviewer who is awaited but not counted, if they haven't had a reminder that day.
 - If another editor saves a paper's authors while someone is changing them, the later one is shown the names on that list, or that it's empty. Nothing is saved until they choose which to keep.
 - A search for a person shows up to 8 matches. Their whole address always finds them, unless they're disabled.
-- An editor or an editor in chief who is an author of an open paper gets the same refusal whoever they try to disable, enable or cancel, and People says why those actions are missing. They can still invite people. An editor in chief still gives roles, since somebody has to appoint their paper's editor.
 - Inviting someone again before they've accepted sends a new link, and gives them the name that was typed. They keep their role and their papers.
 - Someone who is disabled, or whose invitation was cancelled, gets no mail about reviews, and can't be reminded or added as a reviewer. Someone who is enabled again gets any reminder that's due at the next midnight.
-- On an open paper's screen, an awaited reviewer who can't sign in is marked "Disabled" or "Invitation cancelled", and has no Remind button. They count until their time runs out, in the counts, the flag and the outlook, since a sudden change would point at them.
 - "Reminded" means that a mail was queued. The app doesn't show whether it arrived.
+
+### Settled questions
+- **How recent is "recently"?** A check-in counts through the 14th day after it was made. The number is in share/periods.stet.
+- **Does the date that an editor records count as a promise?** No. It counts once the reviewer has confirmed it, and an editor can't do that for them.
+- **Does a paper need another reviewer the moment after one is added?** No. A new reviewer has 7 days for their first check-in before the board asks for someone else. Authors get no date from them meanwhile.
+- **Whose midnight ends a day?** UTC's, so that everyone sees the same outlook.
+- **What if an editor is also an author?** On that paper they're only an author, so another editor has to handle it. They still see the journal's list of people, which doesn't say who reviews what.
+- **What if someone is on a paper when their invitation is cancelled?** An author's can't be cancelled until they're off all their papers, though they can be disabled. Being a reviewer never stops it, since a refusal would hint at who is reviewing, and their review stays as it was. If their address gets a new account, that can't review or be an author of the paper until the old review is released.
+- **May an editor review a paper?** Yes, and they stay its editor. So unlike other reviewers, they see its authors, its other reviewers and their notes, and can add themselves and tick off their own review.
+- **May an editor who is an author manage accounts?** Only in part, while their paper is open. Even an editor in chief then gets the same refusal whoever they try to disable, enable or cancel, and People says why those actions are missing. They can still invite people. An editor in chief still gives roles, since somebody has to appoint their paper's editor.
+- **Does a reviewer count if they can no longer sign in?** Yes, until their time runs out, since a sudden change in the counts, the flag or the outlook would point at them. On an open paper's screen, an awaited reviewer who can't sign in is marked "Disabled" or "Invitation cancelled", and has no Remind button.
+- **Does a promise outlast closing and reopening?** No. On reopening, every awaited review starts again unconfirmed, as of that day. It keeps its date, has 7 days for a first check-in, and is lapsed if that date has passed. Its history shows the reopening and who did it. Received, withdrawn and released reviews are left alone.
+- **How often may a reviewer check in?** They may confirm or move their date 10 times in a UTC day on one paper. The next is refused, saves nothing and says to try tomorrow. Refused attempts don't count, and being added again or a reopening doesn't reset the count. Withdrawing is never refused for this reason.

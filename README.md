@@ -6,7 +6,7 @@ A journal's review progress board. An editor records how many reviews each manus
 
 Open http://127.0.0.1:8081 and sign in with those, as the editor in chief. Record a manuscript, and invite its authors and reviewers as you go. `stet run` prints the mail in place of sending it. That and the tests need Node 22.15 or later, and two tests of layout need Chromium.
 
-Anyone can join, with a code that's mailed to them, unless share/joining.stet says otherwise. Editors can invite authors and reviewers, and disable them unless the editor has an open paper of their own. Editors in chief give roles, and can demote or disable each other. NOTES.md has the rules, and the questions that the brief left open.
+Anyone can join, with a code that's mailed to them, unless share/joining.stet says otherwise. Editors can invite authors and reviewers, and disable them unless the editor has an open paper of their own. Editors in chief give roles, and can demote or disable each other. NOTES.md has the rules, and the owner's answers to what the brief left open.
 
 ## What's proved and what's tested
 `stet prove` shows these for every input. It takes Stet's store and accounts on trust, and says nothing of a call that panics.
@@ -20,7 +20,7 @@ Anyone can join, with a code that's mailed to them, unless share/joining.stet sa
   - Only an editor who didn't write a paper changes it, or adds, ticks off or releases its reviewers.
   - No author is an awaited or received reviewer of their own paper.
   - A closed paper's reviews don't change, and no paper or review is deleted.
-  - A paper is reopened with no awaited review confirmed. That change can only start awaited reviews again, as of that day and with the dates that they had, and no other change starts one again.
+  - A paper is reopened with no awaited review confirmed. That change can only start awaited reviews again, as of that day and with the dates that they had. No other change gives an awaited review a new 7 days.
   - Each change to a review adds to its history. Nothing else does, and it's never rewritten.
   - No reminder is recorded for someone who is disabled, or whose invitation was cancelled.
 - **Roles.** Someone who has only joined isn't an editor. Only the call for giving a role changes one, so an invitation doesn't. That this call takes an editor in chief is only tested.
@@ -36,7 +36,8 @@ These are checked on every change as the server runs, and aren't proved for ever
 
 The rest is only tested, by `stet test`, mostly in scenes that run the real page against the real server:
 - That each screen shows the figures that it's sent, and draws them right.
-- What's in the board's reasons, the list of a paper's reviewers and a reviewer's own list.
+- What's in the board's reasons, the list of a paper's reviewers with its marks for those who can't sign in, and a reviewer's own list.
+- That nothing covers "Invite someone new", and that an editor who is asked whose authors to keep is shown the other list.
 - That each button takes the step that it names, and that a valid request gets through. One test plays generated histories on the server and on a plain model.
 - That the calls about people and accounts don't tell an author who is reviewing or what a note says, and that no call tells a reviewer who wrote a paper, unless they're an editor. Those tests play a scene twice with a different secret and compare the replies to every call, including any that's added later.
 - Reminders and other mail, accounts, searching for people, old screens, races, lost replies and restarts.
