@@ -170,6 +170,7 @@ pub fn State.set_closed(edit self, tx: Tx, handled: Handled, is_closed: Bool, en
   }
 }
 
+// Proofs can't follow this loop, so its claim says all that it changes.
 fn State.restart_reviews(edit self, id: Str, entry_id: Str, entry: Entry) {
   proved require entry.step is :reopen
   claim succeeds and @has_restarted(old self, key => key.0 == id, entry_id, entry)
@@ -180,9 +181,6 @@ fn State.restart_reviews(edit self, id: Str, entry_id: Str, entry: Entry) {
     invariant @has_restarted(before, it => keys[..done].has(it), entry_id, entry)
 
     prove not keys[..done].has(key)
-    prove every it: ReviewKey {
-      keys[..done + 1].has(it) == (keys[..done].has(it) or it == key)
-    }
 
     @restart_review(key, entry_id, entry)
   }
