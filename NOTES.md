@@ -1,7 +1,9 @@
 # Notes
 
 ## Open questions
-None. The owner has settled the eleven that are listed at the end.
+The owner has settled the eleven that are listed at the end. These two came with links:
+- **What does someone who is signed in see at another person's link that doesn't work?** For now, the page that every such link gives. They're only told to sign out if the link works, which they could find out by signing out anyway.
+- **Does a request for links that sends nothing use up the address's day?** For now, no. So someone who asks while they're disabled, and is enabled that day, can ask again.
 
 ## Rules that always hold
 Anyone may make an account, and sees nothing until an editor puts them on a manuscript. One person can be an author of one paper and a reviewer of another.
@@ -10,6 +12,7 @@ Anyone may make an account, and sees nothing until an editor puts them on a manu
 |-|-|-|
 | An author | Their own papers: how many reviews are needed, in hand and promised, and the outlook | Nothing |
 | A reviewer | The titles that they review, and their own dates and notes. No authors, and no other reviewers | Confirms a date, moves it or withdraws, with a note if they like |
+| Whoever holds a reviewer's link, unless they're signed in as someone else | That one review's date and standing, and its paper's title and reference | Checks in on it as the reviewer |
 | An editor | Every paper that they didn't write, with its reviewers and their notes | Records papers and reviewers, ticks off reviews, reminds or releases a reviewer, closes a paper and invites people |
 | An editor in chief | The same as an editor | The same, and gives out roles |
 
@@ -17,7 +20,7 @@ Anyone may make an account, and sees nothing until an editor puts them on a manu
 2. If three more reviews are needed, the outlook is the third earliest live promise, and so on for any number. With too few live promises there's no date.
 3. A promise lapses once its date has passed, so the outlook is never in the past.
 4. A reviewer who has gone quiet, has withdrawn or has been released isn't counted.
-5. Only the reviewer can make or renew their promise, or withdraw. A promise can't be backdated, or be for a day that has passed.
+5. Only the reviewer can make or renew their promise, or withdraw, whether signed in or by their link. A promise can't be backdated, or be for a day that has passed.
 6. Only an editor who didn't write a paper can change it, add or release its reviewers, or tick off its reviews.
 7. Nobody reviews their own paper, and nobody counts twice on one paper. A person is known by their address, even after a cancelled invitation.
 8. A closed paper's reviews don't change.
@@ -27,6 +30,11 @@ Anyone may make an account, and sees nothing until an editor puts them on a manu
 12. A reminder is only recorded for someone who can be mailed.
 13. Nobody who is an author of an open paper disables or enables an account, or cancels an invitation.
 14. No promise that was awaited when a paper was closed counts again until its reviewer has checked in.
+15. A link lets its holder see and check in on its one review, and nothing else. It signs nobody in, and accepts no invitation.
+16. A link that has expired or ended never works again.
+17. No link's page, and no request for links, tells anyone who is reviewing or what a note says.
+18. Every rule about promises and histories holds for a check-in by link, just as for one made signed in.
+19. A link appears only in its reviewer's mail, and never on an editor's screen or in the log of requests.
 
 ## Other rules
 - A promised date counts through that whole day. A date can be from today to 365 days ahead.
@@ -43,6 +51,17 @@ Anyone may make an account, and sees nothing until an editor puts them on a manu
 - Someone who is disabled, or whose invitation was cancelled, gets no mail about reviews, and can't be reminded or added as a reviewer. Someone who is enabled again gets any reminder that's due at the next midnight.
 - "Reminded" means that a mail was queued. The app doesn't show whether it arrived.
 
+### Links
+- Every mail that asks for a check-in has a new link to that review, and says how long it works. It needs no password, even if the invitation was never accepted or has expired. Opening it changes nothing.
+- A link works any number of times, through the 30th UTC day after its mail was sent. A newer mail doesn't end it.
+- It ends when the review is ticked off, withdrawn or released, the paper is closed, or the reviewer's invitation is cancelled. Undoing any of those doesn't revive it. It's suspended while its reviewer is disabled, and its days run on meanwhile.
+- Its page shows no name, address, earlier note or history. After a check-in it says when the next is due, or that none is needed before the review's date.
+- The history names the reviewer and says "by link", even if they were signed in as they used it.
+- A link that has expired, ended, been suspended or been made up gives one and the same page, which offers new links.
+- Someone who is signed in as anyone else sees nothing of a link's review, can't check in by it, and is told to sign out first.
+- Anyone can ask for an address's links, from that page or the sign-in screen, and the reply is always the same. That person gets the usual mail for each review that's awaited from them on an open paper. An address is served once in a UTC day, and a disabled person gets nothing.
+- Those mails aren't reminders. They aren't shown as such, and don't put off a reminder or use up an editor's Remind.
+
 ### Settled questions
 - **How recent is "recently"?** A check-in counts through the 14th day after it was made. The number is in share/periods.stet.
 - **Does the date that an editor records count as a promise?** No. It counts once the reviewer has confirmed it, and an editor can't do that for them.
@@ -54,4 +73,4 @@ Anyone may make an account, and sees nothing until an editor puts them on a manu
 - **May an editor who is an author manage accounts?** Only in part, while their paper is open. Even an editor in chief then gets the same refusal whoever they try to disable, enable or cancel, and People says why those actions are missing. They can still invite people. An editor in chief still gives roles, since somebody has to appoint their paper's editor.
 - **Does a reviewer count if they can no longer sign in?** Yes, until their time runs out, since a sudden change in the counts, the flag or the outlook would point at them. On an open paper's screen, an awaited reviewer who can't sign in is marked "Disabled" or "Invitation cancelled", and has no Remind button.
 - **Does a promise outlast closing and reopening?** No. On reopening, every awaited review starts again unconfirmed, as of that day. It keeps its date, has 7 days for a first check-in, and is lapsed if that date has passed. Its history shows the reopening and who did it. Received, withdrawn and released reviews are left alone.
-- **How often may a reviewer check in?** They may confirm or move their date 10 times in a UTC day on one paper. The next is refused, saves nothing and says to try tomorrow. Refused attempts don't count, and being added again or a reopening doesn't reset the count. Withdrawing is never refused for this reason.
+- **How often may a reviewer check in?** They may confirm or move their date 10 times in a UTC day on one paper, signed in and by link together. The next is refused, saves nothing and says to try tomorrow. Refused attempts don't count, and being added again or a reopening doesn't reset the count. Withdrawing is never refused for this reason.
