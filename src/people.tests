@@ -324,3 +324,20 @@ test "an editor in chief who is an author still appoints their paper's editor"
     expect ann.send(Server.board.open()).rows.size == 1
   })
 }
+
+// This needs layout, so it runs in Chromium.
+test "a badge on People leaves room after the name" with scenarios, test_tabs {
+  play(() => {
+    admin = signed_in("admin")
+    admin.send(Server.people.set_disabled(invitee(admin, "ann"), true))
+    _ = invitee(admin, "rolf")
+    tab = admin.open_tab("/people")
+    for width in [1280, 390, 320] {
+      tab.resize(width, 800)
+      for (name, label) in [("ann", "Disabled"), ("rolf", "Invited")] {
+        words = tab.bounding_box(css(".name", text: name))
+        expect tab.bounding_box(css(".badge", text: label)).x >= words.x + words.width + 4.0
+      }
+    }
+  })
+}

@@ -73,7 +73,8 @@ view PeopleScreen() at "/people" in Shell {
 }
 
 view NameCell(person: Person) {
-  "{person.name} "
+  <span class="name">{person.name}</span>
+  " "
   if person.is_disabled {
     <span class="badge danger">"Disabled"</span>
   } else if person.is_invited {

@@ -1,0 +1,1 @@
+.name { margin-inline-end: .25rem }
