@@ -1,18 +1,18 @@
 // The two check-ins that take more than a click.
 import time { Date }
 import widgets/dialog
-import ../../src/check_ins { Note, OwnReview }
+import ../../src/check_ins { Note }
 import ./layout { Field }
 
 pub data NewDate { due: Date, note: Note }
 pub data Withdrawal { note: Note }
 
-pub view NewDateDialog(own: OwnReview, today: Date, on.promise: NewDate, on.close) {
+pub view NewDateDialog(title: Str, due: Date, today: Date, on.promise: NewDate, on.close) {
   <dialog.Dialog aria-label="When will you deliver?" on.close={on.close()}>
     // allow(unchecked-edit): The card sends the revision that it showed, so an old date is refused.
     <form on.submit={await on.promise(form)}>
-      <hgroup><h2>"When will you deliver?"</h2><p>{own.title}</p></hgroup>
-      <Field label="Delivery date" name="due" type="date" value={max(own.due, today)} required/>
+      <hgroup><h2>"When will you deliver?"</h2><p>{title}</p></hgroup>
+      <Field label="Delivery date" name="due" type="date" value={max(due, today)} required/>
       <NoteField/>
       <footer>
         <button class="primary">"Promise this date"</button>
@@ -22,10 +22,10 @@ pub view NewDateDialog(own: OwnReview, today: Date, on.promise: NewDate, on.clos
   </dialog.Dialog>
 }
 
-pub view WithdrawDialog(own: OwnReview, on.withdraw: Withdrawal, on.close) {
+pub view WithdrawDialog(title: Str, on.withdraw: Withdrawal, on.close) {
   <dialog.Dialog aria-label="Withdraw from this review?" on.close={on.close()}>
     <form on.submit={await on.withdraw(form)}>
-      <hgroup><h2>"Withdraw from this review?"</h2><p>{own.title}</p></hgroup>
+      <hgroup><h2>"Withdraw from this review?"</h2><p>{title}</p></hgroup>
       <p>"The editor can then look for someone else. Only they can put you back on it."</p>
       <NoteField/>
       <footer>
