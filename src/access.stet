@@ -112,6 +112,33 @@ pub fn State.all_assignments(self, user: User) -> List<Assignment> {
   @keys_with(user.id).filter_map(key => @find_assignment(user.id, key.0))
 }
 
+// ## Links
+
+// The one review that a link's holder may see and check in on.
+pub check Linked { pub readonly key: LinkKey, pub readonly assignment: Assignment }
+
+pub type Followed = usable(Linked) | someone_elses | not_working
+
+// `caller_id` is "" for someone who is signed out. Reviewers quote our mail to editors, so a link
+// is no use to anyone else who is signed in.
+pub fn State.follow_link(
+  self,
+  accounts: members.Members,
+  caller_id: Str,
+  code: Str,
+  today: time.Date,
+) -> Followed {
+  (key, link) = @links.find(it => it.hash, hash_of(code)) else return :not_working
+  (manuscript_id, reviewer_id, _) = key
+  if time.days_between(link.mailed_on, today) > link_days { return :not_working }
+
+  // A cancelled invitation's account is gone, and its id is never used again.
+  if accounts.get(reviewer_id)?.disabled != false { return :not_working }
+  assignment = @find_assignment(reviewer_id, manuscript_id) else return :not_working
+  if caller_id != "" and caller_id != reviewer_id { return :someone_elses }
+  :usable(Linked { key, assignment })
+}
+
 // ## Authors
 
 // What an author may know of a manuscript. A Progress has only counts and a date.
@@ -179,6 +206,8 @@ pub fn State.open_reviews(self) -> List<(ReviewKey, Review, time.Date?)> {
 pub fn State.assignment_to_mail(self, manuscript_id: Str, reviewer_id: Str) -> Assignment? {
   @find_assignment(reviewer_id, manuscript_id)
 }
+
+pub fn State.link_expiries(self) -> store.Times<LinkKey> { @links.times(it => it.expires) }
 
 // ## Walks
 // These test no caller, so they're private. Each says just which rows it gives, for the proofs.

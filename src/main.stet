@@ -28,6 +28,9 @@ claim never uses state.is_entry_for except [state.State.rules]
 claim never uses state.State.open_reviews except [reminders.remind_those_due]
 claim never uses state.State.assignment_to_mail except [reviewer_mail.send]
 
+// A link's code is made for one mail, so no screen can have it.
+claim never uses state.State.add_link except [reviewer_mail.send]
+
 // Papers know people by id, so an address has to keep its id. The one exception is a cancelled
 // invitation, which State.cancel_account makes safe.
 claim never uses members.withdraw_invitation except [people.withdraw]

@@ -65,15 +65,21 @@ test "a mail gives the year of a date that isn't in this one" {
   })
 }
 
-test "someone who hasn't accepted their invitation is told to do that first" {
+test "someone who hasn't accepted their invitation needs a password for their list, not to check in" {
   play(() => {
     editor = signed_in("admin")
     rae_id = editor.send(Server.people.invite("rae", "rae@example.com"))
     wait(30s)
     since = checkpoint()
-    editor.send(Server.reviewers.add(add_paper(editor, "Moths", 1), rae_id, march(30)))
+    paper = add_paper(editor, "Moths", 1)
+    editor.send(Server.reviewers.add(paper, rae_id, march(30)))
     wait(30s)
-    expect since.outgoing_calls("MAIL rae@example.com")[0].body.contains("Choose a password first")
+    editor.send(Server.manuscripts.set_closed(paper, true))
+    wait(30s)
+    [asking, ending] = since.outgoing_calls("MAIL rae@example.com") else panic("not two mails")
+    expect asking.contains("That link needs no password, and works through March 31.")
+    expect not asking.contains("Choose a password") and not asking.contains("/reviews")
+    expect ending.contains("Choose a password first") and not ending.contains("/check-in")
   })
 }
 

@@ -1,5 +1,6 @@
 // The mail that tells a reviewer where their review stands. It's worded when it's sent, so one that
 // has been held up has the latest date, and isn't sent once they've delivered or withdrawn.
+import codec
 import error
 import json { Json }
 import smtp
@@ -7,8 +8,10 @@ import time { Date }
 import server/backend { Tx }
 import server/jobs
 import server/mail
+import server/rules
+import ../share/periods { link_days }
 import ./mail_settings { Mailer }
-import ./state { Assignment, database }
+import ./state { Assignment, database, State }
 
 data Addressee { manuscript_id: Text, reviewer_id: Text }
 
@@ -31,26 +34,64 @@ pub fn send_queued() {
   Outbox {}.run_calls(database, :one_peer, job => send(mailer, site_url, job.value))
 }
 
-// If this fails, it's called again later.
+// If this fails, it's called again later. Each try makes its own link, since only a hash is saved.
 pub fn send(mailer: Mailer, site_url: Href, to: Addressee) {
   member = database.members().get(to.reviewer_id) else return
   if member.disabled { return }
 
-  assignment = database.state().assignment_to_mail(to.manuscript_id, to.reviewer_id) else return
-  (subject, request) = wording(assignment, time.date(Clock.now())) else return
+  code = codec.hex(Random.bytes(16))
+  composed = database.change(rules.no_caller(), (db, tx) => {
+    compose(edit db, to, member.invited, site_url, code, time.date(tx.now))
+  })
+
+  (subject, text) = composed else return
   address =
     smtp.Address.parse_international(member.name) else fail jobs.give_up(error.other("bad address"))
 
-  link: Href = "{site_url}/reviews"
-  help = if member.invited { help_for_invitee } else { "" }
   message = smtp.Mail {
     sender: smtp.Mailbox { name: "", address: mailer.sender },
     to: [smtp.Mailbox { name: "", address }],
     subject,
-    text: "{assignment.title} ({assignment.reference})\n\n{request}\n\n{link}\n{help}",
+    text,
   }
 
   with mail.Transport = mailer.relay { jobs.require_sent(mail.try_send("", message)) }
+}
+
+// Gives the subject and the text. The link is saved in the change that reads the review, so the
+// mail has one exactly when it asks for a check-in.
+fn compose(
+  edit db: State,
+  to: Addressee,
+  is_invitee: Bool,
+  site_url: Href,
+  code: Str,
+  today: Date,
+) -> (Text, Text)? {
+  assignment = try db.assignment_to_mail(to.manuscript_id, to.reviewer_id)
+  (subject, request) = try wording(assignment, today)
+  ending = if db.add_link((to.manuscript_id, to.reviewer_id), code, today) {
+    link_to_check_in(site_url, code, today, is_invitee)
+  } else {
+    link_to_reviews(site_url, is_invitee)
+  }
+
+  (subject, "{assignment.title} ({assignment.reference})\n\n{request}\n\n{ending}")
+}
+
+fn link_to_check_in(site_url: Href, code: Str, today: Date, is_invitee: Bool) -> Text {
+  link: Href = "{site_url}/check-in#{code}"
+  last_day = day_in_words(today.plus_days(link_days) else panic("the calendar has ended"), today)
+  terms: Text =
+    "That link needs no password, and works through {last_day}. Anyone who has it can check in for you, so keep it to yourself."
+  if is_invitee { return "{link}\n\n{terms}\n" }
+  "{link}\n\n{terms}\n\nAll your reviews are listed here:\n{link_to_reviews(site_url, false)}"
+}
+
+fn link_to_reviews(site_url: Href, is_invitee: Bool) -> Text {
+  link: Href = "{site_url}/reviews"
+  help = if is_invitee { help_for_invitee } else { "" }
+  "{link}\n{help}"
 }
 
 const help_for_invitee = "\nChoose a password first, by the link in your invitation. If that has expired, ask the editor.\n"

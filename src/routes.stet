@@ -7,6 +7,7 @@ import ./account_mail
 import ./board
 import ./check_ins
 import ./history
+import ./links
 import ./manuscripts
 import ./papers
 import ./people
@@ -29,6 +30,7 @@ pub fn add(edit router: backend.Router) {
   board.add_routes(edit router)
   check_ins.add_routes(edit router)
   history.add_routes(edit router)
+  links.add_routes(edit router)
   manuscripts.add_routes(edit router)
   papers.add_routes(edit router)
   people.add_routes(edit router)
@@ -39,6 +41,7 @@ pub fn add(edit router: backend.Router) {
   router.background(() => account_mail.send_codes(database))
   router.background(() => account_mail.send_links(database))
   router.background(() => reviewer_mail.send_queued())
+  router.background(() => jobs.when_due(database, db => db.link_expiries(), links.remove_expired))
 
   // This runs at midnight UTC, when promises lapse. Its save also brings open pages up to date.
   router.background(() => jobs.every(database, "remind reviewers", 24h, reminders.remind_those_due))

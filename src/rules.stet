@@ -9,7 +9,7 @@ pub State is saved_state.Stored {
   staff_role = Role.editor.rank()  // The lowest rank for an export that takes `Staff`.
 
   fn rules(before: State, after: State, edit tx: saved_state.Tx) {
-    State { names, manuscripts, reviews, reminded_on, history, cancelled } = after
+    State { names, manuscripts, reviews, reminded_on, history, cancelled, links } = after
     is_editor = tx.role >= Role.editor.rank()
 
     only_own_name = names.all_changes(before.names, (member_id, _, _) => member_id == tx.user_id)
@@ -167,6 +167,32 @@ pub State is saved_state.Stored {
       tx.keeps_rule("a reminder is only recorded for someone who can be mailed", only_if_mailed)
     proved require kept_only_if_mailed
 
+    // So a link's days can't be extended, and one isn't made for a review that has ended.
+    made_for_wanted = links.all_changes(before.links, ((manuscript_id, id, _), was, now) => {
+      link = now else return true
+      was is none and link.mailed_on == today and after.is_wanted((manuscript_id, id))
+    })
+
+    kept_made_for_wanted = tx.keeps_rule(
+      "a link is made today for an awaited review of an open paper, and never changed",
+      made_for_wanted,
+    )
+    proved require kept_made_for_wanted
+
+    end_with_review = reviews.all_changes(before.reviews, (key, _, now) => {
+      now?.stage == :awaited or links.count_under(key) == 0
+    })
+
+    end_with_paper = manuscripts.all_changes(before.manuscripts, (id, _, now) => {
+      now?.is_closed == false or links.count_under(id) == 0
+    })
+
+    kept_links_end = tx.keeps_rule(
+      "a review's links go when it's no longer awaited, or its paper is closed",
+      end_with_review and end_with_paper,
+    )
+    proved require kept_links_end
+
     is_recorded = reviews.all_changes(before.reviews, (key, _, _) => {
       history.count_under(key) > before.history.count_under(key)
     })
@@ -250,6 +276,10 @@ fn State.is_reviewing(self, person_id: Str, manuscript_id: Str) -> Bool {
       and saved.stage is not (:withdrawn | :released))
 
   @reviews.get((manuscript_id, person_id))?.stage is some(:awaited | :received)
+}
+
+fn State.is_wanted(self, key: ReviewKey) -> Bool {
+  @reviews.get(key)?.stage == :awaited and @manuscripts.get(key.0)?.is_closed == false
 }
 
 // Whether an earlier account with this person's address is reviewing the paper.

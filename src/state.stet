@@ -3,6 +3,8 @@
 part access, facts, privacy, privacy_lemmas, privacy_of_changes, rules
 
 import calls { Edit, Seen }
+import codec
+import sha256
 import time
 import unicode
 import server/backend { Tx, User }
@@ -10,6 +12,7 @@ import server/members
 import server/private_rows { Private }
 import server/saved_state
 import server/store
+import ../share/periods { link_days }
 import ./manuscript { Manuscript, ReviewCount }
 import ./account
 import ./board
@@ -48,6 +51,9 @@ pub type State {
 
   // By address_key, the ids of the accounts that went when an invitation was cancelled.
   cancelled: store.Table<Text, List<Text>> = store.Table(),
+
+  // A link that ends is removed, so nothing that's undone later can revive it.
+  links: store.Table<LinkKey, Link, store.InMemory, LinkIndexes> = store.Table(),
 }
 
 pub State is store.Tables
@@ -83,6 +89,21 @@ pub ReviewIndexes is store.Indexes<ReviewKey, Review> {
   fn add_keys(edit self, key: ReviewKey, _review: Review) { @reviewer.add(key.1) }
 }
 
+// The manuscript's id, the reviewer's, and the hash of the link's code. The code is never saved.
+pub type LinkKey = (Text, Text, Text)
+
+pub data Link { mailed_on: time.Date }
+pub data LinkIndexes { hash: store.Index<Text>, expires: store.Due }
+
+pub LinkIndexes is store.Indexes<LinkKey, Link> {
+  fn add_keys(edit self, key: LinkKey, link: Link) {
+    @hash.add_unique(key.2)
+    @expires.add(link.mailed_on.start_of_day() + 24h * (link_days + 1))
+  }
+}
+
+pub fn hash_of(code: Str) -> Text { codec.hex(sha256.sha256(code)) }
+
 pub const database = saved_state.Database<State>.new()
 
 // Users sign in with an email address that they've shown is theirs. Their session is in a cookie.
@@ -107,6 +128,7 @@ pub fn State.add_manuscript(edit self, tx: Tx, id: Str, take added: Manuscript) 
 pub fn State.put_manuscript(edit self, tx: Tx, handled: Handled, take changed: Manuscript) {
   @check_reference_is_free(handled.id, changed.reference)
   @check_none_is_reviewing(tx, handled.id, changed.author_ids)
+  if changed.is_closed { _ = @links.remove_range(:under(handled.id)) }
   @manuscripts.put(handled.id, changed)
 }
 
@@ -159,6 +181,9 @@ pub fn State.take_step(
 
   entry = Entry { at: tx.now, by_id: tx.user_id, step, note }
   @save_step((manuscript_id, reviewer_id), tx.new_id(), entry)
+  if step is :withdraw | :receive | :release {
+    _ = @links.remove_range(:under((manuscript_id, reviewer_id)))
+  }
 }
 
 // Reviewers are told to stop when a paper is closed, so on reopening they start again unconfirmed.
@@ -201,6 +226,15 @@ fn State.save_step(edit self, key: ReviewKey, entry_id: Str, entry: Entry) {
 pub fn State.note_reminder(edit self, key: ReviewKey, today: time.Date) {
   @reminded_on.put(key, today)
 }
+
+// Only a review that's awaited on an open paper gets a link. Returns whether this one did.
+pub fn State.add_link(edit self, key: ReviewKey, code: Str, today: time.Date) -> Bool {
+  if not @is_wanted(key) { return false }
+  @links.insert((key.0, key.1, hash_of(code)), Link { mailed_on: today })
+  true
+}
+
+pub fn State.remove_link(edit self, key: LinkKey) { @links.remove(key) }
 
 // Whoever comes back with this address gets a new id, which no paper lists. So an author's account
 // has to stay. A reviewer's can't be kept like that, since the refusal would tell an editor who may

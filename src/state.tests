@@ -300,3 +300,40 @@ test "an entry has the step that was taken, and a tick leaves the promise alone"
   expect forcing("ed", "rae", :receive, ended(:received)) == history_is_true
   expect forcing("ed", "rae", :promise(march(20)), ended(:awaited)) == history_is_true
 }
+
+fn with_link(mailed_on: Int = 1) -> State {
+  var sample = sample_state()
+  sample.links.insert(("moths", "rae", "old"), Link { mailed_on: march(mailed_on) })
+  sample
+}
+
+test "a link is made today for an awaited review of an open paper, and never changed" {
+  rule = "a link is made today for an awaited review of an open paper, and never changed"
+  for (paper, reviewer_id, hash, mailed_on, expected) in [
+    ("moths", "rae", "new", 5, allowed),
+    ("moths", "rae", "new", 6, rule),
+    ("moths", "rae", "old", 5, rule),
+    ("moths", "sam", "new", 5, rule),
+    ("closed", "rae", "new", 5, rule),
+  ] {
+    link = Link { mailed_on: march(mailed_on) }
+    expect ruling_from(with_link(), "", db => db.links.put((paper, reviewer_id, hash), link))
+      == expected
+  }
+}
+
+test "a review's links go when it's no longer awaited, or its paper is closed" {
+  (is_closing, is_removed) = (each(false, true), each(false, true))
+  ending = ruling_from(with_link(), "ed", db => {
+    if is_removed { db.links.remove(("moths", "rae", "old")) }
+    if is_closing {
+      _ = db.manuscripts.update("moths", paper => { paper.is_closed = true })
+    } else {
+      db.reviews.put(("moths", "rae"), Review { ..ticked_off(), revision: 1 })
+      db.history.insert(("moths", "rae", "2"), Private("rae", entry_by("ed", :receive)))
+    }
+  })
+
+  rule = "a review's links go when it's no longer awaited, or its paper is closed"
+  expect ending == if is_removed { allowed } else { rule }
+}
