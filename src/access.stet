@@ -139,6 +139,14 @@ pub fn State.follow_link(
   :usable(Linked { key, assignment })
 }
 
+pub fn State.linked(self, tx: Tx, code: Str) -> Linked {
+  match @follow_link(tx.members, tx.user_id, code, time.date(tx.now)) {
+    :usable(linked) => linked
+    :someone_elses => fail calls.forbidden("This link is someone else's. Sign out first.")
+    :not_working => fail calls.not_found("This link doesn't work.")
+  }
+}
+
 // ## Authors
 
 // What an author may know of a manuscript. A Progress has only counts and a date.

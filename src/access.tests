@@ -1,9 +1,10 @@
 import server/access_test { Customer }
 import server/request_search
-import server/scenarios { anonymous }
+import server/scenarios { anonymous, checkpoint }
 import server/two_worlds
 import ./account { joined, signed_in }
 import ./check_ins { seen_by }
+import ./links { newest_link, promise_by_link, seen_at }
 import ./main { play }
 import ./manuscripts { add_paper, set_authors }
 import ./people { invited, invitee }
@@ -74,10 +75,16 @@ fn set_up_users(name: Str) -> Customer {
 
   // The user wrote one paper, and reviews another. So does the editor who leaves.
   own = add_paper(admin, "by {name}", 2, [user_id, leaver_id])
-  reviewed = add_paper(admin, "for {name}", 2)
+  (reviewed, since) = (add_paper(admin, "for {name}", 2), checkpoint())
   for id in [user_id, leaver_id] { admin.send(Server.reviewers.add(reviewed, id, march(20))) }
   user.send(Server.check_ins.promise(seen_by(user, reviewed), march(21), "A note by {name}"))
   set_authors(admin, admin, own, [leaver_id, user_id])
+
+  // They use one link while signed in, and withdraw from a second paper by another.
+  promise_by_link(newest_link(name, "for {name}", since), 22, holder: user)
+  admin.send(Server.reviewers.add(add_paper(admin, "left by {name}", 1), user_id, march(20)))
+  link = newest_link(name, "left by {name}", since)
+  user.send(Server.links.withdraw(link, seen_at(link)))
 
   Customer {
     people: [user],

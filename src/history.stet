@@ -6,7 +6,7 @@ import ./state { Entry, State, UserName }
 import ./steps { Step }
 
 // `due_before` tells a promise that confirmed the date from one that moved it.
-pub data Event { at: Moment, by: Text, reviewer: Text, step: Step, due_before: Date?, note: Text }
+pub data Event { at: Moment, by: Text, reviewer: Text, step: Step, due_before: Date?, note: Text, is_by_link: Bool }
 
 // Gives the newest first.
 export query of_manuscript(user: User, db: State, id: Text) -> List<Event> {
@@ -37,6 +37,7 @@ fn events_from(
       step: entry.step,
       due_before,
       note: entry.note,
+      is_by_link: entry.is_by_link,
     })
 
     if entry.step is :agree(due) | :promise(due) { due_before = due }

@@ -1,10 +1,12 @@
 // The link in a reviewer's mail, which needs no password. Its code follows the #, which a browser
 // doesn't send, and the page passes it in a call's body. So it stays out of the log of requests.
+import calls { Seen }
 import time { Date }
 import server/backend { Now, Tx, User }
 import server/members
 import ./review { Standing }
-import ./state { database, LinkKey, State }
+import ./state { database, LinkKey, Note, State }
+import ./steps { Step }
 
 // A review as a link's holder saw it, so that an old screen can be refused.
 pub data LinkVersion { revision: Int }
@@ -53,6 +55,43 @@ pub fn opened(
       })
     }
   }
+}
+
+// Confirms the date, or moves it if `due` is another.
+export mutation promise(
+  _user: User?,
+  edit db: State,
+  edit tx: Tx,
+  code: Text,
+  seen: Seen<LinkVersion>,
+  due: Date,
+  note: Note = "",
+) by anyone {
+  check_in(edit db, edit tx, code, seen, :promise(due), note)
+}
+
+export mutation withdraw(
+  _user: User?,
+  edit db: State,
+  edit tx: Tx,
+  code: Text,
+  seen: Seen<LinkVersion>,
+  note: Note = "",
+) by anyone {
+  check_in(edit db, edit tx, code, seen, :withdraw, note)
+}
+
+fn check_in(
+  edit db: State,
+  edit tx: Tx,
+  code: Str,
+  seen: Seen<LinkVersion>,
+  step: Step,
+  note: Note,
+) {
+  linked = db.linked(tx, code)
+  seen.check_unchanged(LinkVersion { revision: linked.assignment.review.revision })
+  db.take_step_by_link(edit tx, linked, step, note)
 }
 
 // A link's age is tested at each use. Removing it too keeps it from coming back if the clock does.

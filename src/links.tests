@@ -1,13 +1,16 @@
+import tasks
 import server/scenarios {
   Checkpoint, TestClient, anonymous, checkpoint, count_files_containing, day, kill, move_clock,
   start, stored_rows, wait,
 }
 import ./account { signed_in }
+import ./check_ins { promise_day, seen_by }
+import ./history
 import ./main { play }
 import ./manuscripts { add_paper }
 import ./people { invited, invitee }
 import ./review { march }
-import ./reviewers { seen_now }
+import ./reviewers { reviewer_named, seen_now }
 
 with scenarios
 
@@ -44,6 +47,15 @@ pub fn Journal.new() -> Journal {
 const made_up = "0123456789abcdef0123456789abcdef"
 
 pub fn works(code: Str) -> Bool { anonymous().send(Server.links.open(code)) is :review(_) }
+
+pub fn seen_at(code: Str) -> Seen<LinkVersion> {
+  :review(shown) = anonymous().send(Server.links.open(code)) else panic("it doesn't work")
+  Seen.of(shown.version)
+}
+
+pub fn promise_by_link(code: Str, due: Int, holder: TestClient = anonymous()) {
+  holder.send(Server.links.promise(code, seen_at(code), march(due)))
+}
 
 // Whether the server's reply is the one for a made-up link, byte for byte.
 pub fn is_like_made_up(code: Str, holder: TestClient = anonymous()) -> Bool {
@@ -128,5 +140,90 @@ test "a link is suspended while its reviewer is disabled, and ends with their in
     editor.send(Server.reviewers.release(seen_now(editor, moths, "rae")))
     editor.send(Server.reviewers.add(moths, back, march(25)))
     expect is_like_made_up(first_link) and works(newest_link("rae", "Moths", since))
+  })
+}
+
+test "a check-in by link follows the rules about dates, and signs nobody in" {
+  play(() => {
+    Journal { editor, moths, first_link, .. } = Journal()
+    expect promise_by_link(first_link, 0) fails e and e.message.starts_with("That date has passed")
+    expect promise_by_link(first_link, 367) fails e and e.message == "Choose a date within a year."
+    reply = anonymous().post_call(Server.links.promise(first_link, seen_at(first_link), march(366)))
+    expect reply.status() == 200 and not reply.header_text.lower_ascii().contains("set-cookie")
+    expect editor.send(Server.history.of_manuscript(moths)).map(it => (it.by[..], it.is_by_link))
+      == [("rae", true), ("Admin", false)]
+  })
+}
+
+test "the ten check-ins of a day are shared with those made signed in, on each paper" {
+  play(() => {
+    (Journal { editor, moths, since, .. }, (sam, sam_id)) = (Journal(), invited("sam"))
+    tides = add_paper(editor, "Tides", 1)
+    for paper in [moths, tides] { editor.send(Server.reviewers.add(paper, sam_id, march(20))) }
+    link = newest_link("sam", "Moths", since)
+    for _ in 0..6 { promise_day(sam, moths, 20) }
+    for _ in 0..4 { promise_by_link(link, 20) }
+    expect promise_day(sam, moths, 20) fails e and e.message.contains("10 times today")
+    expect promise_by_link(link, 20) fails e and e.message.contains("10 times today")
+    promise_by_link(newest_link("sam", "Tides", since), 21)
+    expect [moths, tides].map(it => reviewer_named(editor, it, "sam").due) == [march(20), march(21)]
+    expect not anonymous().post_call(Server.links.open(link)).contains("Tides")
+
+    anonymous().send(Server.links.withdraw(link, seen_at(link)))
+    expect reviewer_named(editor, moths, "sam").standing is :withdrawn and is_like_made_up(link)
+    expect works(newest_link("sam", "Tides", since)) and works(newest_link("rae", "Moths", since))
+    editor.send(Server.reviewers.add(moths, sam_id, march(20)))
+    expect is_like_made_up(link)
+  })
+}
+
+test "someone who is signed in can use their own link, and nobody else's" {
+  play(() => {
+    (Journal { editor, ann, moths, first_link, since, .. }, (sam, sam_id)) =
+      (Journal(), invited("sam"))
+    editor.send(Server.reviewers.add(moths, sam_id, march(20)))
+    for other in [editor, ann, sam] {
+      expect other.send(Server.links.open(first_link)) is :sign_out_first
+      expect promise_by_link(first_link, 25, holder: other) fails e and e.kind is :forbidden
+      expect other.send(Server.links.withdraw(first_link, seen_at(first_link))) fails e
+        and e.message.contains("Sign out first")
+    }
+
+    own = newest_link("sam", "Moths", since)
+    expect sam.send(Server.links.open(own)) is :review(_)
+    promise_by_link(own, 20, holder: sam)
+    promise_day(sam, moths, 20)
+    expect editor.send(Server.history.of_manuscript(moths)).map(it => (it.by[..], it.is_by_link))
+      == [("sam", false), ("sam", true), ("Admin", false), ("Admin", false)]
+  })
+}
+
+test "of two check-ins by link and a release at the same time, just one is saved" {
+  play(() => {
+    Journal { editor, moths, first_link, .. } = Journal()
+    racing = [
+      anonymous().new_call(Server.links.promise(first_link, seen_at(first_link), march(26))),
+      anonymous().new_call(Server.links.promise(first_link, seen_at(first_link), march(27))),
+      editor.new_call(Server.reviewers.release(seen_now(editor, moths, "rae"))),
+    ]
+
+    simulate(only: [], () => {
+      statuses = tasks.map_index(3, i => racing[i].send().status())
+      expect statuses.count(it => it == 200) == 1 and statuses.all(it => it < 500)
+      winner = statuses.find(200) else panic("none was saved")
+      expect reviewer_named(editor, moths, "rae").due == march([26, 27, 25][winner])
+      expect works(first_link) == (winner != 2)
+    })
+  })
+}
+
+test "a check-in by link is saved once, even if the server crashes or its disk fails" {
+  play(() => {
+    Journal { editor, moths, first_link, .. } = Journal()
+    (same_call, seen) = (anonymous().with_header("idempotency-key", "k1"), seen_at(first_link))
+    withdrawing = Server.links.withdraw(first_link, seen, "Sorry")
+    _ = simulate(() => same_call.post_call(withdrawing))
+    same_call.send(withdrawing)
+    expect editor.send(Server.history.of_manuscript(moths)).map(it => it.note) == ["Sorry", ""]
   })
 }

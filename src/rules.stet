@@ -9,7 +9,8 @@ pub State is saved_state.Stored {
   staff_role = Role.editor.rank()  // The lowest rank for an export that takes `Staff`.
 
   fn rules(before: State, after: State, edit tx: saved_state.Tx) {
-    State { names, manuscripts, reviews, reminded_on, history, cancelled, links } = after
+    State { names, manuscripts, reviews, reminded_on, history, cancelled, links, link_uses: _ } =
+      after
     is_editor = tx.role >= Role.editor.rank()
 
     only_own_name = names.all_changes(before.names, (member_id, _, _) => member_id == tx.user_id)
@@ -27,7 +28,7 @@ pub State is saved_state.Stored {
     by_right_person = reviews.all_changes(
       before.reviews,
       ((manuscript_id, reviewer_id), was, now) => {
-        is_check_in = reviewer_id == tx.user_id
+        is_check_in = is_own(before, after, tx, (manuscript_id, reviewer_id))
           and was?.stage == :awaited
           and now?.stage is some(:awaited | :withdrawn)
         is_check_in or (is_editor and not before.is_author(tx.user_id, manuscript_id))
@@ -42,8 +43,8 @@ pub State is saved_state.Stored {
 
     // An editor who takes someone off a paper releases them, and can't make it look like their
     // choice.
-    only_own_withdrawal = reviews.all_changes(before.reviews, ((_, reviewer_id), _, now) => {
-      now?.stage != :withdrawn or reviewer_id == tx.user_id
+    only_own_withdrawal = reviews.all_changes(before.reviews, (key, _, now) => {
+      now?.stage != :withdrawn or is_own(before, after, tx, key)
     })
 
     kept_only_own_withdrawal = tx.keeps_rule("only the reviewer withdraws", only_own_withdrawal)
@@ -69,11 +70,12 @@ pub State is saved_state.Stored {
       tx.keeps_rule("a review starts unconfirmed, as of the day that it's added", agreed_today)
     proved require kept_agreed_today
 
-    only_own_promise = reviews.all_changes(before.reviews, ((_, reviewer_id), was, now) => {
+    only_own_promise = reviews.all_changes(before.reviews, (key, was, now) => {
       saved = now else return true
       confirmed_on = saved.confirmed_on else return true
       is_as_before = was?.due == saved.due and was?.confirmed_on == confirmed_on
-      is_as_before or (reviewer_id == tx.user_id and confirmed_on == today and saved.due >= today)
+      is_as_before
+        or (is_own(before, after, tx, key) and confirmed_on == today and saved.due >= today)
     })
 
     kept_only_own_promise =
@@ -224,9 +226,11 @@ pub State is saved_state.Stored {
       before.history,
       ((manuscript_id, reviewer_id, _), _, added) => {
         key: ReviewKey = (manuscript_id, reviewer_id)
+        has_link = is_by_link(before, after, tx, key)
+        by_id = if has_link { reviewer_id[..] } else { tx.user_id[..] }
         added is some(stored)
           and reviews.get(key) is some(now)
-          and is_entry_for(stored, before.reviews.get(key), now, tx.user_id, tx.now)
+          and is_entry_for(stored, before.reviews.get(key), now, by_id, has_link, tx.now)
       },
     )
 
@@ -255,10 +259,37 @@ fn is_reopened(before: State, after: State, id: Str) -> Bool {
   before.manuscripts.get(id)?.is_closed == true and after.manuscripts.get(id)?.is_closed == false
 }
 
+// Whether this change to a review is its reviewer's own.
+fn is_own(before: State, after: State, tx: Tx, key: ReviewKey) -> Bool {
+  key.1 == tx.user_id or is_by_link(before, after, tx, key)
+}
+
+// Whether it's made by a working link to that review, with nobody else signed in. This is written
+// apart from follow_link, so that a slip there breaks a rule.
+fn is_by_link(before: State, after: State, tx: Tx, key: ReviewKey) -> Bool {
+  used = after.link_uses.get(key) else return false
+  link = before.links.get((key.0, key.1, used.hash)) else return false
+  before.reviews.get(key)?.revision == used.revision
+    and time.days_between(link.mailed_on, time.date(tx.now)) <= 30
+    and tx.members.get(key.1) is some(member)
+    and not member.disabled
+    and (tx.user_id == "" or tx.user_id == key.1)
+}
+
 // Whether an entry tells of this change to a review. It doesn't look at the note.
-fn is_entry_for(stored: Private<Entry>, was: Review?, now: Review, by_id: Str, at: Moment) -> Bool {
+fn is_entry_for(
+  stored: Private<Entry>,
+  was: Review?,
+  now: Review,
+  by_id: Str,
+  has_link: Bool,
+  at: Moment,
+) -> Bool {
   entry = stored.read(private_rows.read_as(stored.owner)) else return false
-  entry.by_id == by_id and entry.at == at and steps.describes(entry.step, was, now, time.date(at))
+  entry.by_id == by_id
+    and entry.is_by_link == has_link
+    and entry.at == at
+    and steps.describes(entry.step, was, now, time.date(at))
 }
 
 fn State.is_author(self, person_id: Str, manuscript_id: Str) -> Bool {

@@ -36,7 +36,7 @@ pub type UserName = Text
 pub type Note = Text where it.char_count() <= 1_000, "Keep the note to 1,000 characters."
 
 // One step in a review's history.
-pub data Entry { at: Moment, by_id: Text, step: Step, note: Note = "" }
+pub data Entry { at: Moment, by_id: Text, step: Step, note: Note = "", is_by_link: Bool = false }
 
 // Other modules can only reach a private table through access.stet.
 pub type State {
@@ -54,6 +54,9 @@ pub type State {
 
   // A link that ends is removed, so nothing that's undone later can revive it.
   links: store.Table<LinkKey, Link, store.InMemory, LinkIndexes> = store.Table(),
+
+  // Each review's latest check-in by link. There may be no caller, so the rules go by this.
+  link_uses: store.Table<ReviewKey, LinkUse> = store.Table(),
 }
 
 pub State is store.Tables
@@ -102,6 +105,9 @@ pub LinkIndexes is store.Indexes<LinkKey, Link> {
   }
 }
 
+// `revision` is the one that the review had when the link was used.
+pub data LinkUse { hash: Text, revision: Int }
+
 pub fn hash_of(code: Str) -> Text { codec.hex(sha256.sha256(code)) }
 
 pub const database = saved_state.Database<State>.new()
@@ -140,6 +146,7 @@ pub fn State.take_step(
   reviewer_id: Str,
   step: Step,
   note: Note = "",
+  is_by_link: Bool = false,
 ) {
   claim succeeds
     == old (@paper(manuscript_id) is some(paper)
@@ -157,8 +164,9 @@ pub fn State.take_step(
       )
   }
 
-  // The history gets just one entry, which says what was done, by whom and when.
-  spec told = Private(reviewer_id, Entry { at: old tx.now, by_id: old tx.user_id, step, note })
+  // The history gets just one entry, which says what was done, by whom, when and whether by link.
+  spec doer = if is_by_link { reviewer_id } else { old tx.user_id[..] }
+  spec told = Private(reviewer_id, Entry { at: old tx.now, by_id: doer, step, note, is_by_link })
   claim if succeeds {
     any id: Text {
       @history.differs_only_at(old @history, (manuscript_id, reviewer_id, id))
@@ -179,11 +187,21 @@ pub fn State.take_step(
     )
   }
 
-  entry = Entry { at: tx.now, by_id: tx.user_id, step, note }
+  by_id: Text = if is_by_link { reviewer_id } else { tx.user_id }
+  entry = Entry { at: tx.now, by_id, step, note, is_by_link }
   @save_step((manuscript_id, reviewer_id), tx.new_id(), entry)
   if step is :withdraw | :receive | :release {
     _ = @links.remove_range(:under((manuscript_id, reviewer_id)))
   }
+}
+
+pub fn State.take_step_by_link(edit self, edit tx: Tx, linked: Linked, step: Step, note: Note) {
+  (manuscript_id, reviewer_id, hash) = linked.key
+  @take_step(edit tx, manuscript_id, reviewer_id, step, note: note, is_by_link: true)
+  @link_uses.put((manuscript_id, reviewer_id), LinkUse {
+    hash,
+    revision: linked.assignment.review.revision,
+  })
 }
 
 // Reviewers are told to stop when a paper is closed, so on reopening they start again unconfirmed.

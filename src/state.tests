@@ -337,3 +337,62 @@ test "a review's links go when it's no longer awaited, or its paper is closed" {
   rule = "a review's links go when it's no longer awaited, or its paper is closed"
   expect ending == if is_removed { allowed } else { rule }
 }
+
+test "a check-in is only its reviewer's own by a working link to that review" {
+  flaw = each(
+    "none",
+    "is signed in",
+    "is an editor",
+    "is old",
+    "is disabled",
+    "is cancelled",
+    "is another's",
+    "was used before",
+    "names nobody",
+    "isn't told",
+  )
+
+  caller_id = if flaw == "is an editor" {
+    "ed"
+  } else if flaw == "is signed in" {
+    "ann"
+  } else {
+    ""
+  }
+
+  var tx = saved_state.fake_tx(caller_id, march(5).start_of_day(), Int(caller_id == "ed"))
+  member = members.add_account(edit tx, "sam@example.com", members.no_password(), database)
+  if flaw == "is disabled" {
+    members.disable(edit tx, member.id, members.allowed_by_app(), database)
+  }
+
+  sam: Text = if flaw == "is cancelled" { "gone" } else { member.id }
+
+  var before = sample_state()
+  before.reviews.put(("moths", sam), Review { ..promise(20, confirmed_on: 1), revision: 1 })
+  before.links.put(("moths", if flaw == "is another's" { "rae" } else { sam[..] }, "hash"), Link {
+    mailed_on: march(if flaw == "is old" { -26 } else { -25 }),
+  })
+
+  var after = copy before
+  entry = Entry {
+    ..entry_by(if flaw == "names nobody" { "" } else { sam[..] }, :promise(march(21))),
+    is_by_link: flaw != "isn't told",
+  }
+
+  after.link_uses.put(("moths", sam), LinkUse {
+    hash: "hash",
+    revision: Int(flaw != "was used before"),
+  })
+
+  after.reviews.put(("moths", sam), Review { ..counted(promise(21, 5), 1), revision: 2 })
+  after.history.insert(("moths", sam, "1"), Private(sam, entry))
+  saved_state.run_rules(before, after, edit tx)
+  found: Text = if tx.broken_rule is some(broken) { "{broken.text()}" } else { allowed }
+  expect found == match flaw {
+    "none" => allowed
+    "is an editor" => "only the reviewer makes a promise, and never in the past"
+    "names nobody" | "isn't told" => history_is_true
+    else => "a reviewer only checks in, and the rest takes an editor who didn't write the paper"
+  }
+}

@@ -15,7 +15,10 @@ pub view HistoryList(events: [Event], today: Date) {
   <ol class="history">
     for i, happened in events if @shows_all or i < shown_at_first key events.size - i {
       <li>
-        <p>{sentence(happened, today)}</p>
+        <p>
+          {sentence(happened, today)}
+          if happened.is_by_link { " by link" }
+        </p>
         if not happened.note.is_blank() { <blockquote>{happened.note}</blockquote> }
         <RelativeTime class="muted" at={happened.at} is_past={true}/>
       </li>
