@@ -6,6 +6,7 @@ import ./layout { Layout }
 import ./account_screen
 import ./board_screen
 import ./home_screen
+import ./link_screens
 import ./manuscript_forms
 import ./manuscript_screen
 import ./papers_screen

@@ -1,0 +1,74 @@
+// What a link in a reviewer's mail opens. It needs no account.
+import calls
+import router
+import ../../share/periods { link_days }
+import ../../src/check_ins { Note }
+import ../../src/links { LinkedReview, LinkVersion }
+import ./layout { Layout }
+import ./review_card { ReviewCard }
+
+// The mailed link is /check-in#CODE. Opening a second one in the same tab changes only the code.
+view LinkScreen() at "/check-in" in Layout {
+  live code = router.fragment()
+  live opened = Server.links.open(@code)
+  var has_withdrawn = false
+
+  // This ends the link. Its code leaves the address, so that opening it again says so.
+  fn withdraw(seen: calls.Seen<LinkVersion>, note: Note) {
+    await Server.links.withdraw(@code, seen, note)
+    @has_withdrawn = true
+    router.replace("/check-in")
+  }
+
+  <title>"Check in"</title>
+  <main class="flow narrow">
+    if @has_withdrawn and @code.is_empty() {
+      <h1>"You've withdrawn"</h1>
+      <p role="status">"Thank you for saying so. The editor can now look for someone else."</p>
+    } else {
+      match @opened {
+        some(:review(shown)) => <LinkedCard key={@code} code={@code} shown={shown} on.withdraw={await withdraw(value.seen, value.note)}/>
+        some(:sign_out_first) => <SignOutFirst code={@code}/>
+        some(:not_working) => <NotWorking/>
+        none => if @opened.failure is some(failure) { <p class="alert danger">{failure.message}</p> }
+      }
+    }
+  </main>
+}
+
+data Leaving { seen: calls.Seen<LinkVersion>, note: Note }
+
+view LinkedCard(code: Str, shown: LinkedReview, on.withdraw: Leaving) {
+  live decision = calls.deciding_on(shown.version)
+
+  <hgroup>
+    <h1>"Is your review coming?"</h1>
+    <p>"The authors never see your name or your notes. Days end at midnight UTC."</p>
+  </hgroup>
+  <ReviewCard
+    title={shown.title}
+    reference={shown.reference}
+    standing={shown.standing}
+    due={shown.due}
+    days_left={shown.days_left}
+    is_confirmed_today={shown.is_confirmed_today}
+    today={shown.today}
+    if_unconfirmed="This date counts once you confirm it."
+    on.promise={await Server.links.promise(code, @decision.seen, value.due, value.note)}
+    on.withdraw={await on.withdraw(Leaving { seen: @decision.seen, note: value.note })}
+  />
+}
+
+view SignOutFirst(code: Str) {
+  <h1>"Sign out first"</h1>
+  <p>"This link is for someone other than the person who is signed in here."</p>
+  <div class="row">
+    <button class="primary" on.click={Server.sign_out("/check-in#{code}")}>"Sign out"</button>
+    <a href="/">"Stay signed in"</a>
+  </div>
+}
+
+view NotWorking() {
+  <h1>"This link doesn't work"</h1>
+  <p>"A link works for {link_days} days after its mail, and only while its review is awaited."</p>
+}
