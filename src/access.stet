@@ -215,6 +215,11 @@ pub fn State.assignment_to_mail(self, manuscript_id: Str, reviewer_id: Str) -> A
   @find_assignment(reviewer_id, manuscript_id)
 }
 
+// The ids of the open papers on which this person's review is awaited.
+pub fn State.papers_awaiting(self, reviewer_id: Str) -> List<Text> {
+  @keys_with(reviewer_id).filter(key => @is_wanted(key)).map(key => key.0)
+}
+
 pub fn State.link_expiries(self) -> store.Times<LinkKey> { @links.times(it => it.expires) }
 
 // ## Walks

@@ -79,13 +79,25 @@ spec fn State.has_restarted(
   entry_id: Str,
   entry: Entry,
 ) -> Bool {
-  State { names, manuscripts, cancelled, reviews, reminded_on, history, links, link_uses } = self
+  State {
+    names,
+    manuscripts,
+    cancelled,
+    reviews,
+    reminded_on,
+    history,
+    links,
+    link_uses,
+    links_sent_on,
+  } = self
+
   identical(names, before.names)
     and identical(manuscripts, before.manuscripts)
     and identical(cancelled, before.cancelled)
     and identical(reminded_on, before.reminded_on)
     and identical(links, before.links)
     and identical(link_uses, before.link_uses)
+    and identical(links_sent_on, before.links_sent_on)
     and every key: ReviewKey {
       if is_chosen(key) and before.reviews.row(key) is some(was) and was.stage is :awaited {
         reviews.row(key) is some(now)

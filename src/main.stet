@@ -13,6 +13,7 @@ import server/http
 import server/members
 import server/private_rows
 import server/saved_state
+import ./new_links
 import ./people
 import ./reminders
 import ./reviewer_mail
@@ -24,9 +25,11 @@ import ./state { database }
 claim never uses private_rows.read_as except [state.State.read_entry, state.is_entry_for]
 claim never uses state.is_entry_for except [state.State.rules]
 
-// These two see every reviewer, so no query may call them.
+// These see every reviewer, so no query may call them.
 claim never uses state.State.open_reviews except [reminders.remind_those_due]
 claim never uses state.State.assignment_to_mail except [reviewer_mail.send]
+claim never uses state.State.papers_awaiting except [new_links.serve_queued]
+claim never uses state.State.take_turn_for_links except [new_links.serve_queued]
 
 // A link's code is made for one mail, so no screen can have it.
 claim never uses state.State.add_link except [reviewer_mail.send]

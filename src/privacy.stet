@@ -26,8 +26,18 @@ spec fn State.may_know(self, user: User, manuscript_id: Str, reviewer_id: Str) -
 // Whether two journals differ only in reviews that the user may not know of. Those can have other
 // reviewers, dates, reminders and notes, or be missing altogether. Any review can have other links.
 spec fn State.looks_like(self, other: State, user: User) -> Bool {
-  State { names, manuscripts, cancelled, reviews, reminded_on, history, links: _, link_uses: _ } =
-    self
+  State {
+    names,
+    manuscripts,
+    cancelled,
+    reviews,
+    reminded_on,
+    history,
+    links: _,
+    link_uses: _,
+    links_sent_on: _,
+  } = self
+
   identical(names, other.names)
     and identical(manuscripts, other.manuscripts)
     and identical(cancelled, other.cancelled)

@@ -9,6 +9,7 @@ import ./check_ins
 import ./history
 import ./links
 import ./manuscripts
+import ./new_links
 import ./papers
 import ./people
 import ./reminders
@@ -32,6 +33,7 @@ pub fn add(edit router: backend.Router) {
   history.add_routes(edit router)
   links.add_routes(edit router)
   manuscripts.add_routes(edit router)
+  new_links.add_routes(edit router)
   papers.add_routes(edit router)
   people.add_routes(edit router)
   reminders.add_routes(edit router)
@@ -41,6 +43,7 @@ pub fn add(edit router: backend.Router) {
   router.background(() => account_mail.send_codes(database))
   router.background(() => account_mail.send_links(database))
   router.background(() => reviewer_mail.send_queued())
+  router.background(() => new_links.serve_queued())
   router.background(() => jobs.when_due(database, db => db.link_expiries(), links.remove_expired))
 
   // This runs at midnight UTC, when promises lapse. Its save also brings open pages up to date.

@@ -9,8 +9,18 @@ pub State is saved_state.Stored {
   staff_role = Role.editor.rank()  // The lowest rank for an export that takes `Staff`.
 
   fn rules(before: State, after: State, edit tx: saved_state.Tx) {
-    State { names, manuscripts, reviews, reminded_on, history, cancelled, links, link_uses: _ } =
-      after
+    State {
+      names,
+      manuscripts,
+      reviews,
+      reminded_on,
+      history,
+      cancelled,
+      links,
+      link_uses: _,
+      links_sent_on: _,
+    } = after
+
     is_editor = tx.role >= Role.editor.rank()
 
     only_own_name = names.all_changes(before.names, (member_id, _, _) => member_id == tx.user_id)

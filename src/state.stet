@@ -57,6 +57,9 @@ pub type State {
 
   // Each review's latest check-in by link. There may be no caller, so the rules go by this.
   link_uses: store.Table<ReviewKey, LinkUse> = store.Table(),
+
+  // By address_key, the last day on which it was sent links that someone had asked for.
+  links_sent_on: store.Table<Text, time.Date> = store.Table(),
 }
 
 pub State is store.Tables
@@ -253,6 +256,14 @@ pub fn State.add_link(edit self, key: ReviewKey, code: Str, today: time.Date) ->
 }
 
 pub fn State.remove_link(edit self, key: LinkKey) { @links.remove(key) }
+
+// An address is served once a day. Returns false if it has been.
+pub fn State.take_turn_for_links(edit self, email: Str, today: time.Date) -> Bool {
+  address = address_key(email)
+  if @links_sent_on.get(address) == today { return false }
+  @links_sent_on.put(address, today)
+  true
+}
 
 // Whoever comes back with this address gets a new id, which no paper lists. So an author's account
 // has to stay. A reviewer's can't be kept like that, since the refusal would tell an editor who may

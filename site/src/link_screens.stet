@@ -1,10 +1,11 @@
-// What a link in a reviewer's mail opens. It needs no account.
+// What a link in a reviewer's mail opens, and the form that asks for new ones. Neither needs a password.
 import calls
 import router
 import ../../share/periods { link_days }
 import ../../src/check_ins { Note }
 import ../../src/links { LinkedReview, LinkVersion }
-import ./layout { Layout }
+import ../../src/new_links
+import ./layout { Field, Layout }
 import ./review_card { ReviewCard }
 
 // The mailed link is /check-in#CODE. Opening a second one in the same tab changes only the code.
@@ -71,4 +72,36 @@ view SignOutFirst(code: Str) {
 view NotWorking() {
   <h1>"This link doesn't work"</h1>
   <p>"A link works for {link_days} days after its mail, and only while its review is awaited."</p>
+  <NewLinksForm/>
+}
+
+view NewLinksScreen() at "/new-links" in Layout {
+  <title>"Get a link to check in"</title>
+  <main class="flow narrow">
+    <h1>"Get a link to check in"</h1>
+    <NewLinksForm/>
+  </main>
+}
+
+view NewLinksForm() {
+  var is_sent = false
+
+  <form
+    class="card"
+    on.submit={
+      @is_sent = false
+      await Server.new_links.ask(form)
+      @is_sent = true
+    }
+  >
+    <p>"We'll mail you a new link for each review that's awaited from you. It needs no password."</p>
+    <Field label="Email" name="email" type="email" required autocomplete="email"/>
+    <button class="primary">"Send new links"</button>
+    <p role="status">
+      if @is_sent {
+        "If a review is awaited from that address, its link is on the way. We send an address new links once a day, so if you've already asked today, look for those."
+      }
+    </p>
+    <a href="/">"Go to the start"</a>
+  </form>
 }

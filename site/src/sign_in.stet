@@ -24,8 +24,9 @@ pub view SignInForm() {
           autocomplete="current-password"
         />
         <button class="primary">"Sign in"</button>
-        // This loads a new page, so that SignInAgain doesn't stay over it.
+        // These load a new page, so that SignInAgain doesn't stay over it.
         <a href="/forgot-password" rel="external">"Forgot your password?"</a>
+        <a href="/new-links" rel="external">"Reviewing? Get a link to check in"</a>
       </form>
     }
     if anyone_may_join {
