@@ -2,10 +2,11 @@
 // with it. After each action, they have to agree on whether it was accepted and on what's shown.
 import calls { Edit }
 import time
-import server/scenarios { TestClient, day, kill, start, wait }
+import server/scenarios { Checkpoint, TestClient, anonymous, checkpoint, day, kill, start, wait }
 import ./account { signed_in }
 import ./board
 import ./check_ins { OwnVersion }
+import ./links { LinkVersion, newest_link }
 import ./main { play }
 import ./manuscripts { add_paper, Details }
 import ./papers
@@ -22,7 +23,15 @@ type Ahead = Int where -1 <= it <= 20
 type Times = Int where 2 <= it <= 11
 type Needed = Int where 1 <= it <= 3
 
-type Move = add(Ahead) | promise(Ahead) | withdraw | tick_off | undo_tick | release
+type Move =
+  | add(Ahead)
+  | promise(Ahead)
+  | withdraw
+  | tick_off
+  | undo_tick
+  | release
+  | promise_by_link(Ahead)
+  | withdraw_by_link
 
 type Action =
   | review(PaperIndex, PersonIndex, Move)
@@ -34,7 +43,8 @@ type Action =
 
 type Actions = List<Action> where it.size <= 20
 
-// Days are those of March. `changes` counts from 0, as a revision does.
+// Days are those of March. `changes` counts from 0, as a revision does. `link` is the one that was
+// mailed when they were last added or their paper was reopened.
 data Seat {
   is_awaited: Bool = false,
   is_in: Bool = false,
@@ -43,9 +53,11 @@ data Seat {
   confirmed: Int? = none,
   changes: Int = -1,
   check_in_days: List<Int> = [],
+  link: Text = "",
+  link_works: Bool = false,
 }
 
-data ModelPaper { id: Text, needed: Int, is_closed: Bool = false, seats: List<Seat> }
+data ModelPaper { id: Text, title: Text, needed: Int, is_closed: Bool = false, seats: List<Seat> }
 
 // Returns none if the move has to be refused.
 fn Seat.after(self, move: Move, today: Int) -> Seat? {
@@ -57,6 +69,7 @@ fn Seat.after(self, move: Move, today: Int) -> Seat? {
       added: today,
       changes: next.changes,
       check_in_days: @check_in_days,
+      link_works: true,
     }
     :promise(ahead)
       if ahead >= 0 and @is_awaited and @check_in_days.count(it => it == today) < 10 => Seat {
@@ -65,18 +78,24 @@ fn Seat.after(self, move: Move, today: Int) -> Seat? {
         due: today + ahead,
         confirmed: today,
       }
-    :withdraw | :release if @is_awaited => Seat { ..next, is_awaited: false }
-    :tick_off if @is_awaited => Seat { ..next, is_awaited: false, is_in: true }
+    :withdraw | :release if @is_awaited => Seat { ..next, is_awaited: false, link_works: false }
+    :tick_off if @is_awaited => Seat { ..next, is_awaited: false, is_in: true, link_works: false }
     :undo_tick if @is_in => Seat { ..next, is_awaited: true, is_in: false }
+    :promise_by_link(ahead) if @link_works => @after(:promise(ahead), today)
+    :withdraw_by_link if @link_works => @after(:withdraw, today)
     else => none
   }
 }
 
-fn ModelPaper.set_closed(edit self, is_closed: Bool, today: Int) {
+const names: List<Text> = ["rae", "sam", "tom"]
+
+fn ModelPaper.set_closed(edit self, is_closed: Bool, today: Int, since: Checkpoint) {
   if @is_closed and not is_closed {
-    for edit seat in @seats {
+    for person, edit seat in @seats {
       if seat.is_awaited {
         seat = Seat { ..seat, added: today, confirmed: none, changes: seat.changes + 1 }
+        seat.link = newest_link(names[person], @title, since)
+        seat.link_works = true
       }
     }
   }
@@ -99,11 +118,13 @@ fn is_accepted(
   editor: TestClient,
   reviewer: TestClient,
   version: Version,
+  link: Str,
   move: Move,
   today: Int,
 ) -> Bool {
   Version { manuscript_id, reviewer_id, revision } = version
   (seen, own) = (calls.Seen.of(version), calls.Seen.of(OwnVersion { manuscript_id, revision }))
+  linked = calls.Seen.of(LinkVersion { revision })
   reply = match move {
     :add(ahead) =>
       editor.post_call(Server.reviewers.add(manuscript_id, reviewer_id, march(today + ahead)))
@@ -112,6 +133,9 @@ fn is_accepted(
     :tick_off => editor.post_call(Server.reviewers.tick_off(seen))
     :undo_tick => editor.post_call(Server.reviewers.undo_tick(seen))
     :release => editor.post_call(Server.reviewers.release(seen))
+    :promise_by_link(ahead) =>
+      anonymous().post_call(Server.links.promise(link, linked, march(today + ahead)))
+    :withdraw_by_link => anonymous().post_call(Server.links.withdraw(link, linked))
   }
 
   expect reply.status() < 500
@@ -130,8 +154,13 @@ fn ModelPaper.play(
   (reviewer, reviewer_id) = people[person]
   version = Version { manuscript_id: @id, reviewer_id, revision: @seats[person].changes }
   next = if @is_closed { none } else { @seats[person].after(move, today) }
-  expect is_accepted(editor, reviewer, version, move, today) == (next is not none)
-  if next is some(seat) { @seats[person] = seat }
+  since = checkpoint()
+  expect is_accepted(editor, reviewer, version, @seats[person].link, move, today)
+    == (next is not none)
+  @seats[person] = next else return
+  if move is :add(_) {
+    @seats[person].link = newest_link(names[person], @title, since)
+  }
 }
 
 // Generated actions would seldom get as far as a live promise or the daily limit, so every history
@@ -146,10 +175,11 @@ test "the server agrees with a plain model of two papers" (actions: Actions) wit
   set_time_limit(2m)
   play(() => {
     (editor, (author, author_id)) = (signed_in("admin"), invited("ann"))
-    people = ["rae", "sam", "tom"].map(name => invited(name))
+    people = names.map(name => invited(name))
     var today = 1
     var model = [("Moths", 2), ("Tides", 1)].map(((title, needed)) => ModelPaper {
       id: add_paper(editor, title, needed, [author_id]),
+      title,
       needed,
       seats: List.filled(3, Seat {}),
     })
@@ -157,8 +187,9 @@ test "the server agrees with a plain model of two papers" (actions: Actions) wit
     for action in opening + actions {
       match action {
         :review(at, person, move) => model[at].play(editor, people, person, move, today)
-        :keep_confirming(at, person, times) => for _ in 0..times {
-          model[at].play(editor, people, person, :promise(9), today)
+        :keep_confirming(at, person, times) => for turn in 0..times {
+          move: Move = if turn % 3 == 2 { :promise_by_link(9) } else { :promise(9) }
+          model[at].play(editor, people, person, move, today)
         }
         :need(at, needed) => {
           was = editor.send(Server.manuscripts.one(model[at].id)).details
@@ -170,8 +201,9 @@ test "the server agrees with a plain model of two papers" (actions: Actions) wit
           model[at].needed = needed
         }
         :set_closed(at, is_closed) => {
+          since = checkpoint()
           editor.send(Server.manuscripts.set_closed(model[at].id, is_closed))
-          model[at].set_closed(is_closed, today)
+          model[at].set_closed(is_closed, today, since)
         }
 
         // Sessions end after 30 days.
