@@ -128,6 +128,13 @@ pub fn State.follow_link(
   code: Str,
   today: time.Date,
 ) -> Followed {
+  claim (result is :not_working)
+    == every key: LinkKey { not @link_works(key, accounts, code, today) }
+  claim if result is :usable(linked) {
+    @link_works(linked.key, accounts, code, today)
+      and (caller_id == "" or caller_id == linked.key.1)
+  }
+
   (key, link) = @links.find(it => it.hash, hash_of(code)) else return :not_working
   (manuscript_id, reviewer_id, _) = key
   if time.days_between(link.mailed_on, today) > link_days { return :not_working }

@@ -70,6 +70,54 @@ pub spec fn State.wrote_open_paper(self, person_id: Str) -> Bool {
   }
 }
 
+// Whether that link has this code, was mailed in the last 30 days, and isn't suspended or
+// cancelled. The rules see to it that a link which has ended in any other way isn't there.
+pub spec fn State.link_works(
+  self,
+  key: LinkKey,
+  accounts: members.Members,
+  code: Str,
+  today: time.Date,
+) -> Bool {
+  key.2 == hash_of(code)
+    and @links.row(key) is some(link)
+    and time.days_between(link.mailed_on, today) <= 30
+    and accounts.get(key.1) is some(member)
+    and not member.disabled
+    and @reviews.row((key.0, key.1)) is not none
+    and @paper(key.0) is some(saved)
+    and not saved.author_ids.has(key.1)
+}
+
+// Whether this is `before`, but for one review, with its history and its links.
+pub spec fn State.differs_only_in(self, before: State, of: ReviewKey) -> Bool {
+  State {
+    names,
+    manuscripts,
+    cancelled,
+    reviews,
+    reminded_on,
+    history,
+    links,
+    link_uses,
+    links_sent_on,
+  } = self
+
+  identical(names, before.names)
+    and identical(manuscripts, before.manuscripts)
+    and identical(cancelled, before.cancelled)
+    and identical(reminded_on, before.reminded_on)
+    and identical(links_sent_on, before.links_sent_on)
+    and reviews.differs_only_at(before.reviews, of)
+    and link_uses.differs_only_at(before.link_uses, of)
+    and every key: (Text, Text, Text) {
+      if key.0 != of.0 or key.1 != of.1 {
+        identical(history.row(key), before.history.row(key))
+          and identical(links.row(key), before.links.row(key))
+      }
+    }
+}
+
 // Whether this is `before`, but with each awaited review that's chosen started again, and the entry
 // added to its history.
 spec fn State.has_restarted(

@@ -6,7 +6,15 @@ import ./state { Entry, State, UserName }
 import ./steps { Step }
 
 // `due_before` tells a promise that confirmed the date from one that moved it.
-pub data Event { at: Moment, by: Text, reviewer: Text, step: Step, due_before: Date?, note: Text, is_by_link: Bool }
+pub data Event {
+  at: Moment,
+  by: Text,
+  reviewer: Text,
+  step: Step,
+  due_before: Date?,
+  note: Text,
+  is_by_link: Bool,
+}
 
 // Gives the newest first.
 export query of_manuscript(user: User, db: State, id: Text) -> List<Event> {

@@ -4,7 +4,7 @@ import calls { Seen }
 import time { Date }
 import server/backend { Now, Tx, User }
 import server/members
-import ./review { Standing }
+import ./review { is_live, Standing }
 import ./state { database, LinkKey, Note, State }
 import ./steps { Step }
 
@@ -38,6 +38,18 @@ pub fn opened(
   code: Str,
   today: Date,
 ) -> Opened {
+  claim (result is :not_working)
+    == every key: LinkKey { not db.link_works(key, accounts, code, today) }
+  claim every key: LinkKey {
+    if db.link_works(key, accounts, code, today) {
+      if caller_id == "" or caller_id == key.1 {
+        result is :review(shown) and is_review_at(shown, db, key, today)
+      } else {
+        result is :sign_out_first
+      }
+    }
+  }
+
   match db.follow_link(accounts, caller_id, code, today) {
     :not_working => :not_working
     :someone_elses => :sign_out_first
@@ -57,6 +69,46 @@ pub fn opened(
   }
 }
 
+spec fn is_review_at(shown: LinkedReview, db: State, key: LinkKey, today: Date) -> Bool {
+  LinkedReview {
+    version,
+    reference,
+    title,
+    standing,
+    due,
+    days_left,
+    is_confirmed_today,
+    today: day,
+  } = shown
+
+  db.paper(key.0) is some(paper)
+    and db.review_by(key.1, key.0) is some(saved)
+    and reference == paper.reference
+    and title == paper.title
+    and version.revision == saved.revision
+    and due == saved.due
+    and standing == saved.standing(today)
+    and days_left == saved.days_left(today)
+    and is_confirmed_today == (saved.confirmed_on == today)
+    and day == today
+}
+
+// Whether the caller held that link and had seen its review as it was, and nothing else has
+// changed.
+spec fn is_check_in_by(
+  key: LinkKey,
+  before: State,
+  after: State,
+  tx: Tx,
+  code: Str,
+  seen: Seen<LinkVersion>,
+) -> Bool {
+  before.link_works(key, tx.members, code, time.date(tx.now))
+    and (tx.user_id == "" or tx.user_id == key.1)
+    and before.review_by(key.1, key.0)?.revision == seen.value.revision
+    and after.differs_only_in(before, (key.0, key.1))
+}
+
 // Confirms the date, or moves it if `due` is another.
 export mutation promise(
   _user: User?,
@@ -67,6 +119,16 @@ export mutation promise(
   due: Date,
   note: Note = "",
 ) by anyone {
+  claim identical(tx.members, old tx.members)
+  claim if succeeds {
+    any key: LinkKey {
+      is_check_in_by(key, old db, db, old tx, code, seen)
+        and db.review_by(key.1, key.0) is some(saved)
+        and saved.due == due
+        and is_live(saved, time.date(tx.now))
+    }
+  }
+
   check_in(edit db, edit tx, code, seen, :promise(due), note)
 }
 
@@ -78,6 +140,14 @@ export mutation withdraw(
   seen: Seen<LinkVersion>,
   note: Note = "",
 ) by anyone {
+  claim identical(tx.members, old tx.members)
+  claim if succeeds {
+    any key: LinkKey {
+      is_check_in_by(key, old db, db, old tx, code, seen)
+        and db.review_by(key.1, key.0)?.stage == :withdrawn
+    }
+  }
+
   check_in(edit db, edit tx, code, seen, :withdraw, note)
 }
 

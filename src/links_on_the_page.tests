@@ -1,7 +1,6 @@
 // The ticket's cases, on the page that a link opens.
 import test_tabs { BrowserTab, css, open_blank_tab, open_tab }
 import server/scenarios { anonymous, day, wait }
-import ./account { signed_in }
 import ./board
 import ./history
 import ./links { is_like_made_up, Journal, links_to, newest_link, works }

@@ -17,7 +17,11 @@ export mutation ask(_user: User?, email: Text) -> After<Request, ()> by anyone {
 data Request { email: Text }
 
 Request is backend.Change {
-  fn save(self, _user: User?, edit _db: State, edit tx: Tx) { queue(edit tx, @email) }
+  fn save(self, _user: User?, edit _db: State, edit tx: Tx) {
+    claim succeeds
+
+    queue(edit tx, @email)
+  }
 }
 
 // A job holds the id of the address's account, or "" if there's none.

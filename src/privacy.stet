@@ -109,6 +109,31 @@ pub fn queries_hide_reviews(
   }
 }
 
+// Whether two journals have the same links, and agree on the review and the paper that this code
+// opens. Everything else can differ, including all the names, histories and notes.
+spec fn State.looks_like_by_link(self, other: State, code: Str) -> Bool {
+  identical(@links, other.links) and every key: LinkKey {
+    if @links.row(key) is not none and key.2 == hash_of(code) {
+      identical(@reviews.row((key.0, key.1)), other.reviews.row((key.0, key.1)))
+        and identical(@paper(key.0), other.paper(key.0))
+    }
+  }
+}
+
+pub fn opening_a_link_hides(
+  a: State,
+  b: State,
+  accounts: members.Members,
+  caller_id: Text,
+  code: Text,
+  today: time.Date,
+) -> ProofOnly<Bool> fails nothing {
+  proved require a.looks_like_by_link(b, code)
+  claim result
+
+  replies_match(a, b, db => links.opened(db, accounts, caller_id, code, today))
+}
+
 fn replies_match<T, E>(a: State, b: State, query: fn(State) -> T fails E) -> ProofOnly<Bool> {
   (from_a, from_b) = (outcome(() => query(a)), outcome(() => query(b)))
   proof_only(identical(from_a, from_b))

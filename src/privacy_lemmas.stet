@@ -144,6 +144,19 @@ proof fn own_reviews_agree(a: State, b: State, user: User, today: time.Date) {
   assignments_agree(a, b, user)
 }
 
+proof fn links_agree(a: State, b: State, tx: Tx, code: Str) {
+  require a.looks_like_by_link(b, code)
+  claim if a.follow_link(tx.members, tx.user_id, code, time.date(tx.now)) returns x
+      and b.follow_link(tx.members, tx.user_id, code, time.date(tx.now)) returns y {
+    identical(x, y)
+  }
+
+  claim if a.follow_link(tx.members, tx.user_id, code, time.date(tx.now)) returns :usable(it) {
+    identical(a.reviews.row((it.key.0, it.key.1)), b.reviews.row((it.key.0, it.key.1)))
+      and identical(a.manuscripts.row(it.key.0), b.manuscripts.row(it.key.0))
+  }
+}
+
 proof fn filter_map_same<T: Exact, U: Exact>(items: [T], f: fn(T) -> U?, g: fn(T) -> U?) {
   require every item in items { identical(f(item), g(item)) }
   claim identical(items.filter_map(f), items.filter_map(g))

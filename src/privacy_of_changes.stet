@@ -128,3 +128,44 @@ pub fn disabling_hides(
 
   both.agree_on((_, db, tx) => people.set_disabled(staff, edit db, edit tx, id, is_disabled))
 }
+
+// A check-in by link gets the same reply or refusal whatever is outside its review and its paper.
+pub type LookAlikesByLink { a: State, b: State, code: Text, tx: Tx }
+  claim @a.looks_like_by_link(@b, @code)
+
+inline fn LookAlikesByLink.agree_on<E>(
+  self,
+  change: fn(edit State, edit Tx) fails E,
+) -> ProofOnly<Bool> {
+  var a = copy @a, b = copy @b, tx_a = copy @tx, tx_b = copy @tx
+
+  // allow(lost-edit): only the replies are compared
+  (from_a, from_b) =
+    (outcome(() => change(edit a, edit tx_a)), outcome(() => change(edit b, edit tx_b)))
+  proof_only(identical(from_a, from_b))
+}
+
+pub fn promising_by_link_hides(
+  both: LookAlikesByLink,
+  user: User?,
+  seen: Seen<links.LinkVersion>,
+  due: time.Date,
+  note: Note,
+) -> ProofOnly<Bool> fails nothing {
+  claim result
+
+  proof links_agree(both.a, both.b, both.tx, both.code)
+  both.agree_on((db, tx) => links.promise(user, edit db, edit tx, both.code, seen, due, note: note))
+}
+
+pub fn withdrawing_by_link_hides(
+  both: LookAlikesByLink,
+  user: User?,
+  seen: Seen<links.LinkVersion>,
+  note: Note,
+) -> ProofOnly<Bool> fails nothing {
+  claim result
+
+  proof links_agree(both.a, both.b, both.tx, both.code)
+  both.agree_on((db, tx) => links.withdraw(user, edit db, edit tx, both.code, seen, note: note))
+}

@@ -82,8 +82,7 @@ fn compose(
 fn link_to_check_in(site_url: Href, code: Str, today: Date, is_invitee: Bool) -> Text {
   link: Href = "{site_url}/check-in#{code}"
   last_day = day_in_words(today.plus_days(link_days) else panic("the calendar has ended"), today)
-  terms: Text =
-    "That link needs no password, and works through {last_day}. Anyone who has it can check in for you, so keep it to yourself."
+  terms: Text = "That link needs no password, and works through {last_day}. Anyone who has it can check in for you, so keep it to yourself."
   if is_invitee { return "{link}\n\n{terms}\n" }
   "{link}\n\n{terms}\n\nAll your reviews are listed here:\n{link_to_reviews(site_url, false)}"
 }

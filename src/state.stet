@@ -18,6 +18,7 @@ import ./account
 import ./board
 import ./check_ins
 import ./history
+import ./links
 import ./manuscripts
 import ./reviewers
 import ./outlook
@@ -53,7 +54,7 @@ pub type State {
   cancelled: store.Table<Text, List<Text>> = store.Table(),
 
   // A link that ends is removed, so nothing that's undone later can revive it.
-  links: store.Table<LinkKey, Link, store.InMemory, LinkIndexes> = store.Table(),
+  links: Links = store.Table(),
 
   // Each review's latest check-in by link. There may be no caller, so the rules go by this.
   link_uses: store.Table<ReviewKey, LinkUse> = store.Table(),
@@ -97,6 +98,8 @@ pub ReviewIndexes is store.Indexes<ReviewKey, Review> {
 
 // The manuscript's id, the reviewer's, and the hash of the link's code. The code is never saved.
 pub type LinkKey = (Text, Text, Text)
+
+type Links = store.Table<LinkKey, Link, store.InMemory, LinkIndexes>
 
 pub data Link { mailed_on: time.Date }
 pub data LinkIndexes { hash: store.Index<Text>, expires: store.Due }
@@ -193,12 +196,33 @@ pub fn State.take_step(
   by_id: Text = if is_by_link { reviewer_id } else { tx.user_id }
   entry = Entry { at: tx.now, by_id, step, note, is_by_link }
   @save_step((manuscript_id, reviewer_id), tx.new_id(), entry)
-  if step is :withdraw | :receive | :release {
-    _ = @links.remove_range(:under((manuscript_id, reviewer_id)))
+  if step is :withdraw | :receive | :release { end_links(edit @links, manuscript_id, reviewer_id) }
+}
+
+// This is given only the links, so that a proof about take_step knows that the rest is left alone.
+fn end_links(edit table: Links, manuscript_id: Str, reviewer_id: Str) {
+  claim succeeds and table.count_in(:under((manuscript_id, reviewer_id))) == 0
+  claim every key: LinkKey {
+    if key.0 == manuscript_id and key.1 == reviewer_id {
+      table.row(key) is none
+    } else {
+      identical(table.row(key), (old table).row(key))
+    }
   }
+
+  _ = table.remove_range(:under((manuscript_id, reviewer_id)))
 }
 
 pub fn State.take_step_by_link(edit self, edit tx: Tx, linked: Linked, step: Step, note: Note) {
+  spec of = (linked.key.0, linked.key.1)
+  claim if succeeds { @differs_only_in(old self, of) }
+  claim if succeeds {
+    @history.count_in(:under(of)) > (old @history).count_in(:under(of))
+      and every key: EntryKey {
+        if (old @history).row(key) is some(was) { identical(@history.row(key), some(was)) }
+      }
+  }
+
   (manuscript_id, reviewer_id, hash) = linked.key
   @take_step(edit tx, manuscript_id, reviewer_id, step, note: note, is_by_link: true)
   @link_uses.put((manuscript_id, reviewer_id), LinkUse {

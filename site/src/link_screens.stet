@@ -1,4 +1,5 @@
-// What a link in a reviewer's mail opens, and the form that asks for new ones. Neither needs a password.
+// What a link in a reviewer's mail opens, and the form that asks for new ones. Neither needs a
+// password.
 import calls
 import router
 import ../../share/periods { link_days }
@@ -28,10 +29,17 @@ view LinkScreen() at "/check-in" in Layout {
       <p role="status">"Thank you for saying so. The editor can now look for someone else."</p>
     } else {
       match @opened {
-        some(:review(shown)) => <LinkedCard key={@code} code={@code} shown={shown} on.withdraw={await withdraw(value.seen, value.note)}/>
+        some(:review(shown)) => <LinkedCard
+          key={@code}
+          code={@code}
+          shown={shown}
+          on.withdraw={await withdraw(value.seen, value.note)}
+        />
         some(:sign_out_first) => <SignOutFirst code={@code}/>
         some(:not_working) => <NotWorking/>
-        none => if @opened.failure is some(failure) { <p class="alert danger">{failure.message}</p> }
+        none => if @opened.failure is some(failure) {
+          <p class="alert danger">{failure.message}</p>
+        }
       }
     }
   </main>
@@ -94,7 +102,9 @@ view NewLinksForm() {
       @is_sent = true
     }
   >
-    <p>"We'll mail you a new link for each review that's awaited from you. It needs no password."</p>
+    <p>
+      "We'll mail you a new link for each review that's awaited from you. It needs no password."
+    </p>
     <Field label="Email" name="email" type="email" required autocomplete="email"/>
     <button class="primary">"Send new links"</button>
     <p role="status">

@@ -40,7 +40,11 @@ pub view ReviewCard(
         <StandingBadge standing={standing}/>
       </p>
       <p class="advice">
-        if standing is :unconfirmed { "{if_unconfirmed}" } else { "{advice(standing, due, days_left, today)}" }
+        if standing is :unconfirmed {
+          "{if_unconfirmed}"
+        } else {
+          "{advice(standing, due, days_left, today)}"
+        }
       </p>
     </div>
     <div class="row">
