@@ -46,7 +46,7 @@ The rest is only tested, by `stet test`, mostly in scenes that run the real page
 - That the calls about people and accounts don't tell an author who is reviewing or what a note says, and that no call tells a reviewer who wrote a paper, unless they're an editor. Those tests play a scene twice with a different secret and compare the replies to every call, including any that's added later.
 - That each mail which asks for a check-in has a link to its own review, that the code is in no log and isn't saved, and that using it signs nobody in.
 - Requests for new links: who is mailed, once a day, and that the reply is the same for every address. A request only queues a job and reads no review, so the time that it takes shouldn't depend on who is reviewing. That isn't tested.
-- That a link's page fits a phone, and that a badge on People leaves room after the name.
+- That a link's page fits a phone and doesn't call a good link dead while it loads, and that a badge on People leaves room after the name.
 - Reminders and other mail, accounts, searching for people, old screens, races, lost replies and restarts.
 
 The app knows a person by their address. So it can't stop someone with two addresses from being on a paper twice, or an editor in chief from giving a second account of their own an editor's role. Nor can it stop an editor who wrote a paper from guessing by who has lately been invited.

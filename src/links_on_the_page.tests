@@ -199,3 +199,15 @@ test "a link's page and its dialogs fit a phone, even with the longest title" {
     expect tab.texts(css("h1")) == ["You've withdrawn"]
   })
 }
+
+test "a second link that's opened in the same tab shows its own review" {
+  play(() => {
+    Journal { editor, moths, rae_id, first_link, since, .. } = Journal()
+    editor.send(Server.reviewers.add(manuscripts.add_paper(editor, "Tides", 1), rae_id, march(9)))
+    tab = open_link(first_link)
+    tab.visit("/check-in#{newest_link("rae", "Tides", since)}")
+    tab.click("Confirm Mar 9")
+    expect tab.is_visible("Confirmed today") and not tab.screen().contains("Moths")
+    expect reviewer_named(editor, moths, "rae").standing is :unconfirmed
+  })
+}

@@ -11,38 +11,48 @@ import ./review_card { ReviewCard }
 
 // The mailed link is /check-in#CODE. Opening a second one in the same tab changes only the code.
 view LinkScreen() at "/check-in" in Layout {
-  live code = router.fragment()
-  live opened = Server.links.open(@code)
+  var code: Text? = none
   var has_withdrawn = false
 
+  // The server draws this screen first, and isn't sent the code. It runs no task, so it doesn't take
+  // that for a link which doesn't work.
+  task read_code {
+    restart on router.fragment()
+
+    @code = router.fragment()
+  }
+
   // This ends the link. Its code leaves the address, so that opening it again says so.
-  fn withdraw(seen: calls.Seen<LinkVersion>, note: Note) {
-    await Server.links.withdraw(@code, seen, note)
+  fn withdraw(used: Str, leaving: Leaving) {
+    await Server.links.withdraw(used, leaving.seen, leaving.note)
     @has_withdrawn = true
     router.replace("/check-in")
   }
 
   <title>"Check in"</title>
   <main class="flow narrow">
-    if @has_withdrawn and @code.is_empty() {
+    if @has_withdrawn and router.fragment().is_empty() {
       <h1>"You've withdrawn"</h1>
       <p role="status">"Thank you for saying so. The editor can now look for someone else."</p>
+    } else if @code is some(code) {
+      <OpenedLink key={code} code={code} on.withdraw={await withdraw(code, value)}/>
     } else {
-      match @opened {
-        some(:review(shown)) => <LinkedCard
-          key={@code}
-          code={@code}
-          shown={shown}
-          on.withdraw={await withdraw(value.seen, value.note)}
-        />
-        some(:sign_out_first) => <SignOutFirst code={@code}/>
-        some(:not_working) => <NotWorking/>
-        none => if @opened.failure is some(failure) {
-          <p class="alert danger">{failure.message}</p>
-        }
-      }
+      <Opening/>
     }
   </main>
+}
+
+view Opening() { <p class="muted">"Opening your link…"</p> }
+
+view OpenedLink(code: Str, on.withdraw: Leaving) {
+  live opened = Server.links.open(code)
+
+  match @opened {
+    some(:review(shown)) => <LinkedCard code={code} shown={shown} on.withdraw={await on.withdraw(value)}/>
+    some(:sign_out_first) => <SignOutFirst code={code}/>
+    some(:not_working) => <NotWorking/>
+    none => if @opened.failure is some(failure) { <p class="alert danger">{failure.message}</p> } else { <Opening/> }
+  }
 }
 
 data Leaving { seen: calls.Seen<LinkVersion>, note: Note }
