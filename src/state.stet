@@ -217,10 +217,9 @@ pub fn State.take_step_by_link(edit self, edit tx: Tx, linked: Linked, step: Ste
   spec of = (linked.key.0, linked.key.1)
   claim if succeeds { @differs_only_in(old self, of) }
   claim if succeeds {
-    @history.count_in(:under(of)) > (old @history).count_in(:under(of))
-      and every key: EntryKey {
-        if (old @history).row(key) is some(was) { identical(@history.row(key), some(was)) }
-      }
+    @history.count_in(:under(of)) > (old @history).count_in(:under(of)) and every key: EntryKey {
+      if (old @history).row(key) is some(was) { identical(@history.row(key), some(was)) }
+    }
   }
 
   (manuscript_id, reviewer_id, hash) = linked.key

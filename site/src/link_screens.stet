@@ -14,8 +14,8 @@ view LinkScreen() at "/check-in" in Layout {
   var code: Text? = none
   var has_withdrawn = false
 
-  // The server draws this screen first, and isn't sent the code. It runs no task, so it doesn't take
-  // that for a link which doesn't work.
+  // The server draws this screen first, and isn't sent the code. It runs no task, so it doesn't
+  // take that for a link which doesn't work.
   task read_code {
     restart on router.fragment()
 
@@ -48,10 +48,18 @@ view OpenedLink(code: Str, on.withdraw: Leaving) {
   live opened = Server.links.open(code)
 
   match @opened {
-    some(:review(shown)) => <LinkedCard code={code} shown={shown} on.withdraw={await on.withdraw(value)}/>
+    some(:review(shown)) => <LinkedCard
+      code={code}
+      shown={shown}
+      on.withdraw={await on.withdraw(value)}
+    />
     some(:sign_out_first) => <SignOutFirst code={code}/>
     some(:not_working) => <NotWorking/>
-    none => if @opened.failure is some(failure) { <p class="alert danger">{failure.message}</p> } else { <Opening/> }
+    none => if @opened.failure is some(failure) {
+      <p class="alert danger">{failure.message}</p>
+    } else {
+      <Opening/>
+    }
   }
 }
 
