@@ -1,9 +1,9 @@
 # Notes
 
 ## Open questions
-The owner has settled the eleven that are listed at the end. These two came with links:
-- **What does someone who is signed in see at another person's link that doesn't work?** For now, the page that every such link gives. They're only told to sign out if the link works, which they could find out by signing out anyway.
-- **Does a request for links that sends nothing use up the address's day?** For now, no. So someone who asks while they're disabled, and is enabled that day, can ask again.
+The owner has settled the thirteen that are listed at the end. These two came with the count of reviews owed:
+- **Do an editor's figures include the reviews of a paper that she wrote?** The ticket counts every open paper, but she could then see whose figure rises as her paper gets a reviewer, which breaks rule 1. So for now they don't, and her screens say so. Two editors may see different figures for one person.
+- **Does someone owe a review that's still awaited under their cancelled invitation?** For now, yes, once their address has a new account, since rule 7 knows a person by their address. It stays in their figures until it's ticked off or released, or the paper is closed, though they can't check in on it.
 
 ## Rules that always hold
 Anyone may make an account, and sees nothing until an editor puts them on a manuscript. One person can be an author of one paper and a reviewer of another.
@@ -16,7 +16,7 @@ Anyone may make an account, and sees nothing until an editor puts them on a manu
 | An editor | Every paper that they didn't write, with its reviewers and their notes | Records papers and reviewers, ticks off reviews, reminds or releases a reviewer, closes a paper and invites people |
 | An editor in chief | The same as an editor | The same, and gives out roles |
 
-1. Authors never see reviewers' names or notes, even if they're editors.
+1. Authors never see reviewers' names or notes, even if they're editors. So the reviews owed that an editor is shown leave out her own papers.
 2. If three more reviews are needed, the outlook is the third earliest live promise, and so on for any number. With too few live promises there's no date.
 3. A promise lapses once its date has passed, so the outlook is never in the past.
 4. A reviewer who has gone quiet, has withdrawn or has been released isn't counted.
@@ -35,6 +35,8 @@ Anyone may make an account, and sees nothing until an editor puts them on a manu
 17. No link's page, and no request for links, tells anyone who is reviewing or what a note says.
 18. Every rule about promises and histories holds for a check-in by link, just as for one made signed in.
 19. A link appears only in its reviewer's mail, and never on an editor's screen or in the log of requests.
+20. The reviews that a person owes are counted as of today, and an editor's list of matches and her People agree on them.
+21. No review is counted twice as owed, or once it's no longer owed, and no more are overdue than are owed.
 
 ## Other rules
 - A promised date counts through that whole day. A date can be from today to 365 days ahead.
@@ -50,6 +52,12 @@ Anyone may make an account, and sees nothing until an editor puts them on a manu
 - Inviting someone again before they've accepted sends a new link, and gives them the name that was typed. They keep their role and their papers.
 - Someone who is disabled, or whose invitation was cancelled, gets no mail about reviews, and can't be reminded or added as a reviewer. Someone who is enabled again gets any reminder that's due at the next midnight.
 - "Reminded" means that a mail was queued. The app doesn't show whether it arrived.
+
+### Reviews owed
+- A review is owed while it's awaited on an open paper, whether it's unconfirmed, promised, quiet or lapsed. That includes the paper whose screen the editor is on. It's overdue from the UTC day after its date.
+- Each match for a new reviewer says "Owes no reviews", "Owes 1 review" or "Owes 3 reviews, 1 overdue". A match for an author says nothing of it.
+- People has a column, "Reviews owed", with "0", "3" or "3 (1 overdue)" for everyone, even if they're invited or disabled. It sorts by the number owed, and the table's search doesn't read it.
+- The figures are only advice. They don't affect who matches a search or in what order, and nobody is refused or warned about for being busy.
 
 ### Links
 - Every mail that asks for a check-in has a new link to that review, and says how long it works. It needs no password, even if the invitation was never accepted or has expired. Opening it changes nothing.
@@ -74,3 +82,5 @@ Anyone may make an account, and sees nothing until an editor puts them on a manu
 - **Does a reviewer count if they can no longer sign in?** Yes, until their time runs out, since a sudden change in the counts, the flag or the outlook would point at them. On an open paper's screen, an awaited reviewer who can't sign in is marked "Disabled" or "Invitation cancelled", and has no Remind button.
 - **Does a promise outlast closing and reopening?** No. On reopening, every awaited review starts again unconfirmed, as of that day. It keeps its date, has 7 days for a first check-in, and is lapsed if that date has passed. Its history shows the reopening and who did it. Received, withdrawn and released reviews are left alone.
 - **How often may a reviewer check in?** They may confirm or move their date 10 times in a UTC day on one paper, signed in and by link together. The next is refused, saves nothing and says to try tomorrow. Refused attempts don't count, and being added again or a reopening doesn't reset the count. Withdrawing is never refused for this reason.
+- **What does someone who is signed in see at another person's link that doesn't work?** The page that every such link gives. They're only told to sign out if the link works.
+- **Does a request for links that sends nothing use up the address's day?** No. So someone who asks while they're disabled, and is enabled that day, can ask again.
