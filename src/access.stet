@@ -76,6 +76,19 @@ pub fn State.last_reminder(self, handled: Handled, reviewer_id: Str) -> time.Dat
   @reminded_on.get((handled.id, reviewer_id))
 }
 
+// This leaves out the caller's own papers, or they could see whose load rises as one gets a reviewer.
+pub fn State.load_of(self, user: User, person_id: Str, today: time.Date) -> Load {
+  check_is_editor(user)
+  Load(@keys_with(person_id).filter_map(key => @find_owed(user, key)), today)
+}
+
+fn State.find_owed(self, user: User, key: ReviewKey) -> Review? {
+  saved = try @reviews.get(key)
+  if saved.stage is not :awaited { return none }
+  handled = try @find_handled(user, key.0)
+  if handled.manuscript.is_closed { none } else { saved }
+}
+
 pub fn check_may_record(user: User, author_ids: [Text]) {
   check_is_editor(user)
   if author_ids.has(user.id) {

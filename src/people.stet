@@ -7,13 +7,15 @@
 import calls
 import fields
 import text_search
+import time { Date }
 import unicode
-import server/backend { After, Staff, Tx }
+import server/backend { After, Now, Staff, Tx, User }
 import server/members
 import server/password_reset
 import ./account
 import ./account { UserName }
 import ./account_mail
+import ./load { Load }
 import ./roles
 import ./roles { Role }
 import ./state { database, State }
@@ -38,38 +40,51 @@ pub data Person {
   is_invited: Bool,
   is_disabled: Bool,
   may_change: Bool,
+  load: Load,
 }
 
 pub Person is fields.Fields
 
-export query list(staff: Staff) -> List<Person> {
-  database.members().list().items.map(member => Person {
+fn Person.new(db: State, staff: Staff, member: members.Member, today: Date) -> Person {
+  Person {
     id: member.id,
-    name: account.name_of(database.state(), member.id),
+    name: account.name_of(db, member.id),
     email: member.name,
     role: roles.with_rank(member.role),
     is_invited: member.invited,
     is_disabled: member.disabled,
     may_change: member.role < staff.role
       or (member.role == staff.role and staff.role >= Role.admin.rank() and member.id != staff.id),
-  })
+    load: db.load_of(User.of_staff(staff), member.id, today),
+  }
+}
+
+export query list(staff: Staff, now: Now) -> List<Person> {
+  db = database.state()
+  database.members().list().items.map(member => Person(db, staff, member, time.date(now)))
 }
 
 const max_matches = 8
 
 // Finds people to pick as an author or a reviewer, by any part of their name or address. A whole
 // address comes first, since it may be part of many others, and nothing more could be typed.
-export query search(staff: Staff, words: Text) -> List<Person> {
-  typed = unicode.trim(words)
-  var matches = list(staff).filter(person => {
-    not person.is_disabled and text_search.contains("{person.name} {person.email}", typed)
+export query search(staff: Staff, now: Now, words: Text) -> List<Person> {
+  (db, typed) = (database.state(), unicode.trim(words))
+  var matches = database.members().list().items.filter(member => {
+    not member.disabled
+      and text_search.contains("{account.name_of(db, member.id)} {member.name}", typed)
   })
 
   matches.sort_by(
-    person => (not unicode.equals_no_case(person.email, typed), text_search.fold(person.name))
+    member => (
+      not unicode.equals_no_case(member.name, typed),
+      text_search.fold(account.name_of(db, member.id)),
+    )
   )
+
+  // This runs at each keystroke, so only those who are shown have their reviews counted.
   matches.truncate(max_matches)
-  matches
+  matches.map(member => Person(db, staff, member, time.date(now)))
 }
 
 // The names of those who have been picked, by id.

@@ -19,6 +19,7 @@ import ./board
 import ./check_ins
 import ./history
 import ./links
+import ./load { Load }
 import ./manuscripts
 import ./reviewers
 import ./outlook

@@ -8,6 +8,7 @@ import ../../src/people { Person }
 import ../../src/roles { Role }
 import ./layout { Shell }
 import ./picking_people { InviteDialog }
+import ./wording
 
 table role_label(role: Role) -> Str {
   :member => "Author or reviewer"
@@ -27,6 +28,7 @@ view PeopleScreen() at "/people" in Shell {
       value: it.name,
       label: role_label(it),
     })),
+    column("load.owed", "Reviews owed", searchable: false),
     data_table.actions_column("Changes"),
   ]
   live table = data_table.table(@everyone, person => person.id, @columns, default_sort: "name")
@@ -54,6 +56,7 @@ view PeopleScreen() at "/people" in Shell {
           "name" => <NameCell person={person}/>
           "email" => "{person.email}"
           "role" => "{role_label(person.role)}"
+          "load.owed" => "{wording.load_figure(person.load)}"
           else => if person.may_change {
             <PersonMenu person={person} is_admin={@is_admin} may_shut_out={not @has_open_paper}/>
           }

@@ -1,6 +1,7 @@
 // The words and colors for the server's answers, so that every screen uses the same ones.
 import locale
 import time { Date, days_between }
+import ../../src/load { Load }
 import ../../src/outlook { Outlook }
 import ../../src/progress { Verdict }
 import ../../src/review { Standing }
@@ -29,6 +30,10 @@ pub fn outlook(ahead: Outlook, today: Date) -> Text {
 }
 
 pub fn more_reviewers(count: Int) -> Text { count.with_noun("more reviewer", "more reviewers") }
+
+pub fn load_figure(load: Load) -> Text {
+  if load.overdue == 0 { "{load.owed}" } else { "{load.owed} ({load.overdue} overdue)" }
+}
 
 pub table verdict_label(verdict: Verdict) -> Str {
   :needs_reviewer => "Needs a reviewer"
