@@ -23,7 +23,7 @@ view PeopleScreen() at "/people" in Shell {
   var is_inviting = false
   live columns = [
     column("name", "Name"),
-    column("email", "Email"),
+    column("email", "Email", cell_class: "address"),
     column("role", "Role", options: Role.all.map(it => FilterOption {
       value: it.name,
       label: role_label(it),
