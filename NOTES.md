@@ -55,7 +55,7 @@ Anyone may make an account, and sees nothing until an editor puts them on a manu
 
 ### Reviews owed
 - A review is owed while it's awaited on an open paper, whether it's unconfirmed, promised, quiet or lapsed. That includes the paper whose screen the editor is on. It's overdue from the UTC day after its date.
-- Each match for a new reviewer says "Owes no reviews", "Owes 1 review" or "Owes 3 reviews, 1 overdue". A match for an author says nothing of it.
+- Each match for a new reviewer says "Owes no reviews", "Owes 1 review" or "Owes 3 reviews, 1 overdue". The field then keeps the match's words as they were when it was picked. A match for an author says nothing of it.
 - People has a column, "Reviews owed", with "0", "3" or "3 (1 overdue)" for everyone, even if they're invited or disabled. It sorts by the number owed, and the table's search doesn't read it.
 - The figures are only advice. They don't affect who matches a search or in what order, and nobody is refused or warned about for being busy.
 

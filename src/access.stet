@@ -76,7 +76,7 @@ pub fn State.last_reminder(self, handled: Handled, reviewer_id: Str) -> time.Dat
   @reminded_on.get((handled.id, reviewer_id))
 }
 
-// This leaves out the caller's own papers, or they could see whose load rises as one gets a reviewer.
+// This leaves out the caller's own papers, or a load that rose would tell them who is reviewing.
 pub fn State.load_of(self, user: User, person_id: Str, today: time.Date) -> Load {
   check_is_editor(user)
   Load(@keys_with(person_id).filter_map(key => @find_owed(user, key)), today)

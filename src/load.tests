@@ -1,10 +1,13 @@
 import test_tabs { BrowserTab, css }
 import server/scenarios { Checkpoint, TestClient, becomes_true, checkpoint, day, wait }
 import ./account { signed_in }
+import ./check_ins { seen_by }
+import ./links { newest_link, promise_by_link }
 import ./main { play }
-import ./manuscripts { add_paper }
+import ./manuscripts { add_paper, pick }
 import ./people { invited, invitee }
 import ./review { march }
+import ./reviewers { seen_now }
 import ./roles { Role }
 import ./reviewers
 
@@ -48,6 +51,131 @@ fn rows_of(tab: BrowserTab) -> List<Text> {
   rows
 }
 
+fn matches_for(tab: BrowserTab, field: Str, words: Str) -> List<Text> {
+  tab.type(field, words)
+  tab.texts(css("[role=option]"))
+}
+
+// What follows someone's name and address when they're searched for from a paper's screen.
+fn told_of(editor: TestClient, paper: Str, name: Str) -> Text {
+  tab = editor.open_tab("/manuscripts/{paper}")
+  [label] = matches_for(tab, "Reviewer", "{name}@") else panic("there isn't just one match")
+  tab.close()
+  Text(label.strip_prefix("{name} ({name}@example.com) · ") else panic("it has no load"))
+}
+
+test "a match for a reviewer says what they owe, which includes the paper that's on the screen" {
+  play(() => {
+    Journal { editor, moths, bats, .. } = Journal()
+    expect matches_for(editor.open_tab("/manuscripts/{each(bats, moths)}"), "Reviewer", "example")
+      == [
+        "Admin (admin@example.com) · Owes no reviews",
+        "ann (ann@example.com) · Owes no reviews",
+        "rae (rae@example.com) · Owes 3 reviews",
+        "sam (sam@example.com) · Owes no reviews",
+      ]
+  })
+}
+
+test "a quiet reviewer's reviews are owed, and one is overdue until its date is moved" {
+  play(() => {
+    Journal { editor, bats, since, .. } = Journal()
+    wait(day * 9)
+    expect told_of(editor, bats, "rae") == "Owes 3 reviews"
+    wait(day)
+    expect told_of(editor, bats, "rae") == "Owes 3 reviews, 1 overdue"
+    promise_by_link(newest_link("rae", "Moths", since), 30)
+    expect told_of(editor, bats, "rae") == "Owes 3 reviews"
+  })
+}
+
+test "a review isn't owed while it's received, withdrawn or released" {
+  play(() => {
+    Journal { editor, rae, rae_id, moths, tides, owls, bats, .. } = Journal()
+    wait(day * 10)
+    editor.send(Server.reviewers.tick_off(seen_now(editor, moths, "rae")))
+    expect told_of(editor, bats, "rae") == "Owes 2 reviews"
+
+    editor.send(Server.reviewers.undo_tick(seen_now(editor, moths, "rae")))
+    rae.send(Server.check_ins.withdraw(seen_by(rae, tides)))
+    editor.send(Server.reviewers.release(seen_now(editor, owls, "rae")))
+    expect told_of(editor, bats, "rae") == "Owes 1 review, 1 overdue"
+
+    editor.send(Server.reviewers.add(tides, rae_id, march(25)))
+    expect told_of(editor, bats, "rae") == "Owes 2 reviews, 1 overdue"
+  })
+}
+
+test "a review isn't owed while its paper is closed" {
+  play(() => {
+    Journal { editor, moths, bats, .. } = Journal()
+    wait(day * 10)
+    editor.send(Server.manuscripts.set_closed(moths, true))
+    expect told_of(editor, bats, "rae") == "Owes 2 reviews"
+    editor.send(Server.manuscripts.set_closed(moths, false))
+    expect told_of(editor, bats, "rae") == "Owes 3 reviews, 1 overdue"
+  })
+}
+
+test "someone who is disabled keeps their figure, and nobody is refused for being busy" {
+  play(() => {
+    Journal { editor, rae_id, bats, .. } = Journal()
+    wait(day)
+    editor.send(Server.people.set_disabled(rae_id, true))
+    expect rows_of(editor.open_tab("/people")).has("rae: 3")
+    tab = editor.open_tab("/manuscripts/{bats}")
+    expect matches_for(tab, "Reviewer", "rae@").is_empty()
+
+    editor.send(Server.people.set_disabled(rae_id, false))
+    pick(tab, "Reviewer", "rae")
+    tab.click("Add reviewer")
+    expect tab.texts(css(".reviewer strong")) == ["rae"]
+    expect tab.count(css("dialog, .alert, .field-error")) == 0
+    expect matches_for(tab, "Reviewer", "rae") == ["rae (rae@example.com) · Owes 4 reviews"]
+  })
+}
+
+test "someone who has been picked is added, even if their load has changed meanwhile" {
+  play(() => {
+    Journal { editor, sam_id, moths, bats, .. } = Journal()
+    tab = editor.open_tab("/manuscripts/{bats}")
+    pick(tab, "Reviewer", "sam")
+    editor.send(Server.reviewers.add(moths, sam_id, march(25)))
+    wait(30s)
+    tab.click("Add reviewer")
+    expect tab.texts(css(".reviewer strong")) == ["sam"]
+  })
+}
+
+test "a match for an author has no load" {
+  play(() => {
+    Journal { editor, bats, .. } = Journal()
+    tab = editor.open_tab(each("/board/new", "/manuscripts/{bats}/edit"))
+    expect matches_for(tab, "Authors", "rae") == ["rae (rae@example.com)"]
+    expect matches_for(tab, "Authors", "sam") == ["sam (sam@example.com)"]
+  })
+}
+
+// This needs layout, so it runs in Chromium.
+test "a phone cuts off no load, however long the name and the address" {
+  play(() => {
+    Journal { editor, bats, .. } = Journal()
+    email = "wilhelmina.featherstonehaugh@zoology.university.example"
+    _ = editor.send(Server.people.invite("Wilhelmina Featherstonehaugh", email))
+    wait(day * 10)
+    tab = editor.open_tab("/manuscripts/{bats}")
+    for width in [390, 320] {
+      tab.resize(width, 800)
+      for words in ["rae", "wilhelmina"] {
+        expect matches_for(tab, "Reviewer", words).size == 1
+        box = tab.bounding_box(css("[role=option]"))
+        expect box.x >= 0.0 and box.x + box.width <= F64(width)
+        expect not tab.overflows_horizontally(css("[role=option]"))
+      }
+    }
+  })
+}
+
 test "People gives everyone a figure, and a review is overdue from the UTC day after its date" {
   play(() => {
     editor = Journal().editor
@@ -85,12 +213,14 @@ test "People sorts by the number owed, and its search doesn't read that" {
 
 test "an editor's figures leave out a paper that she wrote, and another editor's don't" {
   play(() => {
-    Journal { editor, rae_id, sam_id, .. } = Journal()
+    Journal { editor, rae_id, sam_id, bats, .. } = Journal()
     (eve, eve_id) = invited("eve", each(Role.editor, Role.admin))
     own = add_paper(editor, "Ferns", 2, [eve_id])
     for id in [rae_id, sam_id] { editor.send(Server.reviewers.add(own, id, march(5))) }
     wait(day * 10)
     expect rows_of(eve.open_tab("/people"))[3..] == ["rae: 3 (1 overdue)", "sam: 0"]
     expect rows_of(editor.open_tab("/people"))[3..] == ["rae: 4 (2 overdue)", "sam: 1 (1 overdue)"]
+    expect told_of(eve, bats, "sam") == "Owes no reviews"
+    expect told_of(editor, bats, "sam") == "Owes 1 review, 1 overdue"
   })
 }

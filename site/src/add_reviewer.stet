@@ -4,7 +4,7 @@ import widgets/combobox { Option }
 import ../../src/people
 import ../../src/reviewers
 import ./layout { Field }
-import ./picking_people { InviteDialog, options_for, Picker }
+import ./picking_people { InviteDialog, options_with_loads, Picker }
 
 const usual_days_to_review = 28
 
@@ -32,7 +32,7 @@ pub view AddReviewerForm(manuscript_id: Text, today: Date) {
           key={@invited?.value}
           placeholder="Search by name or email"
           required
-          options={@found.map(matches => options_for(matches))}
+          options={@found.map(matches => options_with_loads(matches))}
           initial={@invited}
           on.search={@words = value}
         />

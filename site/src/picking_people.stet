@@ -4,6 +4,7 @@ import widgets/dialog
 import ../../src/account
 import ../../src/people { Person }
 import ./layout { Field }
+import ./wording
 
 // People choose their own names, so an editor needs the address to be sure who it is.
 fn option_for(id: Str, name: Str, email: Str) -> Option {
@@ -12,6 +13,14 @@ fn option_for(id: Str, name: Str, email: Str) -> Option {
 
 pub fn options_for(found: [Person]) -> List<Option> {
   found.map(person => option_for(person.id, person.name, person.email))
+}
+
+// A SearchableSelect draws only an option's label, so the load has to be part of that.
+pub fn options_with_loads(found: [Person]) -> List<Option> {
+  found.map(person => {
+    plain = option_for(person.id, person.name, person.email)
+    Option { ..plain, label: "{plain.label} · {wording.owes(person.load)}" }
+  })
 }
 
 // Goes around a field that searches for people. Its list opens below it, or above if there's no

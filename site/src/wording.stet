@@ -31,6 +31,12 @@ pub fn outlook(ahead: Outlook, today: Date) -> Text {
 
 pub fn more_reviewers(count: Int) -> Text { count.with_noun("more reviewer", "more reviewers") }
 
+pub fn owes(load: Load) -> Text {
+  if load.owed == 0 { return "Owes no reviews" }
+  owed = load.owed.with_noun("review", "reviews")
+  if load.overdue == 0 { "Owes {owed}" } else { "Owes {owed}, {load.overdue} overdue" }
+}
+
 pub fn load_figure(load: Load) -> Text {
   if load.overdue == 0 { "{load.owed}" } else { "{load.owed} ({load.overdue} overdue)" }
 }
