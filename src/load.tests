@@ -224,3 +224,15 @@ test "an editor's figures leave out a paper that she wrote, and another editor's
     expect told_of(editor, bats, "sam") == "Owes 1 review, 1 overdue"
   })
 }
+
+test "an editor with an open paper is told that it's left out, even if it has no reviewers" {
+  play(() => {
+    Journal { editor, bats, .. } = Journal()
+    (eve, eve_id) = invited("eve", :editor)
+    _ = add_paper(editor, "Ferns", 2, [eve_id])
+    address: Text = each("/people", "/manuscripts/{bats}")
+    notice = "The reviews owed that you see leave out your own papers."
+    expect eve.open_tab(address).is_visible(notice)
+    expect not editor.open_tab(address).is_visible(notice)
+  })
+}

@@ -1,10 +1,12 @@
 // The form on which an editor records that someone has agreed to review.
 import time { Date }
 import widgets/combobox { Option }
+import ../../src/account
 import ../../src/people
 import ../../src/reviewers
 import ./layout { Field }
 import ./picking_people { InviteDialog, options_with_loads, Picker }
+import ./wording
 
 const usual_days_to_review = 28
 
@@ -13,6 +15,7 @@ pub view AddReviewerForm(manuscript_id: Text, today: Date) {
   var is_inviting = false
   var invited: Option? = none
   live found = Server.people.search(@words)
+  live has_open_paper = Server.account.has_open_paper()
 
   // allow(unchecked-edit): The date is only a suggestion, and adding replaces nothing.
   <form
@@ -47,6 +50,7 @@ pub view AddReviewerForm(manuscript_id: Text, today: Date) {
     />
     <button class="primary">"Add reviewer"</button>
     <small class="muted">"Their date counts once they've confirmed it themselves."</small>
+    if @has_open_paper == true { <small class="muted">{wording.own_papers_left_out}</small> }
   </form>
   if @is_inviting {
     <InviteDialog on.invite={@invited = value} on.close={@is_inviting = false}/>

@@ -63,6 +63,7 @@ view PeopleScreen() at "/people" in Shell {
         }
       }
     </DataTable>
+    if @has_open_paper { <p class="muted">{wording.own_papers_left_out}</p> }
     if @is_admin {
       <p class="muted">"An editor in chief can demote or disable any other, including you."</p>
     }

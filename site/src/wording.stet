@@ -37,6 +37,8 @@ pub fn owes(load: Load) -> Text {
   if load.overdue == 0 { "Owes {owed}" } else { "Owes {owed}, {load.overdue} overdue" }
 }
 
+pub const own_papers_left_out = "The reviews owed that you see leave out your own papers."
+
 pub fn load_figure(load: Load) -> Text {
   if load.overdue == 0 { "{load.owed}" } else { "{load.owed} ({load.overdue} overdue)" }
 }
