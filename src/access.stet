@@ -77,9 +77,15 @@ pub fn State.last_reminder(self, handled: Handled, reviewer_id: Str) -> time.Dat
 }
 
 // This leaves out the caller's own papers, or a load that rose would tell them who is reviewing.
-pub fn State.load_of(self, user: User, person_id: Str, today: time.Date) -> Load {
+pub fn State.load_of(self, user: User, person: members.Member, today: time.Date) -> Load {
   check_is_editor(user)
-  Load(@keys_with(person_id).filter_map(key => @find_owed(user, key)), today)
+  keys = @accounts_of(person).flat_map(id => @keys_with(id))
+  Load(keys.filter_map(key => @find_owed(user, key)), today)
+}
+
+// A person is known by their address, so the accounts of its cancelled invitations are theirs too.
+fn State.accounts_of(self, person: members.Member) -> List<Text> {
+  [person.id] + (@cancelled.get(address_key(person.name)) else [])
 }
 
 fn State.find_owed(self, user: User, key: ReviewKey) -> Review? {

@@ -236,3 +236,23 @@ test "an editor with an open paper is told that it's left out, even if it has no
     expect not editor.open_tab(address).is_visible(notice)
   })
 }
+
+test "someone who comes back after a cancelled invitation still owes its reviews, once each" {
+  play(() => {
+    Journal { editor, moths, tides, bats, .. } = Journal()
+    first = invitee(editor, "Una")
+    editor.send(Server.reviewers.add(moths, first, march(5)))
+    editor.send(Server.people.withdraw(first))
+    editor.send(Server.people.withdraw(invitee(editor, "Una")))
+    una = invitee(editor, "una")
+    editor.send(Server.reviewers.add(tides, una, march(25)))
+    wait(day * 10)
+    expect told_of(editor, bats, "una") == "Owes 2 reviews, 1 overdue"
+    expect rows_of(editor.open_tab("/people"))[3..] == ["sam: 0", "una: 2 (1 overdue)"]
+
+    editor.send(Server.reviewers.release(seen_now(editor, moths, "Una")))
+    expect told_of(editor, bats, "una") == "Owes 1 review"
+    editor.send(Server.reviewers.add(moths, una, march(25)))
+    expect told_of(editor, bats, "una") == "Owes 2 reviews"
+  })
+}

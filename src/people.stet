@@ -55,7 +55,7 @@ fn Person.new(db: State, staff: Staff, member: members.Member, today: Date) -> P
     is_disabled: member.disabled,
     may_change: member.role < staff.role
       or (member.role == staff.role and staff.role >= Role.admin.rank() and member.id != staff.id),
-    load: db.load_of(User.of_staff(staff), member.id, today),
+    load: db.load_of(User.of_staff(staff), member, today),
   }
 }
 
