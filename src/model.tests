@@ -218,6 +218,7 @@ test "the server agrees with a plain model of two papers" (actions: Actions) wit
       }
 
       expect_shown(editor, author, model, today)
+      expect_loads(editor, model, today)
     }
   })
 }
@@ -242,5 +243,16 @@ fn expect_shown(editor: TestClient, author: TestClient, model: [ModelPaper], tod
 
     expect editor.send(Server.history.of_manuscript(paper.id)).size
       == paper.seats.sum(it => it.changes + 1)
+  }
+}
+
+fn expect_loads(editor: TestClient, model: [ModelPaper], today: Int) {
+  for shown in [editor.send(Server.people.list()), editor.send(Server.people.search(""))] {
+    for person, name in names {
+      owed = model.filter(it => not it.is_closed and it.seats[person].is_awaited)
+      overdue = owed.count(it => today >= it.seats[person].due + 1)
+      load = (shown.first_where(it => it.name == name) else panic("not listed")).load
+      expect (load.owed, load.overdue) == (owed.size, overdue)
+    }
   }
 }
