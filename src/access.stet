@@ -78,21 +78,48 @@ pub fn State.last_reminder(self, handled: Handled, reviewer_id: Str) -> time.Dat
 
 // This leaves out the caller's own papers, or a load that rose would tell them who is reviewing.
 pub fn State.load_of(self, user: User, person: members.Member, today: time.Date) -> Load {
+  claim succeeds == (user.role >= Role.editor.rank())
+  claim if succeeds {
+    @is_load_of(result, user, person, today) and result.overdue <= result.owed
+  }
+
   check_is_editor(user)
-  keys = @accounts_of(person).flat_map(id => @keys_with(id))
-  Load(keys.filter_map(key => @find_owed(user, key)), today)
+  ids = @accounts_of(person)
+  var owed = List<(ReviewKey, Review)>()
+  for done, id in ids {
+    invariant is_permutation(owed, @rows_owed(user, ids[..done]))
+
+    proof owed_rows_join(self, user, ids[..done], id)
+    owed.append(@owed_under(user, id))
+  }
+
+  Load(owed.map(row => row.1), today)
 }
 
 // A person is known by their address, so the accounts of its cancelled invitations are theirs too.
 fn State.accounts_of(self, person: members.Member) -> List<Text> {
-  [person.id] + (@cancelled.get(address_key(person.name)) else [])
+  claim result.all_distinct(id => id)
+  claim every id: Text { result.has(id) == @known_as(person).has(id) }
+
+  var ids: List<Text> = [person.id]
+  for id in @cancelled.get(address_key(person.name)) else [] { ids.push_unique(id) }
+  ids
 }
 
-fn State.find_owed(self, user: User, key: ReviewKey) -> Review? {
+fn State.owed_under(self, user: User, account_id: Text) -> List<(ReviewKey, Review)> {
+  proved require user.role >= Role.editor.rank()
+  claim identical(result, @rows_owed(user, [account_id]))
+
+  rows = @keys_with(account_id).filter_map(key => @find_owed(user, key))
+  proof same_members_sorted(rows, @rows_owed(user, [account_id]), (a, b) => a.0 < b.0)
+  rows
+}
+
+fn State.find_owed(self, user: User, key: ReviewKey) -> (ReviewKey, Review)? {
   saved = try @reviews.get(key)
   if saved.stage is not :awaited { return none }
   handled = try @find_handled(user, key.0)
-  if handled.manuscript.is_closed { none } else { saved }
+  if handled.manuscript.is_closed { none } else { (key, saved) }
 }
 
 pub fn check_may_record(user: User, author_ids: [Text]) {

@@ -70,6 +70,46 @@ pub spec fn State.wrote_open_paper(self, person_id: Str) -> Bool {
   }
 }
 
+// A person's account, and those that went when an invitation to their address was cancelled.
+spec fn State.known_as(self, person: members.Member) -> [Text] {
+  [person.id] + (@cancelled.row(address_key(person.name)) else [])
+}
+
+// These accounts' rows of `reviews` that are awaited on an open paper which the user handles, each
+// once and with none left out.
+spec fn State.rows_owed(self, user: User, accounts: [Text]) -> [(ReviewKey, Review)] {
+  claim result.strictly_sorted((a, b) => a.0 < b.0)
+
+  @reviews.entries().filter(((key, saved)) => {
+    accounts.has(key.1)
+      and saved.stage is :awaited
+      and @handles(user, key.0)
+      and @paper(key.0)?.is_closed == false
+  })
+}
+
+proof fn owed_rows_join(db: State, user: User, earlier: [Text], id: Text) {
+  require not earlier.has(id)
+  claim is_permutation(
+    db.rows_owed(user, earlier) + db.rows_owed(user, [id]),
+    db.rows_owed(user, earlier + [id]),
+  )
+
+  rows = db.rows_owed(user, earlier + [id])
+  permutation_partition(rows, row => row.0.1 != id, row => row.0.1 == id)
+}
+
+pub spec fn State.is_load_of(
+  self,
+  load: Load,
+  user: User,
+  person: members.Member,
+  today: time.Date,
+) -> Bool {
+  rows = @rows_owed(user, @known_as(person))
+  load.owed == rows.size and load.overdue == rows.count(row => row.1.due < today)
+}
+
 // Whether that link has this code, was mailed in the last 30 days, and isn't suspended or
 // cancelled. The rules see to it that a link which has ended in any other way isn't there.
 pub spec fn State.link_works(

@@ -46,6 +46,10 @@ pub data Person {
 pub Person is fields.Fields
 
 fn Person.new(db: State, staff: Staff, member: members.Member, today: Date) -> Person {
+  claim if succeeds {
+    result.id == member.id and db.is_load_of(result.load, User.of_staff(staff), member, today)
+  }
+
   Person {
     id: member.id,
     name: account.name_of(db, member.id),

@@ -64,6 +64,7 @@ pub type Query =
   | own_name
   | has_open_paper
   | names(staff: backend.Staff, ids: List<Text>)
+  | load(person: members.Member)
 
 // Every other query gives the same reply, or the same refusal, whatever those reviews are.
 pub fn queries_hide_reviews(
@@ -106,6 +107,10 @@ pub fn queries_hide_reviews(
     :own_name => replies_match(a, b, db => account.my_name(user, db))
     :has_open_paper => replies_match(a, b, db => account.has_open_paper(user, db))
     :names(staff, ids) => replies_match(a, b, db => people.names_of(staff, db, ids))
+    :load(person) => {
+      proof owed_rows_agree(a, b, user, a.known_as(person))
+      replies_match(a, b, db => db.load_of(user, person, time.date(now)))
+    }
   }
 }
 

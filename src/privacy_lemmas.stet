@@ -68,6 +68,13 @@ proof fn board_rows_agree(a: State, b: State, user: User, today: time.Date) {
   walks_agree(a, b, user)
 }
 
+proof fn owed_rows_agree(a: State, b: State, user: User, accounts: [Text]) {
+  require a.looks_like(b, user)
+  claim identical(a.rows_owed(user, accounts), b.rows_owed(user, accounts))
+
+  same_members_sorted(a.rows_owed(user, accounts), b.rows_owed(user, accounts), (x, y) => x.0 < y.0)
+}
+
 proof fn events_agree(a: State, b: State, user: User, id: Str, reviewer_id: Str) {
   require a.looks_like(b, user), a.may_know(user, id, reviewer_id)
   claim if history.of_review(a, user, id, reviewer_id) returns x
