@@ -11,28 +11,48 @@ Anyone can join, with a code that's mailed to them, unless share/joining.stet sa
 **We can't know who holds a mail. Anyone who has it and is signed out can check in on that review,** which includes withdrawing from it, until its link expires or ends. That goes for an editor to whom a reviewer quotes it, and for anyone it's forwarded to. The history then names the reviewer, and says "by link". To end a review's links early, release the reviewer and add them again.
 
 ## What's proved and what's tested
-`stet prove` shows these for every input. It takes Stet's store and accounts on trust, and says nothing of a call that panics.
-- **The outlook** is the first date by which enough live promises are due. There's none exactly when too few are live, and it's never in the past. A live promise is one that's still awaited, was confirmed in the last 14 days and whose date hasn't passed.
-- **How many more reviewers to find** is the number needed, less the reviews in hand, the live promises and the new reviewers. A new reviewer was added, or had their paper reopened, in the last 7 days, has yet to confirm since, and has a date that hasn't passed. A paper is flagged exactly when that leaves any to find.
-- **The right paper, today.** The board, an editor's panel for a paper and an author's list give the outlook and counts of that paper's own saved reviews, as of the server's day. The board has every open paper that the editor didn't write, and no other, with the flagged ones first. An author's list has all their papers, and no other. The proof stops at the server's reply.
-- **Reviews owed.** The load that's worked out for a person on a given day is the number of their reviews that are awaited on open papers which the editor didn't write, each counted once. The overdue are those of them whose date is before that day, so there are never more than are owed. That includes the accounts that are remembered for their address from cancelled invitations. That People and a search both send this load, as of the server's day, is only tested.
-- **Every change to saved data** keeps these, whichever call or job makes it. They aren't proved of rows that an earlier release saved.
-  - Only the reviewer withdraws, or makes or renews a promise, which is as of that day. They're either signed in, or the change uses a working link to that review with nobody else signed in. A new date is from today to a year ahead.
-  - A reviewer confirms or moves their date at most 10 times in a day on one paper, signed in and by link together. Each adds one to that day's count, and nothing else changes it.
-  - A review starts unconfirmed, as of the day that it's added.
-  - Only an editor who didn't write a paper changes it, or adds, ticks off or releases its reviewers.
-  - No author is an awaited or received reviewer of their own paper.
-  - A closed paper's reviews don't change, and no paper or review is deleted.
-  - A paper is reopened with no awaited review confirmed. That change can only start awaited reviews again, as of that day and with the dates that they had. No other change gives an awaited review a new 7 days.
-  - Each change to a review adds to its history. Nothing else does, and it's never rewritten.
-  - No reminder is recorded for someone who is disabled, or whose invitation was cancelled.
-  - A link is only made for an awaited review of an open paper, as of that day, and is never changed. The change that ticks off, withdraws or releases a review, or closes its paper, removes its links.
-- **Links.** A code opens a review exactly when a link with its hash is still saved, was made no more than 30 days before the server's day, and is for a review whose reviewer has an account, isn't disabled and isn't the paper's author. Every other code gets one and the same reply. Anyone else who is signed in is only told to sign out. The reply has that paper's title and reference, that review's date, standing and revision, the days left to check in, whether it was confirmed today, and today's date. A check-in by link that succeeds was made on those same terms, from a screen that was up to date. It changes no other review, history, paper or account. Neither its reply nor the page's depends on any name, note or history, or on another review or paper. That a removed link never comes back rests on each new code's being 128 random bits, and that a cancelled invitation's stay dead on Stet's never reusing an account's id.
-- **Roles.** Someone who has only joined isn't an editor. Only the call for giving a role changes one, so an invitation doesn't. That this call takes an editor in chief is only tested.
-- **Editors who are authors.** Every call to disable or enable someone, or to cancel an invitation, is refused if the caller is an author of an open paper, and no other code does those things. That the refusal is the same whoever they aim at is only tested.
-- **Steps.** The function that changes a review accepts a step exactly when the paper, the review, the date and the day's count of check-ins allow it. That count never stops a withdrawal. It then does what that step means, and records the step, the time, and the caller or else the link's reviewer. A check-in that succeeds is the reviewer's live promise, for the date that they gave.
-- **Cancelled invitations.** An author's is never cancelled. While a cancelled account is a paper's awaited or received reviewer, no change adds a later account that's found to have its address as a reviewer or an author. Remembering that address and finding it again are only tested.
-- **Who is reviewing, and their notes.** An author's list is the same whichever people a paper's reviews belong to, whatever they're called and whatever they've written. Apart from those that take a link, every other call about papers, reviews, histories or reminders gives the same reply or refusal whatever is in the reviews that the caller may not know of, or whether there are any. So do disabling, enabling and cancelling an invitation. A person may know of their own reviews, and an editor of those on papers that they didn't write. For the call that says which of a paper's reviewers can't sign in, this covers finding the reviewers, and not looking up their accounts. For People and a search, it covers each person's load, and not who is listed. These proofs list the calls by hand, and don't cover mail or how long a reply takes.
+`stet prove` shows the rules below for every input. They share these limits:
+- They're about the server. What a form sends and what a screen shows are only tested.
+- They know accounts, and not people. An author is an account that's on the paper's list of authors now. Someone who was left off that list, or has a second account, is treated like anyone else. REVIEWS.md has two bugs that lead to that.
+- They take Stet's store and accounts on trust, and say nothing of a call that panics or of rows that an earlier release saved.
+
+**The figures**
+- **The outlook** is the first date by which enough live promises are due, and is never in the past. While reviews are still needed, there's no date exactly when too few promises are live. A live promise is still awaited, was confirmed in the last 14 days, and has a date that hasn't passed.
+- **How many more reviewers to find** is the number needed, less the reviews in hand, the live promises and the new reviewers. A paper is flagged exactly when that leaves any to find. A reviewer is new for 7 days after they're added or the paper is reopened, until they confirm or their date passes.
+- **The right paper, today.** The board, a paper's screen and an author's list are sent each paper's own outlook and counts, as of the server's day. The board has just the open papers that the editor didn't write, with the flagged ones first. An author's list has just their own papers.
+- **Reviews owed** are a person's awaited reviews on open papers that the editor didn't write, each counted once. The overdue are those of them whose date has passed. That People and a search both send these figures, as of today, is only tested.
+
+**Changes to papers and reviews**
+- Only the reviewer makes or renews a promise, or withdraws. They're signed in, or use a working link to that review with nobody else signed in.
+- A check-in can't be backdated, and counts at once for the date that was given. A new date is from today to a year ahead.
+- A reviewer confirms or moves their date at most 10 times a day on one paper, signed in and by link together. That limit never stops a withdrawal.
+- A review starts unconfirmed, as of the day that it's added.
+- Only an editor who didn't write a paper changes it, or adds, ticks off or releases its reviewers.
+- No author is an awaited or received reviewer of their own paper.
+- A closed paper's reviews don't change, and no paper or review is deleted.
+- After a reopening, no awaited review is confirmed. Each keeps its date, and nothing but a reopening gives it a new 7 days.
+- Each change to a review adds to its history. Nothing else does, and it's never rewritten.
+- No reminder is recorded for someone who is disabled, or whose invitation was cancelled.
+- The function that takes a step, such as a check-in or a tick, accepts it exactly when the paper, the review, the date and the daily limit allow it. It does what that step means, and records the step, the time and who took it.
+
+**Links**
+- A link works through the 30th day after it was made, while its reviewer has an account, isn't disabled and isn't the paper's author. Opening any other link gives one and the same reply.
+- A review's links are removed when it's ticked off, withdrawn or released, or its paper is closed. A saved link is never changed. That a new one is only made for an awaited review of an open paper is only tested.
+- A link opens its own review, with that paper's title and reference. Anyone else who is signed in is only told to sign out. Two parts of opening a link are only tested: that it's judged by who is really signed in and by today's date, and the day that it gives for the next check-in.
+- A check-in by link needs a working link and an up-to-date screen. It changes no other review, history, paper or account.
+- Nothing that a link's holder is sent depends on a name, a note, a history, or another review or paper.
+- These take it on trust that a link's code, which is 128 random bits, is never guessed or repeated, and that Stet never reuses an account's id.
+
+**Accounts**
+- Someone who has only joined isn't an editor. Only the call for giving a role changes one, so an invitation doesn't. That this call takes an editor in chief is only tested.
+- An author of an open paper can't disable or enable anyone, or cancel an invitation. That the refusal is the same whoever they aim at is only tested.
+- An author's invitation is never cancelled.
+- If a reviewer's invitation is cancelled, a later account that's recognized as theirs can't join that paper, as a reviewer or an author, while the old review is awaited or received. Recognizing it by its address is only tested, both here and for the reviews that they owe.
+
+**Who is reviewing, and their notes**
+- An author's list is the same whoever is reviewing, whatever they're called and whatever they've written.
+- Beyond that list and a link's page, a person learns only of their own reviews, and an editor also of those on papers that they didn't write. No other review affects a reply or a refusal about papers, reviews, histories, reminders or reviews owed, or about disabling, enabling or cancelling.
+- Those proofs list the calls by hand. They leave out the other calls about accounts, who is listed on People or in a search, looking up which reviewers can't sign in, requests for new links, mail, and how long a reply takes.
 
 These are checked on every change as the server runs, and aren't proved for every call:
 - A new entry in a history has the step that was taken, by whom, when and whether by link.
@@ -47,7 +67,7 @@ The rest is only tested, by `stet test`, mostly in scenes that run the real page
 - That each button takes the step that it names, and that a valid request gets through. Two tests play generated histories on the server and on a plain model, one of them for which links work.
 - That the calls about people and accounts don't tell an author who is reviewing or what a note says, and that no call tells a reviewer who wrote a paper, unless they're an editor. Those tests play a scene twice with a different secret and compare the replies to every call, including any that's added later.
 - That each mail which asks for a check-in has a link to its own review, that the code is in no log and isn't saved, and that using it signs nobody in.
-- Requests for new links: who is mailed, once a day, and that the reply is the same for every address. A request only queues a job and reads no review, so the time that it takes shouldn't depend on who is reviewing. That isn't tested.
+- Requests for new links: who is mailed, once a day, and that the reply is the same for every address. How long a request takes isn't tested. It only queues a job, but that job slows the next calls a little if the address owes a review, as REVIEWS.md says.
 - That a link's page fits a phone and doesn't call a good link dead while it loads, and that a badge on People leaves room after the name.
 - Reminders and other mail, accounts, searching for people, old screens, races, lost replies and restarts.
 
