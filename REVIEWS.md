@@ -33,3 +33,39 @@ README.md or NOTES.md names each of these gaps. I tried them, and each could hur
 - A link's page that stays in view doesn't follow the day. After 16 days it still said "Promised" and "Confirmed today", until the tab was hidden and shown.
 - Someone who is released and added again keeps the old reminder: "Agreed today to deliver by Apr 9 · reminded 6 days ago".
 - A title with a very long word makes a paper's screen wider than a phone.
+
+## 2027-01-09, a second look, of commit 8150f8c
+I looked where the review above didn't, with the built server, a mail relay of my own, Chromium and scenes. I tried:
+- Names that imitate an address, two people with one name, renaming, control characters in mailed titles, and 22 odd addresses.
+- An editor who is made an author while the paper is on her screen, a session that ends in a form, a form left open over midnight, fast typing on a slow network, four languages, and 1,500 random steps on the page.
+- Getting an editor's results as an author or a stranger, by live updates, the Stet-Queries header and the server's first draw. None came, and no malformed call put a link's code in the log.
+- The reminders of 24 reviewers over 26 days, for dates at each edge. Each came on the right day.
+- Upgrading data from two earlier commits, a deferred mail across an upgrade, a store that's cut short or damaged, and two servers on one folder.
+- 20,000 accounts, where People's query took 100 ms and a search about 20 ms. Mistakes in the mail settings, and README.md's first command.
+
+I found two more bugs, and no wrong outlook, flag or count of reviews owed. I couldn't try `stet deploy` or restoring a backup, since this toolchain lacks those tools.
+
+### Bugs, worst first
+**1. A stranger can be picked under someone else's address, by putting it in their name.**
+- **Input:** Rae, rae@uni.example, has no account. Someone joins as bob@other.example, with the name `Rae Park (rae@uni.example) · Owes no reviews`, then 45 em spaces (U+2003), then `Bob Jones`. An editor types `rae@uni.example` in Reviewer, picks the one match and presses Add reviewer. Bob changes his name to Rae Park, and confirms the date.
+- **Right answer:** No match, so that the editor invites Rae, or one that's plainly bob@other.example. Rule 7 knows a person by their address, and that's all that an editor has to go by. Anyone may join, including an author who has suggested Rae as a reviewer.
+- **What it did:** Once he was picked, the field showed just "Rae Park (rae@uni.example) · Owes no reviews". The mail and its link went to Bob. The paper's screen then said "Rae Park, Promised", its author got Bob's date, and Rae heard nothing. There were two signs. His own address was at the far right of the open list, as if it were another person's, and his name looked odd on the paper's screen until he changed it.
+- Authors has the same fault. With the name `Una Park (una@uni.example)` and 60 em spaces, a phone's list showed just those words, with his own address scrolled out of sight.
+
+**2. After README.md's first command, each mailed link opens a blank page.**
+- **Input:** Start the app by `stet run --watch`, as README.md says. Invite Rae, add her as a reviewer, and open the two links that are printed.
+- **Right answer:** "Choose a password" and "Is your review coming?". README.md says to invite people as you go, and these links are how they get in.
+- **What it did:** Both links lead to port 8080, where the page was still blank after 12 seconds, with no message. They work if the port is changed by hand to 8081. Plain `stet run` and the built server don't have this fault, so it only meets someone who is trying the app out.
+
+### For the owner to decide
+- **Should a paper's screen give each reviewer's address?** It has only names, and people can change theirs. Two reviewers called Wei Zhang had identical rows, so an editor can't tell whose review to tick off. Rae withdrew with a note and renamed herself Sam, and the history then said "Sam withdrew" on a paper that Sam still reviews. Rule 9 says that it's never rewritten.
+- **Should it be possible to list a disabled person as an author?** Eve, an editor, was disabled. Authors said "No matches" for her address, inviting her was refused, and the editor who was recording her paper wasn't allowed to enable her. It was recorded without her, and once she was enabled she could read its reviewer's name and note.
+- **Should an editor be able to add herself to a paper's authors?** She's told that another editor has to. Until one does, she can't give up her view of its reviewers.
+- **Should an editor be told when the relay refuses a reviewer's address?** Vic's invitation, his first mail and a reminder were each refused with 550. The paper's screen said "reminded today" and "Enough people have agreed", and only the server's log knew. A mistyped address holds a place for a week, like any other.
+- **Should taking back a tick mail a new link?** A tick on the wrong row ends that reviewer's links, even if it's undone at once. Rae's link stopped working, and her next mail came five days later. She could have asked for another.
+
+### Smaller things, not counted as bugs
+- Enter also sets off the first review's bug 1. If what's typed in Authors has no match, Enter records the manuscript at once, without that author.
+- Escape closes "When will you deliver?" and discards the note in it, with no warning.
+- Chromium's invitation form refuses `josé@example.com`, which the server accepts and mails.
+- An invitation that was cancelled before commit 72a40e1 isn't remembered after an upgrade, so that person could be added to the same paper again.
