@@ -1,5 +1,6 @@
 // The Authors field. Whoever is left off a paper's authors may be shown its reviewers.
-import test_tabs { css }
+import test_tabs { BrowserTab, css }
+import unicode
 import server/scenarios
 import ./account { signed_in }
 import ./board
@@ -62,4 +63,96 @@ test "nothing but spaces in Authors doesn't stop a save" {
     tab.click("Save")
     expect tab.texts(css("h1")) == ["Tides"]
   })
+}
+
+// Zed has no account until he's invited.
+type Someone = ann | bo | zed
+
+type Move =
+  | type_address(Someone)
+  | type_spaces
+  | clear
+  | pick_by_mouse(Someone)
+  | pick_by_keys(Someone)
+  | invite(Someone)
+  | give_up_inviting
+  | remove(Someone)
+  | escape
+  | backspace
+  | leave_and_return
+  | reload
+
+type Moves = List<Move> where it.size <= 4
+type Tries = List<Moves> where 1 <= it.size <= 3
+
+test "however Authors was filled in, a save keeps everyone that it shows or saves nothing" (
+  is_new: Bool,
+  is_by_enter: Bool,
+  tries: Tries,
+) {
+  set_time_limit(3m)
+  play(() => {
+    editor = signed_in("admin")
+    (ann, _) = (invitee(editor, "ann"), invitee(editor, "bo"))
+    tab = editor.open_tab(
+      if is_new { "/board/new" } else { "/manuscripts/{add_paper(editor, "Moths", 1, [ann])}/edit" }
+    )
+
+    // A save that's stopped is followed by more moves.
+    for moves in tries {
+      for move in moves { make(tab, move) }
+      tab.type("Title", "Tides")
+      tab.type("Reference", "M-1")
+      (words, shown) = (tab.value("Authors"), chips(tab))
+      if is_by_enter { tab.press_in("Authors", "enter") } else { tab.click(css("form .primary")) }
+      saved = editor.send(Server.board.open()).rows.first_where(it => it.title == "Tides")
+      expect (saved is not none) == unicode.trim(words).is_empty()
+      if saved is some(row) {
+        expect editor.send(Server.manuscripts.one(row.id)).authors.sorted() == shown
+        return
+      }
+
+      expect tab.is_visible(pick_or_clear) and tab.value("Title") == "Tides"
+      expect tab.value("Authors") == words and chips(tab) == shown
+    }
+  })
+}
+
+fn chips(tab: BrowserTab) -> List<Text> {
+  Someone.all.map(it => Text(it.name)).filter(name => tab.is_visible("Remove: {name}"))
+}
+
+fn make(tab: BrowserTab, move: Move) {
+  match move {
+    :type_address(someone) => tab.type("Authors", "{someone.name}@example.com")
+    :type_spaces => tab.type("Authors", "  ")
+    :clear => tab.type("Authors", "")
+    :pick_by_mouse(someone) | :pick_by_keys(someone) => {
+      tab.type("Authors", "{someone.name}@")
+      if tab.count(css("[role=option]")) == 0 { return }
+      if move is :pick_by_mouse(_) {
+        tab.click(css("[role=option]"))
+      } else {
+        for key in ["arrowdown", "enter"] { tab.press(key) }
+      }
+
+      expect tab.value("Authors") == "" and chips(tab).has(someone.name)
+    }
+    :invite(someone) => {
+      invite_by_form(tab, someone.name)
+      expect tab.value("Authors") == "" and chips(tab).has(someone.name)
+    }
+    :give_up_inviting => {
+      tab.click("Invite someone new")
+      tab.press("escape")
+    }
+    :remove(someone) => if chips(tab).has(someone.name) { tab.click("Remove: {someone.name}") }
+    :escape => tab.press_in("Authors", "escape")
+    :backspace => tab.press_in("Authors", "backspace")
+    :leave_and_return => {
+      tab.click("People")
+      tab.back()
+    }
+    :reload => tab.reload()
+  }
 }
