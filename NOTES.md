@@ -37,6 +37,7 @@ Anyone may make an account, and sees nothing until an editor puts them on a manu
 19. A link appears only in its reviewer's mail, and never on an editor's screen or in the log of requests.
 20. The reviews that a person owes are counted as of today, and an editor's list of matches and her People agree on them.
 21. No review is counted twice as owed, or once it's no longer owed, and no more are overdue than are owed.
+22. Saving a paper never drops an author whom the form still shows.
 
 ## Other rules
 - A promised date counts through that whole day. A date can be from today to 365 days ahead.
@@ -47,6 +48,7 @@ Anyone may make an account, and sees nothing until an editor puts them on a manu
 - A reviewer who has withdrawn or been released can be listed as an author, and is then only that. Someone who's taken off the list of authors is no longer treated as one.
 - A reviewer is mailed when they're added or released, and when a paper that they still owe a review is closed or reopened. After a reopening, that mail and their reminders say so and ask for a check-in, until they've made one. They're reminded 2 days before their last day to check in, and once more if they miss it. That goes on even if the paper has enough reviews, until they're released or it's closed.
 - An editor can remind a reviewer who is awaited but not counted, if they haven't had a reminder that day.
+- While Authors holds any words but spaces, a paper isn't saved. The form says to pick that person or clear the field, and keeps all that was entered. Picking or inviting someone clears the words.
 - If another editor saves a paper's authors while someone is changing them, the later one is shown the names on that list, or that it's empty. Nothing is saved until they choose which to keep.
 - A search for a person shows up to 8 matches. Their whole address always finds them, unless they're disabled.
 - Inviting someone again before they've accepted sends a new link, and gives them the name that was typed. They keep their role and their papers.

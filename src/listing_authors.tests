@@ -65,6 +65,19 @@ test "nothing but spaces in Authors doesn't stop a save" {
   })
 }
 
+test "words that Back puts in Authors again stop a save too" {
+  play(() => {
+    tab = signed_in("admin").open_tab("/board/new")
+    tab.type("Title", "Moths")
+    tab.type("Reference", "M-1")
+    tab.type("Authors", "zed@example.com")
+    tab.click("People")
+    tab.back()
+    tab.click("Record manuscript")
+    expect tab.is_visible(pick_or_clear) and tab.value("Title") == "Moths"
+  })
+}
+
 // Zed has no account until he's invited.
 type Someone = ann | bo | zed
 

@@ -2,14 +2,42 @@
 import editing { Draft }
 import locale
 import router
+import unicode
 import widgets/combobox { Option }
 import ../../src/manuscripts { Details }
 import ./layout { Field, Shell }
 import ./picking_people { InviteDialog, options_for, Picker }
 import ../../src/people
 
+// The words in Authors, which aren't an author until someone is picked.
+helper unpicked_words() {
+  pub var words = ""
+  pub var is_refused = false
+
+  // A MultiSelect keeps its own text, so it's cleared by giving it a new key.
+  pub var field_key = 0
+
+  pub fn set(typed: Str) {
+    @words = typed
+    @is_refused = false
+  }
+
+  pub fn clear() {
+    set("")
+    @field_key += 1
+  }
+
+  // The editor may take them for an author, and one who is left off may see the reviewers.
+  pub fn stop_save() -> Bool {
+    @is_refused = not unicode.trim(@words).is_empty()
+    if @is_refused { Window.focus("authors") }
+    @is_refused
+  }
+}
+
 view NewManuscriptScreen() at "/board/new" in Shell {
   var draft = Draft<Details>.blank()
+  live unpicked = unpicked_words()
   var is_inviting = false
 
   <title>"New manuscript"</title>
@@ -20,18 +48,19 @@ view NewManuscriptScreen() at "/board/new" in Shell {
       edits={edit @draft}
       key={1}
       on.submit={
+        if @unpicked.stop_save() { return }
         id = await Server.manuscripts.add(form)
         router.push("/manuscripts/{id}")
       }
     >
-      <DetailFields details={edit @draft} on.invite={@is_inviting = true}/>
+      <DetailFields details={edit @draft} unpicked={@unpicked} on.invite={@is_inviting = true}/>
       <footer>
         <button class="primary">"Record manuscript"</button>
         <button type="button" on.click={router.push("/board")}>"Cancel"</button>
       </footer>
     </form>
     if @is_inviting {
-      <InviteAuthor details={edit @draft} on.close={@is_inviting = false}/>
+      <InviteAuthor details={edit @draft} unpicked={@unpicked} on.close={@is_inviting = false}/>
     }
   </main>
 }
@@ -39,6 +68,7 @@ view NewManuscriptScreen() at "/board/new" in Shell {
 view EditManuscriptScreen(id: Text) at "/manuscripts/{id}/edit" in Shell {
   live record = await Server.manuscripts.one(id)
   var draft = Draft.of(@record.details)
+  live unpicked = unpicked_words()
   var is_inviting = false
 
   <title>"Edit {@record.details.reference}"</title>
@@ -49,12 +79,14 @@ view EditManuscriptScreen(id: Text) at "/manuscripts/{id}/edit" in Shell {
       edits={edit @draft}
       key={id}
       on.submit={
+        if @unpicked.stop_save() { return }
         await Server.manuscripts.update(id, form)
         router.push("/manuscripts/{id}")
       }
     >
       <DetailFields
         details={edit @draft}
+        unpicked={@unpicked}
         saved_authors={@record.authors}
         on.invite={@is_inviting = true}
       />
@@ -64,14 +96,18 @@ view EditManuscriptScreen(id: Text) at "/manuscripts/{id}/edit" in Shell {
       </footer>
     </form>
     if @is_inviting {
-      <InviteAuthor details={edit @draft} on.close={@is_inviting = false}/>
+      <InviteAuthor details={edit @draft} unpicked={@unpicked} on.close={@is_inviting = false}/>
     }
   </main>
 }
 
-view DetailFields(edit details: Draft<Details>, saved_authors: List<Text>? = none, on.invite) {
-  var words = ""
-  live found = Server.people.search(@words)
+view DetailFields(
+  edit details: Draft<Details>,
+  unpicked: unpicked_words,
+  saved_authors: List<Text>? = none,
+  on.invite,
+) {
+  live found = Server.people.search(unpicked.words)
   live author_ids = @details.author_ids.value() else []
   live authors = Server.people.names_of(@author_ids)
 
@@ -82,13 +118,21 @@ view DetailFields(edit details: Draft<Details>, saved_authors: List<Text>? = non
   </div>
   <div class="picker" form-part={edit @details.author_ids}>
     <label for="authors">"Authors"</label>
+    // Below the field, its list would cover this.
+    if unpicked.is_refused {
+      <small id="unpicked" class="field-error" role="alert">
+        "Pick that person from the list, or clear this field."
+      </small>
+    }
     <Picker on.invite={on.invite()}>
       <combobox.MultiSelect
         id="authors"
+        key={unpicked.field_key}
+        aria-describedby={if unpicked.is_refused { "unpicked" }}
         placeholder="Search by name or email"
         chosen={@author_ids.map(id => Option { value: id, label: @authors?.get(id) else "…" })}
         options={@found.map(people => options_for(people))}
-        on.search={@words = value}
+        on.search={unpicked.set(value)}
         on.change={@details.author_ids.set(value.map(option => option.value))}
       />
     </Picker>
@@ -101,10 +145,11 @@ view DetailFields(edit details: Draft<Details>, saved_authors: List<Text>? = non
   </div>
 }
 
-view InviteAuthor(edit details: Draft<Details>, on.close) {
+view InviteAuthor(edit details: Draft<Details>, unpicked: unpicked_words, on.close) {
   // Someone who is invited again keeps their id, and may be listed already.
   fn list_once(id: Str) {
     if not (@details.author_ids.value() else []).has(id) { @details.author_ids.add().set(id) }
+    unpicked.clear()
   }
 
   <InviteDialog on.invite={list_once(value.value)} on.close={on.close()}/>
