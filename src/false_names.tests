@@ -5,6 +5,7 @@ import ./account { signed_in }
 import ./main { play }
 import ./manuscripts { add_paper }
 import ./people
+import ./reviewers
 
 with scenarios, test_tabs
 
@@ -49,5 +50,77 @@ test "a match and a picked reviewer start with the true address, which a phone h
 
     tab.click(css(option))
     if field == "Reviewer" { expect tab.value(field).starts_with("{bob} ") }
+  })
+}
+
+// What a name can be made of, to pass for someone else or to push the rest out of sight.
+table Piece     | text: Str {
+  raes_address  | "rae@uni.example"
+  sams_address  | "sam@uni.example"
+  raes_name     | "Rae Park"
+  at_sign       | "@"
+  dot           | " · "
+  bracket       | " ("
+  blanks        | "\u{2003}\u{2003}\u{2003}\u{2003}\u{2003}\u{2003}\u{2003}\u{2003}\u{2003}\u{2003}"
+  long_word     | "WWWWWWWWWWWWWWWWWWWW"
+  right_to_left | "\u{202e}"
+}
+
+type Pieces = List<Piece> where it.size <= 4
+
+fn name_from(pieces: Pieces) -> Text { "{pieces.map(it => it.text).join("")}x" }
+
+const addresses: List<Text> = [bob, "sam@uni.example", "zoe@lab.example"]
+
+fn invite_all(names: [Pieces; 3]) {
+  editor = signed_in("admin")
+  for i, address in addresses {
+    _ = editor.send(Server.people.invite(name_from(names[i]), address))
+  }
+}
+
+test "whatever people are called, words with an @ find just those whose address has them" (
+  names: [Pieces; 3],
+) {
+  play(() => {
+    invite_all(names)
+    editor = signed_in("admin")
+    for words in ["rae@uni.example", "sam@uni.example", "@uni", "e@", "x bob@"] {
+      expect editor.send(Server.people.search(words)).map(it => it.email).sorted()
+        == addresses.filter(it => it.contains(words))
+    }
+  })
+}
+
+test "whatever people are called, the address that starts a match is that of whoever it adds" (
+  names: [Pieces; 3],
+  is_author: Bool,
+) {
+  set_time_limit(2m)
+  play(() => {
+    invite_all(names)
+    (editor, field) = (signed_in("admin"), if is_author { "Authors" } else { "Reviewer" })
+    paper = add_paper(editor, "Moths", 1)
+    tab = editor.open_tab(
+      if is_author { "/manuscripts/{paper}/edit" } else { "/manuscripts/{paper}" }
+    )
+    tab.resize(390, 800)
+    tab.type(field, ".example")
+    firsts = tab.texts(css(option)).map(it => Text(it.cut(' ').0))
+    expect firsts.sorted() == addresses
+    expect tab.bounding_boxes(css(option)).all(box => box.x >= 0.0 and box.x + box.width <= 390.0)
+    expect not tab.overflows_horizontally(css(option))
+
+    for key in ["arrowdown", "enter"] { tab.press(key) }
+    if not is_author { expect tab.value(field).starts_with("{firsts[0]} ") }
+    tab.click(if is_author { "Save" } else { "Add reviewer" })
+    added = if is_author {
+      editor.send(Server.manuscripts.one(paper)).details.author_ids
+    } else {
+      editor.send(Server.reviewers.panel(paper)).reviewers.map(it => it.version.reviewer_id)
+    }
+
+    expect added
+      == editor.send(Server.people.list()).filter(it => it.email == firsts[0]).map(it => it.id)
   })
 }
