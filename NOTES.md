@@ -38,6 +38,7 @@ Anyone may make an account, and sees nothing until an editor puts them on a manu
 20. The reviews that a person owes are counted as of today, and an editor's list of matches and her People agree on them.
 21. No review is counted twice as owed, or once it's no longer owed, and no more are overdue than are owed.
 22. Saving a paper never drops an author whom the form still shows.
+23. No name can pass for an address.
 
 ## Other rules
 - A promised date counts through that whole day. A date can be from today to 365 days ahead.
@@ -50,7 +51,8 @@ Anyone may make an account, and sees nothing until an editor puts them on a manu
 - An editor can remind a reviewer who is awaited but not counted, if they haven't had a reminder that day.
 - While Authors holds any words but spaces, a paper isn't saved. The form says to pick that person or clear the field, and keeps all that was entered. Picking or inviting someone clears the words.
 - If another editor saves a paper's authors while someone is changing them, the later one is shown the names on that list, or that it's empty. Nothing is saved until they choose which to keep.
-- A search for a person shows up to 8 matches. Their whole address always finds them, unless they're disabled.
+- A search for a person shows up to 8 matches. Their whole address always finds them, unless they're disabled. Words with an "@" match addresses only.
+- Every match for an author or a reviewer, and the picked reviewer, starts with the address, and then has the name. A name can be anything.
 - Inviting someone again before they've accepted sends a new link, and gives them the name that was typed. They keep their role and their papers.
 - Someone who is disabled, or whose invitation was cancelled, gets no mail about reviews, and can't be reminded or added as a reviewer. Someone who is enabled again gets any reminder that's due at the next midnight.
 - "Reminded" means that a mail was queued. The app doesn't show whether it arrived.

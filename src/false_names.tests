@@ -111,7 +111,7 @@ test "whatever people are called, the address that starts a match is that of who
     expect tab.bounding_boxes(css(option)).all(box => box.x >= 0.0 and box.x + box.width <= 390.0)
     expect not tab.overflows_horizontally(css(option))
 
-    for key in ["arrowdown", "enter"] { tab.press(key) }
+    tab.click(css("{option}:first-child"))
     if not is_author { expect tab.value(field).starts_with("{firsts[0]} ") }
     tab.click(if is_author { "Save" } else { "Add reviewer" })
     added = if is_author {

@@ -56,12 +56,12 @@ fn matches_for(tab: BrowserTab, field: Str, words: Str) -> List<Text> {
   tab.texts(css("[role=option]"))
 }
 
-// What follows someone's name and address when they're searched for from a paper's screen.
+// What follows someone's address and name when they're searched for from a paper's screen.
 fn told_of(editor: TestClient, paper: Str, name: Str) -> Text {
   tab = editor.open_tab("/manuscripts/{paper}")
   [label] = matches_for(tab, "Reviewer", "{name}@") else panic("there isn't just one match")
   tab.close()
-  Text(label.strip_prefix("{name} ({name}@example.com) · ") else panic("it has no load"))
+  Text(label.strip_prefix("{name}@example.com · {name} · ") else panic("it has no load"))
 }
 
 test "a match for a reviewer says what they owe, which includes the paper that's on the screen" {
@@ -69,10 +69,10 @@ test "a match for a reviewer says what they owe, which includes the paper that's
     Journal { editor, moths, bats, .. } = Journal()
     expect matches_for(editor.open_tab("/manuscripts/{each(bats, moths)}"), "Reviewer", "example")
       == [
-        "Admin (admin@example.com) · Owes no reviews",
-        "ann (ann@example.com) · Owes no reviews",
-        "rae (rae@example.com) · Owes 3 reviews",
-        "sam (sam@example.com) · Owes no reviews",
+        "admin@example.com · Admin · Owes no reviews",
+        "ann@example.com · ann · Owes no reviews",
+        "rae@example.com · rae · Owes 3 reviews",
+        "sam@example.com · sam · Owes no reviews",
       ]
   })
 }
@@ -131,7 +131,7 @@ test "someone who is disabled keeps their figure, and nobody is refused for bein
     tab.click("Add reviewer")
     expect tab.texts(css(".reviewer strong")) == ["rae"]
     expect tab.count(css("dialog, .alert, .field-error")) == 0
-    expect matches_for(tab, "Reviewer", "rae") == ["rae (rae@example.com) · Owes 4 reviews"]
+    expect matches_for(tab, "Reviewer", "rae") == ["rae@example.com · rae · Owes 4 reviews"]
   })
 }
 
@@ -151,8 +151,8 @@ test "a match for an author has no load" {
   play(() => {
     Journal { editor, bats, .. } = Journal()
     tab = editor.open_tab(each("/board/new", "/manuscripts/{bats}/edit"))
-    expect matches_for(tab, "Authors", "rae") == ["rae (rae@example.com)"]
-    expect matches_for(tab, "Authors", "sam") == ["sam (sam@example.com)"]
+    expect matches_for(tab, "Authors", "rae") == ["rae@example.com · rae"]
+    expect matches_for(tab, "Authors", "sam") == ["sam@example.com · sam"]
   })
 }
 

@@ -75,7 +75,7 @@ pub fn set_authors(editor: TestClient, reader: TestClient, id: Str, author_ids: 
 
 pub fn pick(tab: BrowserTab, field: Str, name: Str) {
   tab.type(field, name)
-  tab.click(css("[role=option]", showing: "{name} ({name}@example.com)"))
+  tab.click(css("[role=option]", showing: "{name}@example.com · {name}"))
 }
 
 test "an editor records a paper, with one author picked and one invited" with test_tabs {

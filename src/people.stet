@@ -74,10 +74,9 @@ const max_matches = 8
 // address comes first, since it may be part of many others, and nothing more could be typed.
 export query search(staff: Staff, now: Now, words: Text) -> List<Person> {
   (db, typed) = (database.state(), unicode.trim(words))
-  var matches = database.members().list().items.filter(member => {
-    not member.disabled
-      and text_search.contains("{account.name_of(db, member.id)} {member.name}", typed)
-  })
+  var matches = database.members()
+    .list().items
+    .filter(member => { not member.disabled and is_match(db, member, typed) })
 
   matches.sort_by(
     member => (
@@ -89,6 +88,12 @@ export query search(staff: Staff, now: Now, words: Text) -> List<Person> {
   // This runs at each keystroke, so only those who are shown have their reviews counted.
   matches.truncate(max_matches)
   matches.map(member => Person(db, staff, member, time.date(now)))
+}
+
+// Anyone can put someone else's address in their name, so words with an @ aren't looked for there.
+fn is_match(db: State, member: members.Member, typed: Str) -> Bool {
+  if typed.has('@') { return text_search.contains(member.name, typed) }
+  text_search.contains("{account.name_of(db, member.id)} {member.name}", typed)
 }
 
 // The names of those who have been picked, by id.

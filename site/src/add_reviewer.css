@@ -1,8 +1,5 @@
 .add-reviewer { max-width: none }
 
-/* A match ends with its load, which a phone would otherwise cut off. */
-.add-reviewer :global([role=option]) { flex: none; padding-block: .4rem; line-height: 1.25; white-space: normal; overflow-wrap: anywhere }
-
 @media (min-width: 44rem) {
   .add-reviewer { grid-template-columns: 10rem auto 1fr; align-items: start; gap: .75rem }
   .add-reviewer > :global(:is(:first-child, :nth-child(n + 4))) { grid-column: 1 / -1 }

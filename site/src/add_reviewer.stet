@@ -5,7 +5,7 @@ import ../../src/account
 import ../../src/people
 import ../../src/reviewers
 import ./layout { Field }
-import ./picking_people { InviteDialog, options_with_loads, Picker }
+import ./picking_people { InviteDialog, option_for, options_with_loads, Picker }
 import ./wording
 
 const usual_days_to_review = 28
@@ -38,6 +38,8 @@ pub view AddReviewerForm(manuscript_id: Text, today: Date) {
           options={@found.map(matches => options_with_loads(matches))}
           initial={@invited}
           on.search={@words = value}
+          // Long words leave the field scrolled, which would hide the address of whoever is picked.
+          on.change={Window.scroll("reviewer", 0, 0)}
         />
       </Picker>
     </div>
@@ -53,6 +55,9 @@ pub view AddReviewerForm(manuscript_id: Text, today: Date) {
     if @has_open_paper == true { <small class="muted">{wording.own_papers_left_out}</small> }
   </form>
   if @is_inviting {
-    <InviteDialog on.invite={@invited = value} on.close={@is_inviting = false}/>
+    <InviteDialog
+      on.invite={@invited = option_for(value.id, value.name, value.email)}
+      on.close={@is_inviting = false}
+    />
   }
 }

@@ -152,5 +152,5 @@ view InviteAuthor(edit details: Draft<Details>, unpicked: unpicked_words, on.clo
     unpicked.clear()
   }
 
-  <InviteDialog on.invite={list_once(value.value)} on.close={on.close()}/>
+  <InviteDialog on.invite={list_once(value.id)} on.close={on.close()}/>
 }

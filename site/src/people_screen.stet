@@ -69,7 +69,7 @@ view PeopleScreen() at "/people" in Shell {
     }
     if @is_inviting {
       <InviteDialog
-        on.invite={toasts.show("Invited {value.label}.")}
+        on.invite={toasts.show("Invited {value.name} ({value.email}).")}
         on.close={@is_inviting = false}
       />
     }

@@ -5,6 +5,18 @@
 .search { display: grid; gap: .375rem }
 .search > :global(:not(small)), .search :global(input[name]) { width: 100%; max-width: none }
 
+/* A match wraps, so that a phone cuts none of it off. Its later lines are indented, so that a name
+   can't start one with an address and pass for another match. */
+.search :global([role=option]) {
+  flex: none;
+  padding-block: .4rem;
+  padding-inline-start: 1.75rem;
+  text-indent: -1.25rem;
+  line-height: 1.25;
+  white-space: normal;
+  overflow-wrap: anywhere;
+}
+
 @media (max-width: 44rem) {
   .picker-row > button { max-width: 7em; white-space: normal }
 }

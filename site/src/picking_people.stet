@@ -6,9 +6,10 @@ import ../../src/people { Person }
 import ./layout { Field }
 import ./wording
 
-// People choose their own names, so an editor needs the address to be sure who it is.
-fn option_for(id: Str, name: Str, email: Str) -> Option {
-  Option { value: id, label: "{name} ({email})" }
+// People choose their own names, so an editor needs the address to be sure who it is. That comes
+// first, where no name can imitate it or push it out of sight.
+pub fn option_for(id: Str, name: Str, email: Str) -> Option {
+  Option { value: id, label: "{email} · {name}" }
 }
 
 pub fn options_for(found: [Person]) -> List<Option> {
@@ -32,13 +33,15 @@ pub view Picker(children: view(), on.invite) {
   </div>
 }
 
+pub data Invitee { id: Text, name: Text, email: Text }
+
 // Invites someone who has no account, so that they can be picked at once.
-pub view InviteDialog(on.invite: Option, on.close) {
+pub view InviteDialog(on.invite: Invitee, on.close) {
   action invite(name: account.UserName, email: Text) {
     skip if running
 
     id = await Server.people.invite(name, email)
-    await on.invite(option_for(id, name, email))
+    await on.invite(Invitee { id, name, email })
     await on.close()
   }
 
