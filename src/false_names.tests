@@ -1,10 +1,14 @@
 // Anyone may join, and may give any name. So an editor has only the address to go by.
-import test_tabs { BrowserTab, css }
-import server/scenarios
+import calls { Edit }
+import test_tabs { BrowserTab, css, open_tab }
+import server/scenarios { TestClient, checkpoint, wait }
 import ./account { signed_in }
+import ./check_ins { seen_by }
+import ./links { newest_link }
 import ./main { play }
 import ./manuscripts { add_paper }
-import ./people
+import ./people { invited }
+import ./review { march }
 import ./reviewers
 
 with scenarios, test_tabs
@@ -122,5 +126,43 @@ test "whatever people are called, the address that starts a match is that of who
 
     expect added
       == editor.send(Server.people.list()).filter(it => it.email == firsts[0]).map(it => it.id)
+  })
+}
+
+// ## A paper's screen
+
+fn rename(person: TestClient, name: Str) {
+  was = person.send(Server.account.my_name())
+  _ = person.send(Server.account.rename(Edit.of(was, name)))
+}
+
+test "namesakes are told apart by address, even after a renaming, and only by their editors" {
+  play(() => {
+    (editor, (ann, ann_id), since) = (signed_in("admin"), invited("ann"), checkpoint())
+    (paper, weis) = (add_paper(editor, "Moths", 2, [ann_id]), [invited("wei1"), invited("wei2")])
+    for (wei, id) in weis {
+      rename(wei, "Wei Zhang")
+      editor.send(Server.reviewers.add(paper, id, march(25)))
+    }
+
+    tab = editor.open_tab("/manuscripts/{paper}")
+    expect tab.texts(css(".reviewer strong")) == ["Wei Zhang", "Wei Zhang"]
+    expect tab.texts(css(".reviewer .address")) == ["wei1@example.com", "wei2@example.com"]
+
+    first = weis[0].0
+    first.send(Server.check_ins.withdraw(seen_by(first, paper), "No time"))
+    rename(first, "Sam")
+    tab.reload()
+    expect tab.texts(css(".history p"))
+      == ["Sam withdrew", "Admin added Wei Zhang, for Mar 25", "Admin added Sam, for Mar 25"]
+    expect tab.texts(css(".history .address"))
+      == ["wei1@example.com", "wei2@example.com", "wei1@example.com"]
+
+    link = newest_link("wei2", "Moths", since)
+    for outside in [ann.open_tab("/papers"), open_tab("/check-in#{link}")] {
+      expect outside.is_visible("Moths")
+      expect not outside.screen().contains("wei")
+        and not outside.received_text().contains("@example.com")
+    }
   })
 }
