@@ -1,10 +1,10 @@
 // Anyone may join, and may give any name. So an editor has only the address to go by.
-import calls { Edit }
+import calls { Edit, Seen }
 import test_tabs { BrowserTab, css, open_tab }
-import server/scenarios { TestClient, checkpoint, wait }
+import server/scenarios { TestClient, anonymous, checkpoint, wait }
 import ./account { signed_in }
 import ./check_ins { seen_by }
-import ./links { newest_link }
+import ./links { newest_link, promise_by_link, seen_at }
 import ./main { play }
 import ./manuscripts { add_paper }
 import ./people { invited }
@@ -165,4 +165,71 @@ test "namesakes are told apart by address, even after a renaming, and only by th
         and not outside.received_text().contains("@example.com")
     }
   })
+}
+
+type Ending = awaited | promised | withdrawn | received | released
+type Account = invited | disabled | cancelled | cancelled_and_invited_again
+
+data Seat { name: Pieces, ending: Ending, account: Account }
+
+test "whatever became of a reviewer, their row and entries give their own address and fit a phone" (
+  seats: [Seat; 2],
+  is_closed: Bool,
+) {
+  set_time_limit(2m)
+  play(() => {
+    (editor, since) = (signed_in("admin"), checkpoint())
+    paper = add_paper(editor, "Moths", 2)
+    var by_id = Map<Text, List<Text>>(), entries = List<List<Text>>()
+    for i, seat in seats {
+      login: Text = "{"reviewer".repeat(1 + 6 * i)}{i}"
+      email: Text = "{login}@example.com"
+      id = editor.send(Server.people.invite(name_from(seat.name), email))
+      editor.send(Server.reviewers.add(paper, id, march(25)))
+      end_review(editor, paper, id, seat.ending, newest_link(login, "Moths", since))
+      match seat.account {
+        :invited => {}
+        :disabled => editor.send(Server.people.set_disabled(id, true))
+        :cancelled | :cancelled_and_invited_again => editor.send(Server.people.withdraw(id))
+      }
+
+      if seat.account is :cancelled_and_invited_again {
+        _ = editor.send(Server.people.invite("Back", email))
+      }
+
+      by_id[id] = if seat.account is :invited | :disabled { [email] } else { [] }
+      for _ in 0..(if seat.ending is :awaited { 1 } else { 2 }) { entries.insert(0, by_id[id]) }
+      wait(1s)
+    }
+
+    editor.send(Server.manuscripts.set_closed(paper, is_closed))
+    tab = editor.open_tab("/manuscripts/{paper}")
+    tab.resize(390, 800)
+    for i, row in editor.send(Server.reviewers.panel(paper)).reviewers {
+      expect tab.texts(css(".reviewer:nth-child({i + 1}) .address"))
+        == by_id[row.version.reviewer_id]
+    }
+
+    for i, shown in entries {
+      expect tab.texts(css(".history li:nth-child({i + 1}) .address")) == shown
+    }
+
+    expect not tab.overflows_horizontally(css("html, .reviewer, .history li, .address"))
+  })
+}
+
+fn end_review(editor: TestClient, paper: Str, reviewer_id: Str, ending: Ending, link: Str) {
+  seen = Seen.of(reviewers.Version {
+    manuscript_id: paper,
+    reviewer_id,
+    revision: seen_at(link).value.revision,
+  })
+
+  match ending {
+    :awaited => {}
+    :promised => promise_by_link(link, 20)
+    :withdrawn => anonymous().send(Server.links.withdraw(link, seen_at(link)))
+    :received => editor.send(Server.reviewers.tick_off(seen))
+    :released => editor.send(Server.reviewers.release(seen))
+  }
 }
