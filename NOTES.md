@@ -16,7 +16,7 @@ Anyone may make an account, and sees nothing until an editor puts them on a manu
 | An editor | Every paper that they didn't write, with its reviewers and their notes | Records papers and reviewers, ticks off reviews, reminds or releases a reviewer, closes a paper and invites people |
 | An editor in chief | The same as an editor | The same, and gives out roles |
 
-1. Authors never see reviewers' names or notes, even if they're editors. So the reviews owed that an editor is shown leave out her own papers.
+1. Authors never see reviewers' names, addresses or notes, even if they're editors. So the reviews owed that an editor is shown leave out her own papers.
 2. If three more reviews are needed, the outlook is the third earliest live promise, and so on for any number. With too few live promises there's no date.
 3. A promise lapses once its date has passed, so the outlook is never in the past.
 4. A reviewer who has gone quiet, has withdrawn or has been released isn't counted.
@@ -53,6 +53,7 @@ Anyone may make an account, and sees nothing until an editor puts them on a manu
 - If another editor saves a paper's authors while someone is changing them, the later one is shown the names on that list, or that it's empty. Nothing is saved until they choose which to keep.
 - A search for a person shows up to 8 matches. Their whole address always finds them, unless they're disabled. Words with an "@" match addresses only.
 - Every match for an author or a reviewer, and the picked reviewer, starts with the address, and then has the name. A name can be anything.
+- On a paper's screen, each reviewer's row and each entry in the history gives that reviewer's address, unless their invitation was cancelled. The names there are today's.
 - Inviting someone again before they've accepted sends a new link, and gives them the name that was typed. They keep their role and their papers.
 - Someone who is disabled, or whose invitation was cancelled, gets no mail about reviews, and can't be reminded or added as a reviewer. Someone who is enabled again gets any reminder that's due at the next midnight.
 - "Reminded" means that a mail was queued. The app doesn't show whether it arrived.

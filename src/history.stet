@@ -9,6 +9,7 @@ import ./steps { Step }
 pub data Event {
   at: Moment,
   by: Text,
+  reviewer_id: Text,
   reviewer: Text,
   step: Step,
   due_before: Date?,
@@ -41,6 +42,7 @@ fn events_from(
     events.push(Event {
       at: entry.at,
       by,
+      reviewer_id,
       reviewer,
       step: entry.step,
       due_before,

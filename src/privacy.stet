@@ -58,6 +58,7 @@ pub type Query =
   | manuscript(id: Text)
   | panel(id: Text)
   | barred(id: Text)
+  | addresses(id: Text)
   | history(id: Text)
   | own_reviews
   | sections
@@ -91,6 +92,10 @@ pub fn queries_hide_reviews(
     :barred(id) => {
       proof walks_agree(a, b, user)
       replies_match(a, b, db => reviewers.awaited_ids(user, db, id))
+    }
+    :addresses(id) => {
+      proof walks_agree(a, b, user)
+      replies_match(a, b, db => reviewers.all_ids(user, db, id))
     }
     :history(id) => {
       proof histories_agree(a, b, user, id)

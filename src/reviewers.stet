@@ -81,6 +81,18 @@ pub fn awaited_ids(user: User, db: State, manuscript_id: Str) -> List<Text> {
   reviewers.filter(row => row.1.stage is :awaited).map(row => row.0)
 }
 
+// The address of each of the paper's reviewers, by id. A cancelled invitation has none.
+export query addresses(user: User, manuscript_id: Text) -> Map<Text, Text> {
+  accounts =
+    all_ids(user, database.state(), manuscript_id).filter_map(id => database.members().get(id))
+  Map.of(accounts, member => (member.id, member.name))
+}
+
+// Like awaited_ids, this is the part that the privacy proof calls.
+pub fn all_ids(user: User, db: State, manuscript_id: Str) -> List<Text> {
+  db.reviewers_of(db.handled(user, manuscript_id)).map(row => row.0)
+}
+
 // Records that someone has agreed to review by `due`. That counts once they confirm it.
 export mutation add(
   user: User,

@@ -95,6 +95,7 @@ test "only an editor who didn't write the paper sees or manages its reviewers" {
     ] {
       expect outsider.send(Server.reviewers.panel(paper)) fails e and e.kind == kind
       expect outsider.send(Server.reviewers.barred(paper)) fails e and e.kind == kind
+      expect outsider.send(Server.reviewers.addresses(paper)) fails e and e.kind == kind
       expect outsider.send(Server.reviewers.add(paper, sam, march(9))) fails e and e.kind == kind
       expect outsider.send(Server.reviewers.tick_off(seen)) fails e and e.kind == kind
       expect outsider.send(Server.reviewers.undo_tick(seen)) fails e and e.kind == kind

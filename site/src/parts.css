@@ -1,3 +1,5 @@
+.address { font-family: var(--font-mono, monospace); font-size: .8125rem; overflow-wrap: anywhere }
+
 .meter { display: grid; gap: .3rem; width: 11.5rem }
 .tally { font-size: .8125rem; color: var(--muted-foreground); white-space: nowrap }
 .slots { display: flex; gap: 3px }

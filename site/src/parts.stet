@@ -10,6 +10,11 @@ pub view StandingBadge(standing: Standing, is_closed: Bool = false) {
   }
 }
 
+// People choose their own names, so an address has a line and a typeface of its own.
+pub view Address(email: Str?) {
+  if email is some(address) { <div class="address">{address}</div> }
+}
+
 // A bar with one slot for each review that's needed.
 pub view Meter(needed: Int, received: Int, promised: Int) {
   <div class="meter">

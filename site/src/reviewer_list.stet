@@ -6,7 +6,7 @@ import time { Date }
 import widgets/dialog
 import ../../src/reminders
 import ../../src/reviewers { Bar, Panel, Reviewer }
-import ./parts { StandingBadge }
+import ./parts { Address, StandingBadge }
 import ./wording { day, days_away }
 
 table bar_label(bar: Bar) -> Str {
@@ -14,12 +14,18 @@ table bar_label(bar: Bar) -> Str {
   :cancelled => "Invitation cancelled"
 }
 
-pub view ReviewerList(panel: Panel, bars: Map<Text, Bar>, is_closed: Bool) {
+pub view ReviewerList(
+  panel: Panel,
+  bars: Map<Text, Bar>,
+  addresses: Map<Text, Text>,
+  is_closed: Bool,
+) {
   if panel.reviewers.is_empty() { <p class="empty">"Nobody has agreed to review this yet."</p> }
   <ul class="list">
     for reviewer in panel.reviewers key reviewer.version.reviewer_id {
       <ReviewerRow
         reviewer={reviewer}
+        address={addresses.get(reviewer.version.reviewer_id)}
         bar={bars.get(reviewer.version.reviewer_id)}
         today={panel.today}
         is_closed={is_closed}
@@ -28,7 +34,7 @@ pub view ReviewerList(panel: Panel, bars: Map<Text, Bar>, is_closed: Bool) {
   </ul>
 }
 
-view ReviewerRow(reviewer: Reviewer, bar: Bar?, today: Date, is_closed: Bool) {
+view ReviewerRow(reviewer: Reviewer, address: Text?, bar: Bar?, today: Date, is_closed: Bool) {
   <li class="reviewer" tabindex="-1">
     <Avatar name={reviewer.name}/>
     <div class="who">
@@ -37,6 +43,7 @@ view ReviewerRow(reviewer: Reviewer, bar: Bar?, today: Date, is_closed: Bool) {
         <StandingBadge standing={reviewer.standing} is_closed={is_closed}/>
         if not is_closed and bar is some(why) { <span class="badge danger">{bar_label(why)}</span> }
       </p>
+      <Address email={address}/>
       if not is_closed { <small>{describe(reviewer, today)}</small> }
     </div>
     if not is_closed {
