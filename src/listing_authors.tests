@@ -1,13 +1,17 @@
 // The Authors field. Whoever is left off a paper's authors may be shown its reviewers.
 import test_tabs { BrowserTab, css }
 import unicode
-import server/scenarios
+import server/scenarios { checkpoint, wait }
 import ./account { signed_in }
 import ./board
+import ./check_ins { seen_by }
+import ./history
 import ./main { play }
 import ./manuscripts { add_paper, pick }
 import ./papers
 import ./people { invite_by_form, invited, invitee }
+import ./review { march }
+import ./reviewers { add_reviewer }
 
 with scenarios, test_tabs
 
@@ -168,4 +172,37 @@ fn make(tab: BrowserTab, move: Move) {
     }
     :reload => tab.reload()
   }
+}
+
+// ## People who can't sign in
+
+test "a disabled editor is listed as an author, and sees no reviewers once she's enabled" {
+  play(() => {
+    (chief, (editor, _), (_, eve_id)) =
+      (signed_in("admin"), invited("ed", :editor), invited("eve", :editor))
+    chief.send(Server.people.set_disabled(eve_id, true))
+    (tab, since) = (editor.open_tab("/board/new"), checkpoint())
+    tab.type("Title", "Moths")
+    tab.type("Reference", "M-1")
+    tab.type("Authors", "eve@example.com")
+    expect tab.texts(css("[role=option]")) == ["eve@example.com · eve · Disabled"]
+    tab.click(css("[role=option]"))
+    tab.click("Record manuscript")
+    expect tab.is_visible("M-1 · eve")
+    tab.type("Reviewer", "eve@example.com")
+    expect tab.is_visible("No matches")
+
+    paper = editor.send(Server.board.open()).rows[0].id
+    rae = add_reviewer(editor, paper, "rae", 20)
+    rae.send(Server.check_ins.promise(seen_by(rae, paper), march(20), "Weak methods"))
+    wait(1m)
+    expect since.outgoing_calls("MAIL eve@example.com").is_empty()
+    expect chief.send(Server.people.list()).any(it => it.id == eve_id and it.is_disabled)
+
+    chief.send(Server.people.set_disabled(eve_id, false))
+    eve = signed_in("eve")
+    expect eve.send(Server.papers.mine()).papers.map(it => it.title) == ["Moths"]
+    expect eve.send(Server.reviewers.panel(paper)) fails e and e.kind is :not_found
+    expect eve.send(Server.history.of_manuscript(paper)) fails e and e.kind is :not_found
+  })
 }
