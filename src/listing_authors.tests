@@ -7,11 +7,12 @@ import ./board
 import ./check_ins { seen_by }
 import ./history
 import ./main { play }
-import ./manuscripts { add_paper, pick }
+import ./manuscripts { add_paper, Details, pick }
 import ./papers
 import ./people { invite_by_form, invited, invitee }
 import ./review { march }
 import ./reviewers { add_reviewer }
+import ./roles { Role }
 
 with scenarios, test_tabs
 
@@ -204,5 +205,36 @@ test "a disabled editor is listed as an author, and sees no reviewers once she's
     expect eve.send(Server.papers.mine()).papers.map(it => it.title) == ["Moths"]
     expect eve.send(Server.reviewers.panel(paper)) fails e and e.kind is :not_found
     expect eve.send(Server.history.of_manuscript(paper)) fails e and e.kind is :not_found
+  })
+}
+
+type Account = in_use | invited | disabled | invited_and_disabled | cancelled
+
+test "whatever someone's account, each field offers them just when the server would take them" {
+  play(() => {
+    (chief, (editor, _)) = (signed_in("admin"), invited("ed", :editor))
+    (moths, tides) = (add_paper(editor, "Moths", 1), add_paper(editor, "Tides", 1))
+    (editing, adding) =
+      (editor.open_tab("/manuscripts/{moths}/edit"), editor.open_tab("/manuscripts/{tides}"))
+    account = each(Account.all)
+    is_disabled = account is :disabled | :invited_and_disabled
+    for role in Role.all {
+      name: Text = "an-{role.name}"
+      id = if account is :in_use | :disabled { invited(name).1 } else { invitee(chief, name) }
+      chief.send(Server.people.set_role(id, role))
+      if is_disabled { chief.send(Server.people.set_disabled(id, true)) }
+      if account is :cancelled { chief.send(Server.people.withdraw(id)) }
+
+      editing.type("Authors", "{name}@example.com")
+      adding.type("Reviewer", "{name}@example.com")
+      (as_author, as_reviewer) =
+        (editing.texts(css("[role=option]")), adding.texts(css("[role=option]")))
+      details = Details { reference: name, title: "Owls", author_ids: [id] }
+      expect as_author.size
+        == Int(editor.post_call(Server.manuscripts.add(details)).status() == 200)
+      expect as_author.all(it => it.ends_with("Disabled") == is_disabled)
+      expect as_reviewer.size
+        == Int(editor.post_call(Server.reviewers.add(tides, id, march(9))).status() == 200)
+    }
   })
 }
