@@ -72,11 +72,17 @@ const max_matches = 8
 
 // Finds people to pick as an author or a reviewer, by any part of their name or address. A whole
 // address comes first, since it may be part of many others, and nothing more could be typed.
-export query search(staff: Staff, now: Now, words: Text) -> List<Person> {
+// Someone who is disabled can't review, but is still the author of what they wrote.
+export query search(
+  staff: Staff,
+  now: Now,
+  words: Text,
+  with_disabled: Bool = false,
+) -> List<Person> {
   (db, typed) = (database.state(), unicode.trim(words))
-  var matches = database.members()
-    .list().items
-    .filter(member => { not member.disabled and is_match(db, member, typed) })
+  var matches = database.members().list().items.filter(member => {
+    (with_disabled or not member.disabled) and is_match(db, member, typed)
+  })
 
   matches.sort_by(
     member => (

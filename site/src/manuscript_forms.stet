@@ -107,7 +107,7 @@ view DetailFields(
   saved_authors: List<Text>? = none,
   on.invite,
 ) {
-  live found = Server.people.search(unpicked.words)
+  live found = Server.people.search(unpicked.words, with_disabled: true)
   live author_ids = @details.author_ids.value() else []
   live authors = Server.people.names_of(@author_ids)
 

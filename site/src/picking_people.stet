@@ -13,7 +13,10 @@ pub fn option_for(id: Str, name: Str, email: Str) -> Option {
 }
 
 pub fn options_for(found: [Person]) -> List<Option> {
-  found.map(person => option_for(person.id, person.name, person.email))
+  found.map(person => {
+    plain = option_for(person.id, person.name, person.email)
+    if person.is_disabled { Option { ..plain, label: "{plain.label} · Disabled" } } else { plain }
+  })
 }
 
 // A SearchableSelect draws only an option's label, so the load has to be part of that.
