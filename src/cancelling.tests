@@ -1,9 +1,12 @@
 // Cancelling an invitation on People. A reviewer who only uses links is still "Invited" there.
 import test_tabs { BrowserTab, css }
-import server/scenarios { wait }
-import ./links { Journal, promise_by_link, works }
+import server/scenarios { checkpoint, wait }
+import ./account { signed_in }
+import ./links { Journal, newest_link, promise_by_link, works }
 import ./main { play }
-import ./people { invitee }
+import ./manuscripts { add_paper }
+import ./people { invited, invitee }
+import ./review { march }
 import ./reviewers
 
 with scenarios, test_tabs
@@ -46,5 +49,43 @@ test "someone who owes nothing is asked about too" {
     choose(tab, "zed", "Cancel the invitation")
     expect question_on(tab)
       .has("zed@example.com owes no reviews. Their check-in links will end for good.")
+  })
+}
+
+type Owed = Int where 1 <= it <= 3
+
+// This presses whatever the menu has, including any choice that's added later.
+test "no one press on People ends a link for good, and a question says whose and what they owe" (
+  has_password: Bool,
+  is_disabled: Bool,
+  owed: Owed,
+) {
+  set_time_limit(2m)
+  play(() => {
+    (editor, since) = (signed_in("admin"), checkpoint())
+    rae = if has_password { invited("rae").1 } else { invitee(editor, "rae") }
+    for n in 0..owed {
+      editor.send(Server.reviewers.add(add_paper(editor, "Moths {n}", 1), rae, march(25)))
+    }
+
+    link = newest_link("rae", "Moths 0", since)
+    editor.send(Server.people.set_disabled(rae, is_disabled))
+    tab = editor.open_tab("/people")
+    tab.click("Change rae@example.com")
+    for choice in tab.texts(css("[role=menuitem]")) {
+      tab.reload()
+      choose(tab, "rae", choice)
+      if question_on(tab) is [_, detail] {
+        expect detail.starts_with("rae@example.com owes {owed} review")
+        tab.press("escape")
+      }
+
+      // Whatever else it did can be undone.
+      expect editor.send(Server.people.list()).any(it => it.id == rae)
+      editor.send(Server.people.set_role(rae, :member))
+      editor.send(Server.people.set_disabled(rae, false))
+      expect works(link)
+      editor.send(Server.people.set_disabled(rae, is_disabled))
+    }
   })
 }
