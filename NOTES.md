@@ -56,6 +56,7 @@ Anyone may make an account, and sees nothing until an editor puts them on a manu
 - Every match for an author or a reviewer, and the picked reviewer, starts with the address, and then has the name. A name can be anything.
 - On a paper's screen, each reviewer's row and each entry in the history gives that reviewer's address, unless their invitation was cancelled. The names there are today's.
 - Inviting someone again before they've accepted sends a new link, and gives them the name that was typed. They keep their role and their papers.
+- Cancelling anyone's invitation asks first. The question gives their address and the reviews that they owe, and says that their check-in links will end for good.
 - Someone who is disabled, or whose invitation was cancelled, gets no mail about reviews, and can't be reminded or added as a reviewer. Someone who is enabled again gets any reminder that's due at the next midnight.
 - "Reminded" means that a mail was queued. The app doesn't show whether it arrived.
 

@@ -34,7 +34,7 @@ main.narrow > form { max-width: none }
 
 /* Cards for one paper each. */
 article.card hgroup { gap: 0 }
-article.card hgroup, dialog hgroup { overflow-wrap: anywhere }
+article.card hgroup, dialog hgroup, dialog p { overflow-wrap: anywhere }
 article.card details { border: 0; margin-block: -.5rem }
 article.card summary { width: fit-content; gap: .5rem; font-size: .8125rem; color: var(--muted-foreground) }
 article.card p.row { margin: 0 }

@@ -89,3 +89,15 @@ test "no one press on People ends a link for good, and a question says whose and
     }
   })
 }
+
+// This needs layout, so it runs in Chromium.
+test "a phone cuts none of a long address off the question" {
+  play(() => {
+    (editor, name) = (signed_in("admin"), "wilhelmina.featherstonehaugh.of.the.zoology.department")
+    _ = invitee(editor, name)
+    tab = editor.open_tab("/people")
+    tab.resize(320, 600)
+    choose(tab, name, "Cancel the invitation")
+    expect question_on(tab).size == 2 and not tab.overflows_horizontally(css("dialog, dialog p"))
+  })
+}

@@ -160,6 +160,7 @@ test "cancelling an invitation ends its link and frees its address" with scenari
     _ = invitee(admin, "ann")
     (code, office) = (mailed_code("ann", since), admin.open_tab("/people"))
     change_ann(office, "Cancel the invitation")
+    office.click("Cancel invitation")
     expect office.texts(css("tbody td:nth-child(2)")) == ["admin@example.com"]
     expect anonymous().send(Server.reset.set_password(code, "a-password")) fails _
     expect joined("ann").send(Server.account.my_name()) == "ann"

@@ -1,6 +1,7 @@
 // The editors' list of accounts. For anyone else the query is refused, and they get the error page.
 import icons { Icon }
 import extra/data_table { column, DataTable, FilterOption }
+import widgets/dialog
 import widgets/menus { Menu, MenuItem }
 import widgets/toasts
 import ../../src/account
@@ -94,6 +95,22 @@ view PersonMenu(person: Person, is_admin: Bool, may_shut_out: Bool) {
     toasts.show("A new link is on its way to {person.email}.")
   }
 
+  // A reviewer who only uses links stays "Invited", and may be hard at work.
+  action cancel_invitation() {
+    skip if running
+
+    owes = wording.owes(person.load).lower_ascii()
+    if await dialog.confirm(
+      "Cancel this invitation?",
+      detail: "{person.email} {owes}. Their check-in links will end for good.",
+      accept: "Cancel invitation",
+      decline: "Keep invitation",
+      is_destructive: true,
+    ) {
+      await Server.people.withdraw(person.id)
+    }
+  }
+
   if not (is_admin or person.is_invited or may_shut_out) { return }
   <Menu class="ghost icon small" aria-label="Change {person.email}">
     view label() { <Icon name={icons.ellipsis}/> }
@@ -107,9 +124,7 @@ view PersonMenu(person: Person, is_admin: Bool, may_shut_out: Bool) {
     }
     if may_shut_out {
       if person.is_invited {
-        <MenuItem on.click={await Server.people.withdraw(person.id)}>
-          "Cancel the invitation"
-        </MenuItem>
+        <MenuItem on.click={cancel_invitation()}>"Cancel the invitation"</MenuItem>
       }
       <MenuItem on.click={await Server.people.set_disabled(person.id, not person.is_disabled)}>
         if person.is_disabled { "Enable" } else { "Disable" }
