@@ -38,6 +38,19 @@ test "an address that's only in someone's name has no match" {
   })
 }
 
+test "an address that's only in someone's name finds nobody on People" {
+  play(() => {
+    editor = signed_in("admin")
+    _ = editor.send(Server.people.invite(disguise, bob))
+    tab = editor.open_tab("/people")
+    for (words, found) in [("rae@uni.example", 0), ("Rae Park", 1), (bob, 1)] {
+      tab.type(css("input[type=search]"), words)
+      wait(1s)
+      expect tab.count(css("td.address")) == found
+    }
+  })
+}
+
 test "a match and a picked reviewer start with the true address, which a phone has in sight" {
   play(() => {
     _ = signed_in("admin").send(Server.people.invite(disguise, bob))
@@ -92,6 +105,19 @@ test "whatever people are called, words with an @ find just those whose address 
     for words in ["rae@uni.example", "sam@uni.example", "@uni", "e@", "x bob@"] {
       expect editor.send(Server.people.search(words)).map(it => it.email).sorted()
         == addresses.filter(it => it.contains(words))
+    }
+  })
+}
+
+test "whatever people are called, words with an @ find the same on People" (names: [Pieces; 3]) {
+  set_time_limit(2m)
+  play(() => {
+    invite_all(names)
+    tab = signed_in("admin").open_tab("/people")
+    for words in ["rae@uni.example", "sam@uni.example", "@uni", "e@"] {
+      tab.type(css("input[type=search]"), words)
+      wait(1s)
+      expect tab.texts(css("td.address")).sorted() == addresses.filter(it => it.contains(words))
     }
   })
 }
