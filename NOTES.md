@@ -51,7 +51,7 @@ Anyone may make an account, and sees nothing until an editor puts them on a manu
 - An editor can remind a reviewer who is awaited but not counted, if they haven't had a reminder that day.
 - While Authors holds any words but spaces, a paper isn't saved. The form says to pick that person or clear the field, and keeps all that was entered. Picking or inviting someone clears the words.
 - If another editor saves a paper's authors while someone is changing them, the later one is shown the names on that list, or that it's empty. Nothing is saved until they choose which to keep.
-- A search for a person shows up to 8 matches. Their whole address always finds them. Words with an "@" match addresses only.
+- A search for a person shows up to 8 matches. Their whole address always finds them. Words with an "@" match addresses only, on People too.
 - Authors offers people who are disabled, marked "Disabled", and Reviewer leaves them out. Listing one as an author doesn't enable or mail them.
 - Every match for an author or a reviewer, and the picked reviewer, starts with the address, and then has the name. A name can be anything.
 - On a paper's screen, each reviewer's row and each entry in the history gives that reviewer's address, unless their invitation was cancelled. The names there are today's.

@@ -1,6 +1,6 @@
 // The editors' list of accounts. For anyone else the query is refused, and they get the error page.
 import icons { Icon }
-import extra/data_table { column, DataTable, FilterOption }
+import extra/data_table { column, DataTable, FilterOption, Query }
 import widgets/dialog
 import widgets/menus { Menu, MenuItem }
 import widgets/toasts
@@ -22,8 +22,12 @@ view PeopleScreen() at "/people" in Shell {
   live is_admin = await Server.account.is_admin()
   live has_open_paper = await Server.account.has_open_paper()
   var is_inviting = false
+  var query = Query {}
+
+  // Anyone can put someone else's address in their name.
+  live seeks_address = @query.search.has('@')
   live columns = [
-    column("name", "Name"),
+    column("name", "Name", searchable: not @seeks_address),
     column("email", "Email", cell_class: "address"),
     column("role", "Role", options: Role.all.map(it => FilterOption {
       value: it.name,
@@ -32,7 +36,14 @@ view PeopleScreen() at "/people" in Shell {
     column("load.owed", "Reviews owed", searchable: false),
     data_table.actions_column("Changes"),
   ]
-  live table = data_table.table(@everyone, person => person.id, @columns, default_sort: "name")
+  live table = data_table.table(
+    @everyone,
+    person => person.id,
+    @columns,
+    @query,
+    default_sort: "name",
+    on.query: @query = value,
+  )
 
   <title>"People"</title>
   <main class="flow">
