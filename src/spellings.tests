@@ -1,0 +1,144 @@
+// A domain with an accent has a second spelling, in ASCII, and either one may be typed.
+import test_tabs { css }
+import server/members
+import server/password_reset
+import server/rules
+import server/saved_state
+import server/scenarios {
+  Checkpoint, TestClient, anonymous, as_user, checkpoint, kill, main_host, start, wait,
+}
+import ./account { signed_in }
+import ./check_ins
+import ./main { play }
+import ./manuscripts { add_paper }
+import ./new_links
+import ./papers
+import ./people
+import ./reset
+import ./review { march }
+import ./reviewers
+import ./state { database }
+
+with scenarios
+
+const accented = "jo@bücher.example"
+const in_ascii = "jo@xn--bcher-kva.example"
+
+// Saves invitations just as they're spelled, as releases did before the spellings were one address.
+fn invite_as_before(emails: [Str]) {
+  kill()
+  main_host().run_function(() => {
+    with saved_state.Store = database.open(state.store_options) {
+      database.change(rules.no_caller(), (_, tx) => {
+        for email in emails {
+          _ = password_reset.invite(edit tx, email, members.allowed_by_app(), database)
+        }
+      })
+    }
+  })
+
+  start([])
+  wait(1m)
+}
+
+// The first line of each mail that a step sends.
+fn mailed_by(step: fn()) -> List<Text> {
+  wait(1m)
+  since = checkpoint()
+  step()
+  wait(1m)
+  since.outgoing_calls("MAIL").map(it => Text(it.body.lines()[0]))
+}
+
+// The code in the one mail that a step sends.
+fn code_from(step: fn()) -> Text {
+  lines = mailed_by(step)
+  expect lines.size == 1
+  Text(lines[0].cut('#').1 else lines[0])
+}
+
+fn accept_invitation(editor: TestClient, email: Str, password: Str) {
+  code = code_from(() => { _ = editor.send(Server.people.invite("Jo", email)) })
+  anonymous().send(Server.reset.set_password(code, password))
+}
+
+fn sign_in(email: Str, password: Str) -> TestClient {
+  reply = anonymous().post_call(Server.account.sign_in(email, password))
+  expect reply.status() == 200
+  as_user(email).with_login(reply)
+}
+
+test "Jo is one person by either spelling of her domain, whichever she was invited by" {
+  play(() => {
+    (editor, first) = (signed_in("admin"), each(in_ascii, accented))
+    jo = editor.send(Server.people.invite("Jo", first))
+    other = editor.send(Server.people.invite("Al", "jo@bucher.example"))
+    (moths, tides) = (add_paper(editor, "Moths", 1, [jo]), add_paper(editor, "Tides", 1))
+    editor.send(Server.reviewers.add(tides, jo, march(25)))
+    for email in [accented, in_ascii] {
+      expect editor.send(Server.people.search(email)).first()?.id == jo
+    }
+
+    expect other != jo
+    expect editor.send(Server.people.search("jo@bucher.example")).map(it => it.id) == [other]
+
+    code = code_from(() => {
+      expect editor.send(Server.people.invite("Jo", "jo@BÜCHER.example")) == jo
+    })
+
+    expect editor.send(Server.people.list()).size == 3
+    expect editor.send(Server.reviewers.add(moths, jo, march(25))) fails e
+      and e.message.contains("an author of this paper")
+
+    expect mailed_by(() => anonymous().send(Server.new_links.ask(accented))) == ["Tides (MS-Tides)"]
+    expect mailed_by(() => anonymous().send(Server.new_links.ask(in_ascii))).is_empty()
+
+    anonymous().send(Server.reset.set_password(code, "a-password"))
+    for email in [accented, in_ascii] {
+      expect sign_in(email, "a-password").send(Server.account.my_name()) == "Jo"
+    }
+  })
+}
+
+test "either spelling finds Jo on People and in both fields, and plain letters don't"
+    with test_tabs {
+  play(() => {
+    editor = signed_in("admin")
+    _ = editor.send(Server.people.invite("Jo", in_ascii))
+    (address, field, found) = each(
+      ("/people", css("input[type=search]"), css("td.address")),
+      ("/board/new", Text("Authors"), css("[role=option]")),
+      ("/manuscripts/{add_paper(editor, "Moths", 1)}", Text("Reviewer"), css("[role=option]")),
+    )
+
+    tab = editor.open_tab(address)
+    for (typed, matches) in [(accented, 1), ("jo@bucher.example", 0), (in_ascii, 1)] {
+      tab.type(field, typed)
+      wait(1s)
+      expect tab.count(found) == matches and tab.texts(found).all(it => it.starts_with(in_ascii))
+    }
+  })
+}
+
+test "if each spelling already had an account, each signs in to its own" {
+  play(() => {
+    invite_as_before([accented, in_ascii])
+    editor = signed_in("admin")
+    for email in [accented, in_ascii] { accept_invitation(editor, email, "password of {email}") }
+
+    for email in [accented, in_ascii] {
+      own = editor.send(Server.people.search(email))[0]
+      expect own.email == email
+      _ = add_paper(editor, "by {email}", 1, [own.id])
+      editor.send(Server.reviewers.add(add_paper(editor, "r {email}", 1), own.id, march(25)))
+    }
+
+    for email in [accented, in_ascii] {
+      jo = sign_in(email, "password of {email}")
+      expect jo.send(Server.papers.mine()).papers.map(it => it.title) == ["by {email}"]
+      expect jo.send(Server.check_ins.mine()).awaited.map(it => it.title) == ["r {email}"]
+    }
+
+    expect anonymous().send(Server.account.sign_in(accented, "password of {in_ascii}")) fails _
+  })
+}
