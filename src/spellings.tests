@@ -1,5 +1,7 @@
 // A domain with an accent has a second spelling, in ASCII, and either one may be typed.
+import tasks
 import test_tabs { css }
+import unicode
 import server/members
 import server/password_reset
 import server/rules
@@ -10,7 +12,7 @@ import server/scenarios {
 import ./account { signed_in }
 import ./check_ins
 import ./main { play }
-import ./manuscripts { add_paper }
+import ./manuscripts { add_paper, set_authors }
 import ./new_links
 import ./papers
 import ./people
@@ -140,5 +142,111 @@ test "if each spelling already had an account, each signs in to its own" {
     }
 
     expect anonymous().send(Server.account.sign_in(accented, "password of {in_ascii}")) fails _
+  })
+}
+
+// ## Any two spellings
+
+// The ASCII is from Python's idna codec.
+table Domain | accented: Str             | in_ascii: Str {
+  german     | "bücher.example"          | "xn--bcher-kva.example"
+  french     | "mail.université.example" | "mail.xn--universit-j4a.example"
+  russian    | "пример.испытание"        | "xn--e1afmkfd.xn--80akhbyknj4f"
+  japanese   | "例え.テスト"             | "xn--r8jz45g.xn--zckzah"
+}
+
+data Spelling { is_ascii: Bool, is_upper: Bool, has_separate_accents: Bool }
+
+data Mailbox { domain: Domain, is_zoe: Bool }
+
+fn Mailbox.spelled(self, spelling: Spelling) -> Text {
+  domain = if spelling.is_ascii { @domain.in_ascii } else { @domain.accented }
+  plain: Text = "{if @is_zoe { "zoë" } else { "jo" }}@{domain}"
+  cased = if spelling.is_upper { unicode.upper(plain) } else { plain }
+  if spelling.has_separate_accents { unicode.nfd(cased) } else { cased }
+}
+
+type Origin = invited | joined | earlier_release
+
+fn join(asked_as: Str, finished_as: Str) {
+  code = code_from(() => anonymous().send(Server.account.join("Jo", asked_as, "a-password", none)))
+  anonymous().send(Server.account.join("Jo", finished_as, "a-password", code))
+}
+
+test "however an account came about, any spelling of its address reaches it and makes no other" (
+  mailbox: Mailbox,
+  origin: Origin,
+  spellings: (Spelling, Spelling),
+) {
+  set_time_limit(2m)
+  play(() => {
+    (first, later) = (mailbox.spelled(spellings.0), mailbox.spelled(spellings.1))
+    if origin is :earlier_release { invite_as_before([first]) }
+    editor = signed_in("admin")
+    if origin is :joined {
+      join(first, later)
+    } else {
+      accept_invitation(editor, first, "a-password")
+    }
+
+    jo = editor.send(Server.people.list())[1].id
+
+    expect editor.send(Server.people.search(later)).first()?.id == jo
+    expect editor.send(Server.people.invite("Jo", later)) fails e and e.code == "taken"
+    wait(1h)
+    expect join(later, later) fails _
+    expect editor.send(Server.people.list()).size == 2
+
+    code = code_from(() => anonymous().send(Server.reset.send_link(" {later} ")))
+    anonymous().send(Server.reset.set_password(code, "another-password"))
+    expect sign_in(" {later} ", "another-password").send(Server.account.my_name()) == "Jo"
+
+    editor.send(Server.reviewers.add(add_paper(editor, "Tides", 1), jo, march(25)))
+    expect mailed_by(() => anonymous().send(Server.new_links.ask(later))) == ["Tides (MS-Tides)"]
+    expect mailed_by(() => anonymous().send(Server.new_links.ask(first))).is_empty()
+  })
+}
+
+test "a reviewer whose invitation was cancelled is known again by any spelling" (
+  mailbox: Mailbox,
+  is_from_earlier_release: Bool,
+  spellings: (Spelling, Spelling),
+) {
+  set_time_limit(2m)
+  play(() => {
+    (first, later) = (mailbox.spelled(spellings.0), mailbox.spelled(spellings.1))
+    if is_from_earlier_release { invite_as_before([first]) }
+    editor = signed_in("admin")
+    (moths, gone) = (add_paper(editor, "Moths", 2), editor.send(Server.people.invite("Jo", first)))
+    editor.send(Server.reviewers.add(moths, gone, march(25)))
+    expect mailed_by(() => anonymous().send(Server.new_links.ask(first))).size == 1
+    editor.send(Server.people.withdraw(gone))
+
+    back = editor.send(Server.people.invite("Jo", later))
+    expect editor.send(Server.reviewers.add(moths, back, march(25))) fails e
+      and e.message.contains("under a cancelled invitation")
+    expect set_authors(editor, editor, moths, [back]) fails e
+      and e.message.contains("is reviewing this paper")
+
+    editor.send(Server.reviewers.add(add_paper(editor, "Tides", 1), back, march(25)))
+    expect editor.send(Server.people.list())[1].load.owed == 2
+    expect mailed_by(() => anonymous().send(Server.new_links.ask(later))).is_empty()
+  })
+}
+
+test "if both spellings are invited or join at once, there's one account" {
+  play(() => {
+    editor = signed_in("admin")
+    code =
+      code_from(() => anonymous().send(Server.account.join("Jo", accented, "a-password", none)))
+    racing = [
+      anonymous().new_call(Server.account.join("Jo", accented, "a-password", code)),
+      editor.new_call(Server.people.invite("Jo", in_ascii)),
+      editor.new_call(Server.people.invite("Jo", accented)),
+    ]
+    simulate(only: [], () => {
+      _ = tasks.map_index(3, i => racing[i].send().status())
+      expect editor.send(Server.people.list()).size == 2
+    })
   })
 }
