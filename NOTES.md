@@ -38,7 +38,7 @@ Anyone may make an account, and sees nothing until an editor puts them on a manu
 20. The reviews that a person owes are counted as of today, and an editor's list of matches and her People agree on them.
 21. No review is counted twice as owed, or once it's no longer owed, and no more are overdue than are owed.
 22. Saving a paper never drops an author whom the form still shows.
-23. No name can pass for an address.
+23. One address is one person, and no name can pass for it.
 
 ## Other rules
 - A promised date counts through that whole day. A date can be from today to 365 days ahead.
@@ -55,6 +55,7 @@ Anyone may make an account, and sees nothing until an editor puts them on a manu
 - Authors offers people who are disabled, marked "Disabled", and Reviewer leaves them out. Listing one as an author doesn't enable or mail them.
 - Every match for an author or a reviewer, and the picked reviewer, starts with the address, and then has the name. A name can be anything.
 - On a paper's screen, each reviewer's row and each entry in the history gives that reviewer's address, unless their invitation was cancelled. The names there are today's.
+- A domain's two spellings, such as bücher.example and xn--bcher-kva.example, are one address wherever one is typed: in a search for a whole address, on People too, and in inviting, joining, signing in, resetting a password and asking for links. A new account is listed by the ASCII spelling, and an older one as it was saved.
 - Inviting someone again before they've accepted sends a new link, and gives them the name that was typed. They keep their role and their papers.
 - Cancelling anyone's invitation asks first. The question gives their address and the reviews that they owe, and says that their check-in links will end for good.
 - Someone who is disabled, or whose invitation was cancelled, gets no mail about reviews, and can't be reminded or added as a reviewer. Someone who is enabled again gets any reminder that's due at the next midnight.

@@ -3,6 +3,7 @@ import calls { Edit }
 import server/backend { Password, Session, Tx, User }
 import ../share/joining { anyone_may_join }
 import ./account_mail
+import ./address
 import ./roles { Role }
 import ./state { database, State }
 
@@ -52,7 +53,8 @@ export mutation join(
 
   if not anyone_may_join { fail calls.forbidden("You need an invitation to join.") }
   account_mail.check_can_send()
-  backend.sign_up_with_code(edit session, email, password, code, database, (draft, user) => {
+  saved_as = address.as_saved(database.members(), email)
+  backend.sign_up_with_code(edit session, saved_as, password, code, database, (draft, user) => {
     draft.state.names.insert(user.id, name)
   })
 }
@@ -60,7 +62,12 @@ export mutation join(
 export mutation sign_in(edit session: Session, email: Text, password: Password) by anyone {
   safe to repeat
 
-  backend.sign_in(edit session, email, password, database)
+  backend.sign_in(
+    edit session,
+    address.as_saved(database.members(), email.trim()),
+    password,
+    database,
+  )
 }
 
 export mutation change_password(

@@ -4,6 +4,7 @@ import unicode
 import server/backend { After, Tx, User }
 import server/jobs
 import ./account_mail
+import ./address
 import ./reviewer_mail
 import ./state { database, State }
 
@@ -30,7 +31,7 @@ data Requests {}
 Requests is jobs.Queue { name = "requests for links" }
 
 fn queue(edit tx: Tx, email: Str) {
-  person_id = tx.members.by_name(unicode.trim(email))?.id else ""
+  person_id = tx.members.by_name(address.as_saved(tx.members, unicode.trim(email)))?.id else ""
   Requests {}.add(edit tx, person_id, person_id)
 }
 

@@ -15,6 +15,7 @@ import server/password_reset
 import ./account
 import ./account { UserName }
 import ./account_mail
+import ./address
 import ./load { Load }
 import ./roles
 import ./roles { Role }
@@ -36,6 +37,7 @@ pub data Person {
   key id: Text,
   name: Text,
   email: Text,
+  other_spelling: Text?,  // of the address, if its domain has accents
   role: Role,
   is_invited: Bool,
   is_disabled: Bool,
@@ -54,6 +56,7 @@ fn Person.new(db: State, staff: Staff, member: members.Member, today: Date) -> P
     id: member.id,
     name: account.name_of(db, member.id),
     email: member.name,
+    other_spelling: address.spellings(member.name).get(1),
     role: roles.with_rank(member.role),
     is_invited: member.invited,
     is_disabled: member.disabled,
@@ -80,13 +83,15 @@ export query search(
   with_disabled: Bool = false,
 ) -> List<Person> {
   (db, typed) = (database.state(), unicode.trim(words))
+  owner_ids = address.spellings(typed).filter_map(it => database.members().by_name(it)?.id)
   var matches = database.members().list().items.filter(member => {
-    (with_disabled or not member.disabled) and is_match(db, member, typed)
+    (with_disabled or not member.disabled)
+      and (owner_ids.has(member.id) or is_match(db, member, typed))
   })
 
   matches.sort_by(
     member => (
-      not unicode.equals_no_case(member.name, typed),
+      owner_ids.find(member.id) else owner_ids.size,
       text_search.fold(account.name_of(db, member.id)),
     )
   )
@@ -119,7 +124,8 @@ data Invitation { name: UserName, email: Text }
 
 Invitation is backend.Change {
   fn save(self, staff: Staff, edit db: State, edit tx: Tx) -> Text {
-    member = password_reset.invite(edit tx, @email, members.as_staff(staff), database)
+    email = address.as_saved(tx.members, @email)
+    member = password_reset.invite(edit tx, email, members.as_staff(staff), database)
     db.names.put(member.id, @name)
     member.id
   }

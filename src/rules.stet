@@ -326,6 +326,5 @@ fn State.is_wanted(self, key: ReviewKey) -> Bool {
 // Whether an earlier account with this person's address is reviewing the paper.
 fn State.is_reviewing_as_invitee(self, tx: Tx, person_id: Str, manuscript_id: Str) -> Bool {
   member = tx.members.get(person_id) else return false
-  earlier_ids = @cancelled.get(address_key(member.name)) else return false
-  earlier_ids.any(id => @is_reviewing(id, manuscript_id))
+  cancelled_ids(@cancelled, member.name).any(id => @is_reviewing(id, manuscript_id))
 }

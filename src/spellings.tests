@@ -184,7 +184,7 @@ test "however an account came about, any spelling of its address reaches it and 
     if origin is :earlier_release { invite_as_before([first]) }
     editor = signed_in("admin")
     if origin is :joined {
-      join(first, later)
+      join(first, "{first.cut('@').0}@{later.cut('@').1 else panic("it has a domain")}")
     } else {
       accept_invitation(editor, first, "a-password")
     }

@@ -15,6 +15,7 @@ import server/store
 import ../share/periods { link_days }
 import ./manuscript { Manuscript, ReviewCount }
 import ./account
+import ./address
 import ./board
 import ./check_ins
 import ./history
@@ -283,9 +284,8 @@ pub fn State.remove_link(edit self, key: LinkKey) { @links.remove(key) }
 
 // An address is served once a day. Returns false if it has been.
 pub fn State.take_turn_for_links(edit self, email: Str, today: time.Date) -> Bool {
-  address = address_key(email)
-  if @links_sent_on.get(address) == today { return false }
-  @links_sent_on.put(address, today)
+  if address_keys(email).any(key => @links_sent_on.get(key) == today) { return false }
+  @links_sent_on.put(address_key(email), today)
   true
 }
 
@@ -307,16 +307,31 @@ pub fn State.cancel_account(edit self, account_id: Str, email: Str) {
     )
   }
 
-  address = address_key(email)
-  var ids = @cancelled.get(address) else []
+  key = address_key(email)
+  var ids = @cancelled.get(key) else []
   ids.push(account_id)
-  @cancelled.put(address, ids)
+  @cancelled.put(key, ids)
 }
 
 // Addresses that are one account have one key, whatever their case and however an accent is typed.
 // It also takes the Kelvin sign for k and a long s for s. Accounts don't, but that only refuses
 // more.
 fn address_key(email: Str) -> Text { unicode.nfc(unicode.fold_simple(unicode.nfc(email))) }
+
+// A row is saved under its account's spelling of the domain, and a later account may have the
+// other.
+fn address_keys(email: Str) -> List<Text> { address.spellings(email).map(it => address_key(it)) }
+
+// The ids of the accounts that went when an invitation to this address was cancelled.
+fn cancelled_ids(cancelled: store.Table<Text, List<Text>>, email: Str) -> List<Text> {
+  // The claims, the rules and the code all call this, so only its own claim would notice a slip.
+  claim every id: Text {
+    result.has(id)
+      == any key in address_keys(email) { cancelled.row(key) is some(ids) and ids.has(id) }
+  }
+
+  address_keys(email).flat_map(key => cancelled.get(key) else [])
+}
 
 fn State.check_reference_is_free(self, id: Str, reference: Str) {
   holder = @manuscripts.find(it => it.reference, unicode.name_key(reference))

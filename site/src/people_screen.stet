@@ -26,9 +26,18 @@ view PeopleScreen() at "/people" in Shell {
 
   // Anyone can put someone else's address in their name.
   live seeks_address = @query.search.has('@')
+
+  // The table's search ignores accents, and would take bucher.example for bücher.example.
+  live may_be_other_spelling =
+    not @query.search.is_ascii() or @query.search.lower_ascii().contains("xn--")
   live columns = [
     column("name", "Name", searchable: not @seeks_address),
-    column("email", "Email", cell_class: "address"),
+    column(
+      "email",
+      "Email",
+      cell_class: "address",
+      also_shows: if @may_be_other_spelling { ["other_spelling"] } else { [] },
+    ),
     column("role", "Role", options: Role.all.map(it => FilterOption {
       value: it.name,
       label: role_label(it),
