@@ -1,9 +1,8 @@
 # Notes
 
 ## Open questions
-The owner has settled the thirteen that are listed at the end. These two came with the count of reviews owed:
-- **Do an editor's figures include the reviews of a paper that she wrote?** The ticket counts every open paper, but she could then see whose figure rises as her paper gets a reviewer, which breaks rule 1. So for now they don't, and her screens say so. Two editors may see different figures for one person.
-- **Does someone owe a review that's still awaited under their cancelled invitation?** For now, yes, once their address has a new account, since rule 7 knows a person by their address. It stays in their figures until it's ticked off or released, or the paper is closed, though they can't check in on it.
+The owner has settled those that are listed at the end. This one came with putting addresses first:
+- **Should an author who has been picked be shown by address too?** The ticket asks for it in each match, and for the picked reviewer. So for now a picked author, the line under a paper's title and "Their list" give only names, and two authors with one name look alike there.
 
 ## Rules that always hold
 Anyone may make an account, and sees nothing until an editor puts them on a manuscript. One person can be an author of one paper and a reviewer of another.
@@ -46,7 +45,7 @@ Anyone may make an account, and sees nothing until an editor puts them on a manu
 - A paper needs from 1 to 9 reviews, and may have more reviewers than that. Authors aren't told of any beyond what's needed.
 - No two papers have the same reference, whatever its case. A closed paper can be reopened. Authors of a closed paper see that review has ended, and no outlook.
 - A tick can be taken back, and the promise then stands as it did, even if the paper was closed and reopened while it was ticked off. A review can't be ticked off once its reviewer has withdrawn or been released. They can be added again, and start unconfirmed.
-- A reviewer who has withdrawn or been released can be listed as an author, and is then only that. Someone who's taken off the list of authors is no longer treated as one.
+- A reviewer who has withdrawn or been released can be listed as an author, and is then only that.
 - A reviewer is mailed when they're added or released, and when a paper that they still owe a review is closed or reopened. After a reopening, that mail and their reminders say so and ask for a check-in, until they've made one. They're reminded 2 days before their last day to check in, and once more if they miss it. That goes on even if the paper has enough reviews, until they're released or it's closed.
 - An editor can remind a reviewer who is awaited but not counted, if they haven't had a reminder that day.
 - While Authors holds any words but spaces, a paper isn't saved. The form says to pick that person or clear the field, and keeps all that was entered. Picking or inviting someone clears the words.
@@ -55,11 +54,10 @@ Anyone may make an account, and sees nothing until an editor puts them on a manu
 - Authors offers people who are disabled, marked "Disabled", and Reviewer leaves them out. Listing one as an author doesn't enable or mail them.
 - Every match for an author or a reviewer, and the picked reviewer, starts with the address, and then has the name. A name can be anything.
 - On a paper's screen, each reviewer's row and each entry in the history gives that reviewer's address, unless their invitation was cancelled. The names there are today's.
-- A domain's two spellings, such as bücher.example and xn--bcher-kva.example, are one address wherever one is typed: in a search for a whole address, on People too, and in inviting, joining, signing in, resetting a password and asking for links. A new account is listed by the ASCII spelling, and an older one as it was saved.
+- A domain's two spellings, such as bücher.example and xn--bcher-kva.example, are one address wherever one is typed: in a search for a whole address, on People too, and in inviting, joining, signing in, resetting a password and asking for links. A new account is listed by the ASCII spelling, and an older one as it was saved. If each spelling already had an account, the one that's typed decides which is meant, a search offers both, and they share one request for links a day.
 - Inviting someone again before they've accepted sends a new link, and gives them the name that was typed. They keep their role and their papers.
 - Cancelling anyone's invitation asks first. The question gives their address and the reviews that they owe, and says that their check-in links will end for good.
 - Someone who is disabled, or whose invitation was cancelled, gets no mail about reviews, and can't be reminded or added as a reviewer. Someone who is enabled again gets any reminder that's due at the next midnight.
-- "Reminded" means that a mail was queued. The app doesn't show whether it arrived.
 
 ### Reviews owed
 - A review is owed while it's awaited on an open paper, whether it's unconfirmed, promised, quiet or lapsed. That includes the paper whose screen the editor is on. It's overdue from the UTC day after its date.
@@ -92,3 +90,9 @@ Anyone may make an account, and sees nothing until an editor puts them on a manu
 - **How often may a reviewer check in?** They may confirm or move their date 10 times in a UTC day on one paper, signed in and by link together. The next is refused, saves nothing and says to try tomorrow. Refused attempts don't count, and being added again or a reopening doesn't reset the count. Withdrawing is never refused for this reason.
 - **What does someone who is signed in see at another person's link that doesn't work?** The page that every such link gives. They're only told to sign out if the link works.
 - **Does a request for links that sends nothing use up the address's day?** No. So someone who asks while they're disabled, and is enabled that day, can ask again.
+- **Do an editor's figures include the reviews of a paper that she wrote?** No, since she could then see whose figure rises as her paper gets a reviewer. Her screens say so, and two editors may see different figures for one person.
+- **Does someone owe a review that's still awaited under their cancelled invitation?** Yes, once their address has a new account. It stays in their figures until it's ticked off or released, or the paper is closed, though they can't check in on it.
+- **What does someone see once they're taken off a paper's authors?** What anyone else of their role does. So an editor then sees its reviewers, and their earlier notes.
+- **May an editor list herself as an author?** No. Another editor has to.
+- **Is an editor shown that a mail was refused?** No. "Reminded" means that a mail was queued, and the app doesn't show whether it arrived.
+- **Does taking back a tick mail a new link?** No. The reviewer gets one with their next mail, or by asking.

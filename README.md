@@ -4,7 +4,7 @@ A journal's review progress board. An editor records how many reviews each manus
 
     ADMIN_EMAIL=you@example.com ADMIN_PASSWORD=a-long-password stet run --watch
 
-Open http://127.0.0.1:8081 and sign in with those, as the editor in chief. Record a manuscript, and invite its authors and reviewers as you go. `stet run` prints the mail in place of sending it. That and the tests need Node 22.15 or later, and six tests need Chromium.
+Open http://127.0.0.1:8081 and sign in with those, as the editor in chief. Record a manuscript, and invite its authors and reviewers as you go. `stet run` prints the mail in place of sending it. That and the tests need Node 22.15 or later, and some of the tests need Chromium.
 
 Anyone can join, with a code that's mailed to them, unless share/joining.stet says otherwise. Editors can invite authors and reviewers, and disable them unless the editor has an open paper of their own. Editors in chief give roles, and can demote or disable each other. NOTES.md has the rules, and the owner's answers to what the brief left open.
 
@@ -13,7 +13,7 @@ Anyone can join, with a code that's mailed to them, unless share/joining.stet sa
 ## What's proved and what's tested
 `stet prove` shows the rules below for every input. They share these limits:
 - They're about the server. What a form sends and what a screen shows are only tested.
-- They know accounts, and not people. An author is an account that's on the paper's list of authors now. Someone who was left off that list, or has a second account, is treated like anyone else. REVIEWS.md has two bugs that lead to that.
+- They know accounts, and not people. An author is an account that's on the paper's list of authors now. Someone who was left off that list, or has a second account, is treated like anyone else.
 - They take Stet's store and accounts on trust, and say nothing of a call that panics or of rows that an earlier release saved.
 
 **The figures**
@@ -52,7 +52,7 @@ Anyone can join, with a code that's mailed to them, unless share/joining.stet sa
 **Who is reviewing, and their notes**
 - An author's list is the same whoever is reviewing, whatever they're called and whatever they've written.
 - Beyond that list and a link's page, a person learns only of their own reviews, and an editor also of those on papers that they didn't write. No other review affects a reply or a refusal about papers, reviews, histories, reminders or reviews owed, or about disabling, enabling or cancelling.
-- Those proofs list the calls by hand. They leave out the other calls about accounts, who is listed on People or in a search, looking up which reviewers can't sign in, requests for new links, mail, and how long a reply takes.
+- Those proofs list the calls by hand. They leave out the other calls about accounts, who is listed on People or in a search, looking up reviewers' addresses and which of them can't sign in, requests for new links, mail, and how long a reply takes.
 
 These are checked on every change as the server runs, and aren't proved for every call:
 - A new entry in a history has the step that was taken, by whom, when and whether by link.
@@ -63,6 +63,10 @@ The rest is only tested, by `stet test`, mostly in scenes that run the real page
 - That each screen shows the figures that it's sent, and draws them right.
 - What's in the board's reasons, the list of a paper's reviewers with its marks for those who can't sign in, and a reviewer's own list.
 - That People and the matches for a reviewer agree on what's owed, that People sorts by it, that a phone cuts none of it off, and that a match for an author doesn't show it.
+- That a paper isn't saved while Authors holds words, and that a save keeps everyone whom the field shows. That Authors offers disabled people and Reviewer doesn't.
+- That words with an "@" match addresses only, that a match starts with the true address whatever the name, and that a paper's rows and history give each reviewer's own address. That the Reviewer field is scrolled back to the address after a pick was only checked by eye.
+- That a domain's two spellings are one address in each call that takes one, including for accounts that an earlier release saved.
+- That cancelling an invitation asks first, and that no one press on People ends a link for good.
 - That nothing covers "Invite someone new", and that an editor who is asked whose authors to keep is shown the other list.
 - That each button takes the step that it names, and that a valid request gets through. Two tests play generated histories on the server and on a plain model, one of them for which links work.
 - That the calls about people and accounts don't tell an author who is reviewing or what a note says, and that no call tells a reviewer who wrote a paper, unless they're an editor. Those tests play a scene twice with a different secret and compare the replies to every call, including any that's added later.
@@ -73,9 +77,16 @@ The rest is only tested, by `stet test`, mostly in scenes that run the real page
 
 The app knows a person by their address. So it can't stop someone with two addresses from being on a paper twice, or an editor in chief from giving a second account of their own an editor's role. Nor can it stop an editor who wrote a paper from guessing by who has lately been invited.
 
+People choose their own names, so an editor has to go by the address, which starts each match and is on a paper's screen. **A lookalike address is the editor's to spot,** such as rae@uni.examp1e for rae@uni.example. A search ignores accents, so it may offer jo@bucher.example for jo@bücher.example.
+
+A domain's two spellings, as in jo@bücher.example and jo@xn--bcher-kva.example, are one address. There are two limits:
+- **If an earlier release gave each spelling an account, they aren't merged.** Each signs in by its own spelling and keeps its own papers and reviews, so one could be made a reviewer of the other's paper. Chromium's email fields always send the ASCII spelling, so can't reach the accented account while both exist. ADMIN_EMAIL is also saved as it's spelled, so give it in ASCII.
+- Those fields also send ß as ss and ς as σ, which makes another domain. Type such an address in its xn-- spelling.
+
 ## Where things are
 - src/review.stet, outlook.stet and progress.stet work out what's counted. Start there. src/load.stet has what a person owes.
 - src/state.stet has the saved data, rules.stet how it may change, and access.stet who may see it.
+- src/address.stet has a domain's two spellings.
 - src/links.stet is what a mailed link can do, new_links.stet mails new ones on request, and reviewer_mail.stet makes them.
 - src/facts.stet has the words that claims use for saved rows, and the privacy files prove that reviewers stay hidden. None of those runs.
 - The other files in src/ export what the screens in site/src/ call. The .tests files are the tests, and src/sample.tests has a busy journal for screenshots.

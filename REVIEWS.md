@@ -1,4 +1,5 @@
 # Reviews
+Since these were written, every bug below has been fixed but the blank page under `stet run --watch`, and the owner has answered each question. NOTES.md has the rules as they are now. Of the smaller things, only Enter in Authors was fixed.
 
 ## 2027-01-09, of commit 88233b4
 I ran the built server with a mail relay of my own, drove it in Chromium and by direct calls, and used scenes where days had to pass. I tried:
