@@ -3,8 +3,8 @@
 import charset
 import server/members
 
-// Gives the spelling to pass to the accounts. A new account gets the ASCII, so that two people who
-// race can't get one each. Earlier releases saved either spelling or both, so an account that's
+// Gives the spelling to pass to the accounts. A new account gets the ASCII, so that two calls that
+// race can't make one each. Earlier releases saved either spelling or both, so an account that's
 // spelled as typed comes first.
 pub fn as_saved(accounts: members.Members, typed: Str) -> Text {
   spellings(typed).first_where(it => accounts.by_name(it) is not none) else in_ascii(typed)

@@ -1,8 +1,8 @@
 // Anyone may join, and may give any name. So an editor has only the address to go by.
-import calls { Edit, Seen }
+import calls { Seen }
 import test_tabs { BrowserTab, css, open_tab }
 import server/scenarios { TestClient, anonymous, checkpoint, wait }
-import ./account { signed_in }
+import ./account { change_name, signed_in }
 import ./check_ins { seen_by }
 import ./links { newest_link, promise_by_link, seen_at }
 import ./main { play }
@@ -157,17 +157,12 @@ test "whatever people are called, the address that starts a match is that of who
 
 // ## A paper's screen
 
-fn rename(person: TestClient, name: Str) {
-  was = person.send(Server.account.my_name())
-  _ = person.send(Server.account.rename(Edit.of(was, name)))
-}
-
 test "namesakes are told apart by address, even after a renaming, and only by their editors" {
   play(() => {
     (editor, (ann, ann_id), since) = (signed_in("admin"), invited("ann"), checkpoint())
     (paper, weis) = (add_paper(editor, "Moths", 2, [ann_id]), [invited("wei1"), invited("wei2")])
     for (wei, id) in weis {
-      rename(wei, "Wei Zhang")
+      change_name(wei, "Wei Zhang")
       editor.send(Server.reviewers.add(paper, id, march(25)))
     }
 
@@ -177,7 +172,7 @@ test "namesakes are told apart by address, even after a renaming, and only by th
 
     first = weis[0].0
     first.send(Server.check_ins.withdraw(seen_by(first, paper), "No time"))
-    rename(first, "Sam")
+    change_name(first, "Sam")
     tab.reload()
     expect tab.texts(css(".history p"))
       == ["Sam withdrew", "Admin added Wei Zhang, for Mar 25", "Admin added Sam, for Mar 25"]

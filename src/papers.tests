@@ -1,7 +1,7 @@
 import test_tabs { css }
 import server/scenarios { TestClient, anonymous, becomes_true, day, wait }
 import server/two_worlds
-import ./account { joined, signed_in }
+import ./account { joined, change_name, signed_in }
 import ./check_ins { add_promise, promise_day, seen_by }
 import ./main { play }
 import ./manuscripts { add_paper, set_authors }
@@ -136,6 +136,9 @@ test "authors and other reviewers can't tell what a reviewer's note says" {
     )
 
     undoing = Server.reviewers.undo_tick(seen_now(chief, paper, "rae"))
-    for outsider in [ann, eve, sam] { expect outsider.send(undoing) fails _ }
+    for outsider in [ann, eve, sam] {
+      expect outsider.send(undoing) fails _
+      change_name(outsider, "Kim")
+    }
   })
 }
