@@ -86,7 +86,7 @@ A domain's two spellings, as in jo@bücher.example and jo@xn--bcher-kva.example,
 ## Where things are
 - src/review.stet, outlook.stet and progress.stet work out what's counted. Start there. src/load.stet has what a person owes.
 - src/state.stet has the saved data, rules.stet how it may change, and access.stet who may see it.
-- src/address.stet has a domain's two spellings.
+- src/address.stet has a domain's two spellings, and punycode.stet reads the ASCII one.
 - src/links.stet is what a mailed link can do, new_links.stet mails new ones on request, and reviewer_mail.stet makes them.
 - src/facts.stet has the words that claims use for saved rows, and the privacy files prove that reviewers stay hidden. None of those runs.
 - The other files in src/ export what the screens in site/src/ call. The .tests files are the tests, and src/sample.tests has a busy journal for screenshots.

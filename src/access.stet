@@ -93,6 +93,11 @@ pub fn State.load_of(self, user: User, person: members.Member, today: time.Date)
     owed.append(@owed_under(user, id))
   }
 
+  proof same_members_sorted(
+    @rows_owed(user, ids),
+    @rows_owed(user, @known_as(person)),
+    (a, b) => a.0 < b.0,
+  )
   Load(owed.map(row => row.1), today)
 }
 

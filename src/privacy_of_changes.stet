@@ -60,10 +60,31 @@ pub fn updating_hides(
   both.agree_on((user, db, tx) => manuscripts.update(user, edit db, edit tx, id, change))
 }
 
+// This is agree_on written out, since a reopening is only proved a table at a time.
 pub fn closing_hides(both: LookAlikes, id: Text, is_closed: Bool) -> ProofOnly<Bool> fails nothing {
   claim result
 
-  both.agree_on((user, db, tx) => manuscripts.set_closed(user, edit db, edit tx, id, is_closed))
+  var a = copy both.a, b = copy both.b, tx_a = copy both.tx, tx_b = copy both.tx
+
+  // allow(lost-edit): the copies are only compared
+  (from_a, from_b) = (
+    outcome(() => manuscripts.set_closed(both.user, edit a, edit tx_a, id, is_closed)),
+    outcome(() => manuscripts.set_closed(both.user, edit b, edit tx_b, id, is_closed)),
+  )
+  prove identical(from_a, from_b)
+  prove every key: ReviewKey {
+    if from_a is :replied(_) and both.a.may_know(both.user, key.0, key.1) {
+      identical(a.reviews.row(key), b.reviews.row(key))
+    }
+  }
+
+  prove every key: EntryKey {
+    if from_a is :replied(_) and both.a.may_know(both.user, key.0, key.1) {
+      identical(a.history.row(key), b.history.row(key))
+    }
+  }
+
+  proof_only(identical(from_a, from_b) and (from_a is :refused(_) or a.looks_like(b, both.user)))
 }
 
 pub fn adding_hides(
