@@ -1,10 +1,13 @@
 // Scenes get their users from `joined`, `signed_in` and `join_by_form`, and from people.tests.
-import test_tabs { BrowserTab, open_tab }
+import test_tabs { BrowserTab, css, open_tab }
 import server/scenarios {
   Checkpoint, Reply, TestClient, anonymous, as_user, becomes_true, checkpoint, last_as_reply,
 }
 import ./main { play }
+import ./manuscripts { add_paper }
 import ./people { invited }
+import ./review { march }
+import ./reviewers
 
 // `Server.FILE.NAME(…)` makes the call that the page would. A client's `send` sends it and returns
 // the result, or fails as it would on the page. `post_call` returns the whole reply.
@@ -93,5 +96,31 @@ test "the first admin can put their own name in place of Admin" with scenarios, 
     tab.type("Your name", "Helen Okafor")
     tab.click("Change name")
     expect admin.send(Server.account.my_name()) == "Helen Okafor"
+  })
+}
+
+test "the first screen leads an editor to the board, and then a reviewer or an author to their list"
+    with scenarios, test_tabs {
+  play(() => {
+    (chief, (kim, kim_id)) = (signed_in("admin"), invited("kim"))
+    tab = kim.open_tab("/")
+    expect tab.has_text(css("main"), "There's nothing for you here yet.")
+
+    moths = add_paper(chief, "Moths", 1, [kim_id])
+    tab.visit("/")
+    expect tab.texts(css("h1")) == ["My papers"]
+
+    chief.send(Server.reviewers.add(add_paper(chief, "Tides", 1), kim_id, march(25)))
+    tab.visit("/")
+    expect tab.texts(css("h1")) == ["My reviews"]
+
+    chief.send(Server.people.set_role(kim_id, :editor))
+    tab.visit("/")
+    expect tab.texts(css("h1")) == ["Board"]
+    expect tab.texts(css("header nav a")) == ["Board", "People", "My reviews", "My papers"]
+
+    tab.visit("/manuscripts/{moths}")
+    expect tab.texts(css("h1"))
+      == ["That manuscript isn't on your board. It may be one of your own."]
   })
 }

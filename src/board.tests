@@ -1,7 +1,10 @@
 import test_tabs { BrowserTab, css }
 import server/scenarios
 import ./account { signed_in }
+import ./check_ins { add_promise }
 import ./main { play }
+import ./manuscripts { add_paper }
+import ./reviewers { seen_now }
 import ./sample { busy_journal }
 
 with scenarios
@@ -38,6 +41,29 @@ test "the board counts, flags and orders a busy journal's papers" with test_tabs
 
     tab.click("Closed")
     expect column(tab, 2) == ["2027-009"]
+  })
+}
+
+test "of papers that tie the oldest is first, and a release isn't given as a reason"
+    with test_tabs {
+  play(() => {
+    editor = signed_in("admin")
+    [moths, tides, owls, bats] = ["Moths", "Tides", "Owls", "Bats"].map(
+      title => add_paper(editor, title, 1)
+    ) else panic("there are four")
+    for (paper, name, due) in [(moths, "rae", 25), (tides, "sam", 10), (bats, "tom", 20)] {
+      _ = add_promise(editor, paper, name, due)
+    }
+
+    editor.send(Server.reviewers.release(seen_now(editor, bats, "tom")))
+    tab = editor.open_tab("/board")
+    expect column(tab, 1) == ["Owls", "Bats", "Tides", "Moths"]
+    expect tab.texts(css(".shortfall .reasons"))
+      == ["MS-Owls · Too few people have agreed.", "MS-Bats · Too few people have agreed."]
+
+    for paper in [owls, moths] { editor.send(Server.manuscripts.set_closed(paper, true)) }
+    tab.click("Closed")
+    expect column(tab, 1) == ["Owls", "Moths"]
   })
 }
 

@@ -1,6 +1,6 @@
 // Cancelling an invitation on People. A reviewer who only uses links is still "Invited" there.
 import test_tabs { BrowserTab, css }
-import server/scenarios { checkpoint, wait }
+import server/scenarios { checkpoint, day, wait }
 import ./account { signed_in }
 import ./links { Journal, newest_link, promise_by_link, works }
 import ./main { play }
@@ -49,6 +49,22 @@ test "someone who owes nothing is asked about too" {
     choose(tab, "zed", "Cancel the invitation")
     expect question_on(tab)
       .has("zed@example.com owes no reviews. Their check-in links will end for good.")
+  })
+}
+
+test "the question says how many of the reviews owed are overdue" {
+  play(() => {
+    editor = signed_in("admin")
+    rae = invitee(editor, "rae")
+    for (title, due) in [("Moths", 3), ("Tides", 25)] {
+      editor.send(Server.reviewers.add(add_paper(editor, title, 1), rae, march(due)))
+    }
+
+    wait(day * 3)
+    tab = editor.open_tab("/people")
+    choose(tab, "rae", "Cancel the invitation")
+    expect question_on(tab)
+      .has("rae@example.com owes 2 reviews, 1 overdue. Their check-in links will end for good.")
   })
 }
 

@@ -85,6 +85,22 @@ test "a link's page is sent no note, name or address, and works for 30 days afte
   })
 }
 
+test "a note of 1,001 characters is refused, and one of 1,000 is saved whole" {
+  play(() => {
+    Journal { editor, moths, first_link, .. } = Journal()
+    (tab, letter) = (open_link(first_link), each("n", "é"))
+    move_date(tab, "2027-03-25", note: letter.repeat(1_001))
+    expect tab.is_visible("Keep the note to 1,000 characters.")
+    expect editor.send(Server.history.of_manuscript(moths)).size == 1
+
+    tab.type("Note to the editors (optional)", letter.repeat(1_000))
+    tab.click("Promise this date")
+    expect reviewer_named(editor, moths, "rae").standing is :promised
+    expect editor.send(Server.history.of_manuscript(moths)).map(it => it.note)
+      == [letter.repeat(1_000), ""]
+  })
+}
+
 test "someone who withdraws by link is told so, and it doesn't work again" {
   play(() => {
     Journal { editor, moths, first_link, .. } = Journal()

@@ -4,6 +4,7 @@ import ./account { joined, signed_in }
 import ./board
 import ./main { play }
 import ./people { invite_by_form, invited, invitee }
+import ./reviewers { add_reviewer, seen_now }
 
 with scenarios
 
@@ -201,5 +202,37 @@ test "a closed paper leaves the board until it's reopened" with test_tabs {
     expect editor.send(Server.board.open()).rows.is_empty()
     tab.click("Reopen")
     expect editor.send(Server.board.open()).rows.size == 1
+  })
+}
+
+test "a paper can be made to need fewer reviews than it has, and be retitled once it's closed"
+    with test_tabs {
+  play(() => {
+    (editor, (ann, ann_id)) = (signed_in("admin"), invited("ann"))
+    paper = add_paper(editor, "Moths", 2, [ann_id])
+    for name in ["rae", "sam"] {
+      _ = add_reviewer(editor, paper, name, 20)
+      editor.send(Server.reviewers.tick_off(seen_now(editor, paper, name)))
+    }
+
+    desk = editor.open_tab("/manuscripts/{paper}")
+    desk.click("Edit")
+    desk.type("Reviews needed", "1")
+    desk.click("Save")
+    expect desk.is_visible("2 of 1 in hand")
+    expect desk.is_visible("You have what you need for a decision.")
+    tab = ann.open_tab("/papers")
+    expect tab.is_visible("1 of 1 in hand") and tab.is_visible("It's with the editor now.")
+
+    desk.click("Close")
+    desk.click("Close manuscript")
+    desk.click("Edit")
+    desk.type("Title", "Tides")
+    desk.click("Save")
+    expect desk.texts(css("h1")) == ["Tides"]
+    expect desk.texts(css(".reviewer .badge")) == ["Received", "Received"]
+    tab.reload()
+    expect tab.texts(css("article h2")) == ["Tides"]
+    expect tab.is_visible("Review has ended. Any decision comes to you from the editor.")
   })
 }

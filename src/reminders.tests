@@ -55,6 +55,42 @@ test "a reviewer is asked to confirm, and is reminded before and after they go q
   })
 }
 
+test "each mail's subject says where the review stands" {
+  play(() => {
+    (editor, (rae, rae_id)) = (signed_in("admin"), invited("rae"))
+    paper = add_paper(editor, "Moths", 1)
+    var subjects = List<(Int, Text)>(), since = checkpoint()
+    editor.send(Server.reviewers.add(paper, rae_id, march(20)))
+    for today in 1..=22 {
+      wait(1m)
+      if today is 1 | 16 { promise_day(rae, paper, 20) }
+      if today == 22 {
+        for is_closed in [true, false] {
+          editor.send(Server.manuscripts.set_closed(paper, is_closed))
+          wait(1m)
+        }
+      }
+
+      for sent in since.outgoing_calls("MAIL rae@example.com") {
+        subjects.push((today, sent.header("subject")))
+      }
+
+      since = checkpoint()
+      wait(day)
+    }
+
+    expect subjects == [
+      (1, "Please confirm your review date"),
+      (13, "Is your review still coming?"),
+      (16, "We've stopped counting on your review"),
+      (18, "Is your review still coming?"),
+      (21, "Your review date has passed"),
+      (22, "Your review is no longer needed"),
+      (22, "Your review is wanted again"),
+    ]
+  })
+}
+
 test "a mail gives the year of a date that isn't in this one" {
   play(() => {
     (editor, (_, rae)) = (signed_in("admin"), invited("rae"))

@@ -1,5 +1,5 @@
 import tasks
-import test_tabs { css }
+import test_tabs { BrowserTab, css }
 import server/scenarios { TestClient, becomes_true, day, wait }
 import ./account { signed_in }
 import ./board
@@ -294,6 +294,40 @@ test "a reviewer whose invitation was cancelled is marked, and can be released" 
     tab.click("Release reviewer")
     expect tab.texts(css(".reviewer .badge")) == ["Released"]
   })
+}
+
+test "someone who can't sign in is only marked once their tick is taken back" with test_tabs {
+  play(() => {
+    editor = signed_in("admin")
+    (paper, rae, sam) =
+      (add_paper(editor, "Moths", 2), invitee(editor, "rae"), invitee(editor, "sam"))
+    for (name, id) in [("rae", rae), ("sam", sam)] {
+      editor.send(Server.reviewers.add(paper, id, march(25)))
+      editor.send(Server.reviewers.tick_off(seen_now(editor, paper, name)))
+    }
+
+    editor.send(Server.people.set_disabled(rae, true))
+    editor.send(Server.people.withdraw(sam))
+    tab = editor.open_tab("/manuscripts/{paper}")
+    expect row_on(tab, 1) == ["rae", "Received", "rae@example.com"]
+    expect row_on(tab, 2) == ["sam", "Received"]
+
+    for name in ["rae", "sam"] {
+      wait(1s)
+      tab.click("Undo the tick for {name}")
+    }
+
+    expect row_on(tab, 1) == ["rae", "Not yet confirmed", "Disabled", "rae@example.com"]
+    expect row_on(tab, 2) == ["sam", "Not yet confirmed", "Invitation cancelled"]
+    expect not tab.is_visible("Remind rae") and not tab.is_visible("Remind sam")
+    expect tab.texts(css(".history li:nth-child(-n + 2) :is(p, .address)"))
+      == ["Admin took back the tick for sam", "rae@example.com", "Admin took back the tick for rae"]
+  })
+}
+
+// A reviewer's name, their badges and any address.
+fn row_on(tab: BrowserTab, number: Int) -> List<Text> {
+  tab.texts(css(".reviewer:nth-child({number}) :is(strong, .badge, .address)"))
 }
 
 type Account = in_use | invited | disabled | cancelled

@@ -15,7 +15,7 @@ import ./main { play }
 import ./manuscripts { add_paper, set_authors }
 import ./new_links
 import ./papers
-import ./people
+import ./people { invited }
 import ./reset
 import ./review { march }
 import ./reviewers
@@ -142,6 +142,24 @@ test "if each spelling already had an account, each signs in to its own" {
     }
 
     expect anonymous().send(Server.account.sign_in(accented, "password of {in_ascii}")) fails _
+  })
+}
+
+test "which spaces around an address are ignored depends on the call" {
+  play(() => {
+    (editor, (_, rae)) = (signed_in("admin"), invited("rae"))
+    editor.send(Server.reviewers.add(add_paper(editor, "Moths", 1), rae, march(25)))
+    no_break = "\u{a0}rae@example.com"
+    expect mailed_by(() => anonymous().send(Server.new_links.ask(no_break))) == ["Moths (MS-Moths)"]
+    expect anonymous().send(Server.account.sign_in(no_break, "a-password")) fails _
+    expect mailed_by(() => anonymous().send(Server.reset.send_link(no_break))).is_empty()
+    expect sign_in(" rae@example.com ", "a-password").send(Server.account.my_name()) == "rae"
+
+    padded = " zed@example.com "
+    expect editor.send(Server.people.invite("Zed", padded)) fails e and e.kind is :invalid
+    expect anonymous().send(Server.account.join("Zed", padded, "a-password", none)) fails e
+      and e.kind is :invalid
+    expect editor.send(Server.people.list()).size == 2
   })
 }
 
