@@ -1,6 +1,7 @@
 // What the server saves. Rows are held in memory, and each change is synced to a log on disk before
 // the reply is sent. rules.stet says how they may change, and access.stet who may see them.
 part access, facts, privacy, privacy_lemmas, privacy_of_changes, rules
+part rules/closing, rules/history, rules/links, rules/people, rules/permissions, rules/promises
 
 import calls { Edit, Seen }
 import codec
