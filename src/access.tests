@@ -2,14 +2,15 @@ import server/access_test { Customer }
 import server/request_search
 import server/scenarios { anonymous, checkpoint }
 import server/two_worlds
-import ./account { joined, signed_in }
-import ./check_ins { seen_by }
-import ./links { newest_link, promise_by_link, seen_at }
+import ./check_ins
+import ./helpers {
+  add_paper, add_reviewer, invited, invitee, joined, march, newest_link, promise_by_link, seen_at,
+  seen_by, seen_now, set_authors, signed_in,
+}
+import ./links
 import ./main { play }
-import ./manuscripts { add_paper, set_authors }
-import ./people { invited, invitee }
-import ./review { march }
-import ./reviewers { add_reviewer, seen_now }
+import ./people
+import ./reviewers
 
 // This fails if a user can see or change what's another's, or use what's only for staff. It finds
 // each export by itself, including any that's added later.

@@ -1,10 +1,9 @@
 import test_tabs { BrowserTab, css }
 import server/scenarios
-import ./account { signed_in }
-import ./check_ins { add_promise }
+import ./helpers { add_paper, add_promise, seen_now, signed_in }
 import ./main { play }
-import ./manuscripts { add_paper }
-import ./reviewers { seen_now }
+import ./manuscripts
+import ./reviewers
 import ./sample { busy_journal }
 
 with scenarios

@@ -1,13 +1,13 @@
 // Cancelling an invitation on People. A reviewer who only uses links is still "Invited" there.
 import test_tabs { BrowserTab, css }
 import server/scenarios { checkpoint, day, wait }
-import ./account { signed_in }
-import ./links { Journal, newest_link, promise_by_link, works }
+import ./helpers {
+  add_paper, invited, invitee, march, newest_link, promise_by_link, signed_in, works,
+}
 import ./main { play }
-import ./manuscripts { add_paper }
-import ./people { invited, invitee }
-import ./review { march }
+import ./people
 import ./reviewers
+import ./sample { Journal }
 
 with scenarios, test_tabs
 

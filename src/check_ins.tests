@@ -3,32 +3,16 @@ import tasks
 import test_tabs { css }
 import server/scenarios { TestClient, becomes_true, day, kill, start, wait }
 import server/two_worlds
-import ./account { joined, signed_in }
+import ./helpers {
+  add_paper, add_reviewer, invited, joined, march, promise_day, reviewer_named, seen_by, seen_now,
+  signed_in,
+}
 import ./history
 import ./main { play }
-import ./manuscripts { add_paper, Details }
-import ./people { invited }
-import ./review { march }
-import ./reviewers { add_reviewer, reviewer_named, seen_now }
+import ./manuscripts { Details }
+import ./reviewers
 
 with scenarios
-
-pub fn seen_by(reviewer: TestClient, paper: Str) -> Seen<OwnVersion> {
-  workload = reviewer.send(Server.check_ins.mine())
-  own = (workload.awaited + workload.finished).first_where(it => it.version.manuscript_id == paper)
-  Seen.of((own else panic("not listed")).version)
-}
-
-pub fn promise_day(reviewer: TestClient, paper: Str, due: Int) {
-  reviewer.send(Server.check_ins.promise(seen_by(reviewer, paper), march(due)))
-}
-
-// Adds a reviewer, who confirms their date at once.
-pub fn add_promise(editor: TestClient, paper: Str, name: Str, due: Int) -> TestClient {
-  reviewer = add_reviewer(editor, paper, name, due)
-  promise_day(reviewer, paper, due)
-  reviewer
-}
 
 // The admin has a paper that needs one review, which Rae has agreed to for that day of March.
 fn set_up(due: Int) -> (TestClient, Text, TestClient) {

@@ -2,13 +2,14 @@
 import calls { Seen }
 import test_tabs { BrowserTab, css, open_tab }
 import server/scenarios { TestClient, anonymous, checkpoint, wait }
-import ./account { change_name, signed_in }
-import ./check_ins { seen_by }
-import ./links { newest_link, promise_by_link, seen_at }
+import ./check_ins
+import ./helpers {
+  add_paper, change_name, invited, march, newest_link, promise_by_link, seen_at, seen_by, signed_in,
+}
+import ./links
 import ./main { play }
-import ./manuscripts { add_paper }
-import ./people { invited }
-import ./review { march }
+import ./manuscripts
+import ./people
 import ./reviewers
 
 with scenarios, test_tabs

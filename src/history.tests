@@ -1,12 +1,12 @@
 import calls { Edit }
 import test_tabs { css }
 import server/scenarios { wait }
-import ./account { signed_in }
-import ./check_ins { add_promise, promise_day, seen_by }
+import ./check_ins
+import ./helpers {
+  add_paper, add_promise, add_reviewer, march, promise_day, seen_by, seen_now, signed_in,
+}
 import ./main { play }
-import ./manuscripts { add_paper }
-import ./review { march }
-import ./reviewers { add_reviewer, seen_now }
+import ./reviewers
 
 with scenarios
 

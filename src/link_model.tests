@@ -1,15 +1,15 @@
-// Plays generated histories of one review on the server and on a plain model of the ticket's words.
-// After each action, they have to agree on which of all the links ever mailed still work.
+// Plays generated histories of one review on the server and on a plain model of the rules about
+// links. After each action, they have to agree on which of all the links ever mailed still work.
 import calls { Seen }
 import server/scenarios { TestClient, anonymous, checkpoint, day, kill, start, wait }
-import ./account { signed_in }
-import ./links { Journal, links_to, LinkVersion, works }
+import ./helpers { invitee, links_to, march, signed_in, works }
+import ./links { LinkVersion }
 import ./main { play }
 import ./manuscripts
 import ./new_links
-import ./people { invitee }
-import ./review { march }
+import ./people
 import ./reviewers { Version }
+import ./sample { Journal }
 
 type Days = Int where 1 <= it <= 20
 

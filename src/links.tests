@@ -1,69 +1,19 @@
 import tasks
 import server/scenarios {
-  Checkpoint, TestClient, anonymous, checkpoint, count_files_containing, day, kill, move_clock,
-  start, stored_rows, wait,
+  anonymous, count_files_containing, day, kill, move_clock, start, stored_rows, wait,
 }
-import ./account { signed_in }
-import ./check_ins { promise_day, seen_by }
+import ./helpers {
+  add_paper, invited, invitee, is_like_made_up, links_to, march, newest_link, promise_by_link,
+  promise_day, reviewer_named, seen_at, seen_now, works,
+}
 import ./history
 import ./main { play }
-import ./manuscripts { add_paper }
-import ./people { invited, invitee }
-import ./review { march }
-import ./reviewers { reviewer_named, seen_now }
+import ./manuscripts
+import ./people
+import ./reviewers
+import ./sample { Journal }
 
 with scenarios
-
-// The codes of the links that someone has been mailed for a paper, from the oldest.
-pub fn links_to(name: Str, title: Str, since: Checkpoint) -> List<Text> {
-  wait(30s)
-  mails = since.outgoing_calls("MAIL {name}@example.com").filter(it => it.body.starts_with(title))
-  lines = mails.flat_map(it => it.body.lines().map(line => Text(line)))
-  lines.filter_map(line => line.strip_prefix("https://app.example/check-in#").map(it => Text(it)))
-}
-
-pub fn newest_link(name: Str, title: Str, since: Checkpoint) -> Text {
-  copy (links_to(name, title, since).last() else panic("no link was mailed"))
-}
-
-// The ticket's journal. Moths needs one review, and Ann wrote it. Rae is down for March 25, and
-// never chooses a password.
-pub data Journal {
-  editor: TestClient,
-  ann: TestClient,
-  moths: Text,
-  rae_id: Text,
-  first_link: Text,
-  since: Checkpoint,
-}
-
-pub fn Journal.new() -> Journal {
-  (editor, (ann, ann_id), since) = (signed_in("admin"), invited("ann"), checkpoint())
-  (moths, rae_id) = (add_paper(editor, "Moths", 1, [ann_id]), invitee(editor, "rae"))
-  editor.send(Server.reviewers.add(moths, rae_id, march(25)))
-  Journal { editor, ann, moths, rae_id, first_link: newest_link("rae", "Moths", since), since }
-}
-
-const made_up = "0123456789abcdef0123456789abcdef"
-
-pub fn works(code: Str) -> Bool { anonymous().send(Server.links.open(code)) is :review(_) }
-
-pub fn seen_at(code: Str) -> Seen<LinkVersion> {
-  :review(shown) = anonymous().send(Server.links.open(code)) else panic("it doesn't work")
-  Seen.of(shown.version)
-}
-
-pub fn promise_by_link(code: Str, due: Int, holder: TestClient = anonymous()) {
-  holder.send(Server.links.promise(code, seen_at(code), march(due)))
-}
-
-// Whether the server's reply is the one for a made-up link, byte for byte.
-pub fn is_like_made_up(code: Str, holder: TestClient = anonymous()) -> Bool {
-  [reply, other] =
-    [code, made_up].map(it => holder.post_call(Server.links.open(it))) else return false
-  holder.send(Server.links.open(code)) is :not_working
-    and (reply.status(), reply.body) == (other.status(), other.body)
-}
 
 test "a link opens its own review after a restart, and its code is in no log and on no disk" {
   play(() => {

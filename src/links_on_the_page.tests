@@ -1,14 +1,16 @@
-// The ticket's cases, on the page that a link opens.
+// The page that a link opens. links.tests has the calls behind it.
 import test_tabs { BrowserTab, css, open_blank_tab, open_tab }
-import server/scenarios { anonymous, day, wait }
+import server/scenarios { day, wait }
 import ./board
+import ./helpers {
+  add_paper, invited, is_like_made_up, links_to, march, newest_link, reviewer_named, seen_now,
+  works,
+}
 import ./history
-import ./links { is_like_made_up, Journal, links_to, newest_link, works }
 import ./main { play }
-import ./people { invited }
-import ./review { march }
-import ./reviewers { reviewer_named, seen_now }
 import ./manuscripts
+import ./reviewers
+import ./sample { Journal }
 
 with scenarios, test_tabs
 
@@ -219,7 +221,7 @@ test "a link's page and its dialogs fit a phone, even with the longest title" {
 test "a second link that's opened in the same tab shows its own review" {
   play(() => {
     Journal { editor, moths, rae_id, first_link, since, .. } = Journal()
-    editor.send(Server.reviewers.add(manuscripts.add_paper(editor, "Tides", 1), rae_id, march(9)))
+    editor.send(Server.reviewers.add(add_paper(editor, "Tides", 1), rae_id, march(9)))
     tab = open_link(first_link)
     tab.visit("/check-in#{newest_link("rae", "Tides", since)}")
     tab.click("Confirm Mar 9")

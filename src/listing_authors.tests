@@ -2,16 +2,17 @@
 import test_tabs { BrowserTab, css }
 import unicode
 import server/scenarios { checkpoint, wait }
-import ./account { signed_in }
 import ./board
-import ./check_ins { seen_by }
+import ./check_ins
+import ./helpers {
+  add_paper, add_reviewer, invite_by_form, invited, invitee, march, pick, seen_by, signed_in,
+}
 import ./history
 import ./main { play }
-import ./manuscripts { add_paper, Details, pick }
+import ./manuscripts { Details }
 import ./papers
-import ./people { invite_by_form, invited, invitee }
-import ./review { march }
-import ./reviewers { add_reviewer }
+import ./people
+import ./reviewers
 import ./roles { Role }
 
 with scenarios, test_tabs

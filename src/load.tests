@@ -1,21 +1,21 @@
 import test_tabs { BrowserTab, css }
 import server/scenarios { Checkpoint, TestClient, becomes_true, checkpoint, day, wait }
-import ./account { signed_in }
-import ./check_ins { seen_by }
-import ./links { newest_link, promise_by_link }
+import ./check_ins
+import ./helpers {
+  add_paper, invited, invitee, march, newest_link, pick, promise_by_link, seen_by, seen_now,
+  signed_in,
+}
 import ./main { play }
-import ./manuscripts { add_paper, pick }
-import ./people { invited, invitee }
-import ./review { march }
-import ./reviewers { seen_now }
-import ./roles { Role }
+import ./manuscripts
+import ./people
 import ./reviewers
+import ./roles { Role }
 
 with scenarios, test_tabs
 
-// The ticket's journal, on March 1. Ann wrote every paper, and Sam reviews nothing. Rae is down for
-// Moths on March 10, Tides on March 25 and Owls on April 20.
-data Journal {
+// It's March 1. Ann wrote every paper, and Sam reviews nothing. Rae is down for Moths on March 10,
+// Tides on March 25 and Owls on April 20.
+data Workloads {
   editor: TestClient,
   rae: TestClient,
   ann_id: Text,
@@ -30,7 +30,7 @@ data Journal {
 
 const april_20 = 51
 
-fn Journal.new() -> Journal {
+fn Workloads.new() -> Workloads {
   (editor, (rae, rae_id), (_, sam_id)) = (signed_in("admin"), invited("rae"), invited("sam"))
   (ann_id, since) = (invitee(editor, "ann"), checkpoint())
   [moths, tides, owls, bats] = ["Moths", "Tides", "Owls", "Bats"].map(
@@ -40,7 +40,7 @@ fn Journal.new() -> Journal {
     editor.send(Server.reviewers.add(paper, rae_id, march(due)))
   }
 
-  Journal { editor, rae, ann_id, rae_id, sam_id, moths, tides, owls, bats, since }
+  Workloads { editor, rae, ann_id, rae_id, sam_id, moths, tides, owls, bats, since }
 }
 
 // Each row of People, as its name and what it has under "Reviews owed".
@@ -66,7 +66,7 @@ fn told_of(editor: TestClient, paper: Str, name: Str) -> Text {
 
 test "a match for a reviewer says what they owe, which includes the paper that's on the screen" {
   play(() => {
-    Journal { editor, moths, bats, .. } = Journal()
+    Workloads { editor, moths, bats, .. } = Workloads()
     expect matches_for(editor.open_tab("/manuscripts/{each(bats, moths)}"), "Reviewer", "example")
       == [
         "admin@example.com · Admin · Owes no reviews",
@@ -79,7 +79,7 @@ test "a match for a reviewer says what they owe, which includes the paper that's
 
 test "a quiet reviewer's reviews are owed, and one is overdue until its date is moved" {
   play(() => {
-    Journal { editor, bats, since, .. } = Journal()
+    Workloads { editor, bats, since, .. } = Workloads()
     wait(day * 9)
     expect told_of(editor, bats, "rae") == "Owes 3 reviews"
     wait(day)
@@ -91,7 +91,7 @@ test "a quiet reviewer's reviews are owed, and one is overdue until its date is 
 
 test "a review isn't owed while it's received, withdrawn or released" {
   play(() => {
-    Journal { editor, rae, rae_id, moths, tides, owls, bats, .. } = Journal()
+    Workloads { editor, rae, rae_id, moths, tides, owls, bats, .. } = Workloads()
     wait(day * 10)
     editor.send(Server.reviewers.tick_off(seen_now(editor, moths, "rae")))
     expect told_of(editor, bats, "rae") == "Owes 2 reviews"
@@ -108,7 +108,7 @@ test "a review isn't owed while it's received, withdrawn or released" {
 
 test "a review isn't owed while its paper is closed" {
   play(() => {
-    Journal { editor, moths, bats, .. } = Journal()
+    Workloads { editor, moths, bats, .. } = Workloads()
     wait(day * 10)
     editor.send(Server.manuscripts.set_closed(moths, true))
     expect told_of(editor, bats, "rae") == "Owes 2 reviews"
@@ -119,7 +119,7 @@ test "a review isn't owed while its paper is closed" {
 
 test "someone who is disabled keeps their figure, and nobody is refused for being busy" {
   play(() => {
-    Journal { editor, rae_id, bats, .. } = Journal()
+    Workloads { editor, rae_id, bats, .. } = Workloads()
     wait(day)
     editor.send(Server.people.set_disabled(rae_id, true))
     expect rows_of(editor.open_tab("/people")).has("rae: 3")
@@ -137,7 +137,7 @@ test "someone who is disabled keeps their figure, and nobody is refused for bein
 
 test "someone who has been picked is added, even if their load has changed meanwhile" {
   play(() => {
-    Journal { editor, sam_id, moths, bats, .. } = Journal()
+    Workloads { editor, sam_id, moths, bats, .. } = Workloads()
     tab = editor.open_tab("/manuscripts/{bats}")
     pick(tab, "Reviewer", "sam")
     editor.send(Server.reviewers.add(moths, sam_id, march(25)))
@@ -149,7 +149,7 @@ test "someone who has been picked is added, even if their load has changed meanw
 
 test "a match for an author has no load" {
   play(() => {
-    Journal { editor, bats, .. } = Journal()
+    Workloads { editor, bats, .. } = Workloads()
     tab = editor.open_tab(each("/board/new", "/manuscripts/{bats}/edit"))
     expect matches_for(tab, "Authors", "rae") == ["rae@example.com · rae"]
     expect matches_for(tab, "Authors", "sam") == ["sam@example.com · sam"]
@@ -159,7 +159,7 @@ test "a match for an author has no load" {
 // This needs layout, so it runs in Chromium.
 test "a phone cuts off no load, however long the name and the address" {
   play(() => {
-    Journal { editor, bats, .. } = Journal()
+    Workloads { editor, bats, .. } = Workloads()
     email = "wilhelmina.featherstonehaugh@zoology.university.example"
     _ = editor.send(Server.people.invite("Wilhelmina Featherstonehaugh", email))
     wait(day * 10)
@@ -178,7 +178,7 @@ test "a phone cuts off no load, however long the name and the address" {
 
 test "People gives everyone a figure, and a review is overdue from the UTC day after its date" {
   play(() => {
-    editor = Journal().editor
+    editor = Workloads().editor
     first = editor.open_tab("/people")
     expect rows_of(first) == ["Admin: 0", "ann: 0", "rae: 3", "sam: 0"]
     first.close()
@@ -192,7 +192,7 @@ test "People gives everyone a figure, and a review is overdue from the UTC day a
 
 test "People sorts by the number owed, and its search doesn't read that" {
   play(() => {
-    Journal { editor, ann_id, sam_id, moths, tides, .. } = Journal()
+    Workloads { editor, ann_id, sam_id, moths, tides, .. } = Workloads()
     for paper in [moths, tides] { editor.send(Server.reviewers.add(paper, sam_id, march(5))) }
     una = invitee(editor, "una")
     for n in 0..10 {
@@ -213,7 +213,7 @@ test "People sorts by the number owed, and its search doesn't read that" {
 
 test "an editor's figures leave out a paper that she wrote, and another editor's don't" {
   play(() => {
-    Journal { editor, rae_id, sam_id, bats, .. } = Journal()
+    Workloads { editor, rae_id, sam_id, bats, .. } = Workloads()
     (eve, eve_id) = invited("eve", each(Role.editor, Role.admin))
     own = add_paper(editor, "Ferns", 2, [eve_id])
     for id in [rae_id, sam_id] { editor.send(Server.reviewers.add(own, id, march(5))) }
@@ -227,7 +227,7 @@ test "an editor's figures leave out a paper that she wrote, and another editor's
 
 test "an editor with an open paper is told that it's left out, even if it has no reviewers" {
   play(() => {
-    Journal { editor, bats, .. } = Journal()
+    Workloads { editor, bats, .. } = Workloads()
     (eve, eve_id) = invited("eve", :editor)
     _ = add_paper(editor, "Ferns", 2, [eve_id])
     address: Text = each("/people", "/manuscripts/{bats}")
@@ -239,7 +239,7 @@ test "an editor with an open paper is told that it's left out, even if it has no
 
 test "someone who comes back after a cancelled invitation still owes its reviews, once each" {
   play(() => {
-    Journal { editor, moths, tides, bats, .. } = Journal()
+    Workloads { editor, moths, tides, bats, .. } = Workloads()
     first = invitee(editor, "Una")
     editor.send(Server.reviewers.add(moths, first, march(5)))
     editor.send(Server.people.withdraw(first))

@@ -1,18 +1,14 @@
-import test_tabs { BrowserTab, css }
-import server/scenarios { TestClient, anonymous, kill, start, wait }
-import ./account { joined, signed_in }
+import test_tabs { css }
+import server/scenarios { anonymous, kill, start, wait }
 import ./board
+import ./helpers {
+  add_paper, add_reviewer, invite_by_form, invited, invitee, joined, pick, seen_now, set_authors,
+  signed_in,
+}
 import ./main { play }
-import ./people { invite_by_form, invited, invitee }
-import ./reviewers { add_reviewer, seen_now }
+import ./reviewers
 
 with scenarios
-
-// Records a paper whose reference is "MS-" and its title, and returns its id.
-pub fn add_paper(editor: TestClient, title: Str, needed: Int, author_ids: [Text] = []) -> Text {
-  details = Details { reference: "MS-{title}", title, reviews_needed: needed, author_ids }
-  editor.send(Server.manuscripts.add(details))
-}
 
 test "only an editor can record or list papers" {
   play(() => {
@@ -66,18 +62,7 @@ test "an editor can't change a paper that they wrote, or add themselves to anoth
   })
 }
 
-// `reader` supplies the details that the edit begins from, which `editor` may not be able to see.
-pub fn set_authors(editor: TestClient, reader: TestClient, id: Str, author_ids: [Text]) {
-  was = reader.send(Server.manuscripts.one(id)).details
-  _ = editor.send(Server.manuscripts.update(id, Edit.of(was, Details { ..was, author_ids })))
-}
-
 // ## Through the page
-
-pub fn pick(tab: BrowserTab, field: Str, name: Str) {
-  tab.type(field, name)
-  tab.click(css("[role=option]", showing: "{name}@example.com · {name}"))
-}
 
 test "an editor records a paper, with one author picked and one invited" with test_tabs {
   play(() => {

@@ -3,18 +3,17 @@
 import calls { Edit }
 import time
 import server/scenarios { Checkpoint, TestClient, anonymous, checkpoint, day, kill, start, wait }
-import ./account { signed_in }
 import ./board
 import ./check_ins { OwnVersion }
-import ./links { LinkVersion, newest_link }
-import ./main { play }
-import ./manuscripts { add_paper, Details }
-import ./papers
-import ./people { invited }
-import ./review { march }
-import ./reviewers { Version }
-import ./outlook
+import ./helpers { add_paper, invited, march, newest_link, signed_in }
 import ./history
+import ./links { LinkVersion }
+import ./main { play }
+import ./manuscripts { Details }
+import ./outlook
+import ./papers
+import ./people
+import ./reviewers { Version }
 
 type PaperIndex = Int where 0 <= it <= 1
 type PersonIndex = Int where 0 <= it <= 2

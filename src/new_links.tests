@@ -1,14 +1,16 @@
 import tasks
 import test_tabs { css, open_tab }
-import server/scenarios { Checkpoint, anonymous, checkpoint, day, kill, start, wait }
-import ./account { signed_in }
-import ./links { Journal, links_to, newest_link, works }
+import server/scenarios { anonymous, checkpoint, day, kill, start, wait }
+import ./helpers {
+  add_paper, id_of, invitee, links_to, march, newest_link, requests_to, reviewer_named, seen_now,
+  signed_in, works,
+}
 import ./main { play }
-import ./manuscripts { add_paper }
-import ./people { id_of, invited, invitee }
-import ./reminders { requests_to }
-import ./review { march }
-import ./reviewers { reviewer_named, seen_now }
+import ./manuscripts
+import ./people
+import ./reminders
+import ./reviewers
+import ./sample { Journal }
 
 with scenarios
 

@@ -1,4 +1,4 @@
-import ./review { march, promise }
+import ./helpers { march, promise }
 
 test "if three more are needed, the outlook is the third earliest live promise" {
   reviews = [promise(25, 1), promise(9, 1), promise(28, 1), promise(12, 1)]

@@ -1,13 +1,15 @@
 import test_tabs { css }
 import server/scenarios { TestClient, anonymous, becomes_true, day, wait }
 import server/two_worlds
-import ./account { joined, change_name, signed_in }
-import ./check_ins { add_promise, promise_day, seen_by }
+import ./check_ins
+import ./helpers {
+  add_paper, add_promise, add_reviewer, change_name, invited, invitee, joined, march, seen_by,
+  seen_now, set_authors, signed_in,
+}
 import ./main { play }
-import ./manuscripts { add_paper, set_authors }
-import ./people { invited, invitee }
-import ./review { march }
-import ./reviewers { add_reviewer, seen_now }
+import ./manuscripts
+import ./people
+import ./reviewers
 
 with scenarios
 

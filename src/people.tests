@@ -1,29 +1,17 @@
 import tasks
 import test_tabs { BrowserTab, css }
-import server/scenarios { TestClient, anonymous, becomes_true, checkpoint, kill, start }
-import ./account { joined, mailed_code, signed_in }
-import ./main { play }
-import ./manuscripts { add_paper, set_authors }
-import ./people
-import ./reset
-import ./review { march }
-import ./reviewers { seen_now }
-import ./roles { Role }
+import server/scenarios { anonymous, becomes_true, checkpoint, kill, start }
+import ./account
 import ./board
-
-// Returns someone whom the admin has invited, and their account's id.
-pub fn invited(name: Str, role: Role = :member) -> (TestClient, Text) {
-  (admin, since) = (signed_in("admin"), checkpoint())
-  id = invitee(admin, name)
-  if role is not :member { admin.send(Server.people.set_role(id, role)) }
-  anonymous().send(Server.reset.set_password(mailed_code(name, since), "a-password"))
-  (signed_in(name), id)
+import ./helpers {
+  add_paper, id_of, invite_by_form, invited, invitee, joined, mailed_code, march, seen_now,
+  set_authors, signed_in,
 }
-
-pub fn id_of(staff: TestClient, name: Str) -> Text {
-  everyone = staff.send(Server.people.list())
-  copy (everyone.first_where(it => it.email == "{name}@example.com") else panic("not listed")).id
-}
+import ./main { play }
+import ./manuscripts
+import ./reset
+import ./reviewers
+import ./roles { Role }
 
 test "an admin invites someone twice, makes them an editor, demotes them, and disables them"
     with scenarios, test_tabs {
@@ -59,13 +47,6 @@ test "an invited editor keeps their role if they're invited again" with scenario
     invite_by_form(tab, "ann")
     expect chief.send(Server.people.search("ann")).map(it => it.role) == [Role.editor]
   })
-}
-
-pub fn invite_by_form(tab: BrowserTab, name: Str) {
-  tab.click("Invite someone new")
-  tab.type("Their name", name)
-  tab.type("Their email", "{name}@example.com")
-  tab.click("Invite")
 }
 
 fn change_ann(office: BrowserTab, choice: Str) {
@@ -148,11 +129,6 @@ test "anyone's whole address finds them first" (crowd: Crowd, padding: Padding) 
 fn address_of(letters: Letters) -> Text { "{"a".repeat(letters)}@example.com" }
 
 // ## Cancelling an invitation
-
-// Returns the id of someone who has yet to accept.
-pub fn invitee(editor: TestClient, name: Str) -> Text {
-  editor.send(Server.people.invite(name, "{name}@example.com"))
-}
 
 test "cancelling an invitation ends its link and frees its address" with scenarios, test_tabs {
   play(() => {

@@ -1,10 +1,8 @@
 // These need layout, so they run in Chromium. The simulated browser clicks a button that's covered.
 import test_tabs { css }
 import server/scenarios
-import ./account { signed_in }
+import ./helpers { add_paper, invitee, signed_in }
 import ./main { play }
-import ./manuscripts { add_paper }
-import ./people { invitee }
 
 with scenarios, test_tabs
 

@@ -1,4 +1,4 @@
-import ./review { march, promise }
+import ./helpers { march, promise }
 
 test "a new reviewer holds a place for a week, but gives no date" {
   reviews = [promise(20, 1), Review { due: march(20), agreed_on: march(1) }]

@@ -1,12 +1,13 @@
 import test_tabs
-import server/scenarios { Checkpoint, becomes_true, checkpoint, day, kill, start, wait }
-import ./account { signed_in }
-import ./check_ins { add_promise, promise_day }
+import server/scenarios { becomes_true, checkpoint, day, kill, start, wait }
+import ./helpers {
+  add_paper, add_promise, add_reviewer, invited, invitee, march, promise, promise_day, requests_to,
+  reviewer_named, seen_now, signed_in,
+}
 import ./main { play }
-import ./manuscripts { add_paper }
-import ./people { invited, invitee }
-import ./review { march, promise }
-import ./reviewers { add_reviewer, reviewer_named, seen_now }
+import ./manuscripts
+import ./people
+import ./reviewers
 
 with scenarios
 
@@ -29,12 +30,6 @@ expect reminder_days(Review { due: march(30), agreed_on: march(1), reopened_on: 
   == [16, 19]
 
 expect reminder_days(Review { ..promise(10, confirmed_on: 1), stage: :received }).is_empty()
-
-// The middle paragraph of each mail that someone has been sent about a review.
-pub fn requests_to(name: Str, since: Checkpoint) -> List<Text> {
-  wait(30s)
-  since.outgoing_calls("MAIL {name}@example.com").map(sent => Text(sent.body.lines()[2]))
-}
 
 test "a reviewer is asked to confirm, and is reminded before and after they go quiet" {
   play(() => {

@@ -2,17 +2,17 @@
 import tasks
 import test_tabs { css }
 import server/scenarios { TestClient, checkpoint, day, kill, start, wait }
-import ./account { signed_in }
 import ./board
-import ./check_ins { add_promise, promise_day, seen_by }
+import ./check_ins
+import ./helpers {
+  add_paper, add_promise, invited, march, promise_day, requests_to, reviewer_named, seen_by,
+  seen_now, signed_in,
+}
 import ./history
 import ./main { play }
-import ./manuscripts { add_paper }
+import ./manuscripts
 import ./papers { Forecast }
-import ./people { invited }
-import ./reminders { requests_to }
-import ./review { march }
-import ./reviewers { reviewer_named, seen_now }
+import ./reviewers
 
 with scenarios
 

@@ -1,11 +1,4 @@
-// Day 1 is March 1, 2027, on which scenes begin. Later ones run on into April.
-pub fn march(day: Int) -> Date {
-  Date.of(2027, 3, 1)?.plus_days(day - 1) else panic("too far")
-}
-
-pub fn promise(due: Int, confirmed_on: Int) -> Review {
-  Review { due: march(due), agreed_on: march(1), confirmed_on: march(confirmed_on) }
-}
+import ./helpers { march, promise }
 
 test "a promise counts through its date, and lapses the day after" {
   expect promise(10, confirmed_on: 1).standing(march(10)) is :promised

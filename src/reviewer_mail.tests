@@ -1,4 +1,4 @@
-import ./review { march }
+import ./helpers { march }
 
 type DayOfTheYear = Int where 1 <= it <= 366
 type DaysOff = Int where -365 <= it <= 365

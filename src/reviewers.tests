@@ -1,33 +1,19 @@
 import tasks
 import test_tabs { BrowserTab, css }
 import server/scenarios { TestClient, becomes_true, day, wait }
-import ./account { signed_in }
 import ./board
-import ./check_ins { promise_day, seen_by }
+import ./check_ins
+import ./helpers {
+  add_paper, add_reviewer, id_of, invited, invitee, march, pick, promise_day, reviewer_named,
+  seen_by, seen_now, set_authors, signed_in,
+}
 import ./main { play }
-import ./manuscripts { add_paper, pick, set_authors }
-import ./people { id_of, invited, invitee }
+import ./manuscripts
+import ./people
 import ./reminders
-import ./review { march }
 import ./sample { busy_journal }
 
 with scenarios
-
-// Invites someone, and records that they've agreed to review by that day of March.
-pub fn add_reviewer(editor: TestClient, paper: Str, name: Str, due: Int) -> TestClient {
-  (reviewer, id) = invited(name)
-  editor.send(Server.reviewers.add(paper, id, march(due)))
-  reviewer
-}
-
-pub fn reviewer_named(editor: TestClient, paper: Str, name: Str) -> Reviewer {
-  everyone = editor.send(Server.reviewers.panel(paper)).reviewers
-  everyone.first_where(it => it.name == name) else panic("not listed")
-}
-
-pub fn seen_now(editor: TestClient, paper: Str, name: Str) -> Seen<Version> {
-  Seen.of(reviewer_named(editor, paper, name).version)
-}
 
 test "an editor ticks a review off, takes that back, releases the reviewer and asks again" {
   play(() => {

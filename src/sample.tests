@@ -1,21 +1,39 @@
-// A journal with a paper in every state, for tests and for screenshots.
-import server/scenarios { TestClient, anonymous, checkpoint, day, wait }
-import ./account { mailed_code, signed_in }
-import ./check_ins { seen_by }
+// Journals that tests begin from. The busy one is also for screenshots.
+import server/scenarios { Checkpoint, TestClient, anonymous, checkpoint, day, wait }
+import ./check_ins
+import ./helpers {
+  add_paper, invited, invitee, mailed_code, march, newest_link, seen_by, seen_now, signed_in,
+}
 import ./manuscripts { Details }
-import ./review { march }
-import ./reviewers { seen_now }
-import ./roles
 import ./people
 import ./reset
+import ./reviewers
+import ./roles
 
-pub data Someone { id: Text, name: Text, client: TestClient }
+// Moths needs one review, and Ann wrote it. Rae is down for March 25, and never chooses a password.
+pub data Journal {
+  editor: TestClient,
+  ann: TestClient,
+  moths: Text,
+  rae_id: Text,
+  first_link: Text,
+  since: Checkpoint,
+}
+
+pub fn Journal.new() -> Journal {
+  (editor, (ann, ann_id), since) = (signed_in("admin"), invited("ann"), checkpoint())
+  (moths, rae_id) = (add_paper(editor, "Moths", 1, [ann_id]), invitee(editor, "rae"))
+  editor.send(Server.reviewers.add(moths, rae_id, march(25)))
+  Journal { editor, ann, moths, rae_id, first_link: newest_link("rae", "Moths", since), since }
+}
+
+data Someone { id: Text, name: Text, client: TestClient }
 
 // `moths` is the id of the paper that has the most going on.
-pub data Journal { editor: TestClient, author: TestClient, reviewer: TestClient, moths: Text }
+pub data BusyJournal { editor: TestClient, author: TestClient, reviewer: TestClient, moths: Text }
 
-// Plays the first 20 days of March, and returns on the 21st.
-pub fn busy_journal() -> Journal {
+// Has a paper in every state. It plays the first 20 days of March, and returns on the 21st.
+pub fn busy_journal() -> BusyJournal {
   editor = someone("Helen Okafor", :editor).client
   (ann, bo) = (someone("Annika Sorensen"), someone("Bo Lindqvist"))
   (rae, sam, tom) = (someone("Raewyn Park"), someone("Samir Haddad"), someone("Tomas Rivera"))
@@ -53,7 +71,7 @@ pub fn busy_journal() -> Journal {
   editor.send(Server.reviewers.add(bees, rae.id, march(49)))
   editor.send(Server.manuscripts.set_closed(kelp, true))
   promise(vic, tides, 24)
-  Journal { editor, author: ann.client, reviewer: rae.client, moths }
+  BusyJournal { editor, author: ann.client, reviewer: rae.client, moths }
 }
 
 fn someone(name: Str, role: roles.Role = :member) -> Someone {

@@ -6,18 +6,15 @@ import server/members
 import server/password_reset
 import server/rules
 import server/saved_state
-import server/scenarios {
-  Checkpoint, TestClient, anonymous, as_user, checkpoint, kill, main_host, start, wait,
-}
-import ./account { signed_in }
+import server/scenarios { TestClient, anonymous, as_user, checkpoint, kill, main_host, start, wait }
+import ./account
 import ./check_ins
+import ./helpers { add_paper, invited, march, set_authors, signed_in }
 import ./main { play }
-import ./manuscripts { add_paper, set_authors }
 import ./new_links
 import ./papers
-import ./people { invited }
+import ./people
 import ./reset
-import ./review { march }
 import ./reviewers
 import ./state { database }
 

@@ -1,7 +1,8 @@
 // These tests break each rule in rules.stet on purpose. The mutations never do, so nothing else
 // would notice if a rule were weakened or removed. Each names the rule that has to refuse, since
 // another might refuse the same change.
-import ./review { march, promise, Stage, Tally }
+import ./helpers { march, promise }
+import ./review { Stage, Tally }
 
 fn paper_by(author_ids: [Text]) -> Manuscript {
   Manuscript { reference: "MS-1", title: "Moths", reviews_needed: 2, author_ids }

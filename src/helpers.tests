@@ -1,0 +1,196 @@
+// The helpers that several test files share. main.tests has `play`, which starts a scene, and
+// sample.tests has journals to begin from.
+//
+// `Server.FILE.NAME(…)` makes the call that the page would. A client's `send` sends it and returns
+// the result, or fails as it would on the page. `post_call` returns the whole reply.
+import calls { Edit, Seen }
+import test_tabs { BrowserTab, css }
+import time { Date }
+import server/scenarios {
+  Checkpoint, Reply, TestClient, anonymous, as_user, becomes_true, checkpoint, last_as_reply, wait,
+}
+import ../share/joining { anyone_may_join }
+import ./account
+import ./check_ins { OwnVersion }
+import ./links { LinkVersion }
+import ./manuscripts { Details }
+import ./people
+import ./reset
+import ./review { Review }
+import ./reviewers { Reviewer, Version }
+import ./roles { Role }
+
+// ## Dates
+
+// Day 1 is March 1, 2027, on which scenes begin. Later ones run on into April.
+pub fn march(day: Int) -> Date {
+  Date.of(2027, 3, 1)?.plus_days(day - 1) else panic("too far")
+}
+
+// A review that was added on March 1, for tests that need no server.
+pub fn promise(due: Int, confirmed_on: Int) -> Review {
+  Review { due: march(due), agreed_on: march(1), confirmed_on: march(confirmed_on) }
+}
+
+// ## People
+// Each is known by a login, such as "ann" for ann@example.com.
+
+// The settings in `play` add an admin, who is `signed_in("admin")`.
+pub fn signed_in(name: Str) -> TestClient {
+  signing_in = Server.account.sign_in("{name}@example.com", "a-password")
+  as_user(name).with_login(anonymous().post_call(signing_in))
+}
+
+pub fn joined(name: Str) -> TestClient {
+  if not anyone_may_join { return invited(name).0 }
+  since = checkpoint()
+  _ = post_join(name, none)
+  as_user(name).with_login(post_join(name, mailed_code(name, since)))
+}
+
+pub fn post_join(name: Str, code: Text?) -> Reply {
+  anonymous().post_call(Server.account.join(name, "{name}@example.com", "a-password", code))
+}
+
+// Returns the id of someone who has yet to accept.
+pub fn invitee(editor: TestClient, name: Str) -> Text {
+  editor.send(Server.people.invite(name, "{name}@example.com"))
+}
+
+// Returns someone whom the admin has invited, and their account's id.
+pub fn invited(name: Str, role: Role = :member) -> (TestClient, Text) {
+  (admin, since) = (signed_in("admin"), checkpoint())
+  id = invitee(admin, name)
+  if role is not :member { admin.send(Server.people.set_role(id, role)) }
+  anonymous().send(Server.reset.set_password(mailed_code(name, since), "a-password"))
+  (signed_in(name), id)
+}
+
+pub fn id_of(staff: TestClient, name: Str) -> Text {
+  everyone = staff.send(Server.people.list())
+  copy (everyone.first_where(it => it.email == "{name}@example.com") else panic("not listed")).id
+}
+
+pub fn change_name(person: TestClient, name: Str) {
+  was = person.send(Server.account.my_name())
+  _ = person.send(Server.account.rename(Edit.of(was, name)))
+}
+
+// ## Papers and reviews
+
+// Records a paper whose reference is "MS-" and its title, and returns its id.
+pub fn add_paper(editor: TestClient, title: Str, needed: Int, author_ids: [Text] = []) -> Text {
+  details = Details { reference: "MS-{title}", title, reviews_needed: needed, author_ids }
+  editor.send(Server.manuscripts.add(details))
+}
+
+// `reader` supplies the details that the edit begins from, which `editor` may not be able to see.
+pub fn set_authors(editor: TestClient, reader: TestClient, id: Str, author_ids: [Text]) {
+  was = reader.send(Server.manuscripts.one(id)).details
+  _ = editor.send(Server.manuscripts.update(id, Edit.of(was, Details { ..was, author_ids })))
+}
+
+// Invites someone, and records that they've agreed to review by that day of March.
+pub fn add_reviewer(editor: TestClient, paper: Str, name: Str, due: Int) -> TestClient {
+  (reviewer, id) = invited(name)
+  editor.send(Server.reviewers.add(paper, id, march(due)))
+  reviewer
+}
+
+pub fn reviewer_named(editor: TestClient, paper: Str, name: Str) -> Reviewer {
+  everyone = editor.send(Server.reviewers.panel(paper)).reviewers
+  everyone.first_where(it => it.name == name) else panic("not listed")
+}
+
+pub fn seen_now(editor: TestClient, paper: Str, name: Str) -> Seen<Version> {
+  Seen.of(reviewer_named(editor, paper, name).version)
+}
+
+pub fn seen_by(reviewer: TestClient, paper: Str) -> Seen<OwnVersion> {
+  workload = reviewer.send(Server.check_ins.mine())
+  own = (workload.awaited + workload.finished).first_where(it => it.version.manuscript_id == paper)
+  Seen.of((own else panic("not listed")).version)
+}
+
+pub fn promise_day(reviewer: TestClient, paper: Str, due: Int) {
+  reviewer.send(Server.check_ins.promise(seen_by(reviewer, paper), march(due)))
+}
+
+// Adds a reviewer, who confirms their date at once.
+pub fn add_promise(editor: TestClient, paper: Str, name: Str, due: Int) -> TestClient {
+  reviewer = add_reviewer(editor, paper, name, due)
+  promise_day(reviewer, paper, due)
+  reviewer
+}
+
+// ## Mail
+
+// Returns the code in the newest mail to them, which starts with that or with a link that ends in
+// it.
+pub fn mailed_code(name: Str, since: Checkpoint) -> Text {
+  to_them: Text = "MAIL {name.lower_ascii()}@example.com"
+  expect becomes_true(20s, () => not since.outgoing_calls(to_them).is_empty())
+  line = copy last_as_reply(since.outgoing_calls(to_them)).body.lines()[0]
+  Text(line.cut('#').1 else line)
+}
+
+// The middle paragraph of each mail that someone has been sent about a review.
+pub fn requests_to(name: Str, since: Checkpoint) -> List<Text> {
+  wait(30s)
+  since.outgoing_calls("MAIL {name}@example.com").map(sent => Text(sent.body.lines()[2]))
+}
+
+// The codes of the links that someone has been mailed for a paper, from the oldest.
+pub fn links_to(name: Str, title: Str, since: Checkpoint) -> List<Text> {
+  wait(30s)
+  mails = since.outgoing_calls("MAIL {name}@example.com").filter(it => it.body.starts_with(title))
+  lines = mails.flat_map(it => it.body.lines().map(line => Text(line)))
+  lines.filter_map(line => line.strip_prefix("https://app.example/check-in#").map(it => Text(it)))
+}
+
+pub fn newest_link(name: Str, title: Str, since: Checkpoint) -> Text {
+  copy (links_to(name, title, since).last() else panic("no link was mailed"))
+}
+
+// ## Links
+
+const made_up = "0123456789abcdef0123456789abcdef"
+
+pub fn works(code: Str) -> Bool { anonymous().send(Server.links.open(code)) is :review(_) }
+
+pub fn seen_at(code: Str) -> Seen<LinkVersion> {
+  :review(shown) = anonymous().send(Server.links.open(code)) else panic("it doesn't work")
+  Seen.of(shown.version)
+}
+
+pub fn promise_by_link(code: Str, due: Int, holder: TestClient = anonymous()) {
+  holder.send(Server.links.promise(code, seen_at(code), march(due)))
+}
+
+// Whether the server's reply is the one for a made-up link, byte for byte.
+pub fn is_like_made_up(code: Str, holder: TestClient = anonymous()) -> Bool {
+  [reply, other] =
+    [code, made_up].map(it => holder.post_call(Server.links.open(it))) else return false
+  holder.send(Server.links.open(code)) is :not_working
+    and (reply.status(), reply.body) == (other.status(), other.body)
+}
+
+// ## Forms
+
+pub fn sign_in_by_form(tab: BrowserTab, name: Str, password: Str) {
+  tab.type("Email", "{name}@example.com")
+  tab.type("Password", password)
+  tab.click("Sign in")
+}
+
+pub fn invite_by_form(tab: BrowserTab, name: Str) {
+  tab.click("Invite someone new")
+  tab.type("Their name", name)
+  tab.type("Their email", "{name}@example.com")
+  tab.click("Invite")
+}
+
+pub fn pick(tab: BrowserTab, field: Str, name: Str) {
+  tab.type(field, name)
+  tab.click(css("[role=option]", showing: "{name}@example.com · {name}"))
+}
