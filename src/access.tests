@@ -5,7 +5,7 @@ import server/two_worlds
 import ./check_ins
 import ./helpers {
   add_paper, add_reviewer, invited, invitee, joined, march, newest_link, promise_by_link, seen_at,
-  seen_by, seen_now, set_authors, signed_in,
+  seen_by, set_authors, signed_in, tick_review, untick_review,
 }
 import ./links
 import ./main { play }
@@ -49,8 +49,8 @@ fn set_up_for_search(name: Str) -> Customer {
   (customer, admin) = (set_up_users(name), signed_in("admin"))
   paper = add_paper(admin, "ticked for {name}", 1)
   _ = add_reviewer(admin, paper, "late-{name}", 9)
-  admin.send(Server.reviewers.tick_off(seen_now(admin, paper, "late-{name}")))
-  admin.send(Server.reviewers.undo_tick(seen_now(admin, paper, "late-{name}")))
+  tick_review(admin, paper, "late-{name}")
+  untick_review(admin, paper, "late-{name}")
 
   gone = invitee(admin, "gone-{name}")
   admin.send(Server.reviewers.add(paper, gone, march(9)))

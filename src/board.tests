@@ -1,9 +1,8 @@
 import test_tabs { BrowserTab, css }
 import server/scenarios
-import ./helpers { add_paper, add_promise, seen_now, signed_in }
+import ./helpers { add_paper, add_promise, release_reviewer, signed_in }
 import ./main { play }
 import ./manuscripts
-import ./reviewers
 import ./sample { busy_journal }
 
 with scenarios
@@ -54,7 +53,7 @@ test "of papers that tie the oldest is first, and a release isn't given as a rea
       _ = add_promise(editor, paper, name, due)
     }
 
-    editor.send(Server.reviewers.release(seen_now(editor, bats, "tom")))
+    release_reviewer(editor, bats, "tom")
     tab = editor.open_tab("/board")
     expect column(tab, 1) == ["Owls", "Bats", "Tides", "Moths"]
     expect tab.texts(css(".shortfall .reasons"))

@@ -4,8 +4,8 @@ import test_tabs { css }
 import server/scenarios { TestClient, becomes_true, day, kill, start, wait }
 import server/two_worlds
 import ./helpers {
-  add_paper, add_reviewer, invited, joined, march, promise_day, reviewer_named, seen_by, seen_now,
-  signed_in,
+  add_paper, add_reviewer, invited, joined, march, promise_day, release_reviewer, reviewer_named,
+  seen_by, seen_now, signed_in, tick_review, untick_review,
 }
 import ./history
 import ./main { play }
@@ -42,8 +42,8 @@ test "taking back a tick leaves the promise as it was" {
     (editor, paper, rae) = set_up(20)
     promise_day(rae, paper, 20)
     wait(day)
-    editor.send(Server.reviewers.tick_off(seen_now(editor, paper, "rae")))
-    editor.send(Server.reviewers.undo_tick(seen_now(editor, paper, "rae")))
+    tick_review(editor, paper, "rae")
+    untick_review(editor, paper, "rae")
     restored = reviewer_named(editor, paper, "rae")
     expect restored.standing is :promised and restored.confirmed_on == march(1)
   })
@@ -75,9 +75,9 @@ test "nobody checks in on a review that isn't theirs, not even its editor" {
 test "a review that has arrived, been given up or been closed takes no check-in" {
   play(() => {
     (editor, paper, rae) = set_up(20)
-    editor.send(Server.reviewers.tick_off(seen_now(editor, paper, "rae")))
+    tick_review(editor, paper, "rae")
     expect promise_day(rae, paper, 9) fails e and e.message == "This review has already arrived."
-    editor.send(Server.reviewers.undo_tick(seen_now(editor, paper, "rae")))
+    untick_review(editor, paper, "rae")
     editor.send(Server.manuscripts.set_closed(paper, true))
     expect promise_day(rae, paper, 9) fails e and e.message == "This manuscript has been closed."
     expect rae.send(Server.check_ins.mine()).awaited.is_empty()
@@ -241,15 +241,15 @@ test "refusals don't count toward the limit, and nothing resets it before midnig
         editor.send(Server.reviewers.add(paper, rae_id, march(25)))
       }
       "released" => {
-        editor.send(Server.reviewers.release(seen_now(editor, paper, "rae")))
+        release_reviewer(editor, paper, "rae")
         editor.send(Server.reviewers.add(paper, rae_id, march(25)))
       }
       "reopened" => for is_closed in [true, false] {
         editor.send(Server.manuscripts.set_closed(paper, is_closed))
       }
       "unticked" => {
-        editor.send(Server.reviewers.tick_off(seen_now(editor, paper, "rae")))
-        editor.send(Server.reviewers.undo_tick(seen_now(editor, paper, "rae")))
+        tick_review(editor, paper, "rae")
+        untick_review(editor, paper, "rae")
       }
       else => {
         kill()

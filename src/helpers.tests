@@ -102,8 +102,21 @@ pub fn reviewer_named(editor: TestClient, paper: Str, name: Str) -> Reviewer {
   everyone.first_where(it => it.name == name) else panic("not listed")
 }
 
+// A review as an up-to-date editor sees it. `seen_by` is the same for its reviewer.
 pub fn seen_now(editor: TestClient, paper: Str, name: Str) -> Seen<Version> {
   Seen.of(reviewer_named(editor, paper, name).version)
+}
+
+pub fn tick_review(editor: TestClient, paper: Str, name: Str) {
+  editor.send(Server.reviewers.tick_off(seen_now(editor, paper, name)))
+}
+
+pub fn untick_review(editor: TestClient, paper: Str, name: Str) {
+  editor.send(Server.reviewers.undo_tick(seen_now(editor, paper, name)))
+}
+
+pub fn release_reviewer(editor: TestClient, paper: Str, name: Str) {
+  editor.send(Server.reviewers.release(seen_now(editor, paper, name)))
 }
 
 pub fn seen_by(reviewer: TestClient, paper: Str) -> Seen<OwnVersion> {

@@ -3,10 +3,9 @@ import test_tabs { css }
 import server/scenarios { wait }
 import ./check_ins
 import ./helpers {
-  add_paper, add_promise, add_reviewer, march, promise_day, seen_by, seen_now, signed_in,
+  add_paper, add_promise, add_reviewer, march, promise_day, seen_by, signed_in, tick_review,
 }
 import ./main { play }
-import ./reviewers
 
 with scenarios
 
@@ -27,7 +26,7 @@ test "an editor reads every step and note, and a reviewer just their own" with t
     tab.click("History")
     expect tab.texts(css("blockquote")) == ["Marking exams"] and not tab.screen().contains("sam")
 
-    editor.send(Server.reviewers.tick_off(seen_now(editor, paper, "rae")))
+    tick_review(editor, paper, "rae")
     desk = editor.open_tab("/manuscripts/{paper}")
     expect desk.texts(css("blockquote")) == ["Marking exams", "I know the author"]
     expect desk.texts(css(".history p")) == [

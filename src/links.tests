@@ -4,7 +4,8 @@ import server/scenarios {
 }
 import ./helpers {
   add_paper, invited, invitee, is_like_made_up, links_to, march, newest_link, promise_by_link,
-  promise_day, reviewer_named, seen_at, seen_now, works,
+  promise_day, release_reviewer, reviewer_named, seen_at, seen_now, tick_review, untick_review,
+  works,
 }
 import ./history
 import ./main { play }
@@ -56,16 +57,16 @@ test "a link that has ended isn't revived by undoing what ended it" {
     Journal { editor, moths, rae_id, first_link, since, .. } = Journal()
     ending = each("release", "close", "tick")
     match ending {
-      "release" => editor.send(Server.reviewers.release(seen_now(editor, moths, "rae")))
+      "release" => release_reviewer(editor, moths, "rae")
       "close" => editor.send(Server.manuscripts.set_closed(moths, true))
-      else => editor.send(Server.reviewers.tick_off(seen_now(editor, moths, "rae")))
+      else => tick_review(editor, moths, "rae")
     }
 
     expect is_like_made_up(first_link) and links_to("rae", "Moths", since) == [first_link]
     match ending {
       "release" => editor.send(Server.reviewers.add(moths, rae_id, march(25)))
       "close" => editor.send(Server.manuscripts.set_closed(moths, false))
-      else => editor.send(Server.reviewers.undo_tick(seen_now(editor, moths, "rae")))
+      else => untick_review(editor, moths, "rae")
     }
 
     expect is_like_made_up(first_link) and is_like_made_up(first_link, holder: editor)
@@ -87,7 +88,7 @@ test "a link is suspended while its reviewer is disabled, and ends with their in
     back = invitee(editor, "rae")
     expect is_like_made_up(first_link)
 
-    editor.send(Server.reviewers.release(seen_now(editor, moths, "rae")))
+    release_reviewer(editor, moths, "rae")
     editor.send(Server.reviewers.add(moths, back, march(25)))
     expect is_like_made_up(first_link) and works(newest_link("rae", "Moths", since))
   })

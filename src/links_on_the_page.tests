@@ -3,8 +3,8 @@ import test_tabs { BrowserTab, css, open_blank_tab, open_tab }
 import server/scenarios { day, wait }
 import ./board
 import ./helpers {
-  add_paper, invited, is_like_made_up, links_to, march, newest_link, reviewer_named, seen_now,
-  works,
+  add_paper, invited, is_like_made_up, links_to, march, newest_link, release_reviewer,
+  reviewer_named, tick_review, untick_review, works,
 }
 import ./history
 import ./main { play }
@@ -126,13 +126,13 @@ test "a page that was open on a link saves nothing once that has ended and been 
     tab = open_link(first_link)
     match each("release", "close", "tick") {
       "release" => {
-        editor.send(Server.reviewers.release(seen_now(editor, moths, "rae")))
+        release_reviewer(editor, moths, "rae")
         editor.send(Server.reviewers.add(moths, rae_id, march(25)))
       }
       "close" => for it in [true, false] { editor.send(Server.manuscripts.set_closed(moths, it)) }
       else => {
-        editor.send(Server.reviewers.tick_off(seen_now(editor, moths, "rae")))
-        editor.send(Server.reviewers.undo_tick(seen_now(editor, moths, "rae")))
+        tick_review(editor, moths, "rae")
+        untick_review(editor, moths, "rae")
       }
     }
 

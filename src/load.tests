@@ -2,8 +2,8 @@ import test_tabs { BrowserTab, css }
 import server/scenarios { Checkpoint, TestClient, becomes_true, checkpoint, day, wait }
 import ./check_ins
 import ./helpers {
-  add_paper, invited, invitee, march, newest_link, pick, promise_by_link, seen_by, seen_now,
-  signed_in,
+  add_paper, invited, invitee, march, newest_link, pick, promise_by_link, release_reviewer, seen_by,
+  signed_in, tick_review, untick_review,
 }
 import ./main { play }
 import ./manuscripts
@@ -93,12 +93,12 @@ test "a review isn't owed while it's received, withdrawn or released" {
   play(() => {
     Workloads { editor, rae, rae_id, moths, tides, owls, bats, .. } = Workloads()
     wait(day * 10)
-    editor.send(Server.reviewers.tick_off(seen_now(editor, moths, "rae")))
+    tick_review(editor, moths, "rae")
     expect told_of(editor, bats, "rae") == "Owes 2 reviews"
 
-    editor.send(Server.reviewers.undo_tick(seen_now(editor, moths, "rae")))
+    untick_review(editor, moths, "rae")
     rae.send(Server.check_ins.withdraw(seen_by(rae, tides)))
-    editor.send(Server.reviewers.release(seen_now(editor, owls, "rae")))
+    release_reviewer(editor, owls, "rae")
     expect told_of(editor, bats, "rae") == "Owes 1 review, 1 overdue"
 
     editor.send(Server.reviewers.add(tides, rae_id, march(25)))
@@ -250,7 +250,7 @@ test "someone who comes back after a cancelled invitation still owes its reviews
     expect told_of(editor, bats, "una") == "Owes 2 reviews, 1 overdue"
     expect rows_of(editor.open_tab("/people"))[3..] == ["sam: 0", "una: 2 (1 overdue)"]
 
-    editor.send(Server.reviewers.release(seen_now(editor, moths, "Una")))
+    release_reviewer(editor, moths, "Una")
     expect told_of(editor, bats, "una") == "Owes 1 review"
     editor.send(Server.reviewers.add(moths, una, march(25)))
     expect told_of(editor, bats, "una") == "Owes 2 reviews"

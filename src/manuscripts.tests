@@ -2,11 +2,10 @@ import test_tabs { css }
 import server/scenarios { anonymous, kill, start, wait }
 import ./board
 import ./helpers {
-  add_paper, add_reviewer, invite_by_form, invited, invitee, joined, pick, seen_now, set_authors,
-  signed_in,
+  add_paper, add_reviewer, invite_by_form, invited, invitee, joined, pick, set_authors, signed_in,
+  tick_review,
 }
 import ./main { play }
-import ./reviewers
 
 with scenarios
 
@@ -197,7 +196,7 @@ test "a paper can be made to need fewer reviews than it has, and be retitled onc
     paper = add_paper(editor, "Moths", 2, [ann_id])
     for name in ["rae", "sam"] {
       _ = add_reviewer(editor, paper, name, 20)
-      editor.send(Server.reviewers.tick_off(seen_now(editor, paper, name)))
+      tick_review(editor, paper, name)
     }
 
     desk = editor.open_tab("/manuscripts/{paper}")

@@ -2,8 +2,8 @@ import tasks
 import test_tabs { css, open_tab }
 import server/scenarios { anonymous, checkpoint, day, kill, start, wait }
 import ./helpers {
-  add_paper, id_of, invitee, links_to, march, newest_link, requests_to, reviewer_named, seen_now,
-  signed_in, works,
+  add_paper, id_of, invitee, links_to, march, newest_link, release_reviewer, requests_to,
+  reviewer_named, signed_in, tick_review, works,
 }
 import ./main { play }
 import ./manuscripts
@@ -32,8 +32,8 @@ test "an address gets a link for each awaited review of an open paper, once a da
     papers = ["Tides", "Owls", "Ferns", "Kelp"].map(title => add_paper(editor, title, 1))
     for paper in papers { editor.send(Server.reviewers.add(paper, rae_id, march(25))) }
     editor.send(Server.manuscripts.set_closed(papers[1], true))
-    editor.send(Server.reviewers.tick_off(seen_now(editor, papers[2], "rae")))
-    editor.send(Server.reviewers.release(seen_now(editor, papers[3], "rae")))
+    tick_review(editor, papers[2], "rae")
+    release_reviewer(editor, papers[3], "rae")
 
     wait(day * 35)  // It's April 5, and everyone's session has ended.
     (chief, since) = (signed_in("admin"), checkpoint())
@@ -103,7 +103,7 @@ test "a disabled person gets no links, and a new account doesn't give an address
     expect mailed_on_asking("rae@example.com") == [moths_mail]
 
     editor.send(Server.people.withdraw(rae_id))
-    editor.send(Server.reviewers.release(seen_now(editor, moths, "rae")))
+    release_reviewer(editor, moths, "rae")
     editor.send(Server.reviewers.add(moths, invitee(editor, "Rae"), march(25)))
     expect mailed_on_asking("rae@example.com").is_empty()
   })

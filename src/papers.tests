@@ -4,7 +4,7 @@ import server/two_worlds
 import ./check_ins
 import ./helpers {
   add_paper, add_promise, add_reviewer, change_name, invited, invitee, joined, march, seen_by,
-  seen_now, set_authors, signed_in,
+  seen_now, set_authors, signed_in, tick_review,
 }
 import ./main { play }
 import ./manuscripts
@@ -30,7 +30,7 @@ test "an author's date follows the promises as they lapse, arrive and go quiet" 
     tab.close()
 
     wait(day * 3)  // Sam's date passes.
-    editor.send(Server.reviewers.tick_off(seen_now(editor, paper, "uma")))
+    tick_review(editor, paper, "uma")
     later = ann.open_tab("/papers")
     expect later.is_visible("Expected by Mar 28") and later.is_visible("1 of 3 in hand, 2 promised")
     expect later.count(css(".slots .received")) == 1 and later.count(css(".slots .promised")) == 2
@@ -48,7 +48,7 @@ test "an author sees just their own papers, with the closed ones last" with test
     _ = add_paper(editor, "Someone else's", 1)
     for name in ["rae", "sam"] {
       _ = add_promise(editor, ids[0], name, 9)
-      editor.send(Server.reviewers.tick_off(seen_now(editor, ids[0], name)))
+      tick_review(editor, ids[0], name)
     }
 
     editor.send(Server.manuscripts.set_closed(ids[2], true))
@@ -77,7 +77,7 @@ test "a released reviewer who is made an author sees the paper only as an author
 fn give_work(editor: TestClient) {
   paper = add_paper(editor, "Tides", 2)
   for name in ["tom", "uma"] { _ = add_reviewer(editor, paper, name, 9) }
-  editor.send(Server.reviewers.tick_off(seen_now(editor, paper, "tom")))
+  tick_review(editor, paper, "tom")
 }
 
 // Each of these plays a scene twice, changing only a secret. The outsiders then make every call,

@@ -4,8 +4,8 @@ import server/scenarios { anonymous, becomes_true, checkpoint, kill, start }
 import ./account
 import ./board
 import ./helpers {
-  add_paper, id_of, invite_by_form, invited, invitee, joined, mailed_code, march, seen_now,
-  set_authors, signed_in,
+  add_paper, id_of, invite_by_form, invited, invitee, joined, mailed_code, march, release_reviewer,
+  set_authors, signed_in, tick_review, untick_review,
 }
 import ./main { play }
 import ./manuscripts
@@ -173,9 +173,7 @@ test "a reviewer who comes back after a cancelled invitation isn't on the paper 
     (paper, first) = (add_paper(chief, "Moths", 2), invitee(chief, "Rae"))
     chief.send(Server.reviewers.add(paper, first, march(9)))
     is_received = each(false, true)
-    if is_received {
-      chief.send(Server.reviewers.tick_off(seen_now(chief, paper, "Rae")))
-    }
+    if is_received { tick_review(chief, paper, "Rae") }
 
     // They're cancelled twice, and come back with the address in another case.
     chief.send(Server.people.withdraw(first))
@@ -190,11 +188,9 @@ test "a reviewer who comes back after a cancelled invitation isn't on the paper 
       and e.message.contains("is reviewing this paper")
     chief.send(Server.reviewers.add(add_paper(chief, "Tides", 2), rae, march(9)))
 
-    if is_received {
-      chief.send(Server.reviewers.undo_tick(seen_now(chief, paper, "Rae")))
-    }
+    if is_received { untick_review(chief, paper, "Rae") }
 
-    chief.send(Server.reviewers.release(seen_now(chief, paper, "Rae")))
+    release_reviewer(chief, paper, "Rae")
     chief.send(Server.reviewers.add(paper, rae, march(9)))
     expect chief.send(Server.reviewers.add(paper, first, march(9))) fails e
       and e.message.contains("can't sign in")

@@ -1,8 +1,8 @@
 import test_tabs
 import server/scenarios { becomes_true, checkpoint, day, kill, start, wait }
 import ./helpers {
-  add_paper, add_promise, add_reviewer, invited, invitee, march, promise, promise_day, requests_to,
-  reviewer_named, seen_now, signed_in,
+  add_paper, add_promise, add_reviewer, id_of, invited, invitee, march, promise, promise_day,
+  release_reviewer, requests_to, reviewer_named, signed_in, tick_review,
 }
 import ./main { play }
 import ./manuscripts
@@ -120,7 +120,7 @@ test "someone who has been disabled isn't reminded" {
     paper = add_paper(editor, "Moths", 1)
     _ = add_promise(editor, paper, "rae", 6)
     wait(1m)
-    editor.send(Server.people.set_disabled(seen_now(editor, paper, "rae").value.reviewer_id, true))
+    editor.send(Server.people.set_disabled(id_of(editor, "rae"), true))
     since = checkpoint()
     wait(day * 8)
     expect requests_to("rae", since).is_empty()
@@ -180,8 +180,8 @@ test "releasing or closing tells those who were still reviewing, once" {
     for name in ["rae", "sam", "tom"] { _ = add_promise(editor, paper, name, 6) }
     wait(1m)
     since = checkpoint()
-    editor.send(Server.reviewers.release(seen_now(editor, paper, "rae")))
-    editor.send(Server.reviewers.tick_off(seen_now(editor, paper, "tom")))
+    release_reviewer(editor, paper, "rae")
+    tick_review(editor, paper, "tom")
     for _ in 0..2 { editor.send(Server.manuscripts.set_closed(paper, true)) }
     wait(day * 10)
     for name in ["rae", "sam"] {
@@ -198,7 +198,7 @@ test "an editor can remind someone who isn't counted, once a day" with test_tabs
     editor = signed_in("admin")
     paper = add_paper(editor, "Moths", 1)
     rae = add_reviewer(editor, paper, "rae", 20)
-    reminding = Server.reminders.send(paper, seen_now(editor, paper, "rae").value.reviewer_id)
+    reminding = Server.reminders.send(paper, id_of(editor, "rae"))
     expect rae.send(reminding) fails e and e.kind is :forbidden
 
     wait(1m)
@@ -211,7 +211,7 @@ test "an editor can remind someone who isn't counted, once a day" with test_tabs
 
     promise_day(rae, paper, 20)
     expect editor.send(reminding) fails e and e.message.contains("don't need a reminder")
-    editor.send(Server.reviewers.tick_off(seen_now(editor, paper, "rae")))
+    tick_review(editor, paper, "rae")
     expect editor.send(reminding) fails e and e.message == "Their review is no longer awaited."
     editor.send(Server.manuscripts.set_closed(paper, true))
     expect editor.send(reminding) fails e and e.message == "This manuscript has been closed."

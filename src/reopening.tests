@@ -5,8 +5,8 @@ import server/scenarios { TestClient, checkpoint, day, kill, start, wait }
 import ./board
 import ./check_ins
 import ./helpers {
-  add_paper, add_promise, invited, march, promise_day, requests_to, reviewer_named, seen_by,
-  seen_now, signed_in,
+  add_paper, add_promise, invited, march, promise_day, release_reviewer, requests_to,
+  reviewer_named, seen_by, signed_in, tick_review, untick_review,
 }
 import ./history
 import ./main { play }
@@ -29,7 +29,7 @@ test "a reopened paper doesn't count a promise until its reviewer checks in agai
     (editor, (ann, ann_id)) = (signed_in("admin"), invited("ann"))
     paper = add_paper(editor, "Moths", 2, [ann_id])
     (_, rae) = (add_promise(editor, paper, "sam", 9), add_promise(editor, paper, "rae", 25))
-    editor.send(Server.reviewers.tick_off(seen_now(editor, paper, "sam")))
+    tick_review(editor, paper, "sam")
     editor.send(Server.manuscripts.set_closed(paper, true))
     wait(day * 10)
 
@@ -75,13 +75,13 @@ test "reopening leaves received, withdrawn and released reviews alone" {
     paper = add_paper(editor, "Moths", 1)
     reviewers = ["rae", "sam", "tom"].map(name => add_promise(editor, paper, name, 25))
     reviewers[0].send(Server.check_ins.withdraw(seen_by(reviewers[0], paper)))
-    editor.send(Server.reviewers.release(seen_now(editor, paper, "sam")))
-    editor.send(Server.reviewers.tick_off(seen_now(editor, paper, "tom")))
+    release_reviewer(editor, paper, "sam")
+    tick_review(editor, paper, "tom")
 
     before = editor.send(Server.reviewers.panel(paper))
     for is_closed in [true, false] { editor.send(Server.manuscripts.set_closed(paper, is_closed)) }
     expect editor.send(Server.reviewers.panel(paper)) == before
-    editor.send(Server.reviewers.undo_tick(seen_now(editor, paper, "tom")))
+    untick_review(editor, paper, "tom")
     expect reviewer_named(editor, paper, "tom").standing is :promised
   })
 }
@@ -98,8 +98,8 @@ test "no old screen, restart or tick brings back a promise that was awaited at c
 
     kill()
     start([])
-    editor.send(Server.reviewers.tick_off(seen_now(editor, paper, "rae")))
-    editor.send(Server.reviewers.undo_tick(seen_now(editor, paper, "rae")))
+    tick_review(editor, paper, "rae")
+    untick_review(editor, paper, "rae")
     expect reviewer_named(editor, paper, "rae").standing is :unconfirmed
   })
 }

@@ -4,8 +4,8 @@ import server/scenarios { TestClient, becomes_true, day, wait }
 import ./board
 import ./check_ins
 import ./helpers {
-  add_paper, add_reviewer, id_of, invited, invitee, march, pick, promise_day, reviewer_named,
-  seen_by, seen_now, set_authors, signed_in,
+  add_paper, add_reviewer, id_of, invited, invitee, march, pick, promise_day, release_reviewer,
+  reviewer_named, seen_by, seen_now, set_authors, signed_in, tick_review, untick_review,
 }
 import ./main { play }
 import ./manuscripts
@@ -20,13 +20,13 @@ test "an editor ticks a review off, takes that back, releases the reviewer and a
     editor = signed_in("admin")
     paper = add_paper(editor, "Moths", 2)
     _ = add_reviewer(editor, paper, "rae", 20)
-    editor.send(Server.reviewers.tick_off(seen_now(editor, paper, "rae")))
+    tick_review(editor, paper, "rae")
     expect reviewer_named(editor, paper, "rae").standing is :received
-    expect editor.send(Server.reviewers.release(seen_now(editor, paper, "rae"))) fails e
+    expect release_reviewer(editor, paper, "rae") fails e
       and e.message == "This review has already arrived."
 
-    editor.send(Server.reviewers.undo_tick(seen_now(editor, paper, "rae")))
-    editor.send(Server.reviewers.release(seen_now(editor, paper, "rae")))
+    untick_review(editor, paper, "rae")
+    release_reviewer(editor, paper, "rae")
     released = reviewer_named(editor, paper, "rae")
     expect released.standing is :released
 
@@ -64,7 +64,7 @@ test "an author can't be made a reviewer, nor a reviewer an author until they're
     editor.send(Server.reviewers.add(paper, rae, march(9)))
     expect set_authors(editor, editor, paper, [ann, rae]) fails e
       and e.message.contains("is reviewing this paper")
-    editor.send(Server.reviewers.release(seen_now(editor, paper, "rae")))
+    release_reviewer(editor, paper, "rae")
     set_authors(editor, editor, paper, [ann, rae])
   })
 }
@@ -98,7 +98,7 @@ test "a closed paper takes no new reviewers or ticks" {
     editor.send(Server.manuscripts.set_closed(paper, true))
     expect editor.send(Server.reviewers.add(paper, sam, march(9))) fails e
       and e.message == "This manuscript has been closed."
-    expect editor.send(Server.reviewers.tick_off(seen_now(editor, paper, "rae"))) fails e
+    expect tick_review(editor, paper, "rae") fails e
       and e.message == "This manuscript has been closed."
   })
 }
@@ -289,7 +289,7 @@ test "someone who can't sign in is only marked once their tick is taken back" wi
       (add_paper(editor, "Moths", 2), invitee(editor, "rae"), invitee(editor, "sam"))
     for (name, id) in [("rae", rae), ("sam", sam)] {
       editor.send(Server.reviewers.add(paper, id, march(25)))
-      editor.send(Server.reviewers.tick_off(seen_now(editor, paper, name)))
+      tick_review(editor, paper, name)
     }
 
     editor.send(Server.people.set_disabled(rae, true))
@@ -337,8 +337,8 @@ test "in every standing, just the awaited who can't sign in are marked, and Remi
     for i, standing in standings {
       match (standing, rae) {
         (:unconfirmed, _) => editor.send(Server.reviewers.add(ids[i], id, march(25)))
-        (:received, _) => editor.send(Server.reviewers.tick_off(seen_now(editor, ids[i], "rae")))
-        (:released, _) => editor.send(Server.reviewers.release(seen_now(editor, ids[i], "rae")))
+        (:received, _) => tick_review(editor, ids[i], "rae")
+        (:released, _) => release_reviewer(editor, ids[i], "rae")
         (:promised, some(client)) => promise_day(client, ids[i], 25)
         (:withdrawn, some(client)) =>
           client.send(Server.check_ins.withdraw(seen_by(client, ids[i])))

@@ -2,7 +2,7 @@
 import server/scenarios { Checkpoint, TestClient, anonymous, checkpoint, day, wait }
 import ./check_ins
 import ./helpers {
-  add_paper, invited, invitee, mailed_code, march, newest_link, seen_by, seen_now, signed_in,
+  add_paper, invited, invitee, mailed_code, march, newest_link, seen_by, signed_in, tick_review,
 }
 import ./manuscripts { Details }
 import ./people
@@ -55,7 +55,7 @@ pub fn busy_journal() -> BusyJournal {
 
   wait(day * 11)
   for (id, person) in [(moths, sam), (ferns, uma), (ferns, tom)] {
-    editor.send(Server.reviewers.tick_off(seen_now(editor, id, person.name)))
+    tick_review(editor, id, person.name)
   }
 
   promise(vic, moths, 40)
