@@ -2,7 +2,7 @@
 import test_tabs { BrowserTab, css }
 import server/scenarios { checkpoint, day, wait }
 import ./helpers {
-  add_paper, invited, invitee, march, newest_link, promise_by_link, signed_in, works,
+  add_paper, choose, invited, invitee, march, newest_link, promise_by_link, signed_in, works,
 }
 import ./main { play }
 import ./people
@@ -10,11 +10,6 @@ import ./reviewers
 import ./sample { Journal }
 
 with scenarios, test_tabs
-
-fn choose(tab: BrowserTab, name: Str, choice: Str) {
-  tab.click("Change {name}@example.com")
-  tab.click(choice)
-}
 
 fn question_on(tab: BrowserTab) -> List<Text> { tab.texts(css("dialog :is(h2, p)")) }
 

@@ -7,13 +7,14 @@ import calls { Edit, Seen }
 import test_tabs { BrowserTab, css }
 import time { Date }
 import server/scenarios {
-  Checkpoint, Reply, TestClient, anonymous, as_user, becomes_true, checkpoint, last_as_reply, wait,
+  Checkpoint, Reply, TestClient, anonymous, as_user, becomes_true, checkpoint, wait,
 }
 import ../share/joining { anyone_may_join }
 import ./account
 import ./check_ins { OwnVersion }
 import ./links { LinkVersion }
 import ./manuscripts { Details }
+import ./new_links
 import ./people
 import ./reset
 import ./review { Review }
@@ -33,42 +34,43 @@ pub fn promise(due: Int, confirmed_on: Int) -> Review {
 }
 
 // ## People
-// Each is known by a login, such as "ann" for ann@example.com.
+// Each is known by a login, such as "ann" for ann@example.com. That's their name too, unless
+// they're given another.
 
 // The settings in `play` add an admin, who is `signed_in("admin")`.
-pub fn signed_in(name: Str) -> TestClient {
-  signing_in = Server.account.sign_in("{name}@example.com", "a-password")
-  as_user(name).with_login(anonymous().post_call(signing_in))
+pub fn signed_in(login: Str) -> TestClient {
+  signing_in = Server.account.sign_in("{login}@example.com", "a-password")
+  as_user(login).with_login(anonymous().post_call(signing_in))
 }
 
-pub fn joined(name: Str) -> TestClient {
-  if not anyone_may_join { return invited(name).0 }
+pub fn joined(login: Str) -> TestClient {
+  if not anyone_may_join { return invited(login).0 }
   since = checkpoint()
-  _ = post_join(name, none)
-  as_user(name).with_login(post_join(name, mailed_code(name, since)))
+  _ = post_join(login, none)
+  as_user(login).with_login(post_join(login, mailed_code(login, since)))
 }
 
-pub fn post_join(name: Str, code: Text?) -> Reply {
-  anonymous().post_call(Server.account.join(name, "{name}@example.com", "a-password", code))
+pub fn post_join(login: Str, code: Text?) -> Reply {
+  anonymous().post_call(Server.account.join(login, "{login}@example.com", "a-password", code))
 }
 
 // Returns the id of someone who has yet to accept.
-pub fn invitee(editor: TestClient, name: Str) -> Text {
-  editor.send(Server.people.invite(name, "{name}@example.com"))
+pub fn invitee(editor: TestClient, login: Str, name: Str? = none) -> Text {
+  editor.send(Server.people.invite(name else login, "{login}@example.com"))
 }
 
-// Returns someone whom the admin has invited, and their account's id.
-pub fn invited(name: Str, role: Role = :member) -> (TestClient, Text) {
+// Returns someone who has accepted the admin's invitation, and their account's id.
+pub fn invited(login: Str, role: Role = :member, name: Str? = none) -> (TestClient, Text) {
   (admin, since) = (signed_in("admin"), checkpoint())
-  id = invitee(admin, name)
+  id = invitee(admin, login, name: name)
   if role is not :member { admin.send(Server.people.set_role(id, role)) }
-  anonymous().send(Server.reset.set_password(mailed_code(name, since), "a-password"))
-  (signed_in(name), id)
+  anonymous().send(Server.reset.set_password(mailed_code(login, since), "a-password"))
+  (signed_in(login), id)
 }
 
-pub fn id_of(staff: TestClient, name: Str) -> Text {
+pub fn id_of(staff: TestClient, login: Str) -> Text {
   everyone = staff.send(Server.people.list())
-  copy (everyone.first_where(it => it.email == "{name}@example.com") else panic("not listed")).id
+  copy (everyone.first_where(it => it.email == "{login}@example.com") else panic("not listed")).id
 }
 
 pub fn change_name(person: TestClient, name: Str) {
@@ -138,31 +140,55 @@ pub fn add_promise(editor: TestClient, paper: Str, name: Str, due: Int) -> TestC
 
 // ## Mail
 
-// Returns the code in the newest mail to them, which starts with that or with a link that ends in
-// it.
-pub fn mailed_code(name: Str, since: Checkpoint) -> Text {
-  to_them: Text = "MAIL {name.lower_ascii()}@example.com"
-  expect becomes_true(20s, () => not since.outgoing_calls(to_them).is_empty())
-  line = copy last_as_reply(since.outgoing_calls(to_them)).body.lines()[0]
-  Text(line.cut('#').1 else line)
+// The lines of each mail since then, from the oldest. With no login, it's the mail to anyone.
+fn mails(since: Checkpoint, login: Str? = none) -> List<List<Text>> {
+  start: Text = if login is some(it) { "MAIL {it.lower_ascii()}@example.com" } else { "MAIL" }
+  since.outgoing_calls(start).map(sent => sent.body.lines().map(line => Text(line)))
+}
+
+// The first line of each mail that a step sends, sorted.
+pub fn mailed_by(step: fn()) -> List<Text> {
+  wait(1m)
+  since = checkpoint()
+  step()
+  wait(1m)
+  mails(since).map(lines => lines[0]).sorted()
+}
+
+pub fn mailed_on_asking(email: Str) -> List<Text> {
+  mailed_by(() => {
+    reply = anonymous().post_call(Server.new_links.ask(email))
+    expect reply.status() == 200 and reply.body == "null"
+  })
+}
+
+// A mail starts with its code to join, or with a link that ends in its code.
+pub fn code_in(first_lines: [Text]) -> Text {
+  expect first_lines.size == 1
+  Text(first_lines[0].cut('#').1 else first_lines[0])
+}
+
+// The code in the newest mail to them. This waits no longer than it has to.
+pub fn mailed_code(login: Str, since: Checkpoint) -> Text {
+  expect becomes_true(20s, () => not mails(since, login: login).is_empty())
+  code_in((mails(since, login: login).last() else panic("no mail came"))[..1])
 }
 
 // The middle paragraph of each mail that someone has been sent about a review.
-pub fn requests_to(name: Str, since: Checkpoint) -> List<Text> {
+pub fn requests_to(login: Str, since: Checkpoint) -> List<Text> {
   wait(30s)
-  since.outgoing_calls("MAIL {name}@example.com").map(sent => Text(sent.body.lines()[2]))
+  mails(since, login: login).map(lines => lines[2])
 }
 
 // The codes of the links that someone has been mailed for a paper, from the oldest.
-pub fn links_to(name: Str, title: Str, since: Checkpoint) -> List<Text> {
+pub fn links_to(login: Str, title: Str, since: Checkpoint) -> List<Text> {
   wait(30s)
-  mails = since.outgoing_calls("MAIL {name}@example.com").filter(it => it.body.starts_with(title))
-  lines = mails.flat_map(it => it.body.lines().map(line => Text(line)))
+  lines = mails(since, login: login).filter(it => it[0].starts_with(title)).flat_map(it => it)
   lines.filter_map(line => line.strip_prefix("https://app.example/check-in#").map(it => Text(it)))
 }
 
-pub fn newest_link(name: Str, title: Str, since: Checkpoint) -> Text {
-  copy (links_to(name, title, since).last() else panic("no link was mailed"))
+pub fn newest_link(login: Str, title: Str, since: Checkpoint) -> Text {
+  copy (links_to(login, title, since).last() else panic("no link was mailed"))
 }
 
 // ## Links
@@ -190,17 +216,28 @@ pub fn is_like_made_up(code: Str, holder: TestClient = anonymous()) -> Bool {
 
 // ## Forms
 
-pub fn sign_in_by_form(tab: BrowserTab, name: Str, password: Str) {
-  tab.type("Email", "{name}@example.com")
+pub fn sign_in_by_form(tab: BrowserTab, login: Str, password: Str) {
+  tab.type("Email", "{login}@example.com")
   tab.type("Password", password)
   tab.click("Sign in")
 }
 
-pub fn invite_by_form(tab: BrowserTab, name: Str) {
-  tab.click("Invite someone new")
-  tab.type("Their name", name)
-  tab.type("Their email", "{name}@example.com")
+pub fn invite_by_form(
+  tab: BrowserTab,
+  login: Str,
+  name: Str? = none,
+  button: Str = "Invite someone new",
+) {
+  tab.click(button)
+  tab.type("Their name", name else login)
+  tab.type("Their email", "{login}@example.com")
   tab.click("Invite")
+}
+
+// Presses a choice in someone's menu on People.
+pub fn choose(tab: BrowserTab, login: Str, choice: Str) {
+  tab.click("Change {login}@example.com")
+  tab.click(choice)
 }
 
 pub fn pick(tab: BrowserTab, field: Str, name: Str) {

@@ -71,10 +71,7 @@ test "an editor records a paper, with one author picked and one invited" with te
     tab.type("Reference", "MS-1")
     tab.type("Reviews needed", "12")
     pick(tab, "Authors", "ann")
-    tab.click("Invite someone new")
-    tab.type("Their name", "Bo Lund")
-    tab.type("Their email", "bo@example.com")
-    tab.click("Invite")
+    invite_by_form(tab, "bo", name: "Bo Lund")
     tab.click("Record manuscript")
     expect tab.is_visible("Choose from 1 to 9 reviews.") and tab.value("Title") == "Moths"
 

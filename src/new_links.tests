@@ -2,8 +2,8 @@ import tasks
 import test_tabs { css, open_tab }
 import server/scenarios { anonymous, checkpoint, day, kill, start, wait }
 import ./helpers {
-  add_paper, id_of, invitee, links_to, march, newest_link, release_reviewer, requests_to,
-  reviewer_named, signed_in, tick_review, works,
+  add_paper, id_of, invitee, links_to, mailed_on_asking, march, newest_link, release_reviewer,
+  requests_to, reviewer_named, signed_in, tick_review, works,
 }
 import ./main { play }
 import ./manuscripts
@@ -13,16 +13,6 @@ import ./reviewers
 import ./sample { Journal }
 
 with scenarios
-
-// Asks for links, and gives the first line of each mail that anyone is then sent.
-fn mailed_on_asking(email: Str) -> List<Text> {
-  wait(1m)
-  since = checkpoint()
-  reply = anonymous().post_call(Server.new_links.ask(email))
-  expect reply.status() == 200 and reply.body == "null"
-  wait(1m)
-  since.outgoing_calls("MAIL").map(it => Text(it.body.lines()[0])).sorted()
-}
 
 const moths_mail = "Moths (MS-Moths)"
 

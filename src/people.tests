@@ -1,11 +1,11 @@
 import tasks
-import test_tabs { BrowserTab, css }
+import test_tabs { css }
 import server/scenarios { anonymous, becomes_true, checkpoint, kill, start }
 import ./account
 import ./board
 import ./helpers {
-  add_paper, id_of, invite_by_form, invited, invitee, joined, mailed_code, march, release_reviewer,
-  set_authors, signed_in, tick_review, untick_review,
+  add_paper, choose, id_of, invite_by_form, invited, invitee, joined, mailed_code, march,
+  release_reviewer, set_authors, signed_in, tick_review, untick_review,
 }
 import ./main { play }
 import ./manuscripts
@@ -18,13 +18,10 @@ test "an admin invites someone twice, makes them an editor, demotes them, and di
   play(() => {
     (office, first) = (signed_in("admin").open_tab("/account"), checkpoint())
     office.click("People")
-    office.click("Invite someone")
-    office.type("Their name", "ann")
-    office.type("Their email", "ann@example.com")
-    office.click("Invite")
+    invite_by_form(office, "ann", button: "Invite someone")
     (old_code, second) = (mailed_code("ann", first), checkpoint())
-    change_ann(office, "Make editor")
-    change_ann(office, "Send a new invitation")
+    choose(office, "ann", "Make editor")
+    choose(office, "ann", "Send a new invitation")
     new_code = mailed_code("ann", second)
     expect anonymous().send(Server.reset.set_password(old_code, "a-password")) fails _
     anonymous().send(Server.reset.set_password(new_code, "a-password"))
@@ -32,9 +29,9 @@ test "an admin invites someone twice, makes them an editor, demotes them, and di
     ann = signed_in("ann")
     expect ann.send(Server.people.list()).size == 2
     expect office.texts(css("tbody td:nth-child(3)")) == ["Editor in chief", "Editor"]
-    change_ann(office, "Make author or reviewer")
+    choose(office, "ann", "Make author or reviewer")
     expect ann.send(Server.people.list()) fails e and e.kind is :forbidden
-    change_ann(office, "Disable")
+    choose(office, "ann", "Disable")
     expect ann.send(Server.people.list()) fails e and e.kind is :signed_out
   })
 }
@@ -47,11 +44,6 @@ test "an invited editor keeps their role if they're invited again" with scenario
     invite_by_form(tab, "ann")
     expect chief.send(Server.people.search("ann")).map(it => it.role) == [Role.editor]
   })
-}
-
-fn change_ann(office: BrowserTab, choice: Str) {
-  office.click("Change ann@example.com")
-  office.click(choice)
 }
 
 test "an editor can't give a role, or change their equals or an admin" with scenarios {
@@ -135,7 +127,7 @@ test "cancelling an invitation ends its link and frees its address" with scenari
     (admin, since) = (signed_in("admin"), checkpoint())
     _ = invitee(admin, "ann")
     (code, office) = (mailed_code("ann", since), admin.open_tab("/people"))
-    change_ann(office, "Cancel the invitation")
+    choose(office, "ann", "Cancel the invitation")
     office.click("Cancel invitation")
     expect office.texts(css("tbody td:nth-child(2)")) == ["admin@example.com"]
     expect anonymous().send(Server.reset.set_password(code, "a-password")) fails _

@@ -1,7 +1,7 @@
 // These need layout, so they run in Chromium. The simulated browser clicks a button that's covered.
 import test_tabs { css }
 import server/scenarios
-import ./helpers { add_paper, invitee, signed_in }
+import ./helpers { add_paper, invite_by_form, invitee, signed_in }
 import ./main { play }
 
 with scenarios, test_tabs
@@ -17,10 +17,7 @@ test "one click invites a stranger whose address was typed as a reviewer or an a
     tab.type(field, "zed@example.com")
     expect tab.is_visible("No matches")
     expect not tab.bounding_box(invite).overlaps(tab.bounding_box(css(".floating-panel")))
-    tab.click(invite)
-    tab.type("Their name", "Zed")
-    tab.type("Their email", "zed@example.com")
-    tab.click("Invite")
+    invite_by_form(tab, "zed", name: "Zed")
     if field == "Reviewer" {
       tab.click("Add reviewer")
       expect tab.texts(css(".reviewer strong")) == ["Zed"]

@@ -4,8 +4,9 @@ import server/scenarios { TestClient, becomes_true, day, wait }
 import ./board
 import ./check_ins
 import ./helpers {
-  add_paper, add_reviewer, id_of, invited, invitee, march, pick, promise_day, release_reviewer,
-  reviewer_named, seen_by, seen_now, set_authors, signed_in, tick_review, untick_review,
+  add_paper, add_reviewer, id_of, invite_by_form, invited, invitee, march, pick, promise_day,
+  release_reviewer, reviewer_named, seen_by, seen_now, set_authors, signed_in, tick_review,
+  untick_review,
 }
 import ./main { play }
 import ./manuscripts
@@ -132,10 +133,7 @@ test "an editor adds reviewers, and is told how many more to find" with test_tab
     tab.click("Add reviewer")
     expect tab.is_visible("Find 1 more reviewer now.") and tab.value("Reviewer") == ""
 
-    tab.click("Invite someone new")
-    tab.type("Their name", "Sam")
-    tab.type("Their email", "sam@example.com")
-    tab.click("Invite")
+    invite_by_form(tab, "sam", name: "Sam")
     tab.click("Add reviewer")
     expect tab.texts(css(".reviewer strong")) == ["rae", "Sam"]
     expect tab.texts(css(".reviewer small"))

@@ -1,12 +1,10 @@
 // Journals that tests begin from. The busy one is also for screenshots.
-import server/scenarios { Checkpoint, TestClient, anonymous, checkpoint, day, wait }
+import server/scenarios { Checkpoint, TestClient, checkpoint, day, wait }
 import ./check_ins
 import ./helpers {
-  add_paper, invited, invitee, mailed_code, march, newest_link, seen_by, signed_in, tick_review,
+  add_paper, invited, invitee, march, newest_link, seen_by, signed_in, tick_review,
 }
 import ./manuscripts { Details }
-import ./people
-import ./reset
 import ./reviewers
 import ./roles
 
@@ -27,17 +25,15 @@ pub fn Journal.new() -> Journal {
   Journal { editor, ann, moths, rae_id, first_link: newest_link("rae", "Moths", since), since }
 }
 
-data Someone { id: Text, name: Text, client: TestClient }
-
 // `moths` is the id of the paper that has the most going on.
 pub data BusyJournal { editor: TestClient, author: TestClient, reviewer: TestClient, moths: Text }
 
 // Has a paper in every state. It plays the first 20 days of March, and returns on the 21st.
 pub fn busy_journal() -> BusyJournal {
-  editor = someone("Helen Okafor", :editor).client
-  (ann, bo) = (someone("Annika Sorensen"), someone("Bo Lindqvist"))
-  (rae, sam, tom) = (someone("Raewyn Park"), someone("Samir Haddad"), someone("Tomas Rivera"))
-  (uma, vic) = (someone("Uma Raghavan"), someone("Victor Chen"))
+  editor = Person("Helen Okafor", :editor).client
+  (ann, bo) = (Person("Annika Sorensen"), Person("Bo Lindqvist"))
+  (rae, sam, tom) = (Person("Raewyn Park"), Person("Samir Haddad"), Person("Tomas Rivera"))
+  (uma, vic) = (Person("Uma Raghavan"), Person("Victor Chen"))
 
   moths = paper(editor, "2027-011", "Moth declines under white LED street lighting", 3, [ann, bo])
   tides = paper(editor, "2027-012", "Tidal timing of foraging in shore crabs", 2, [ann])
@@ -74,16 +70,15 @@ pub fn busy_journal() -> BusyJournal {
   BusyJournal { editor, author: ann.client, reviewer: rae.client, moths }
 }
 
-fn someone(name: Str, role: roles.Role = :member) -> Someone {
-  (login, since) = (name.cut(' ').0.lower_ascii(), checkpoint())
-  admin = signed_in("admin")
-  id = admin.send(Server.people.invite(name, "{login}@example.com"))
-  if role is not :member { admin.send(Server.people.set_role(id, role)) }
-  anonymous().send(Server.reset.set_password(mailed_code(login, since), "a-password"))
-  Someone { id, name, client: signed_in(login) }
+data Person { id: Text, name: Text, client: TestClient }
+
+// Their login is their first name.
+fn Person.new(name: Str, role: roles.Role = :member) -> Person {
+  (client, id) = invited(name.cut(' ').0.lower_ascii(), role, name: name)
+  Person { id, name, client }
 }
 
-fn paper(editor: TestClient, reference: Str, title: Str, needed: Int, authors: [Someone]) -> Text {
+fn paper(editor: TestClient, reference: Str, title: Str, needed: Int, authors: [Person]) -> Text {
   author_ids = authors.map(author => author.id)
   editor.send(Server.manuscripts.add(Details {
     reference,
@@ -93,6 +88,6 @@ fn paper(editor: TestClient, reference: Str, title: Str, needed: Int, authors: [
   }))
 }
 
-fn promise(reviewer: Someone, id: Str, due: Int, note: Str = "") {
+fn promise(reviewer: Person, id: Str, due: Int, note: Str = "") {
   reviewer.client.send(Server.check_ins.promise(seen_by(reviewer.client, id), march(due), note))
 }

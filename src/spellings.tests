@@ -6,12 +6,13 @@ import server/members
 import server/password_reset
 import server/rules
 import server/saved_state
-import server/scenarios { TestClient, anonymous, as_user, checkpoint, kill, main_host, start, wait }
+import server/scenarios { TestClient, anonymous, as_user, kill, main_host, start, wait }
 import ./account
 import ./check_ins
-import ./helpers { add_paper, invited, march, set_authors, signed_in }
+import ./helpers {
+  add_paper, code_in, invited, mailed_by, mailed_on_asking, march, set_authors, signed_in,
+}
 import ./main { play }
-import ./new_links
 import ./papers
 import ./people
 import ./reset
@@ -40,24 +41,8 @@ fn invite_as_before(emails: [Str]) {
   wait(1m)
 }
 
-// The first line of each mail that a step sends.
-fn mailed_by(step: fn()) -> List<Text> {
-  wait(1m)
-  since = checkpoint()
-  step()
-  wait(1m)
-  since.outgoing_calls("MAIL").map(it => Text(it.body.lines()[0]))
-}
-
-// The code in the one mail that a step sends.
-fn code_from(step: fn()) -> Text {
-  lines = mailed_by(step)
-  expect lines.size == 1
-  Text(lines[0].cut('#').1 else lines[0])
-}
-
 fn accept_invitation(editor: TestClient, email: Str, password: Str) {
-  code = code_from(() => { _ = editor.send(Server.people.invite("Jo", email)) })
+  code = code_in(mailed_by(() => { _ = editor.send(Server.people.invite("Jo", email)) }))
   anonymous().send(Server.reset.set_password(code, password))
 }
 
@@ -81,16 +66,16 @@ test "Jo is one person by either spelling of her domain, whichever she was invit
     expect other != jo
     expect editor.send(Server.people.search("jo@bucher.example")).map(it => it.id) == [other]
 
-    code = code_from(() => {
+    code = code_in(mailed_by(() => {
       expect editor.send(Server.people.invite("Jo", "jo@BÜCHER.example")) == jo
-    })
+    }))
 
     expect editor.send(Server.people.list()).size == 3
     expect editor.send(Server.reviewers.add(moths, jo, march(25))) fails e
       and e.message.contains("an author of this paper")
 
-    expect mailed_by(() => anonymous().send(Server.new_links.ask(accented))) == ["Tides (MS-Tides)"]
-    expect mailed_by(() => anonymous().send(Server.new_links.ask(in_ascii))).is_empty()
+    expect mailed_on_asking(accented) == ["Tides (MS-Tides)"]
+    expect mailed_on_asking(in_ascii).is_empty()
 
     anonymous().send(Server.reset.set_password(code, "a-password"))
     for email in [accented, in_ascii] {
@@ -147,7 +132,7 @@ test "which spaces around an address are ignored depends on the call" {
     (editor, (_, rae)) = (signed_in("admin"), invited("rae"))
     editor.send(Server.reviewers.add(add_paper(editor, "Moths", 1), rae, march(25)))
     no_break = "\u{a0}rae@example.com"
-    expect mailed_by(() => anonymous().send(Server.new_links.ask(no_break))) == ["Moths (MS-Moths)"]
+    expect mailed_on_asking(no_break) == ["Moths (MS-Moths)"]
     expect anonymous().send(Server.account.sign_in(no_break, "a-password")) fails _
     expect mailed_by(() => anonymous().send(Server.reset.send_link(no_break))).is_empty()
     expect sign_in(" rae@example.com ", "a-password").send(Server.account.my_name()) == "rae"
@@ -184,7 +169,9 @@ fn Mailbox.spelled(self, spelling: Spelling) -> Text {
 type Origin = invited | joined | earlier_release
 
 fn join(asked_as: Str, finished_as: Str) {
-  code = code_from(() => anonymous().send(Server.account.join("Jo", asked_as, "a-password", none)))
+  code = code_in(
+    mailed_by(() => anonymous().send(Server.account.join("Jo", asked_as, "a-password", none)))
+  )
   anonymous().send(Server.account.join("Jo", finished_as, "a-password", code))
 }
 
@@ -212,13 +199,13 @@ test "however an account came about, any spelling of its address reaches it and 
     expect join(later, later) fails _
     expect editor.send(Server.people.list()).size == 2
 
-    code = code_from(() => anonymous().send(Server.reset.send_link(" {later} ")))
+    code = code_in(mailed_by(() => anonymous().send(Server.reset.send_link(" {later} "))))
     anonymous().send(Server.reset.set_password(code, "another-password"))
     expect sign_in(" {later} ", "another-password").send(Server.account.my_name()) == "Jo"
 
     editor.send(Server.reviewers.add(add_paper(editor, "Tides", 1), jo, march(25)))
-    expect mailed_by(() => anonymous().send(Server.new_links.ask(later))) == ["Tides (MS-Tides)"]
-    expect mailed_by(() => anonymous().send(Server.new_links.ask(first))).is_empty()
+    expect mailed_on_asking(later) == ["Tides (MS-Tides)"]
+    expect mailed_on_asking(first).is_empty()
   })
 }
 
@@ -234,7 +221,7 @@ test "a reviewer whose invitation was cancelled is known again by any spelling" 
     editor = signed_in("admin")
     (moths, gone) = (add_paper(editor, "Moths", 2), editor.send(Server.people.invite("Jo", first)))
     editor.send(Server.reviewers.add(moths, gone, march(25)))
-    expect mailed_by(() => anonymous().send(Server.new_links.ask(first))).size == 1
+    expect mailed_on_asking(first).size == 1
     editor.send(Server.people.withdraw(gone))
 
     back = editor.send(Server.people.invite("Jo", later))
@@ -245,15 +232,16 @@ test "a reviewer whose invitation was cancelled is known again by any spelling" 
 
     editor.send(Server.reviewers.add(add_paper(editor, "Tides", 1), back, march(25)))
     expect editor.send(Server.people.list())[1].load.owed == 2
-    expect mailed_by(() => anonymous().send(Server.new_links.ask(later))).is_empty()
+    expect mailed_on_asking(later).is_empty()
   })
 }
 
 test "if both spellings are invited or join at once, there's one account" {
   play(() => {
     editor = signed_in("admin")
-    code =
-      code_from(() => anonymous().send(Server.account.join("Jo", accented, "a-password", none)))
+    code = code_in(
+      mailed_by(() => anonymous().send(Server.account.join("Jo", accented, "a-password", none)))
+    )
     racing = [
       anonymous().new_call(Server.account.join("Jo", accented, "a-password", code)),
       editor.new_call(Server.people.invite("Jo", in_ascii)),
