@@ -4,7 +4,8 @@ import test_tabs { BrowserTab, css, open_tab }
 import server/scenarios { TestClient, anonymous, checkpoint, wait }
 import ./check_ins
 import ./helpers {
-  add_paper, change_name, invited, march, newest_link, promise_by_link, seen_at, seen_by, signed_in,
+  Account, add_paper, change_name, invited, march, newest_link, promise_by_link, seen_at, seen_by,
+  signed_in,
 }
 import ./links
 import ./main { play }
@@ -190,7 +191,6 @@ test "namesakes are told apart by address, even after a renaming, and only by th
 }
 
 type Ending = awaited | promised | withdrawn | received | released
-type Account = invited | disabled | cancelled | cancelled_and_invited_again
 
 data Seat { name: Pieces, ending: Ending, account: Account }
 
@@ -205,21 +205,11 @@ test "whatever became of a reviewer, their row and entries give their own addres
     var by_id = Map<Text, List<Text>>(), entries = List<List<Text>>()
     for i, seat in seats {
       login: Text = "{"reviewer".repeat(1 + 6 * i)}{i}"
-      email: Text = "{login}@example.com"
-      id = editor.send(Server.people.invite(name_from(seat.name), email))
+      id = seat.account.open(login, name: name_from(seat.name))
       editor.send(Server.reviewers.add(paper, id, march(25)))
       end_review(editor, paper, id, seat.ending, newest_link(login, "Moths", since))
-      match seat.account {
-        :invited => {}
-        :disabled => editor.send(Server.people.set_disabled(id, true))
-        :cancelled | :cancelled_and_invited_again => editor.send(Server.people.withdraw(id))
-      }
-
-      if seat.account is :cancelled_and_invited_again {
-        _ = editor.send(Server.people.invite("Back", email))
-      }
-
-      by_id[id] = if seat.account is :invited | :disabled { [email] } else { [] }
+      _ = seat.account.finish(editor, login)
+      by_id[id] = if seat.account.is_cancelled { [] } else { ["{login}@example.com"] }
       for _ in 0..(if seat.ending is :awaited { 1 } else { 2 }) { entries.insert(0, by_id[id]) }
       wait(1s)
     }

@@ -78,6 +78,30 @@ pub fn change_name(person: TestClient, name: Str) {
   _ = person.send(Server.account.rename(Edit.of(was, name)))
 }
 
+// What may become of someone's account.
+pub table Account | has_password: Bool | is_disabled: Bool | is_cancelled: Bool {
+  in_use | true | false | false
+  disabled | true | true | false
+  invited | false | false | false
+  invited_and_disabled | false | true | false
+  cancelled | false | false | true
+  cancelled_and_invited_again | false | false | true
+}
+
+// Makes the account as it is before it's disabled or cancelled, and returns its id.
+pub fn Account.open(self, login: Str, name: Str? = none) -> Text {
+  if @has_password { return invited(login, name: name).1 }
+  invitee(signed_in("admin"), login, name: name)
+}
+
+// Does the rest, and returns the id that the login had last.
+pub fn Account.finish(self, staff: TestClient, login: Str) -> Text {
+  id = id_of(staff, login)
+  if @is_disabled { staff.send(Server.people.set_disabled(id, true)) }
+  if @is_cancelled { staff.send(Server.people.withdraw(id)) }
+  if self is :cancelled_and_invited_again { invitee(staff, login, name: "Back") } else { id }
+}
+
 // ## Papers and reviews
 
 // Records a paper whose reference is "MS-" and its title, and returns its id.

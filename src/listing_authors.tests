@@ -5,7 +5,8 @@ import server/scenarios { checkpoint, wait }
 import ./board
 import ./check_ins
 import ./helpers {
-  add_paper, add_reviewer, invite_by_form, invited, invitee, march, pick, seen_by, signed_in,
+  Account, add_paper, add_reviewer, invite_by_form, invited, invitee, march, pick, seen_by,
+  signed_in,
 }
 import ./history
 import ./main { play }
@@ -209,8 +210,6 @@ test "a disabled editor is listed as an author, and sees no reviewers once she's
   })
 }
 
-type Account = in_use | invited | disabled | invited_and_disabled | cancelled
-
 test "whatever someone's account, each field offers them just when the server would take them" {
   play(() => {
     (chief, (editor, _)) = (signed_in("admin"), invited("ed", :editor))
@@ -218,13 +217,10 @@ test "whatever someone's account, each field offers them just when the server wo
     (editing, adding) =
       (editor.open_tab("/manuscripts/{moths}/edit"), editor.open_tab("/manuscripts/{tides}"))
     account = each(Account.all)
-    is_disabled = account is :disabled | :invited_and_disabled
     for role in Role.all {
       name: Text = "an-{role.name}"
-      id = if account is :in_use | :disabled { invited(name).1 } else { invitee(chief, name) }
-      chief.send(Server.people.set_role(id, role))
-      if is_disabled { chief.send(Server.people.set_disabled(id, true)) }
-      if account is :cancelled { chief.send(Server.people.withdraw(id)) }
+      chief.send(Server.people.set_role(account.open(name), role))
+      id = account.finish(chief, name)
 
       editing.type("Authors", "{name}@example.com")
       adding.type("Reviewer", "{name}@example.com")
@@ -233,7 +229,7 @@ test "whatever someone's account, each field offers them just when the server wo
       details = Details { reference: name, title: "Owls", author_ids: [id] }
       expect as_author.size
         == Int(editor.post_call(Server.manuscripts.add(details)).status() == 200)
-      expect as_author.all(it => it.ends_with("Disabled") == is_disabled)
+      expect as_author.all(it => it.ends_with("Disabled") == account.is_disabled)
       expect as_reviewer.size
         == Int(editor.post_call(Server.reviewers.add(tides, id, march(9))).status() == 200)
     }

@@ -4,7 +4,7 @@ import server/scenarios { TestClient, becomes_true, day, wait }
 import ./board
 import ./check_ins
 import ./helpers {
-  add_paper, add_reviewer, id_of, invite_by_form, invited, invitee, march, pick, promise_day,
+  Account, add_paper, add_reviewer, invite_by_form, invited, invitee, march, pick, promise_day,
   release_reviewer, reviewer_named, seen_by, seen_now, set_authors, signed_in, tick_review,
   untick_review,
 }
@@ -314,14 +314,12 @@ fn row_on(tab: BrowserTab, number: Int) -> List<Text> {
   tab.texts(css(".reviewer:nth-child({number}) :is(strong, .badge, .address)"))
 }
 
-type Account = in_use | invited | disabled | cancelled
-
 test "in every standing, just the awaited who can't sign in are marked, and Remind always works"
     with test_tabs {
   play(() => {
     (editor, account) = (signed_in("admin"), each(Account.all))
-    rae: TestClient? = if account is :in_use | :disabled { invited("rae").0 } else { none }
-    id = if rae is none { invitee(editor, "rae") } else { id_of(editor, "rae") }
+    id = account.open("rae")
+    rae: TestClient? = if account.has_password { signed_in("rae") } else { none }
 
     // Someone who never accepted can't have promised or withdrawn.
     standings = Standing.all.filter(it => rae is not none or it is not (:promised | :withdrawn))
@@ -345,16 +343,15 @@ test "in every standing, just the awaited who can't sign in are marked, and Remi
     }
 
     board_before = editor.send(Server.board.open())
-    if account is :disabled { editor.send(Server.people.set_disabled(id, true)) }
-    if account is :cancelled { editor.send(Server.people.withdraw(id)) }
+    _ = account.finish(editor, "rae")
     expect editor.send(Server.board.open()) == board_before
 
     for i, standing in standings {
       expect reviewer_named(editor, ids[i], "rae").standing == standing
       marks: List<Text> = match (standing, account) {
         (:received | :withdrawn | :released, _) | (_, :in_use | :invited) => []
-        (_, :disabled) => ["Disabled"]
-        (_, :cancelled) => ["Invitation cancelled"]
+        (_, :disabled | :invited_and_disabled) => ["Disabled"]
+        (_, :cancelled | :cancelled_and_invited_again) => ["Invitation cancelled"]
       }
 
       tab = editor.open_tab("/manuscripts/{ids[i]}")
