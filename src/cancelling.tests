@@ -1,15 +1,121 @@
-// Cancelling an invitation on People. A reviewer who only uses links is still "Invited" there.
+// Cancelling an invitation.
+import tasks
 import test_tabs { BrowserTab, css }
-import server/scenarios { checkpoint, day, wait }
+import server/scenarios { anonymous, checkpoint, day, kill, start, wait }
+import ./account
+import ./board
 import ./helpers {
-  add_paper, choose, invited, invitee, march, newest_link, promise_by_link, signed_in, works,
+  add_paper, choose, id_of, invited, invitee, joined, mailed_code, march, newest_link,
+  promise_by_link, release_reviewer, set_authors, signed_in, tick_review, untick_review, works,
 }
 import ./main { play }
+import ./manuscripts
 import ./people
+import ./reset
 import ./reviewers
 import ./sample { Journal }
 
 with scenarios, test_tabs
+
+// ## What it does
+
+test "cancelling an invitation ends its link and frees its address" {
+  play(() => {
+    (admin, since) = (signed_in("admin"), checkpoint())
+    _ = invitee(admin, "ann")
+    (code, office) = (mailed_code("ann", since), admin.open_tab("/people"))
+    choose(office, "ann", "Cancel the invitation")
+    office.click("Cancel invitation")
+    expect office.texts(css("tbody td:nth-child(2)")) == ["admin@example.com"]
+    expect anonymous().send(Server.reset.set_password(code, "a-password")) fails _
+    expect joined("ann").send(Server.account.my_name()) == "ann"
+    expect admin.send(Server.people.withdraw(id_of(admin, "ann"))) fails e and e.code == "in_use"
+  })
+}
+
+test "an author's invitation can't be cancelled, so they can't come back as a stranger" {
+  play(() => {
+    chief = signed_in("admin")
+    (ann, bo) = (invitee(chief, "ann"), invitee(chief, "bo"))
+    paper = add_paper(chief, "Moths", 2, [ann, bo])
+    is_closed = each(false, true)
+    chief.send(Server.manuscripts.set_closed(paper, is_closed))
+    expect chief.send(Server.people.withdraw(ann)) fails e
+      and e.message.contains("listed as an author")
+
+    chief.send(Server.manuscripts.set_closed(paper, false))
+    (as_editor, id) = invited("ann", :editor)
+    expect as_editor.send(Server.reviewers.panel(paper)) fails e and e.kind is :not_found
+    expect chief.send(Server.reviewers.add(paper, id, march(9))) fails e
+      and e.message.contains("an author of this paper")
+
+    set_authors(chief, chief, paper, [ann])
+    chief.send(Server.people.withdraw(bo))
+  })
+}
+
+test "a reviewer who comes back after a cancelled invitation isn't on the paper twice" {
+  play(() => {
+    chief = signed_in("admin")
+    (paper, first) = (add_paper(chief, "Moths", 2), invitee(chief, "Rae"))
+    chief.send(Server.reviewers.add(paper, first, march(9)))
+    is_received = each(false, true)
+    if is_received { tick_review(chief, paper, "Rae") }
+
+    // They're cancelled twice, and come back with the address in another case.
+    chief.send(Server.people.withdraw(first))
+    chief.send(Server.people.withdraw(invitee(chief, "Rae")))
+    kill()
+    start([])
+    _ = if each(false, true) { joined("rae") } else { invited("rae").0 }
+    rae = id_of(chief, "rae")
+    expect chief.send(Server.reviewers.add(paper, rae, march(9))) fails e
+      and e.message.contains("under a cancelled invitation")
+    expect set_authors(chief, chief, paper, [rae]) fails e
+      and e.message.contains("is reviewing this paper")
+    chief.send(Server.reviewers.add(add_paper(chief, "Tides", 2), rae, march(9)))
+
+    if is_received { untick_review(chief, paper, "Rae") }
+
+    release_reviewer(chief, paper, "Rae")
+    chief.send(Server.reviewers.add(paper, rae, march(9)))
+    expect chief.send(Server.reviewers.add(paper, first, march(9))) fails e
+      and e.message.contains("can't sign in")
+  })
+}
+
+test "a reviewer is known again if an accent in their address is typed another way" {
+  play(() => {
+    chief = signed_in("admin")
+    (paper, first) = (add_paper(chief, "Moths", 2), invitee(chief, "zo\u{eb}"))
+    expect invitee(chief, "zoe\u{308}") == first
+
+    chief.send(Server.reviewers.add(paper, first, march(9)))
+    chief.send(Server.people.withdraw(first))
+    expect chief.send(Server.reviewers.add(paper, invitee(chief, "zoe\u{308}"), march(9))) fails e
+      and e.message.contains("under a cancelled invitation")
+  })
+}
+
+test "if an invitation is cancelled just as they're made an author, one of the two is refused" {
+  play(() => {
+    (chief, (eve, _)) = (signed_in("admin"), invited("eve", :editor))
+    ann = invitee(chief, "ann")
+    details = manuscripts.Details { reference: "MS-1", title: "Moths", author_ids: [ann] }
+    racing = [
+      chief.new_call(Server.people.withdraw(ann)),
+      eve.new_call(Server.manuscripts.add(details)),
+    ]
+    simulate(only: [], () => {
+      is_saved = tasks.map_index(2, i => racing[i].send().status() == 200)
+      expect is_saved[0] != is_saved[1]
+      expect chief.send(Server.board.open()).rows.size == Int(is_saved[1])
+    })
+  })
+}
+
+// ## The question on People
+// A reviewer who only uses links is still "Invited" there.
 
 fn question_on(tab: BrowserTab) -> List<Text> { tab.texts(css("dialog :is(h2, p)")) }
 
