@@ -107,7 +107,7 @@ fn State.accounts_of(self, person: members.Member) -> List<Text> {
   claim every id: Text { result.has(id) == @known_as(person).has(id) }
 
   var ids: List<Text> = [person.id]
-  for id in cancelled_ids(@cancelled, person.name) { ids.push_unique(id) }
+  for id in address.cancelled_ids(@cancelled, person.name) { ids.push_unique(id) }
   ids
 }
 

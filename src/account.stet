@@ -53,7 +53,7 @@ export mutation join(
 
   if not anyone_may_join { fail calls.forbidden("You need an invitation to join.") }
   account_mail.check_can_send()
-  saved_as = address.as_saved(database.members(), email)
+  saved_as = address.for_new_account(database.members(), email)
   backend.sign_up_with_code(edit session, saved_as, password, code, database, (draft, user) => {
     draft.state.names.insert(user.id, name)
   })
@@ -62,12 +62,8 @@ export mutation join(
 export mutation sign_in(edit session: Session, email: Text, password: Password) by anyone {
   safe to repeat
 
-  backend.sign_in(
-    edit session,
-    address.as_saved(database.members(), email.trim()),
-    password,
-    database,
-  )
+  saved_as = address.for_signing_in(database.members(), email)
+  backend.sign_in(edit session, saved_as, password, database)
 }
 
 export mutation change_password(

@@ -72,7 +72,7 @@ pub spec fn State.wrote_open_paper(self, person_id: Str) -> Bool {
 
 // A person's account, and those that went when an invitation to their address was cancelled.
 spec fn State.known_as(self, person: members.Member) -> [Text] {
-  [person.id] + cancelled_ids(@cancelled, person.name)
+  [person.id] + address.cancelled_ids(@cancelled, person.name)
 }
 
 // These accounts' rows of `reviews` that are awaited on an open paper which the user handles, each

@@ -79,13 +79,13 @@ pub fn change_name(person: TestClient, name: Str) {
 }
 
 // What may become of someone's account.
-pub table Account | has_password: Bool | is_disabled: Bool | is_cancelled: Bool {
-  in_use | true | false | false
-  disabled | true | true | false
-  invited | false | false | false
-  invited_and_disabled | false | true | false
-  cancelled | false | false | true
-  cancelled_and_invited_again | false | false | true
+pub table Account             | has_password: Bool | is_disabled: Bool | is_cancelled: Bool {
+  in_use                      | true               | false             | false
+  disabled                    | true               | true              | false
+  invited                     | false              | false             | false
+  invited_and_disabled        | false              | true              | false
+  cancelled                   | false              | false             | true
+  cancelled_and_invited_again | false              | false             | true
 }
 
 // Makes the account as it is before it's disabled or cancelled, and returns its id.

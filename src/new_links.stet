@@ -1,6 +1,5 @@
 // Anyone can ask for an address's links to be mailed again.
 import time
-import unicode
 import server/backend { After, Tx, User }
 import server/jobs
 import ./account_mail
@@ -31,7 +30,7 @@ data Requests {}
 Requests is jobs.Queue { name = "requests for links" }
 
 fn queue(edit tx: Tx, email: Str) {
-  person_id = tx.members.by_name(address.as_saved(tx.members, unicode.trim(email)))?.id else ""
+  person_id = address.owner_ids(tx.members, email).first() else ""
   Requests {}.add(edit tx, person_id, person_id)
 }
 

@@ -83,7 +83,7 @@ export query search(
   with_disabled: Bool = false,
 ) -> List<Person> {
   (db, typed) = (database.state(), unicode.trim(words))
-  owner_ids = address.spellings(typed).filter_map(it => database.members().by_name(it)?.id)
+  owner_ids = address.owner_ids(database.members(), words)
   var matches = database.members().list().items.filter(member => {
     (with_disabled or not member.disabled)
       and (owner_ids.has(member.id) or is_match(db, member, typed))
@@ -124,7 +124,7 @@ data Invitation { name: UserName, email: Text }
 
 Invitation is backend.Change {
   fn save(self, staff: Staff, edit db: State, edit tx: Tx) -> Text {
-    email = address.as_saved(tx.members, @email)
+    email = address.for_new_account(tx.members, @email)
     member = password_reset.invite(edit tx, email, members.as_staff(staff), database)
     db.names.put(member.id, @name)
     member.id

@@ -8,11 +8,8 @@ import ./state { database }
 // This succeeds whether or not the address has an account, so it can't be used to look for members.
 export mutation send_link(edit session: Session, email: Text) by anyone {
   account_mail.check_can_send()
-  backend_password_reset.request(
-    session,
-    address.as_saved(database.members(), email.trim()),
-    database,
-  )
+  saved_as = address.for_signing_in(database.members(), email)
+  backend_password_reset.request(session, saved_as, database)
 }
 
 // A link works once. This signs the member out everywhere, and doesn't sign them in.

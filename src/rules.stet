@@ -84,5 +84,5 @@ fn State.is_wanted(self, key: ReviewKey) -> Bool {
 // Whether an earlier account with this person's address is reviewing the paper.
 fn State.is_reviewing_as_invitee(self, tx: Tx, person_id: Str, manuscript_id: Str) -> Bool {
   member = tx.members.get(person_id) else return false
-  cancelled_ids(@cancelled, member.name).any(id => @is_reviewing(id, manuscript_id))
+  address.cancelled_ids(@cancelled, member.name).any(id => @is_reviewing(id, manuscript_id))
 }

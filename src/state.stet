@@ -53,7 +53,7 @@ pub type State {
   // By manuscript, reviewer and an id that grows with time. The reviewer owns each entry.
   history: store.Table<(Text, Text, Text), Private<Entry>> = store.Table(),
 
-  // By address_key, the ids of the accounts that went when an invitation was cancelled.
+  // By address.row_key, the ids of the accounts that went when an invitation was cancelled.
   cancelled: store.Table<Text, List<Text>> = store.Table(),
 
   // A link that ends is removed, so nothing that's undone later can revive it.
@@ -62,7 +62,7 @@ pub type State {
   // Each review's latest check-in by link. There may be no caller, so the rules go by this.
   link_uses: store.Table<ReviewKey, LinkUse> = store.Table(),
 
-  // By address_key, the last day on which it was sent links that someone had asked for.
+  // By address.row_key, the last day on which it was sent links that someone had asked for.
   links_sent_on: store.Table<Text, time.Date> = store.Table(),
 }
 
@@ -285,8 +285,8 @@ pub fn State.remove_link(edit self, key: LinkKey) { @links.remove(key) }
 
 // An address is served once a day. Returns false if it has been.
 pub fn State.take_turn_for_links(edit self, email: Str, today: time.Date) -> Bool {
-  if address_keys(email).any(key => @links_sent_on.get(key) == today) { return false }
-  @links_sent_on.put(address_key(email), today)
+  if address.row_keys(email).any(key => @links_sent_on.get(key) == today) { return false }
+  @links_sent_on.put(address.row_key(email), today)
   true
 }
 
@@ -299,7 +299,7 @@ pub fn State.cancel_account(edit self, account_id: Str, email: Str) {
   }
 
   claim if succeeds {
-    @cancelled.row(address_key(email)) is some(ids) and ids.has(account_id)
+    @cancelled.row(address.row_key(email)) is some(ids) and ids.has(account_id)
   }
 
   if @manuscripts.count_by(it => it.author, account_id) > 0 {
@@ -308,30 +308,10 @@ pub fn State.cancel_account(edit self, account_id: Str, email: Str) {
     )
   }
 
-  key = address_key(email)
+  key = address.row_key(email)
   var ids = @cancelled.get(key) else []
   ids.push(account_id)
   @cancelled.put(key, ids)
-}
-
-// Addresses that are one account have one key, whatever their case and however an accent is typed.
-// It also takes the Kelvin sign for k and a long s for s. Accounts don't, but that only refuses
-// more.
-fn address_key(email: Str) -> Text { unicode.nfc(unicode.fold_simple(unicode.nfc(email))) }
-
-// A row is saved under its account's spelling of the domain, and a later account may have the
-// other.
-fn address_keys(email: Str) -> List<Text> { address.spellings(email).map(it => address_key(it)) }
-
-// The ids of the accounts that went when an invitation to this address was cancelled.
-fn cancelled_ids(cancelled: store.Table<Text, List<Text>>, email: Str) -> List<Text> {
-  // The claims, the rules and the code all call this, so only its own claim would notice a slip.
-  claim every id: Text {
-    result.has(id)
-      == any key in address_keys(email) { cancelled.row(key) is some(ids) and ids.has(id) }
-  }
-
-  address_keys(email).flat_map(key => cancelled.get(key) else [])
 }
 
 fn State.check_reference_is_free(self, id: Str, reference: Str) {
