@@ -138,7 +138,7 @@ test "cancelling a working reviewer's invitation asks first, and declining chang
     choose(tab, "rae", "Cancel the invitation")
     tab.click("Cancel invitation")
     expect not works(first_link) and tab.texts(css("tbody .name")) == ["Admin", "ann"]
-    expect editor.send(Server.reviewers.barred(moths)).get(rae_id) == reviewers.Bar.cancelled
+    expect editor.send(Server.reviewers.contacts(moths)).get(rae_id) == reviewers.Contact.cancelled
   })
 }
 

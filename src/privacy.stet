@@ -57,8 +57,7 @@ pub type Query =
   | closed_board
   | manuscript(id: Text)
   | panel(id: Text)
-  | barred(id: Text)
-  | addresses(id: Text)
+  | contacts(id: Text, accounts: members.Members)
   | history(id: Text)
   | own_reviews
   | sections
@@ -89,13 +88,9 @@ pub fn queries_hide_reviews(
       proof walks_agree(a, b, user)
       replies_match(a, b, db => reviewers.panel(user, db, now, id))
     }
-    :barred(id) => {
+    :contacts(id, accounts) => {
       proof walks_agree(a, b, user)
-      replies_match(a, b, db => reviewers.awaited_ids(user, db, id))
-    }
-    :addresses(id) => {
-      proof walks_agree(a, b, user)
-      replies_match(a, b, db => reviewers.all_ids(user, db, id))
+      replies_match(a, b, db => reviewers.contacts_in(user, db, accounts, id))
     }
     :history(id) => {
       proof histories_agree(a, b, user, id)

@@ -2,9 +2,10 @@
 import calls { Seen }
 import time { Date }
 import server/backend { Now, Tx, User }
+import server/members
 import ./account
 import ./progress { is_progress, Progress }
-import ./review { Standing }
+import ./review { Stage, Standing }
 import ./reviewer_mail
 import ./state { database, Handled, State }
 import ./steps { Step }
@@ -58,39 +59,30 @@ pub fn listed(db: State, handled: Handled, today: Date) -> List<Reviewer> {
   reviewers.sorted_by(reviewer => (Int(reviewer.standing), reviewer.due))
 }
 
-// Why someone can't sign in.
-pub type Bar = disabled | cancelled
+// How a reviewer's account stands. Only one whose review is awaited is said to be disabled, since
+// the screen marks no others. Those who can't sign in still count until their time runs out, as a
+// sudden change in the outlook would point at them.
+pub type Contact = plain(address: Text) | disabled(address: Text) | cancelled
 
-// The paper's awaited reviewers who can't sign in, by id. They still count until their time runs
-// out, since a sudden change in the outlook would point at them.
-export query barred(user: User, manuscript_id: Text) -> Map<Text, Bar> {
-  var bars = Map<Text, Bar>()
-  for id in awaited_ids(user, database.state(), manuscript_id) {
-    match database.members().get(id) {
-      none => bars[id] = :cancelled  // That's the only way in which an account goes.
-      some(member) => if member.disabled { bars[id] = :disabled }
-    }
-  }
-
-  bars
+// Gives one for each of the paper's reviewers, by id.
+export query contacts(user: User, manuscript_id: Text) -> Map<Text, Contact> {
+  contacts_in(user, database.state(), database.members(), manuscript_id)
 }
 
 // A query that reads the accounts can't take the State, so the privacy proof calls this part of it.
-pub fn awaited_ids(user: User, db: State, manuscript_id: Str) -> List<Text> {
+pub fn contacts_in(
+  user: User,
+  db: State,
+  accounts: members.Members,
+  manuscript_id: Str,
+) -> Map<Text, Contact> {
   reviewers = db.reviewers_of(db.handled(user, manuscript_id))
-  reviewers.filter(row => row.1.stage is :awaited).map(row => row.0)
+  Map.of(reviewers, ((id, saved)) => (id, Contact(accounts.get(id), saved.stage)))
 }
 
-// The address of each of the paper's reviewers, by id. A cancelled invitation has none.
-export query addresses(user: User, manuscript_id: Text) -> Map<Text, Text> {
-  accounts =
-    all_ids(user, database.state(), manuscript_id).filter_map(id => database.members().get(id))
-  Map.of(accounts, member => (member.id, member.name))
-}
-
-// Like awaited_ids, this is the part that the privacy proof calls.
-pub fn all_ids(user: User, db: State, manuscript_id: Str) -> List<Text> {
-  db.reviewers_of(db.handled(user, manuscript_id)).map(row => row.0)
+fn Contact.new(found: members.Member?, stage: Stage) -> Contact {
+  member = found else return :cancelled  // That's the only way in which an account goes.
+  if member.disabled and stage is :awaited { :disabled(member.name) } else { :plain(member.name) }
 }
 
 // Records that someone has agreed to review by `due`. That counts once they confirm it.

@@ -81,8 +81,7 @@ test "only an editor who didn't write the paper sees or manages its reviewers" {
       (rae, calls.CallErrorKind.forbidden),
     ] {
       expect outsider.send(Server.reviewers.panel(paper)) fails e and e.kind == kind
-      expect outsider.send(Server.reviewers.barred(paper)) fails e and e.kind == kind
-      expect outsider.send(Server.reviewers.addresses(paper)) fails e and e.kind == kind
+      expect outsider.send(Server.reviewers.contacts(paper)) fails e and e.kind == kind
       expect outsider.send(Server.reviewers.add(paper, sam, march(9))) fails e and e.kind == kind
       expect outsider.send(Server.reviewers.tick_off(seen)) fails e and e.kind == kind
       expect outsider.send(Server.reviewers.undo_tick(seen)) fails e and e.kind == kind
@@ -295,6 +294,8 @@ test "someone who can't sign in is only marked once their tick is taken back" wi
     tab = editor.open_tab("/manuscripts/{paper}")
     expect row_on(tab, 1) == ["rae", "Received", "rae@example.com"]
     expect row_on(tab, 2) == ["sam", "Received"]
+    expect editor.send(Server.reviewers.contacts(paper)).get(rae)
+      == Contact.plain("rae@example.com")
 
     for name in ["rae", "sam"] {
       wait(1s)

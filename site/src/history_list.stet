@@ -2,13 +2,14 @@
 import time { Date }
 import widgets/relative_time { RelativeTime }
 import ../../src/history { Event }
+import ../../src/reviewers { Contact }
 import ./parts { Address }
 import ./wording { day }
 
 const shown_at_first = 7
 
-// `addresses` are the reviewers', by id. Someone who reads their own history needs none.
-pub view HistoryList(events: [Event], addresses: Map<Text, Text> = Map(), today: Date) {
+// `contacts` are the reviewers', by id. Someone who reads their own history needs none.
+pub view HistoryList(events: [Event], contacts: Map<Text, Contact> = Map(), today: Date) {
   var shows_all = false
 
   if events.is_empty() {
@@ -17,7 +18,7 @@ pub view HistoryList(events: [Event], addresses: Map<Text, Text> = Map(), today:
   <ol class="history">
     for i, happened in events if @shows_all or i < shown_at_first key events.size - i {
       <li>
-        <Address email={addresses.get(happened.reviewer_id)}/>
+        <Address contact={contacts.get(happened.reviewer_id)}/>
         <p>
           {sentence(happened, today)}
           if happened.is_by_link { " by link" }

@@ -18,8 +18,7 @@ import ./wording
 view ManuscriptScreen(id: Text) at "/manuscripts/{id}" in Shell {
   live record = await Server.manuscripts.one(id)
   live panel = await Server.reviewers.panel(id)
-  live bars = await Server.reviewers.barred(id)
-  live addresses = await Server.reviewers.addresses(id)
+  live contacts = await Server.reviewers.contacts(id)
   live events = await Server.history.of_manuscript(id)
 
   <title>{@record.details.title}</title>
@@ -33,19 +32,14 @@ view ManuscriptScreen(id: Text) at "/manuscripts/{id}" in Shell {
     <div class="columns">
       <section class="wide">
         <h2>"Reviewers"</h2>
-        <ReviewerList
-          panel={@panel}
-          bars={@bars}
-          addresses={@addresses}
-          is_closed={@record.is_closed}
-        />
+        <ReviewerList panel={@panel} contacts={@contacts} is_closed={@record.is_closed}/>
         if not @record.is_closed {
           <AddReviewerForm manuscript_id={id} today={@panel.today}/>
         }
       </section>
       <section>
         <h2>"History and notes"</h2>
-        <HistoryList events={@events} addresses={@addresses} today={@panel.today}/>
+        <HistoryList events={@events} contacts={@contacts} today={@panel.today}/>
       </section>
     </div>
   </main>

@@ -1,5 +1,6 @@
 // Small views that several screens draw.
 import ../../src/review { Standing }
+import ../../src/reviewers { Contact }
 import ./wording
 
 pub view StandingBadge(standing: Standing, is_closed: Bool = false) {
@@ -11,8 +12,8 @@ pub view StandingBadge(standing: Standing, is_closed: Bool = false) {
 }
 
 // People choose their own names, so an address has a line and a typeface of its own.
-pub view Address(email: Str?) {
-  if email is some(address) { <div class="address">{address}</div> }
+pub view Address(contact: Contact?) {
+  if contact is some(:plain(address) | :disabled(address)) { <div class="address">{address}</div> }
 }
 
 // A bar with one slot for each review that's needed.

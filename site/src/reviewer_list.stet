@@ -5,28 +5,17 @@ import icons { Icon }
 import time { Date }
 import widgets/dialog
 import ../../src/reminders
-import ../../src/reviewers { Bar, Panel, Reviewer }
+import ../../src/reviewers { Contact, Panel, Reviewer }
 import ./parts { Address, StandingBadge }
 import ./wording { day, days_away }
 
-table bar_label(bar: Bar) -> Str {
-  :disabled  => "Disabled"
-  :cancelled => "Invitation cancelled"
-}
-
-pub view ReviewerList(
-  panel: Panel,
-  bars: Map<Text, Bar>,
-  addresses: Map<Text, Text>,
-  is_closed: Bool,
-) {
+pub view ReviewerList(panel: Panel, contacts: Map<Text, Contact>, is_closed: Bool) {
   if panel.reviewers.is_empty() { <p class="empty">"Nobody has agreed to review this yet."</p> }
   <ul class="list">
     for reviewer in panel.reviewers key reviewer.version.reviewer_id {
       <ReviewerRow
         reviewer={reviewer}
-        address={addresses.get(reviewer.version.reviewer_id)}
-        bar={bars.get(reviewer.version.reviewer_id)}
+        contact={contacts.get(reviewer.version.reviewer_id)}
         today={panel.today}
         is_closed={is_closed}
       />
@@ -34,20 +23,33 @@ pub view ReviewerList(
   </ul>
 }
 
-view ReviewerRow(reviewer: Reviewer, address: Text?, bar: Bar?, today: Date, is_closed: Bool) {
+// Why someone can't sign in, if they can't.
+fn mark_for(contact: Contact?) -> Literal? {
+  match contact {
+    some(:disabled(_)) => "Disabled"
+    some(:cancelled) => "Invitation cancelled"
+    some(:plain(_)) | none => none
+  }
+}
+
+view ReviewerRow(reviewer: Reviewer, contact: Contact?, today: Date, is_closed: Bool) {
+  mark = mark_for(contact)
+
   <li class="reviewer" tabindex="-1">
     <Avatar name={reviewer.name}/>
     <div class="who">
       <p class="row">
         <strong>{reviewer.name}</strong>
         <StandingBadge standing={reviewer.standing} is_closed={is_closed}/>
-        if not is_closed and bar is some(why) { <span class="badge danger">{bar_label(why)}</span> }
+        if not is_closed and wording.is_awaited(reviewer.standing) and mark is some(why) {
+          <span class="badge danger">{why}</span>
+        }
       </p>
-      <Address email={address}/>
+      <Address contact={contact}/>
       if not is_closed { <small>{describe(reviewer, today)}</small> }
     </div>
     if not is_closed {
-      <Buttons reviewer={reviewer} gets_mail={bar is none} today={today}/>
+      <Buttons reviewer={reviewer} gets_mail={mark is none} today={today}/>
     }
   </li>
 }
