@@ -5,7 +5,7 @@ import ../../src/account
 import ../../src/people
 import ../../src/reviewers
 import ./layout { Field }
-import ./picking_people { InviteDialog, option_for, options_with_loads, Picker }
+import ./picking_people { InviteDialog, option_for, Picker, reviewer_option }
 import ./wording
 
 const usual_days_to_review = 28
@@ -35,7 +35,7 @@ pub view AddReviewerForm(manuscript_id: Text, today: Date) {
           key={@invited?.value}
           placeholder="Search by name or email"
           required
-          options={@found.map(matches => options_with_loads(matches))}
+          options={@found.map(matches => matches.map(reviewer_option))}
           initial={@invited}
           on.search={@words = value}
           // Long words leave the field scrolled, which would hide the address of whoever is picked.

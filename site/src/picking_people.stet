@@ -7,24 +7,20 @@ import ./layout { Field }
 import ./wording
 
 // People choose their own names, so an editor needs the address to be sure who it is. That comes
-// first, where no name can imitate it or push it out of sight.
-pub fn option_for(id: Str, name: Str, email: Str) -> Option {
-  Option { value: id, label: "{email} · {name}" }
+// first, where no name can imitate it or push it out of sight. A SearchableSelect draws only an
+// option's label, so a remark has to be part of that.
+pub fn option_for(id: Str, name: Str, email: Str, remark: Str? = none) -> Option {
+  ending: Text = if remark is some(it) { " · {it}" } else { "" }
+  Option { value: id, label: "{email} · {name}{ending}" }
 }
 
-pub fn options_for(found: [Person]) -> List<Option> {
-  found.map(person => {
-    plain = option_for(person.id, person.name, person.email)
-    if person.is_disabled { Option { ..plain, label: "{plain.label} · Disabled" } } else { plain }
-  })
+pub fn author_option(person: Person) -> Option {
+  remark: Str? = if person.is_disabled { "Disabled" } else { none }
+  option_for(person.id, person.name, person.email, remark: remark)
 }
 
-// A SearchableSelect draws only an option's label, so the load has to be part of that.
-pub fn options_with_loads(found: [Person]) -> List<Option> {
-  found.map(person => {
-    plain = option_for(person.id, person.name, person.email)
-    Option { ..plain, label: "{plain.label} · {wording.owes(person.load)}" }
-  })
+pub fn reviewer_option(person: Person) -> Option {
+  option_for(person.id, person.name, person.email, remark: wording.owes(person.load))
 }
 
 // Goes around a field that searches for people. Its list opens below it, or above if there's no
