@@ -54,7 +54,7 @@ fn set_up_for_search(name: Str) -> Customer {
 
   gone = invitee(admin, "gone-{name}")
   admin.send(Server.reviewers.add(paper, gone, march(9)))
-  admin.send(Server.people.withdraw(gone))
+  admin.send(Server.people.cancel_invitation(gone))
   admin.send(Server.people.set_disabled(invitee(admin, "off-{name}"), true))
   _ = invitee(admin, "gone-{name}")
   customer
@@ -62,8 +62,8 @@ fn set_up_for_search(name: Str) -> Customer {
 
 // List what a lower role may use after `except`, so that a route that's added later is refused too.
 const only_for_admins = """
-  /_calls/people/* except /_calls/people/list /_calls/people/invite /_calls/people/withdraw
-  /_calls/people/set_disabled /_calls/people/search /_calls/people/names_of
+  /_calls/people/* except /_calls/people/list /_calls/people/invite /_calls/people/search
+  /_calls/people/names_of /_calls/people/set_disabled /_calls/people/cancel_invitation
   """
 
 // This is called for each of two users, on one server. If the test can't make an export work, it

@@ -17,7 +17,8 @@ pub fn check_can_send() {
 
 fn read_settings() -> (Mailer, Href) { (mail_settings.mailer(), mail_settings.site_url()) }
 
-// Sends the codes to join until the server stops. `send_links` logs what's wrong with the settings.
+// Sends the codes to join until the server stops. `send_password_links` logs what's wrong with the
+// settings.
 pub fn send_codes<D: email_codes.Database>(database: D) {
   (mailer, _) = read_settings() catch _ { return }
   email_codes.send_codes(database, (address, code) => send_code(mailer, address, code))
@@ -36,7 +37,7 @@ fn send_code(mailer: Mailer, address: smtp.Address, code: Str) {
 }
 
 // Sends the links to choose a password until the server stops.
-pub fn send_links<D: members.Database>(database: D) {
+pub fn send_password_links<D: members.Database>(database: D) {
   (mailer, site_url) = read_settings() catch e {
     logging.warn("nobody can join, be invited or reset a password, since mail can't be sent: {e}")
     return
@@ -46,16 +47,16 @@ pub fn send_links<D: members.Database>(database: D) {
     password_reset.mail_codes(
       mailer.sender.as_str(),
       database,
-      code => link_text(site_url, code, "an hour"),
+      code => password_mail_text(site_url, code, "an hour"),
       subject: "Reset your password",
-      invitation_text: code => link_text(site_url, code, "a week of being invited"),
+      invitation_text: code => password_mail_text(site_url, code, "a week of being invited"),
       invitation_subject: "You're invited to the journal's review board",
     )
   }
 }
 
 // A browser doesn't send what follows the # to any server, so the code stays out of access logs.
-fn link_text(site_url: Href, code: Str, limit: Str) -> Text {
+fn password_mail_text(site_url: Href, code: Str, limit: Str) -> Text {
   link: Href = "{site_url}/reset#{code}"
   "{link}\n\nTo choose a password, open that link within {limit}. {closing}"
 }

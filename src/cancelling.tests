@@ -29,7 +29,8 @@ test "cancelling an invitation ends its link and frees its address" {
     expect office.texts(css("tbody td:nth-child(2)")) == ["admin@example.com"]
     expect anonymous().send(Server.reset.set_password(code, "a-password")) fails _
     expect joined("ann").send(Server.account.my_name()) == "ann"
-    expect admin.send(Server.people.withdraw(id_of(admin, "ann"))) fails e and e.code == "in_use"
+    expect admin.send(Server.people.cancel_invitation(id_of(admin, "ann"))) fails e
+      and e.code == "in_use"
   })
 }
 
@@ -40,7 +41,7 @@ test "an author's invitation can't be cancelled, so they can't come back as a st
     paper = add_paper(chief, "Moths", 2, [ann, bo])
     is_closed = each(false, true)
     chief.send(Server.manuscripts.set_closed(paper, is_closed))
-    expect chief.send(Server.people.withdraw(ann)) fails e
+    expect chief.send(Server.people.cancel_invitation(ann)) fails e
       and e.message.contains("listed as an author")
 
     chief.send(Server.manuscripts.set_closed(paper, false))
@@ -50,7 +51,7 @@ test "an author's invitation can't be cancelled, so they can't come back as a st
       and e.message.contains("an author of this paper")
 
     set_authors(chief, chief, paper, [ann])
-    chief.send(Server.people.withdraw(bo))
+    chief.send(Server.people.cancel_invitation(bo))
   })
 }
 
@@ -63,8 +64,8 @@ test "a reviewer who comes back after a cancelled invitation isn't on the paper 
     if is_received { tick_review(chief, paper, "Rae") }
 
     // They're cancelled twice, and come back with the address in another case.
-    chief.send(Server.people.withdraw(first))
-    chief.send(Server.people.withdraw(invitee(chief, "Rae")))
+    chief.send(Server.people.cancel_invitation(first))
+    chief.send(Server.people.cancel_invitation(invitee(chief, "Rae")))
     kill()
     start([])
     _ = if each(false, true) { joined("rae") } else { invited("rae").0 }
@@ -91,7 +92,7 @@ test "a reviewer is known again if an accent in their address is typed another w
     expect invitee(chief, "zoe\u{308}") == first
 
     chief.send(Server.reviewers.add(paper, first, march(9)))
-    chief.send(Server.people.withdraw(first))
+    chief.send(Server.people.cancel_invitation(first))
     expect chief.send(Server.reviewers.add(paper, invitee(chief, "zoe\u{308}"), march(9))) fails e
       and e.message.contains("under a cancelled invitation")
   })
@@ -103,7 +104,7 @@ test "if an invitation is cancelled just as they're made an author, one of the t
     ann = invitee(chief, "ann")
     details = manuscripts.Details { reference: "MS-1", title: "Moths", author_ids: [ann] }
     racing = [
-      chief.new_call(Server.people.withdraw(ann)),
+      chief.new_call(Server.people.cancel_invitation(ann)),
       eve.new_call(Server.manuscripts.add(details)),
     ]
     simulate(only: [], () => {

@@ -4,13 +4,14 @@ import test_tabs { css }
 import server/scenarios { TestClient, becomes_true, day, kill, start, wait }
 import server/two_worlds
 import ./helpers {
-  add_paper, add_reviewer, invited, joined, march, promise_day, release_reviewer, reviewer_named,
-  seen_by, seen_now, signed_in, tick_review, untick_review,
+  add_paper, add_reviewer, invited, invitee, joined, march, promise_day, release_reviewer,
+  reviewer_named, seen_by, seen_now, signed_in, tick_review, untick_review,
 }
 import ./history
 import ./main { play }
 import ./manuscripts { Details }
 import ./reviewers
+import ./people
 
 with scenarios
 
@@ -122,6 +123,10 @@ test "a reviewer can't tell who wrote the paper" {
         author_ids: [bo],
       }))),
     )
+
+    // The test finds no invitation to cancel by itself.
+    zed = invitee(editor, "zed")
+    for id in [ann, bo, zed] { expect rae.send(Server.people.cancel_invitation(id)) fails _ }
   })
 }
 

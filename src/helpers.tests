@@ -98,7 +98,7 @@ pub fn Account.open(self, login: Str, name: Str? = none) -> Text {
 pub fn Account.finish(self, staff: TestClient, login: Str) -> Text {
   id = id_of(staff, login)
   if @is_disabled { staff.send(Server.people.set_disabled(id, true)) }
-  if @is_cancelled { staff.send(Server.people.withdraw(id)) }
+  if @is_cancelled { staff.send(Server.people.cancel_invitation(id)) }
   if self is :cancelled_and_invited_again { invitee(staff, login, name: "Back") } else { id }
 }
 

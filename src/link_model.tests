@@ -90,7 +90,7 @@ fn Model.act(edit self, editor: TestClient, paper: Str, action: Action) {
       @is_disabled = is_disabled
     }
     :cancel_and_invite_again => {
-      editor.send(Server.people.withdraw(@rae_id))
+      editor.send(Server.people.cancel_invitation(@rae_id))
       @stop_awaiting()
       expect @links.all(it => not works(it.code))
 

@@ -84,7 +84,7 @@ test "a link is suspended while its reviewer is disabled, and ends with their in
     editor.send(Server.people.set_disabled(rae_id, false))
     expect works(first_link)
     wait(day)
-    editor.send(Server.people.withdraw(rae_id))
+    editor.send(Server.people.cancel_invitation(rae_id))
     back = invitee(editor, "rae")
     expect is_like_made_up(first_link)
 

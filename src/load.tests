@@ -242,8 +242,8 @@ test "someone who comes back after a cancelled invitation still owes its reviews
     Workloads { editor, moths, tides, bats, .. } = Workloads()
     first = invitee(editor, "Una")
     editor.send(Server.reviewers.add(moths, first, march(5)))
-    editor.send(Server.people.withdraw(first))
-    editor.send(Server.people.withdraw(invitee(editor, "Una")))
+    editor.send(Server.people.cancel_invitation(first))
+    editor.send(Server.people.cancel_invitation(invitee(editor, "Una")))
     una = invitee(editor, "una")
     editor.send(Server.reviewers.add(tides, una, march(25)))
     wait(day * 10)

@@ -36,13 +36,13 @@ claim never uses state.State.add_link except [reviewer_mail.send]
 
 // Papers know people by id, so an address has to keep its id. The one exception is a cancelled
 // invitation, which State.cancel_account makes safe.
-claim never uses members.withdraw_invitation except [people.withdraw]
+claim never uses members.withdraw_invitation except [people.cancel_invitation]
 claim never uses members.remove_account except [members.withdraw_invitation]
 claim never uses members.delete_account
 claim never uses members.set_name
 claim never uses members.change_name
 
-// Like people.withdraw, this claims that its caller has no open paper.
+// Like people.cancel_invitation, this claims that its caller has no open paper.
 claim never uses members.disable except [people.set_disabled]
 claim never uses members.enable except [people.set_disabled]
 

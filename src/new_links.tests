@@ -92,7 +92,7 @@ test "a disabled person gets no links, and a new account doesn't give an address
     editor.send(Server.people.set_disabled(rae_id, false))
     expect mailed_on_asking("rae@example.com") == [moths_mail]
 
-    editor.send(Server.people.withdraw(rae_id))
+    editor.send(Server.people.cancel_invitation(rae_id))
     release_reviewer(editor, moths, "rae")
     editor.send(Server.reviewers.add(moths, invitee(editor, "Rae"), march(25)))
     expect mailed_on_asking("rae@example.com").is_empty()

@@ -97,6 +97,14 @@ test "authors can't tell who is reviewing their paper" {
       () => chief.post_call(Server.reviewers.add(paper, rae, march(9))),
       () => chief.post_call(Server.reviewers.add(paper, sam, march(9))),
     )
+
+    // The test finds no invitation to cancel by itself.
+    zed = invitee(chief, "zed")
+    for outsider in [ann, eve, anonymous()] {
+      for id in [rae, sam, zed] {
+        expect outsider.send(Server.people.cancel_invitation(id)) fails _
+      }
+    }
   })
 }
 
@@ -116,7 +124,8 @@ test "an editor can't find their own paper's reviewer by cancelling invitations"
     )
 
     chief.send(Server.manuscripts.set_closed(paper, is_closed))
-    expect eve.post_call(Server.people.withdraw(rae)).status() == if is_closed { 200 } else { 403 }
+    expect eve.post_call(Server.people.cancel_invitation(rae)).status()
+      == if is_closed { 200 } else { 403 }
     eve.send(Server.reviewers.add(add_paper(eve, "Ferns", 1), invitee(eve, "rae"), march(9)))
   })
 }

@@ -131,9 +131,9 @@ Invitation is backend.Change {
   }
 }
 
-// Removes someone who hasn't accepted, which ends their link and frees their address. Their name
+// Removes someone who hasn't accepted, which ends their links and frees their address. Their name
 // stays, since a manuscript may list them as a reviewer.
-export mutation withdraw(staff: Staff, edit db: State, edit tx: Tx, id: Text) {
+export mutation cancel_invitation(staff: Staff, edit db: State, edit tx: Tx, id: Text) {
   claim if old db.wrote_open_paper(staff.id) { fails }
   claim if succeeds {
     every paper_id: Text { db.paper(paper_id)?.author_ids.has(id) != true }

@@ -133,7 +133,7 @@ test "an author of an open paper gets one refusal, whoever they try to disable, 
     for id in [rae, sam, left, new_reviewer, stranger, eve_id, id_of(chief, "admin"), "nobody"] {
       expect eve.send(Server.people.set_disabled(id, true)) fails e and is_refused_as_author(e)
       expect eve.send(Server.people.set_disabled(id, false)) fails e and is_refused_as_author(e)
-      expect eve.send(Server.people.withdraw(id)) fails e and is_refused_as_author(e)
+      expect eve.send(Server.people.cancel_invitation(id)) fails e and is_refused_as_author(e)
     }
 
     expect chief.send(Server.people.list()) == everyone
@@ -141,7 +141,7 @@ test "an author of an open paper gets one refusal, whoever they try to disable, 
 
     chief.send(Server.manuscripts.set_closed(paper, true))
     eve.send(Server.people.set_disabled(sam, true))
-    eve.send(Server.people.withdraw(zed))
+    eve.send(Server.people.cancel_invitation(zed))
     chief.send(Server.manuscripts.set_closed(paper, false))
     expect eve.send(Server.people.set_disabled(sam, false)) fails e and is_refused_as_author(e)
   })

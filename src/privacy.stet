@@ -3,6 +3,19 @@
 // are true for all their arguments.
 part of state
 
+// The parts of a module share their imports, but only the privacy files use these.
+import ./account
+import ./board
+import ./check_ins
+import ./history
+import ./links
+import ./manuscripts
+import ./outlook
+import ./papers
+import ./people
+import ./reminders
+import ./reviewers
+
 // An author's list is the same whoever is reviewing, whatever they're called and whatever their
 // notes say. It only depends on which reviews each of their papers has, in no order.
 pub fn papers_hide_reviewers(a: State, b: State, user: User, now: backend.Now) -> ProofOnly<Bool>

@@ -136,7 +136,7 @@ pub fn cancelling_hides(both: LookAlikes, staff: backend.Staff, id: Text) -> Pro
     fails nothing {
   claim result
 
-  both.agree_on((_, db, tx) => people.withdraw(staff, edit db, edit tx, id))
+  both.agree_on((_, db, tx) => people.cancel_invitation(staff, edit db, edit tx, id))
 }
 
 pub fn disabling_hides(

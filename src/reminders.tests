@@ -135,7 +135,7 @@ test "nobody is shown as reminded if they're disabled, or their invitation was c
     if each(false, true) {
       editor.send(Server.people.set_disabled(rae, true))
     } else {
-      editor.send(Server.people.withdraw(rae))
+      editor.send(Server.people.cancel_invitation(rae))
     }
 
     wait(day * 9)

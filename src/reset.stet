@@ -6,7 +6,7 @@ import ./address
 import ./state { database }
 
 // This succeeds whether or not the address has an account, so it can't be used to look for members.
-export mutation send_link(edit session: Session, email: Text) by anyone {
+export mutation send_password_link(edit session: Session, email: Text) by anyone {
   account_mail.check_can_send()
   saved_as = address.for_signing_in(database.members(), email)
   backend_password_reset.request(session, saved_as, database)

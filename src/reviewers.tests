@@ -268,7 +268,7 @@ test "a reviewer whose invitation was cancelled is marked, and can be released" 
     editor = signed_in("admin")
     (paper, rae) = (add_paper(editor, "Moths", 1), invitee(editor, "rae"))
     editor.send(Server.reviewers.add(paper, rae, march(25)))
-    editor.send(Server.people.withdraw(rae))
+    editor.send(Server.people.cancel_invitation(rae))
 
     tab = editor.open_tab("/manuscripts/{paper}")
     expect tab.texts(css(".reviewer .badge")) == ["Not yet confirmed", "Invitation cancelled"]
@@ -290,7 +290,7 @@ test "someone who can't sign in is only marked once their tick is taken back" wi
     }
 
     editor.send(Server.people.set_disabled(rae, true))
-    editor.send(Server.people.withdraw(sam))
+    editor.send(Server.people.cancel_invitation(sam))
     tab = editor.open_tab("/manuscripts/{paper}")
     expect row_on(tab, 1) == ["rae", "Received", "rae@example.com"]
     expect row_on(tab, 2) == ["sam", "Received"]

@@ -41,7 +41,7 @@ pub fn add(edit router: backend.Router) {
   reviewers.add_routes(edit router)
   backend.add_sign_out(edit router, database)
   router.background(() => account_mail.send_codes(database))
-  router.background(() => account_mail.send_links(database))
+  router.background(() => account_mail.send_password_links(database))
   router.background(() => reviewer_mail.send_queued())
   router.background(() => new_links.serve_queued())
   router.background(() => jobs.when_due(database, db => db.link_expiries(), links.remove_expired))

@@ -134,7 +134,7 @@ test "which spaces around an address are ignored depends on the call" {
     no_break = "\u{a0}rae@example.com"
     expect mailed_on_asking(no_break) == ["Moths (MS-Moths)"]
     expect anonymous().send(Server.account.sign_in(no_break, "a-password")) fails _
-    expect mailed_by(() => anonymous().send(Server.reset.send_link(no_break))).is_empty()
+    expect mailed_by(() => anonymous().send(Server.reset.send_password_link(no_break))).is_empty()
     expect sign_in(" rae@example.com ", "a-password").send(Server.account.my_name()) == "rae"
 
     padded = " zed@example.com "
@@ -199,7 +199,7 @@ test "however an account came about, any spelling of its address reaches it and 
     expect join(later, later) fails _
     expect editor.send(Server.people.list()).size == 2
 
-    code = code_in(mailed_by(() => anonymous().send(Server.reset.send_link(" {later} "))))
+    code = code_in(mailed_by(() => anonymous().send(Server.reset.send_password_link(" {later} "))))
     anonymous().send(Server.reset.set_password(code, "another-password"))
     expect sign_in(" {later} ", "another-password").send(Server.account.my_name()) == "Jo"
 
@@ -222,7 +222,7 @@ test "a reviewer whose invitation was cancelled is known again by any spelling" 
     (moths, gone) = (add_paper(editor, "Moths", 2), editor.send(Server.people.invite("Jo", first)))
     editor.send(Server.reviewers.add(moths, gone, march(25)))
     expect mailed_on_asking(first).size == 1
-    editor.send(Server.people.withdraw(gone))
+    editor.send(Server.people.cancel_invitation(gone))
 
     back = editor.send(Server.people.invite("Jo", later))
     expect editor.send(Server.reviewers.add(moths, back, march(25))) fails e

@@ -14,20 +14,9 @@ import server/private_rows { Private }
 import server/saved_state
 import server/store
 import ../share/periods { link_days }
-import ./manuscript { Manuscript, ReviewCount }
-import ./account
 import ./address
-import ./board
-import ./check_ins
-import ./history
-import ./links
 import ./load { Load }
-import ./manuscripts
-import ./reviewers
-import ./outlook
-import ./papers
-import ./people
-import ./reminders
+import ./manuscript { Manuscript, ReviewCount }
 import ./progress { is_progress, Progress }
 import ./review { Review }
 import ./roles { Role }
@@ -44,7 +33,7 @@ pub data Entry { at: Moment, by_id: Text, step: Step, note: Note = "", is_by_lin
 
 // Other modules can only reach a private table through access.stet.
 pub type State {
-  // By user id. Show these to others, and not email addresses.
+  // By user id. Anyone can give any name, so an editor is shown the account's address too.
   pub names: store.Table<Text, UserName> = store.Table(),
   manuscripts: store.Table<Text, Manuscript, store.InMemory, ManuscriptIndexes> = store.Table(),
   reviews: store.Table<ReviewKey, Review, store.InMemory, ReviewIndexes> = store.Table(),

@@ -21,7 +21,7 @@ view EditManuscriptScreen(id: Text) at "/manuscripts/{id}/edit" in Shell {
 
 // `saved` is none for a new manuscript.
 view ManuscriptForm(heading: Str, saved: Record?) {
-  var draft = Draft.of(saved?.details)
+  var draft = Draft.of(copy saved?.details)
 
   // The words in Authors aren't an author until someone is picked.
   var words = ""

@@ -127,7 +127,7 @@ view PersonMenu(person: Person, is_admin: Bool, may_shut_out: Bool) {
       decline: "Keep invitation",
       is_destructive: true,
     ) {
-      await Server.people.withdraw(person.id)
+      await Server.people.cancel_invitation(person.id)
     }
   }
 

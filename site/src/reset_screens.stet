@@ -13,7 +13,7 @@ view ForgotPassword() at "/forgot-password" in Layout {
       class="card"
       on.submit={
         @is_sent = false
-        await Server.reset.send_link(form)
+        await Server.reset.send_password_link(form)
         @is_sent = true
       }
     >
