@@ -1,6 +1,6 @@
-// These tests break each rule in rules.stet on purpose. The mutations never do, so nothing else
-// would notice if a rule were weakened or removed. Each names the rule that has to refuse, since
-// another might refuse the same change.
+// These tests break each rule in rules.stet and rules/ on purpose. The mutations never do, so
+// nothing else would notice if a rule were weakened or removed. Each names the rule that has to
+// refuse, since another might refuse the same change.
 import ./helpers { march, promise }
 import ./review { Stage, Tally }
 
